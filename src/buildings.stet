@@ -1,0 +1,41 @@
+// The routes for the buildings that a company cleans.
+import json { Json }
+import server/http { Created, Reply, Request, Response, SignedIn }
+import server/private_rows { Private }
+import server/verbs { Verbs }
+import ./access
+import ./place { Location }
+import ./state { Building, Name, database }
+
+pub fn add_routes(edit router: http.Router<Text>) {
+  router.read("GET /buildings", list)
+  router.write("POST /buildings", create)
+}
+
+data BuildingInput is Json { name: Name, location: Location }
+data BuildingView is Json { id: Text, name: Text, location: Location }
+
+fn BuildingInput.row(self) -> Building { Building { name: @name, location: @location } }
+
+fn view(id: Str, building: Building) -> BuildingView {
+  BuildingView { id, name: building.name, location: building.location }
+}
+
+data BuildingList is Json { buildings: List<BuildingView> }
+
+fn list(caller: SignedIn<Text>, request: Request) -> BuildingList {
+  database.read(request, state => {
+    viewer = access.viewer_for(caller)
+    rows = state.buildings.all().under(viewer.company())
+    BuildingList { buildings: rows.map(row => view(row.key().1, viewer.open(row.value()))) }
+  })
+}
+
+fn create(caller: SignedIn<Text>, request: Request, input: BuildingInput) -> Response {
+  database.write(request, caller, (state, tx) => {
+    viewer = access.writer_for(tx)
+    id = tx.new_id()
+    state.buildings.insert(viewer.key(id), Private(viewer.company(), input.row()))
+    Created(view(id, input.row())).respond()
+  })
+}

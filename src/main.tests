@@ -1,0 +1,44 @@
+// Tests of the whole server. Most of them find each route by themselves.
+import server/access_test { Customer }
+import server/request_search
+import server/scenarios { anonymous, day, wait }
+import server/two_worlds
+import ./scenes { add, building, log_in, sign_up, with_server }
+
+fn set_up_company(name: Str) -> Customer {
+  (owner, spare) = (sign_up(name), log_in(name))
+  _ = add(owner, "/buildings", building("{name} tower"))
+  Customer { people: [owner], leavers: [(spare, spare.new_request("POST", "/logout", ""))] }
+}
+
+test "each route keeps companies apart" with scenarios {
+  set_time_limit(5m)
+  access_test.run(with_server, set_up_company)
+}
+
+// This fails if a generated request breaks a rule in state.stet, causes a panic or gets a 500.
+test "no sequence of requests breaks a rule" (seed: request_search.Seed) with scenarios {
+  request_search.run(with_server, seed, set_up_company)
+}
+
+// This runs in two worlds, and Ann adds her row in only one. Then Bo and a guest try every route,
+// and the test fails if they're sent anything different.
+test "nobody else can tell that Ann has a new building" with scenarios {
+  two_worlds.run(with_server, worlds => {
+    (ann, bo) = (set_up_company("ann").people[0], set_up_company("bo").people[0])
+    _ = worlds.secretly(
+      owner: ann,
+      outsiders: [bo, anonymous()],
+      () => ann.post("/buildings", building("Embassy")),
+    )
+  })
+}
+
+test "an old session needs the password to delete the account" with scenarios {
+  with_server(() => {
+    ann = sign_up("ann")
+    wait(day)
+    expect ann.delete("/me").status() == 403
+    expect ann.call("DELETE", "/me", `{"password":"ann password"}`).status() == 204
+  })
+}

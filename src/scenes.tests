@@ -1,0 +1,31 @@
+// What the scenes share. A scene runs the real server on a simulated network, disk and clock.
+import json
+import server/scenarios { TestClient, anonymous, as_user }
+import ./main
+
+pub fn with_server(scene: fn()) { scenarios.run(main.main, scene) }
+
+pub fn sign_up(name: Str) -> TestClient {
+  as_user(name).with_login(anonymous().post("/join", "name={name}&password={name}+password", :form))
+}
+
+pub fn log_in(name: Str) -> TestClient {
+  as_user(name)
+    .with_login(anonymous().post("/login", "name={name}&password={name}+password", :form))
+}
+
+// A place on the prime meridian. A tenth of a degree is 11.1 km.
+fn location(latitude: F64) -> json.Writer {
+  json.object().put("latitude", latitude).put("longitude", 0)
+}
+
+pub fn building(name: Str, latitude: F64 = 0.0) -> Text {
+  json.object().put("name", name).object("location", location(latitude)).finish()
+}
+
+// Posts a new row, and returns its id.
+pub fn add(client: TestClient, path: Str, body: Str) -> Text {
+  reply = client.post(path, body)
+  expect reply.status() == 201
+  reply.text_at("id")
+}
