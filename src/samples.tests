@@ -1,0 +1,23 @@
+// Crews and jobs for the planner's tests. They're on one road, where a kilometer takes a minute.
+import ./clock { Minute }
+import ./place { Point }
+import ./route { Crew, DryingMinutes, Floor, Job, Span, WorkMinutes }
+
+fn at_km(km: Size) -> Point { Point { x: km * 1000, y: 0, z: 0 } }
+
+pub fn crew(km: Size = 0, from: Minute = 0, to: Minute = 480, drying: DryingMinutes = 30) -> Crew {
+  Crew { depot: at_km(km), shift: Span { from, to }, speed: 60, drying }
+}
+
+// Each kilometer has one building.
+pub fn job(
+  number: Size,
+  km: Size = 0,
+  level: Int = 0,
+  from: Minute = 0,
+  to: Minute = 480,
+  minutes: WorkMinutes = 10,
+) -> Job {
+  floor = Floor { building: km, level }
+  Job { number, point: at_km(km), floor, window: Span { from, to }, minutes }
+}
