@@ -64,6 +64,11 @@ pub fn Route.new(crew: Crew) -> Route {
 
 pub fn Route.jobs(self) -> List<Job> { @stops.map(stop => stop.job) }
 
+// Where the stop at `position` is. After the last one, the crew goes back to its depot.
+pub fn Route.point_at(self, position: Size) -> Point {
+  @stops.get(position)?.job.point else @crew.depot
+}
+
 // Returns the route with `job` before the stop at `position`, or none if the day then doesn't fit.
 // The other jobs may start later than they did, but they keep their order.
 pub fn Route.with_job(self, job: Job, position: Size) -> Route? {

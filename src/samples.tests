@@ -1,4 +1,5 @@
 // Crews and jobs for the planner's tests. They're on one road, where a kilometer takes a minute.
+import random
 import ./clock { Minute }
 import ./place { Point }
 import ./route { Crew, DryingMinutes, Floor, Job, Span, WorkMinutes }
@@ -20,4 +21,16 @@ pub fn job(
 ) -> Job {
   floor = Floor { building: km, level }
   Job { number, point: at_km(km), floor, window: Span { from, to }, minutes }
+}
+
+pub fn random_crew(edit rng: random.Rng) -> Crew {
+  from = rng.below(60)
+  crew(rng.below(20), from, from + 1 + rng.below(300), drying: rng.below(5) * 15)
+}
+
+// There are few floors, so that jobs often share one.
+pub fn random_job(edit rng: random.Rng, number: Size) -> Job {
+  from = rng.below(2) * rng.below(300)
+  to = from + rng.below(3) * rng.below(150)
+  job(number, rng.below(4) * 6, rng.below(2), from, to, minutes: 1 + rng.below(25))
 }

@@ -1,0 +1,56 @@
+// A slow, plain version of the spec, for tests to compare the planner with. It shares only types
+// with the planner. Places are on the samples' road, where a kilometer takes a minute.
+import ./place { Point }
+import ./route { Crew, Job }
+
+pub data TimedDay { starts: List<Int>, travel: Int, waiting: Int }
+
+fn minutes_apart(a: Point, b: Point) -> Int { (a.x - b.x).abs() / 1000 }
+
+// Walks through the day, and waits a minute at a time until each job may start.
+pub fn time_day(crew: Crew, jobs: [Job]) -> TimedDay? {
+  var day = TimedDay { starts: [], travel: 0, waiting: 0 }
+  var now = Int(crew.shift.from), here = crew.depot
+  for job in jobs {
+    day.travel += minutes_apart(here, job.point)
+    now += minutes_apart(here, job.point)
+    while now < job.window.from or is_wet(crew, jobs, day.starts, job, now) {
+      now += 1
+      day.waiting += 1
+    }
+
+    if now > job.window.to or now + job.minutes > crew.shift.to { return none }
+    day.starts.push(now)
+    now += job.minutes
+    here = job.point
+  }
+
+  day.travel += minutes_apart(here, crew.depot)
+  day
+}
+
+fn is_wet(crew: Crew, jobs: [Job], starts: [Int], job: Job, now: Int) -> Bool {
+  for i, start in starts {
+    if jobs[i].floor == job.floor and now < start + jobs[i].minutes + crew.drying { return true }
+  }
+
+  false
+}
+
+// `cost` is the travel and waiting that the job adds, and then the travel alone.
+pub data Choice { position: Size, cost: (Int, Int) }
+
+// Tries every position, from the last to the first.
+pub fn best_choice(crew: Crew, jobs: [Job], job: Job) -> Choice? {
+  before = time_day(crew, jobs) else panic("the day fitted before")
+  var choices = List<Choice>()
+  for position in reverse 0..jobs.size + 1 {
+    var longer = copy jobs
+    longer.insert(position, job)
+    after = time_day(crew, longer) else continue
+    travel = after.travel - before.travel
+    choices.push(Choice { position, cost: (travel + after.waiting - before.waiting, travel) })
+  }
+
+  choices.min_by(choice => choice.cost)
+}
