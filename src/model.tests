@@ -54,3 +54,21 @@ pub fn best_choice(crew: Crew, jobs: [Job], job: Job) -> Choice? {
 
   choices.min_by(choice => choice.cost)
 }
+
+// Returns each crew's jobs, and then those that fit nowhere.
+pub fn plan(crews: [Crew], jobs: [Job]) -> (List<List<Job>>, List<Job>) {
+  var days = List.filled(crews.size, List<Job>()), unplaced = List<Job>()
+  for job in jobs {
+    var choices = List<(Size, Choice)>()
+    for i, crew in crews {
+      if best_choice(crew, days[i], job) is some(choice) { choices.push((i, choice)) }
+    }
+
+    match choices.min_by(((_, choice)) => choice.cost) {
+      some((i, choice)) => days[i].insert(choice.position, job)
+      none => unplaced.push(job)
+    }
+  }
+
+  (days, unplaced)
+}

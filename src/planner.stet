@@ -1,0 +1,110 @@
+// Builds every crew's day by cheapest insertion. It places one job at a time, so a caller can stop
+// between any two and let other work have a turn.
+import ./insertion { Opening, Slack }
+import ./route { Crew, Job, Route }
+
+// Why a job has no place. Each applies only if the ones above it don't.
+pub table Reason | words: Str {
+  no_crews       | "There are no crews."
+  outside_shifts | "No crew's shift can hold it inside its window."
+  too_far        | "No crew can get there in time from its depot."
+  floor_wet      | "A crew has room for it, but not for the floor to dry."
+  crews_busy     | "The crews that could do it are busy with earlier bookings."
+}
+
+pub data Unplaced { job: Job, reason: Reason }
+
+// The first `done` of `jobs` have been dealt with. `routes` and `slacks` have an item for each
+// crew.
+pub type Planner {
+  pub readonly jobs: List<Job>,
+  pub readonly done: Size,
+  pub readonly routes: List<Route>,
+  pub readonly unplaced: List<Unplaced>,
+  slacks: List<List<Slack>>,
+}
+  claim @done <= @jobs.size
+
+  // No job is lost, repeated, altered or made up.
+  claim every job: Job {
+    times_placed(@routes, job) + @unplaced.count(it => it.job == job)
+      == @jobs[..@done].count(it => it == job)
+  }
+
+spec fn times_placed(routes: [Route], job: Job) -> Int {
+  routes.sum(route => route.jobs().count(it => it == job))
+}
+
+// `after` has all of `before` in the same order, and perhaps `job` too.
+spec fn keeps_order(before: [Job], after: [Job], job: Job) -> Bool {
+  after == before or any at in 0..before.size + 1 { after == before[..at] + [job] + before[at..] }
+}
+
+// Jobs will be placed in the order that they're given.
+pub fn Planner.new(crews: [Crew], take jobs: List<Job>) -> Planner {
+  claim result.jobs == old jobs and result.done == 0
+  claim result.routes.map(route => route.crew) == crews
+
+  routes = crews.map(crew => Route(crew))
+  Planner { jobs, done: 0, routes, unplaced: [], slacks: List.filled(crews.size, List<Slack>()) }
+}
+
+pub fn Planner.is_finished(self) -> Bool { @done == @jobs.size }
+
+// Deals with the next `count` jobs, or all that are left if that's fewer.
+pub fn Planner.advance(edit self, count: Size) {
+  claim @jobs == old @jobs and @done == min(old @done + count, @jobs.size)
+
+  for _ in 0..min(count, @jobs.size - @done) { @place_next() }
+}
+
+fn Planner.place_next(edit self) {
+  require @done < @jobs.size
+  claim @jobs == old @jobs and @done == old @done + 1 and @routes.size == old @routes.size
+  claim every i in 0..@routes.size {
+    @routes[i].crew == (old @routes)[i].crew
+      and keeps_order((old @routes)[i].jobs(), @routes[i].jobs(), @jobs[old @done])
+  }
+
+  job = @jobs[@done]
+  if @cheapest_opening(job) is some((crew, opening)) {
+    route = @routes[crew].with_job(job, opening.position) else panic("an opening fits its job")
+    @slacks[crew] = insertion.slacks_of(route)
+    @routes[crew] = route
+  } else {
+    @unplaced.push(Unplaced { job, reason: @reason_for(job) })
+  }
+
+  @done += 1
+}
+
+// Returns a crew's index with its opening. A tie goes to the first crew.
+fn Planner.cheapest_opening(self, job: Job) -> (Size, Opening)? {
+  var best: (Size, Opening)? = none
+  for crew, route in @routes {
+    opening = insertion.cheapest(route, @slacks[crew], job, route.crew.drying) else continue
+    if best is some((_, so_far)) and so_far.cost <= opening.cost { continue }
+    best = (crew, opening)
+  }
+
+  best
+}
+
+fn Planner.reason_for(self, job: Job) -> Reason {
+  if @routes.is_empty() { return :no_crews }
+  if not @routes.any(route => is_on_shift(route.crew, job)) { return :outside_shifts }
+  if not @routes.any(route => could_do_alone(route.crew, job)) { return :too_far }
+  for crew, route in @routes {
+    if insertion.cheapest(route, @slacks[crew], job, drying: 0) is not none { return :floor_wet }
+  }
+
+  :crews_busy
+}
+
+fn is_on_shift(crew: Crew, job: Job) -> Bool {
+  max(crew.shift.from, job.window.from) <= crew.latest_start(job)
+}
+
+fn could_do_alone(crew: Crew, job: Job) -> Bool {
+  max(crew.arrival([], job.point), job.window.from) <= crew.latest_start(job)
+}
