@@ -1,7 +1,9 @@
 // Who may do what. A company may do anything with its own rows, and nothing with another's.
+import error
 import server/http
 import server/private_rows { Private, Reader }
 import server/saved_state { Tx }
+import server/store
 
 // The company that is asking. The field is private, so that handlers can't read a row themselves.
 pub check Viewer { reader: Reader }
@@ -30,3 +32,15 @@ pub fn Viewer.open<T>(self, stored: Private<T>) -> read T {
 
   stored.read(@reader) else panic("a row belongs to the company that it's filed under")
 }
+
+// Returns one of the company's rows. Another company's gets 404, as if it didn't exist.
+pub fn Viewer.find<T: store.Row + Copy + Owned, By: store.Indexes<(Text, Text), Private<T>>>(
+  self,
+  rows: store.Table<(Text, Text), Private<T>, store.InMemory, By>,
+  id: Str,
+) -> T {
+  @open(error.found(rows.get(@key(id))))
+}
+
+// Makes a row that only this company can read.
+pub fn Viewer.own<T>(self, take row: T) -> Private<T> { Private(@company(), row) }

@@ -1,7 +1,6 @@
 // The routes for the buildings that a company cleans.
 import json { Json }
 import server/http { Created, Reply, Request, Response, SignedIn }
-import server/private_rows { Private }
 import server/verbs { Verbs }
 import ./access
 import ./place { Location }
@@ -10,6 +9,8 @@ import ./state { Building, Name, database }
 pub fn add_routes(edit router: http.Router<Text>) {
   router.read("GET /buildings", list)
   router.write("POST /buildings", create)
+  router.write("PUT /buildings/:id", change)
+  router.write("DELETE /buildings/:id", delete)
 }
 
 data BuildingInput is Json { name: Name, location: Location }
@@ -35,7 +36,25 @@ fn create(caller: SignedIn<Text>, request: Request, input: BuildingInput) -> Res
   database.write(request, caller, (state, tx) => {
     viewer = access.writer_for(tx)
     id = tx.new_id()
-    state.buildings.insert(viewer.key(id), Private(viewer.company(), input.row()))
+    state.buildings.insert(viewer.key(id), viewer.own(input.row()))
     Created(view(id, input.row())).respond()
+  })
+}
+
+fn change(caller: SignedIn<Text>, request: Request, id: Str, input: BuildingInput) -> Response {
+  database.write(request, caller, (state, tx) => {
+    viewer = access.writer_for(tx)
+    _ = viewer.find(state.buildings, id)
+    state.buildings.put(viewer.key(id), viewer.own(input.row()))
+    http.json_of(200, view(id, input.row()))
+  })
+}
+
+fn delete(caller: SignedIn<Text>, request: Request, id: Str) -> Response {
+  database.write(request, caller, (state, tx) => {
+    viewer = access.writer_for(tx)
+    _ = viewer.find(state.buildings, id)
+    state.buildings.remove(viewer.key(id))
+    http.empty(204)
   })
 }
