@@ -4,6 +4,7 @@ import server/http
 import server/private_rows { Private, Reader }
 import server/saved_state { Tx }
 import server/store
+import ./state { Settings, State }
 
 // The company that is asking. The field is private, so that handlers can't read a row themselves.
 pub check Viewer { reader: Reader }
@@ -44,3 +45,8 @@ pub fn Viewer.find<T: store.Row + Copy + Owned, By: store.Indexes<(Text, Text), 
 
 // Makes a row that only this company can read.
 pub fn Viewer.own<T>(self, take row: T) -> Private<T> { Private(@company(), row) }
+
+// A company has the default settings until it saves its own.
+pub fn Viewer.settings(self, state: State) -> Settings {
+  @open(state.settings.get(@company()) else return Settings {})
+}

@@ -1,4 +1,5 @@
 // Times on a working day, by the company's own clocks.
+import json { Json }
 
 pub const minutes_in_day = 24 * 60
 
@@ -27,3 +28,9 @@ fn two_digits(text: Str) -> Int? {
   if text.size != 2 { return none }
   Int(try text.parse_digits(10))
 }
+
+// A longer shift would overlap the same crew's next one.
+pub data Shift { from: ClockTime, to: ClockTime }
+  where 0 < to.minute - from.minute <= minutes_in_day, "must end after it begins, within 24 hours"
+
+pub Shift is Json

@@ -13,6 +13,8 @@ import server/saved_state
 import ./access
 import ./accounts
 import ./buildings
+import ./company_settings
+import ./crews
 import ./state { database }
 
 // A company's rows can only be read for that company. This claim lists the ways to get a Reader,
@@ -21,6 +23,8 @@ claim never uses private_rows.read_as except [access.viewer_for, access.writer_f
 
 fn add_routes(edit router: http.Router<Text>) {
   accounts.add_routes(edit router)
+  company_settings.add_routes(edit router)
+  crews.add_routes(edit router)
   buildings.add_routes(edit router)
   router.health("/healthz", () => true)
 }

@@ -23,6 +23,14 @@ pub fn building(name: Str, latitude: F64 = 0.0) -> Text {
   json.object().put("name", name).object("location", location(latitude)).finish()
 }
 
+pub fn crew(name: Str, latitude: F64 = 0.0, from: Str = "08:00", to: Str = "16:00") -> Text {
+  json.object()
+    .put("name", name)
+    .object("depot", location(latitude))
+    .object("shift", json.object().put("from", from).put("to", to))
+    .finish()
+}
+
 // Posts a new row, and returns its id.
 pub fn add(client: TestClient, path: Str, body: Str) -> Text {
   reply = client.post(path, body)

@@ -2,22 +2,36 @@
 import server/private_rows { Private }
 import server/saved_state { Tx }
 import server/store
-import ./place { Location }
+import ./clock { Shift }
+import ./place { Location, Speed }
+import ./route { DryingMinutes }
 
 pub type Name = Text where not it.is_blank() and it.size <= 200, "must have 1 to 200 bytes of text"
+
+pub data Settings { drying_minutes: DryingMinutes = 30, speed_kmh: Speed = 30 }
+
+pub data Crew { name: Name, depot: Location, shift: Shift }
 
 pub data Building { name: Name, location: Location }
 
 // Every key begins with the id of a company's account. Code can only look inside a `Private` row
 // through access.stet.
-pub type State { pub buildings: store.Table<(Text, Text), Private<Building>> = store.Table() }
+pub type State {
+  pub settings: store.Table<Text, Private<Settings>> = store.Table(),
+  pub crews: store.Table<(Text, Text), Private<Crew>> = store.Table(),
+  pub buildings: store.Table<(Text, Text), Private<Building>> = store.Table(),
+}
+
 pub State is store.Tables
 
 pub const database = saved_state.Database<State>.new()
 
 // Deletes the rows of a company that has closed its account. The library calls it as that company.
 pub fn State.remove_company(edit self, edit tx: Tx, _company: Str) {
-  State { buildings: _ } = self  // A new table won't compile until it's listed here.
+  // A new table won't compile until it's listed here.
+  State { settings: _, crews: _, buildings: _ } = self
+  @settings.remove(tx.user_id)
+  _ = @crews.remove_range(:under(tx.user_id))
   _ = @buildings.remove_range(:under(tx.user_id))
 }
 
@@ -32,10 +46,12 @@ pub State is saved_state.Stored {
 }
 
 fn guard_ownership(before: State, after: State, edit tx: Tx) {
-  State { buildings } = after  // A new table won't compile until it's listed here.
-  company = tx.user_id
-  only_own_rows =
-    buildings.all_changes(before.buildings, ((owner, _), _, row) => is_own(company, owner, row))
+  // A new table won't compile until it's listed here.
+  State { settings, crews, buildings } = after
+  me = tx.user_id
+  only_own_rows = settings.all_changes(before.settings, (key, _, row) => is_own(me, key, row))
+    and crews.all_changes(before.crews, (key, _, row) => is_own(me, key.0, row))
+    and buildings.all_changes(before.buildings, (key, _, row) => is_own(me, key.0, row))
   tx.guard_rule("a company changes only its own rows", only_own_rows)
 }
 
@@ -45,6 +61,11 @@ fn is_own<T>(company: Str, filed_under: Str, row: Private<T>?) -> Bool {
 }
 
 fn guard_quotas(after: State, edit tx: Tx) {
+  tx.guard_rule(
+    "a company has at most 1,000 crews",
+    after.crews.count_under(tx.user_id) <= 1_000,
+    message: "A company can have at most 1,000 crews.",
+  )
   tx.guard_rule(
     "a company has at most 10,000 buildings",
     after.buildings.count_under(tx.user_id) <= 10_000,

@@ -1,28 +1,49 @@
 // These tests break each rule in `State.rules` on purpose. The routes never do, so nothing else
 // would notice if a rule were weakened or removed.
+import ./clock { ClockTime }
 
-const mill = Building { name: "Mill", location: Location { latitude: 0.0, longitude: 0.0 } }
+const here = Location { latitude: 0.0, longitude: 0.0 }
+const mill = Building { name: "Mill", location: here }
+const shift = Shift { from: ClockTime { minute: 480 }, to: ClockTime { minute: 960 } }
 
-// Returns whether the rules let `company` make this edit, starting from a State in which Ann has a
-// row in each table.
+fn add_building(edit state: State, company: Str, number: Int) {
+  state.buildings.put((company, "{number}"), Private(company, mill))
+}
+
+fn add_crew(edit state: State, company: Str, number: Int) {
+  state.crews.put((company, "{number}"), Private(company, Crew { name: "Day", depot: here, shift }))
+}
+
+// Gives the company a row in each table.
+fn set_up(edit state: State, company: Str) {
+  state.settings.put(company, Private(company, Settings {}))
+  add_crew(edit state, company, 0)
+  add_building(edit state, company, 0)
+}
+
+// Returns whether the rules let `company` make this edit, once Ann is set up.
 fn is_allowed(company: Str, make_edit: fn(edit State)) -> Bool {
   var before = State {}
-  add_building(edit before, "ann", 0)
+  set_up(edit before, "ann")
   var after = copy before, tx = saved_state.fake_tx(company, Moment.epoch())
   make_edit(edit after)
   saved_state.run_rules(before, after, edit tx)
   tx.broken_rule is none
 }
 
-fn add_building(edit state: State, company: Str, number: Int) {
-  state.buildings.put((company, "{number}"), Private(company, mill))
-}
-
 test "a company changes only its own rows" {
-  expect is_allowed("ann", state => add_building(edit state, "ann", 1))
-  expect not is_allowed("bo", state => add_building(edit state, "ann", 1))
+  company = each("ann", "bo")
+  is_ann = company == "ann"
+  expect is_allowed(company, state => state.settings.remove("ann")) == is_ann
+  expect is_allowed(company, state => add_crew(edit state, "ann", 1)) == is_ann
+  expect is_allowed(company, state => add_building(edit state, "ann", 1)) == is_ann
   expect not is_allowed("bo", state => state.buildings.remove(("ann", "0")))
   expect not is_allowed("bo", state => state.buildings.insert(("bo", "1"), Private("ann", mill)))
+}
+
+test "a company has at most 1,000 crews" {
+  expect is_allowed("ann", state => for i in 1..1_000 { add_crew(edit state, "ann", i) })
+  expect not is_allowed("ann", state => for i in 1..1_001 { add_crew(edit state, "ann", i) })
 }
 
 test "a company has at most 10,000 buildings" {
@@ -32,7 +53,9 @@ test "a company has at most 10,000 buildings" {
 
 test "a closed account's rows are deleted, and nobody else's are" {
   var state = State {}, tx = saved_state.fake_tx("ann", Moment.epoch())
-  for company in ["ann", "bo"] { add_building(edit state, company, 0) }
+  for company in ["ann", "bo"] { set_up(edit state, company) }
   state.remove_company(edit tx, "ann")
+  expect state.settings.all().keys() == ["bo"]
+  expect state.crews.all().keys() == [("bo", "0")]
   expect state.buildings.all().keys() == [("bo", "0")]
 }
