@@ -34,3 +34,9 @@ pub data Shift { from: ClockTime, to: ClockTime }
   where 0 < to.minute - from.minute <= minutes_in_day, "must end after it begins, within 24 hours"
 
 pub Shift is Json
+
+// When a customer lets a job start. Both ends are included, and they may be the same.
+pub data Window { from: ClockTime, to: ClockTime }
+  where from.minute <= to.minute, "can't end before it begins"
+
+pub Window is Json

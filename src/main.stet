@@ -12,20 +12,27 @@ import server/private_rows
 import server/saved_state
 import ./access
 import ./accounts
+import ./bookings
 import ./buildings
 import ./company_settings
 import ./crews
 import ./state { database }
 
-// A company's rows can only be read for that company. This claim lists the ways to get a Reader,
-// and each has a claim about whose rows it reads.
-claim never uses private_rows.read_as except [access.viewer_for, access.writer_for]
+// A company's rows can only be read for that company. This claim lists the ways to get a Reader.
+// Those in access.stet have claims about whose rows they read, and the rules show nothing to
+// anyone.
+claim never uses private_rows.read_as except [
+  access.viewer_for,
+  access.writer_for,
+  state.State.rules,
+]
 
 fn add_routes(edit router: http.Router<Text>) {
   accounts.add_routes(edit router)
   company_settings.add_routes(edit router)
   crews.add_routes(edit router)
   buildings.add_routes(edit router)
+  bookings.add_routes(edit router)
   router.health("/healthz", () => true)
 }
 

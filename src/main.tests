@@ -3,13 +3,16 @@ import server/access_test { Customer }
 import server/request_search
 import server/scenarios { anonymous, day, wait }
 import server/two_worlds
-import ./scenes { add, building, crew, log_in, sign_up, with_server }
+import ./scenes { add, building, crew, job, log_in, sign_up, tomorrow, with_server }
 
 fn set_up_company(name: Str) -> Customer {
   (owner, spare) = (sign_up(name), log_in(name))
   _ = owner.put("/settings", `{"drying_minutes":20,"speed_kmh":25}`)
   _ = add(owner, "/crews", crew("{name} crew"))
-  _ = add(owner, "/buildings", building("{name} tower"))
+  tower = add(owner, "/buildings", building("{name} tower"))
+  _ = add(owner, "/buildings", building("{name} annex", 0.1))
+  _ = add(owner, "/jobs", job(tower, "{name} lobby"))
+  _ = owner.get("/jobs?date={tomorrow}")
   Customer { people: [owner], leavers: [(spare, spare.new_request("POST", "/logout", ""))] }
 }
 

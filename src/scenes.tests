@@ -31,6 +31,28 @@ pub fn crew(name: Str, latitude: F64 = 0.0, from: Str = "08:00", to: Str = "16:0
     .finish()
 }
 
+// Scenes begin on 2027-03-01.
+pub const tomorrow = "2027-03-02"
+
+pub fn job(
+  building_id: Str,
+  label: Str = "",
+  date: Str = tomorrow,
+  floor: Int = 1,
+  from: Str = "08:00",
+  to: Str = "16:00",
+  minutes: Int = 60,
+) -> Text {
+  json.object()
+    .put("label", label)
+    .put("date", date)
+    .put("building", building_id)
+    .put("floor", floor)
+    .object("window", json.object().put("from", from).put("to", to))
+    .put("duration_minutes", minutes)
+    .finish()
+}
+
 // Posts a new row, and returns its id.
 pub fn add(client: TestClient, path: Str, body: Str) -> Text {
   reply = client.post(path, body)

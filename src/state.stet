@@ -1,10 +1,11 @@
 // The stored data, and the rules that it follows.
-import server/private_rows { Private }
+import time { Date }
+import server/private_rows { Private, Reader }
 import server/saved_state { Tx }
 import server/store
-import ./clock { Shift }
+import ./clock { Shift, Window }
 import ./place { Location, Speed }
-import ./route { DryingMinutes }
+import ./route { DryingMinutes, WorkMinutes }
 
 pub type Name = Text where not it.is_blank() and it.size <= 200, "must have 1 to 200 bytes of text"
 
@@ -14,25 +15,53 @@ pub data Crew { name: Name, depot: Location, shift: Shift }
 
 pub data Building { name: Name, location: Location }
 
+pub type Label = Text where it.size <= 200
+pub type Level = Int where -1_000 <= it <= 1_000
+
+// A job as it was booked. Ids rise with time, so a day's jobs are found in the order of booking.
+pub data Booking {
+  label: Label,
+  date: Date,
+  building: Text,
+  floor: Level,
+  window: Window,
+  duration_minutes: WorkMinutes,
+}
+
+pub data JobIndexes { day: store.Index<(Text, Date)>, building: store.Index<(Text, Text)> }
+
+pub JobIndexes is store.Indexes<(Text, Text), Private<Booking>> {
+  fn add_keys(edit self, key: (Text, Text), job: Private<Booking>) {
+    @day.add((key.0, job.read_for_index(@day).date))
+    @building.add((key.0, job.read_for_index(@building).building))
+  }
+}
+
 // Every key begins with the id of a company's account. Code can only look inside a `Private` row
 // through access.stet.
 pub type State {
   pub settings: store.Table<Text, Private<Settings>> = store.Table(),
   pub crews: store.Table<(Text, Text), Private<Crew>> = store.Table(),
   pub buildings: store.Table<(Text, Text), Private<Building>> = store.Table(),
+  pub jobs: store.Table<(Text, Text), Private<Booking>, store.InMemory, JobIndexes> = store.Table(),
 }
 
 pub State is store.Tables
 
 pub const database = saved_state.Database<State>.new()
 
-// Deletes the rows of a company that has closed its account. The library calls it as that company.
-pub fn State.remove_company(edit self, edit tx: Tx, _company: Str) {
+// Deletes some rows of a company that has closed its account, and returns whether there may be
+// more. The library calls it as that company.
+pub fn State.remove_company(edit self, edit tx: Tx, _company: Str) -> Bool {
   // A new table won't compile until it's listed here.
-  State { settings: _, crews: _, buildings: _ } = self
-  @settings.remove(tx.user_id)
-  _ = @crews.remove_range(:under(tx.user_id))
-  _ = @buildings.remove_range(:under(tx.user_id))
+  State { settings: _, crews: _, buildings: _, jobs: _ } = self
+  company = tx.user_id
+  if not @jobs.remove_range(:under(company), limit: 10_000).is_empty() { return true }
+
+  @settings.remove(company)
+  _ = @crews.remove_range(:under(company))
+  _ = @buildings.remove_range(:under(company))
+  false
 }
 
 pub State is saved_state.Stored {
@@ -41,17 +70,20 @@ pub State is saved_state.Stored {
   // This runs after every change. If a rule is broken, nothing is saved.
   fn rules(before: State, after: State, edit tx: Tx) {
     guard_ownership(before, after, edit tx)
-    guard_quotas(after, edit tx)
+    reader = private_rows.read_as(tx.user_id)
+    guard_references(before, after, reader, edit tx)
+    guard_quotas(before, after, reader, edit tx)
   }
 }
 
 fn guard_ownership(before: State, after: State, edit tx: Tx) {
   // A new table won't compile until it's listed here.
-  State { settings, crews, buildings } = after
+  State { settings, crews, buildings, jobs } = after
   me = tx.user_id
   only_own_rows = settings.all_changes(before.settings, (key, _, row) => is_own(me, key, row))
     and crews.all_changes(before.crews, (key, _, row) => is_own(me, key.0, row))
     and buildings.all_changes(before.buildings, (key, _, row) => is_own(me, key.0, row))
+    and jobs.all_changes(before.jobs, (key, _, row) => is_own(me, key.0, row))
   tx.guard_rule("a company changes only its own rows", only_own_rows)
 }
 
@@ -60,7 +92,41 @@ fn is_own<T>(company: Str, filed_under: Str, row: Private<T>?) -> Bool {
   filed_under == company and (row is none or row?.owner == company)
 }
 
-fn guard_quotas(after: State, edit tx: Tx) {
+fn guard_references(before: State, after: State, reader: Reader, edit tx: Tx) {
+  building_exists = after.jobs.all_changes(before.jobs, (key, _, row) => {
+    job = row?.read(reader) else return true
+    after.buildings.has((key.0, job.building))
+  })
+
+  tx.guard_rule("a job is in one of its company's buildings", building_exists)
+
+  no_jobs_left = after.buildings.all_changes(before.buildings, (key, _, row) => {
+    row is not none or after.jobs.count_by(it => it.building, key) == 0
+  })
+
+  tx.guard_rule(
+    "a building that has jobs isn't deleted",
+    no_jobs_left,
+    message: "Jobs are booked in this building. Cancel or move them first.",
+  )
+}
+
+fn guard_quotas(before: State, after: State, reader: Reader, edit tx: Tx) {
+  day_has_room = after.jobs.all_changes(before.jobs, (key, _, row) => {
+    job = row?.read(reader) else return true
+    after.jobs.count_by(it => it.day, (key.0, job.date)) <= 10_000
+  })
+
+  tx.guard_rule(
+    "a day has at most 10,000 jobs",
+    day_has_room,
+    message: "A day can have at most 10,000 jobs.",
+  )
+  tx.guard_rule(
+    "a company has at most 200,000 jobs",
+    after.jobs.count_under(tx.user_id) <= 200_000,
+    message: "A company can have at most 200,000 jobs. Delete some that are past.",
+  )
   tx.guard_rule(
     "a company has at most 1,000 crews",
     after.crews.count_under(tx.user_id) <= 1_000,

@@ -14,11 +14,21 @@ fn add_crew(edit state: State, company: Str, number: Int) {
   state.crews.put((company, "{number}"), Private(company, Crew { name: "Day", depot: here, shift }))
 }
 
+// Scenes begin on the first of this month too.
+fn march(day: time.Day) -> Date { Date { year: 2027, month: 3, day } }
+
+fn add_job(edit state: State, company: Str, number: Int, day: time.Day = 2, building: Str = "0") {
+  window = Window { from: shift.from, to: shift.to }
+  job = Booking { label: "", date: march(day), building, floor: 1, window, duration_minutes: 60 }
+  state.jobs.put((company, "{number}"), Private(company, job))
+}
+
 // Gives the company a row in each table.
 fn set_up(edit state: State, company: Str) {
   state.settings.put(company, Private(company, Settings {}))
   add_crew(edit state, company, 0)
   add_building(edit state, company, 0)
+  add_job(edit state, company, 0)
 }
 
 // Returns whether the rules let `company` make this edit, once Ann is set up.
@@ -37,8 +47,26 @@ test "a company changes only its own rows" {
   expect is_allowed(company, state => state.settings.remove("ann")) == is_ann
   expect is_allowed(company, state => add_crew(edit state, "ann", 1)) == is_ann
   expect is_allowed(company, state => add_building(edit state, "ann", 1)) == is_ann
+  expect is_allowed(company, state => add_job(edit state, "ann", 1)) == is_ann
   expect not is_allowed("bo", state => state.buildings.remove(("ann", "0")))
   expect not is_allowed("bo", state => state.buildings.insert(("bo", "1"), Private("ann", mill)))
+}
+
+test "a job's building exists" {
+  expect not is_allowed("ann", state => add_job(edit state, "ann", 1, building: "1"))
+  expect not is_allowed("ann", state => state.buildings.remove(("ann", "0")))
+}
+
+test "a day has at most 10,000 jobs" {
+  expect is_allowed("ann", state => for i in 1..10_000 { add_job(edit state, "ann", i) })
+  expect not is_allowed("ann", state => for i in 1..10_001 { add_job(edit state, "ann", i) })
+}
+
+test "a company has at most 200,000 jobs" {
+  set_time_limit(120s)
+  count = each(200_000, 200_001)
+  expect is_allowed("ann", state => for i in 1..count { add_job(edit state, "ann", i, 2 + i % 25) })
+    == (count == 200_000)
 }
 
 test "a company has at most 1,000 crews" {
@@ -54,7 +82,8 @@ test "a company has at most 10,000 buildings" {
 test "a closed account's rows are deleted, and nobody else's are" {
   var state = State {}, tx = saved_state.fake_tx("ann", Moment.epoch())
   for company in ["ann", "bo"] { set_up(edit state, company) }
-  state.remove_company(edit tx, "ann")
+  while state.remove_company(edit tx, "ann") {}
+  expect state.jobs.all().keys() == [("bo", "0")]
   expect state.settings.all().keys() == ["bo"]
   expect state.crews.all().keys() == [("bo", "0")]
   expect state.buildings.all().keys() == [("bo", "0")]
