@@ -16,14 +16,15 @@ import ./bookings
 import ./buildings
 import ./company_settings
 import ./crews
+import ./days
 import ./state { database }
 
 // A company's rows can only be read for that company. This claim lists the ways to get a Reader.
-// Those in access.stet have claims about whose rows they read, and the rules show nothing to
-// anyone.
+// Those in access.stet have claims about whose rows they read, and State's show nothing to anyone.
 claim never uses private_rows.read_as except [
   access.viewer_for,
   access.writer_for,
+  state.State.add_to_change,
   state.State.rules,
 ]
 
@@ -33,6 +34,7 @@ fn add_routes(edit router: http.Router<Text>) {
   crews.add_routes(edit router)
   buildings.add_routes(edit router)
   bookings.add_routes(edit router)
+  days.add_routes(edit router)
   router.health("/healthz", () => true)
 }
 

@@ -1,7 +1,7 @@
 // Tests of the whole server. Most of them find each route by themselves.
 import server/access_test { Customer }
 import server/request_search
-import server/scenarios { anonymous, day, wait }
+import server/scenarios { anonymous, becomes_true, day, stored_rows, wait }
 import server/two_worlds
 import ./scenes { add, building, crew, job, log_in, sign_up, tomorrow, with_server }
 
@@ -13,6 +13,7 @@ fn set_up_company(name: Str) -> Customer {
   _ = add(owner, "/buildings", building("{name} annex", 0.1))
   _ = add(owner, "/jobs", job(tower, "{name} lobby"))
   _ = owner.get("/jobs?date={tomorrow}")
+  _ = owner.delete("/days/2027-03-09")
   Customer { people: [owner], leavers: [(spare, spare.new_request("POST", "/logout", ""))] }
 }
 
@@ -45,5 +46,18 @@ test "an old session needs the password to delete the account" with scenarios {
     wait(day)
     expect ann.delete("/me").status() == 403
     expect ann.call("DELETE", "/me", `{"password":"ann password"}`).status() == 204
+  })
+}
+
+test "a closed account's rows are deleted, and nobody else's are" with scenarios {
+  with_server(() => {
+    ann = set_up_company("ann").people[0]
+    _ = add(ann, "/jobs", job(add(ann, "/buildings", building("Mill")), date: "2027-04-01"))
+    bo = set_up_company("bo").people[0]
+    expect ann.delete("/me").status() == 204
+
+    tables = ["settings", "crews", "buildings", "jobs", "days", "revisions"]
+    expect becomes_true(1m, () => tables.map(name => stored_rows(name).size) == [1, 1, 2, 1, 1, 1])
+    expect bo.get("/days").int_at("days.0.jobs") == 1
   })
 }

@@ -3,6 +3,7 @@ import time { Date }
 import server/private_rows { Private, Reader }
 import server/saved_state { Tx }
 import server/store
+import ./changes { Day }
 import ./clock { Shift, Window }
 import ./place { Location, Speed }
 import ./route { DryingMinutes, WorkMinutes }
@@ -44,20 +45,34 @@ pub type State {
   pub crews: store.Table<(Text, Text), Private<Crew>> = store.Table(),
   pub buildings: store.Table<(Text, Text), Private<Building>> = store.Table(),
   pub jobs: store.Table<(Text, Text), Private<Booking>, store.InMemory, JobIndexes> = store.Table(),
+
+  // These hold only counters. A company's revision rises with each change to any of its days.
+  pub days: store.Table<(Text, Date), Day> = store.Table(),
+  pub revisions: store.Table<Text, Int> = store.Table(),
 }
 
 pub State is store.Tables
 
 pub const database = saved_state.Database<State>.new()
 
+pub fn State.remove_jobs_on(edit self, company: Str, date: Date) {
+  for key in @jobs.all_with_key(it => it.day, (company, date)).keys() { @jobs.remove(key) }
+}
+
 // Deletes some rows of a company that has closed its account, and returns whether there may be
 // more. The library calls it as that company.
 pub fn State.remove_company(edit self, edit tx: Tx, _company: Str) -> Bool {
   // A new table won't compile until it's listed here.
-  State { settings: _, crews: _, buildings: _, jobs: _ } = self
+  State { settings: _, crews: _, buildings: _, jobs: _, days: _, revisions: _ } = self
   company = tx.user_id
-  if not @jobs.remove_range(:under(company), limit: 10_000).is_empty() { return true }
 
+  // A day goes with the last of its jobs.
+  if @days.all().under(company).limit(1).keys() is [(_, date)] {
+    @remove_jobs_on(company, date)
+    return true
+  }
+
+  @revisions.remove(company)
   @settings.remove(company)
   _ = @crews.remove_range(:under(company))
   _ = @buildings.remove_range(:under(company))
@@ -66,6 +81,10 @@ pub fn State.remove_company(edit self, edit tx: Tx, _company: Str) -> Bool {
 
 pub State is saved_state.Stored {
   keeps_members = true
+
+  fn add_to_change(before: State, edit after: State, edit tx: Tx) {
+    changes.mark_days(before, edit after, private_rows.read_as(tx.user_id), edit tx)
+  }
 
   // This runs after every change. If a rule is broken, nothing is saved.
   fn rules(before: State, after: State, edit tx: Tx) {
@@ -78,12 +97,14 @@ pub State is saved_state.Stored {
 
 fn guard_ownership(before: State, after: State, edit tx: Tx) {
   // A new table won't compile until it's listed here.
-  State { settings, crews, buildings, jobs } = after
+  State { settings, crews, buildings, jobs, days, revisions } = after
   me = tx.user_id
   only_own_rows = settings.all_changes(before.settings, (key, _, row) => is_own(me, key, row))
     and crews.all_changes(before.crews, (key, _, row) => is_own(me, key.0, row))
     and buildings.all_changes(before.buildings, (key, _, row) => is_own(me, key.0, row))
     and jobs.all_changes(before.jobs, (key, _, row) => is_own(me, key.0, row))
+    and days.all_changes(before.days, (key, _, _) => key.0 == me)
+    and revisions.all_changes(before.revisions, (key, _, _) => key == me)
   tx.guard_rule("a company changes only its own rows", only_own_rows)
 }
 
@@ -126,6 +147,11 @@ fn guard_quotas(before: State, after: State, reader: Reader, edit tx: Tx) {
     "a company has at most 200,000 jobs",
     after.jobs.count_under(tx.user_id) <= 200_000,
     message: "A company can have at most 200,000 jobs. Delete some that are past.",
+  )
+  tx.guard_rule(
+    "a company has jobs on at most 2,000 days",
+    after.days.count_under(tx.user_id) <= 2_000,
+    message: "A company can have jobs on at most 2,000 days. Delete some that are past.",
   )
   tx.guard_rule(
     "a company has at most 1,000 crews",

@@ -23,7 +23,12 @@ fn add_job(edit state: State, company: Str, number: Int, day: time.Day = 2, buil
   state.jobs.put((company, "{number}"), Private(company, job))
 }
 
-// Gives the company a row in each table.
+// Gives Ann a day that's waiting for its first plan.
+fn add_day(edit state: State, number: Int) {
+  date = march(2).plus_days(number) else panic("that's a date")
+  state.days.put(("ann", date), Day { revision: 1, planned: 0 })
+}
+
 fn set_up(edit state: State, company: Str) {
   state.settings.put(company, Private(company, Settings {}))
   add_crew(edit state, company, 0)
@@ -48,6 +53,8 @@ test "a company changes only its own rows" {
   expect is_allowed(company, state => add_crew(edit state, "ann", 1)) == is_ann
   expect is_allowed(company, state => add_building(edit state, "ann", 1)) == is_ann
   expect is_allowed(company, state => add_job(edit state, "ann", 1)) == is_ann
+  expect is_allowed(company, state => state.revisions.put("ann", 9)) == is_ann
+  expect is_allowed(company, state => add_day(edit state, 0)) == is_ann
   expect not is_allowed("bo", state => state.buildings.remove(("ann", "0")))
   expect not is_allowed("bo", state => state.buildings.insert(("bo", "1"), Private("ann", mill)))
 }
@@ -69,6 +76,11 @@ test "a company has at most 200,000 jobs" {
     == (count == 200_000)
 }
 
+test "a company has jobs on at most 2,000 days" {
+  expect is_allowed("ann", state => for i in 0..2_000 { add_day(edit state, i) })
+  expect not is_allowed("ann", state => for i in 0..2_001 { add_day(edit state, i) })
+}
+
 test "a company has at most 1,000 crews" {
   expect is_allowed("ann", state => for i in 1..1_000 { add_crew(edit state, "ann", i) })
   expect not is_allowed("ann", state => for i in 1..1_001 { add_crew(edit state, "ann", i) })
@@ -77,14 +89,4 @@ test "a company has at most 1,000 crews" {
 test "a company has at most 10,000 buildings" {
   expect is_allowed("ann", state => for i in 1..10_000 { add_building(edit state, "ann", i) })
   expect not is_allowed("ann", state => for i in 1..10_001 { add_building(edit state, "ann", i) })
-}
-
-test "a closed account's rows are deleted, and nobody else's are" {
-  var state = State {}, tx = saved_state.fake_tx("ann", Moment.epoch())
-  for company in ["ann", "bo"] { set_up(edit state, company) }
-  while state.remove_company(edit tx, "ann") {}
-  expect state.jobs.all().keys() == [("bo", "0")]
-  expect state.settings.all().keys() == ["bo"]
-  expect state.crews.all().keys() == [("bo", "0")]
-  expect state.buildings.all().keys() == [("bo", "0")]
 }

@@ -1,0 +1,63 @@
+// Works out which days' plans a change has put out of date. This runs at the end of every change,
+// so no route has to remember it.
+import time { Date }
+import server/private_rows { Reader }
+import server/saved_state { Tx }
+import ./state { State }
+
+// A day that has jobs. `revision` is the company's when the day last changed, and `planned` is the
+// one that its plan was built from.
+pub data Day { revision: Int, planned: Int }
+
+pub fn Day.is_ready(self) -> Bool { @planned == @revision }
+
+pub fn mark_days(before: State, edit after: State, reader: Reader, edit tx: Tx) {
+  company = reader.owner
+  var dates = dates_of_changed_jobs(before, after, reader)
+  if changes_every_day(before, after) {
+    // Older plans stay as a record. Yesterday in UTC is still being worked in some places.
+    yesterday = time.date(tx.now - 24h)
+    for (_, date) in after.days.all().under(company).from((company, yesterday)).keys() {
+      dates.add(date)
+    }
+  }
+
+  if dates.is_empty() { return }
+
+  revision = (after.revisions.get(company) else 0) + 1
+  after.revisions.put(company, revision)
+  for date in dates { mark_day(edit after, company, date, revision) }
+}
+
+fn mark_day(edit state: State, company: Str, date: Date, revision: Int) {
+  key = (Text(company), date)
+  if state.jobs.count_by(it => it.day, key) == 0 { return state.days.remove(key) }
+
+  // A new day counts as planned up to now, while it was empty.
+  planned = state.days.get(key)?.planned else (revision - 1)
+  state.days.put(key, Day { revision, planned })
+}
+
+// A job that was moved has changed two days.
+fn dates_of_changed_jobs(before: State, after: State, reader: Reader) -> Set<Date> {
+  var dates = Set<Date>()
+  _ = after.jobs.all_changes(before.jobs, (_, old_row, new_row) => {
+    if old_row?.read(reader) is some(job) { dates.add(job.date) }
+    if new_row?.read(reader) is some(job) { dates.add(job.date) }
+    true
+  })
+
+  dates
+}
+
+fn changes_every_day(before: State, after: State) -> Bool {
+  same_settings = after.settings.all_changes(before.settings, (_, _, _) => false)
+  same_crews = after.crews.all_changes(before.crews, (_, _, _) => false)
+
+  // A building that's new or deleted has no jobs.
+  same_buildings = after.buildings.all_changes(before.buildings, (_, old_row, new_row) => {
+    old_row is none or new_row is none
+  })
+
+  not (same_settings and same_crews and same_buildings)
+}

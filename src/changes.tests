@@ -1,0 +1,70 @@
+import server/private_rows { Private }
+import ./clock { ClockTime, Shift, Window }
+import ./place { Location }
+import ./state { Booking, Building, Crew, Settings }
+
+const here = Location { latitude: 0.0, longitude: 0.0 }
+const noon = ClockTime { minute: 720 }
+
+fn march(day: time.Day) -> Date { Date { year: 2027, month: 3, day } }
+
+fn put_job(edit state: State, id: Str, day: time.Day) {
+  window = Window { from: noon, to: noon }
+  job = Booking {
+    label: "",
+    date: march(day),
+    building: "a",
+    floor: 1,
+    window,
+    duration_minutes: 5,
+  }
+
+  state.jobs.put(("ann", id), Private("ann", job))
+}
+
+fn put_building(edit state: State, id: Str, name: Str) {
+  state.buildings.put(("ann", id), Private("ann", Building { name, location: here }))
+}
+
+// Ann has plans for the 8th to the 11th, and makes an edit on the 10th. Returns the days of the
+// month that are then out of date.
+fn stale_after(make_edit: fn(edit State)) -> List<Int> {
+  var before = State {}
+  put_building(edit before, "a", "Mill")
+  put_job(edit before, "second", 10)
+  before.revisions.put("ann", 1)
+  for day in 8..=11 {
+    put_job(edit before, "{day}", day)
+    before.days.put(("ann", march(day)), Day { revision: 1, planned: 1 })
+  }
+
+  var after = copy before, tx = saved_state.fake_tx("ann", march(10).start_of_day())
+  make_edit(edit after)
+  mark_days(before, edit after, private_rows.read_as("ann"), edit tx)
+  after.days.all()
+    .to_list()
+    .filter(((_, day)) => not day.is_ready())
+    .map(((key, _)) => Int(key.1.day))
+}
+
+test "a job puts its own day out of date, even if that's past" {
+  expect stale_after(state => put_job(edit state, "new", 8)) == [8]
+  expect stale_after(state => put_job(edit state, "new", 20)) == [20]
+}
+
+test "a job that leaves a day puts it out of date" {
+  expect stale_after(state => put_job(edit state, "second", 11)) == [10, 11]
+  expect stale_after(state => state.jobs.remove(("ann", "second"))) == [10]
+}
+
+test "a crew, a building or the settings put every day from yesterday out of date" {
+  crew = Crew { name: "Day", depot: here, shift: Shift { from: ClockTime { minute: 0 }, to: noon } }
+  expect stale_after(state => state.crews.put(("ann", "a"), Private("ann", crew))) == [9, 10, 11]
+  expect stale_after(state => put_building(edit state, "a", "Old Mill")) == [9, 10, 11]
+  expect stale_after(state => state.settings.put("ann", Private("ann", Settings {}))) == [9, 10, 11]
+}
+
+test "a new building, or a job that's saved as it was, changes no plan" {
+  expect stale_after(state => put_building(edit state, "b", "Barn")) == []
+  expect stale_after(state => put_job(edit state, "10", 10)) == []
+}
