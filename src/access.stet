@@ -2,7 +2,7 @@
 import error
 import server/http
 import server/private_rows { Private, Reader }
-import server/saved_state { Tx }
+import server/saved_state { Operator, Tx }
 import server/store
 import ./state { Settings, State }
 
@@ -20,6 +20,13 @@ pub fn writer_for(tx: Tx) -> Viewer {
   claim result.reader.owner == tx.user_id
 
   Viewer { reader: private_rows.read_as(tx.user_id) }
+}
+
+// For a rebuild, which has no caller. Only background work has an Operator.
+pub fn rebuilder_for(_operator: Operator, company: Str) -> Viewer {
+  claim result.reader.owner == company
+
+  Viewer { reader: private_rows.read_as(company) }
 }
 
 pub fn Viewer.company(self) -> Str { @reader.owner }

@@ -1,8 +1,9 @@
-// Works out which days' plans a change has put out of date. This runs at the end of every change,
-// so no route has to remember it.
+// Works out which days' plans a change has put out of date, and requests their rebuilds. This runs
+// at the end of every change, so no route has to remember it.
 import time { Date }
 import server/private_rows { Reader }
 import server/saved_state { Tx }
+import ./rebuild
 import ./state { State }
 
 // A day that has jobs. `revision` is the company's when the day last changed, and `planned` is the
@@ -26,16 +27,23 @@ pub fn mark_days(before: State, edit after: State, reader: Reader, edit tx: Tx) 
 
   revision = (after.revisions.get(company) else 0) + 1
   after.revisions.put(company, revision)
-  for date in dates { mark_day(edit after, company, date, revision) }
+  for date in dates.keys().sorted() { mark_day(edit after, edit tx, company, date, revision) }
 }
 
-fn mark_day(edit state: State, company: Str, date: Date, revision: Int) {
+fn mark_day(edit state: State, edit tx: Tx, company: Str, date: Date, revision: Int) {
   key = (Text(company), date)
-  if state.jobs.count_by(it => it.day, key) == 0 { return state.days.remove(key) }
+  if state.jobs.count_by(it => it.day, key) == 0 {
+    state.days.remove(key)
+    state.plans.remove(key)
+    return
+  }
 
   // A new day counts as planned up to now, while it was empty.
-  planned = state.days.get(key)?.planned else (revision - 1)
-  state.days.put(key, Day { revision, planned })
+  day = state.days.get(key) else Day { revision: revision - 1, planned: revision - 1 }
+  state.days.put(key, Day { ..day, revision })
+
+  // If it was already out of date, a rebuild is on its way, and will see that another is needed.
+  if day.is_ready() { rebuild.request(edit tx, company, date) }
 }
 
 // A job that was moved has changed two days.

@@ -5,10 +5,12 @@ import server/http { Request, Response, SignedIn }
 import server/verbs { Verbs }
 import ./access { Viewer }
 import ./changes { Day }
+import ./plan { CrewDay, Plan, UnplacedJob }
 import ./state { State, database }
 
 pub fn add_routes(edit router: http.Router<Text>) {
   router.read("GET /days", list)
+  router.read("GET /days/:date/plan", show_plan)
   router.write("DELETE /days/:date", clear)
 }
 
@@ -32,6 +34,24 @@ pub fn summaries(state: State, viewer: Viewer) -> List<DaySummary> {
 
 fn list(caller: SignedIn<Text>, request: Request) -> DayList {
   database.read(request, state => DayList { days: summaries(state, access.viewer_for(caller)) })
+}
+
+pub data PlanView { date: Date, status: Status, crews: List<CrewDay>, unplaced: List<UnplacedJob> }
+PlanView is Json
+
+// While a day is being rebuilt, this is its last plan. A day with no jobs has an empty one.
+pub fn plan_view(state: State, viewer: Viewer, date: Date) -> PlanView {
+  key = (Text(viewer.company()), date)
+  status: Status = if state.days.get(key) is some(day) { status_of(day) } else { :ready }
+  stored = state.plans.get(key) else return PlanView { date, status, crews: [], unplaced: [] }
+  Plan { crews, unplaced } = viewer.open(stored)
+  PlanView { date, status, crews, unplaced }
+}
+
+fn show_plan(caller: SignedIn<Text>, request: Request, date: Date) -> Response {
+  database.read(request, state => {
+    http.json_of(200, plan_view(state, access.viewer_for(caller), date))
+  })
 }
 
 // Cancels all of a day's jobs.

@@ -17,6 +17,7 @@ import ./buildings
 import ./company_settings
 import ./crews
 import ./days
+import ./rebuild
 import ./state { database }
 
 // A company's rows can only be read for that company. This claim lists the ways to get a Reader.
@@ -24,6 +25,7 @@ import ./state { database }
 claim never uses private_rows.read_as except [
   access.viewer_for,
   access.writer_for,
+  access.rebuilder_for,
   state.State.add_to_change,
   state.State.rules,
 ]
@@ -35,6 +37,7 @@ fn add_routes(edit router: http.Router<Text>) {
   buildings.add_routes(edit router)
   bookings.add_routes(edit router)
   days.add_routes(edit router)
+  rebuild.add_tasks(edit router)
   router.health("/healthz", () => true)
 }
 

@@ -3,7 +3,7 @@ import server/access_test { Customer }
 import server/request_search
 import server/scenarios { anonymous, becomes_true, day, stored_rows, wait }
 import server/two_worlds
-import ./scenes { add, building, crew, job, log_in, sign_up, tomorrow, with_server }
+import ./scenes { add, building, crew, job, log_in, ready_plan, sign_up, tomorrow, with_server }
 
 fn set_up_company(name: Str) -> Customer {
   (owner, spare) = (sign_up(name), log_in(name))
@@ -13,6 +13,7 @@ fn set_up_company(name: Str) -> Customer {
   _ = add(owner, "/buildings", building("{name} annex", 0.1))
   _ = add(owner, "/jobs", job(tower, "{name} lobby"))
   _ = owner.get("/jobs?date={tomorrow}")
+  _ = ready_plan(owner)
   _ = owner.delete("/days/2027-03-09")
   Customer { people: [owner], leavers: [(spare, spare.new_request("POST", "/logout", ""))] }
 }
@@ -56,8 +57,10 @@ test "a closed account's rows are deleted, and nobody else's are" with scenarios
     bo = set_up_company("bo").people[0]
     expect ann.delete("/me").status() == 204
 
-    tables = ["settings", "crews", "buildings", "jobs", "days", "revisions"]
-    expect becomes_true(1m, () => tables.map(name => stored_rows(name).size) == [1, 1, 2, 1, 1, 1])
+    // Bo has two buildings, and one row in each other table.
+    tables = ["settings", "crews", "jobs", "plans", "days", "revisions"]
+    expect becomes_true(1m, () => tables.all(name => stored_rows(name).size == 1))
+    expect stored_rows("buildings").size == 2
     expect bo.get("/days").int_at("days.0.jobs") == 1
   })
 }

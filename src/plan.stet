@@ -41,6 +41,10 @@ pub data UnplacedJob { job: PlanJob, reason: Reason }
 pub data Plan { crews: List<CrewDay> = [], unplaced: List<UnplacedJob> = [] }
 pub Plan is Json
 
+pub fn Plan.job_ids(self) -> List<Text> {
+  @crews.flat_map(crew => crew.stops.map(stop => stop.job.id)) + @unplaced.map(it => it.job.id)
+}
+
 // What the planner's numbers stand for. These lists are in the order of its routes and its jobs.
 pub type Legend { crews: List<(Text, Crew)>, jobs: List<PlanJob> }
 

@@ -1,6 +1,6 @@
 // What the scenes share. A scene runs the real server on a simulated network, disk and clock.
 import json
-import server/scenarios { TestClient, anonymous, as_user }
+import server/scenarios { Reply, TestClient, anonymous, as_user, becomes_true }
 import ./main
 
 pub fn with_server(scene: fn()) { scenarios.run(main.main, scene) }
@@ -58,4 +58,11 @@ pub fn add(client: TestClient, path: Str, body: Str) -> Text {
   reply = client.post(path, body)
   expect reply.status() == 201
   reply.text_at("id")
+}
+
+// Waits until a day has been rebuilt, and returns its plan.
+pub fn ready_plan(client: TestClient, date: Str = tomorrow) -> Reply {
+  path = "/days/{date}/plan"
+  expect becomes_true(5m, () => client.get(path).text_at("status") == "ready")
+  client.get(path)
 }

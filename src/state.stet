@@ -6,6 +6,7 @@ import server/store
 import ./changes { Day }
 import ./clock { Shift, Window }
 import ./place { Location, Speed }
+import ./plan { Plan }
 import ./route { DryingMinutes, WorkMinutes }
 
 pub type Name = Text where not it.is_blank() and it.size <= 200, "must have 1 to 200 bytes of text"
@@ -45,6 +46,7 @@ pub type State {
   pub crews: store.Table<(Text, Text), Private<Crew>> = store.Table(),
   pub buildings: store.Table<(Text, Text), Private<Building>> = store.Table(),
   pub jobs: store.Table<(Text, Text), Private<Booking>, store.InMemory, JobIndexes> = store.Table(),
+  pub plans: store.Table<(Text, Date), Private<Plan>> = store.Table(),
 
   // These hold only counters. A company's revision rises with each change to any of its days.
   pub days: store.Table<(Text, Date), Day> = store.Table(),
@@ -63,10 +65,10 @@ pub fn State.remove_jobs_on(edit self, company: Str, date: Date) {
 // more. The library calls it as that company.
 pub fn State.remove_company(edit self, edit tx: Tx, _company: Str) -> Bool {
   // A new table won't compile until it's listed here.
-  State { settings: _, crews: _, buildings: _, jobs: _, days: _, revisions: _ } = self
+  State { settings: _, crews: _, buildings: _, jobs: _, plans: _, days: _, revisions: _ } = self
   company = tx.user_id
 
-  // A day goes with the last of its jobs.
+  // A day and its plan go with the last of its jobs.
   if @days.all().under(company).limit(1).keys() is [(_, date)] {
     @remove_jobs_on(company, date)
     return true
@@ -81,6 +83,7 @@ pub fn State.remove_company(edit self, edit tx: Tx, _company: Str) -> Bool {
 
 pub State is saved_state.Stored {
   keeps_members = true
+  keeps_jobs = true
 
   fn add_to_change(before: State, edit after: State, edit tx: Tx) {
     changes.mark_days(before, edit after, private_rows.read_as(tx.user_id), edit tx)
@@ -91,18 +94,20 @@ pub State is saved_state.Stored {
     guard_ownership(before, after, edit tx)
     reader = private_rows.read_as(tx.user_id)
     guard_references(before, after, reader, edit tx)
+    guard_plans(before, after, reader, edit tx)
     guard_quotas(before, after, reader, edit tx)
   }
 }
 
 fn guard_ownership(before: State, after: State, edit tx: Tx) {
   // A new table won't compile until it's listed here.
-  State { settings, crews, buildings, jobs, days, revisions } = after
+  State { settings, crews, buildings, jobs, plans, days, revisions } = after
   me = tx.user_id
   only_own_rows = settings.all_changes(before.settings, (key, _, row) => is_own(me, key, row))
     and crews.all_changes(before.crews, (key, _, row) => is_own(me, key.0, row))
     and buildings.all_changes(before.buildings, (key, _, row) => is_own(me, key.0, row))
     and jobs.all_changes(before.jobs, (key, _, row) => is_own(me, key.0, row))
+    and plans.all_changes(before.plans, (key, _, row) => is_own(me, key.0, row))
     and days.all_changes(before.days, (key, _, _) => key.0 == me)
     and revisions.all_changes(before.revisions, (key, _, _) => key == me)
   tx.guard_rule("a company changes only its own rows", only_own_rows)
@@ -130,6 +135,21 @@ fn guard_references(before: State, after: State, reader: Reader, edit tx: Tx) {
     no_jobs_left,
     message: "Jobs are booked in this building. Cancel or move them first.",
   )
+}
+
+fn guard_plans(before: State, after: State, reader: Reader, edit tx: Tx) {
+  is_complete = after.days.all_changes(before.days, (key, _, _) => is_honest(after, reader, key))
+    and after.plans.all_changes(before.plans, (key, _, _) => is_honest(after, reader, key))
+  tx.guard_rule("a plan that's ready has each of its day's jobs once", is_complete)
+}
+
+// Whether the day is out of date, or else its plan has exactly the jobs that are booked.
+fn is_honest(state: State, reader: Reader, key: (Text, Date)) -> Bool {
+  if state.days.get(key) is some(day) and not day.is_ready() { return true }
+
+  booked = state.jobs.all_with_key(it => it.day, key).map(row => row.key().1)
+  stored = state.plans.get(key) else return booked.is_empty()
+  stored.read(reader)?.job_ids().sorted() == booked
 }
 
 fn guard_quotas(before: State, after: State, reader: Reader, edit tx: Tx) {

@@ -1,6 +1,7 @@
 // These tests break each rule in `State.rules` on purpose. The routes never do, so nothing else
 // would notice if a rule were weakened or removed.
 import ./clock { ClockTime }
+import ./plan { PlanJob, UnplacedJob }
 
 const here = Location { latitude: 0.0, longitude: 0.0 }
 const mill = Building { name: "Mill", location: here }
@@ -62,6 +63,37 @@ test "a company changes only its own rows" {
 test "a job's building exists" {
   expect not is_allowed("ann", state => add_job(edit state, "ann", 1, building: "1"))
   expect not is_allowed("ann", state => state.buildings.remove(("ann", "0")))
+}
+
+// Saves a plan for Ann's day, which is then ready.
+fn add_plan(edit state: State, ids: [Str], owner: Str = "ann") {
+  window = Window { from: shift.from, to: shift.to }
+  unplaced = ids.map(id => UnplacedJob {
+    job: PlanJob {
+      id,
+      label: "",
+      building: "0",
+      building_name: "Mill",
+      floor: 1,
+      window,
+      duration_minutes: 60,
+    },
+    reason: :crews_busy,
+  })
+
+  state.plans.put(("ann", march(2)), Private(owner, Plan { unplaced }))
+  state.days.put(("ann", march(2)), Day { revision: 1, planned: 1 })
+}
+
+test "a plan that's ready has each of its day's jobs once" {
+  expect is_allowed("ann", state => add_plan(edit state, ["0"]))
+  expect not is_allowed("ann", state => add_plan(edit state, []))
+  expect not is_allowed("ann", state => add_plan(edit state, ["0", "0"]))
+  expect not is_allowed("ann", state => add_plan(edit state, ["1"]))
+  expect not is_allowed("ann", state => add_plan(edit state, ["0"], owner: "bo"))
+  expect not is_allowed("ann", state => {
+    state.days.put(("ann", march(2)), Day { revision: 1, planned: 1 })
+  })
 }
 
 test "a day has at most 10,000 jobs" {

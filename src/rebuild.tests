@@ -1,0 +1,100 @@
+import tasks
+import server/scenarios { Reply, TestClient }
+import ./scenes { add, building, crew, job, ready_plan, sign_up, tomorrow, with_server }
+
+// Lists the first crew's stops, and then the unplaced jobs.
+fn outline(reply: Reply) -> List<Text> {
+  Plan { crews, unplaced } = json.decode<Plan>(reply.body)
+  stops = crews.first_items(1).flat_map(day => day.stops.map(it => "{it.job.label} {it.start}"))
+  stops + unplaced.map(it => "{it.job.label} {it.reason.name}")
+}
+
+test "a plan follows each change to the bookings, crews, buildings and settings" with scenarios {
+  with_server(() => {
+    ann = sign_up("ann")
+    mill = add(ann, "/buildings", building("Mill", 0.1))
+    hall = add(ann, "/jobs", job(mill, "Hall"))
+    expect outline(ready_plan(ann)) == ["Hall no_crews"]
+
+    day_crew = add(ann, "/crews", crew("Day"))
+    expect outline(ready_plan(ann)) == ["Hall 08:23"]
+
+    office = add(ann, "/jobs", job(mill, "Office"))
+    expect outline(ready_plan(ann)) == ["Hall 08:23", "Office 09:53"]
+
+    _ = ann.put("/settings", `{"drying_minutes":10,"speed_kmh":60}`)
+    expect outline(ready_plan(ann)) == ["Hall 08:12", "Office 09:22"]
+
+    _ = ann.put("/buildings/{mill}", building("Mill"))
+    expect outline(ready_plan(ann)) == ["Hall 08:00", "Office 09:10"]
+
+    _ = ann.put("/crews/{day_crew}", crew("Day", to: "10:00"))
+    expect outline(ready_plan(ann)) == ["Hall 08:00", "Office floor_wet"]
+
+    _ = ann.put("/jobs/{hall}", job(mill, "Hall", date: "2027-03-03"))
+    expect outline(ready_plan(ann)) == ["Office 08:00"]
+    expect outline(ready_plan(ann, "2027-03-03")) == ["Hall 08:00"]
+
+    _ = ann.delete("/jobs/{office}")
+    expect ready_plan(ann).body == `{"date":"2027-03-02","status":"ready","crews":[],"unplaced":[]}`
+  })
+}
+
+test "a night shift works on past midnight" with scenarios {
+  with_server(() => {
+    ann = sign_up("ann")
+    _ = add(ann, "/crews", crew("Night", from: "22:00", to: "30:00"))
+    _ = add(
+      ann,
+      "/jobs",
+      job(add(ann, "/buildings", building("Mill")), "Hall", from: "25:30", to: "26:00"),
+    )
+    expect outline(ready_plan(ann)) == ["Hall 25:30"]
+  })
+}
+
+fn expect_every_booking_in_plan(client: TestClient) {
+  booked = json.parse(client.get("/jobs?date={tomorrow}").body)
+  var ids = List<Text>()
+  for item in booked.at("jobs").items() { ids.push(item.at("id").text()) }
+  expect json.decode<Plan>(ready_plan(client).body).job_ids().sorted() == ids
+}
+
+test "edits that race with a rebuild all reach the plan" with scenarios {
+  with_server(() => {
+    ann = sign_up("ann")
+    mill = add(ann, "/buildings", building("Mill"))
+    clears_day = each(false, true)
+    simulate(only: [], () => tasks.each_index(3, i => {
+      _ = add(ann, "/jobs", job(mill))
+      if i == 0 and clears_day { expect ann.delete("/days/{tomorrow}").status() == 204 }
+      _ = add(ann, "/jobs", job(mill))
+    }))
+
+    expect_every_booking_in_plan(ann)
+  })
+}
+
+// Each run has a different fault: a crash, a power loss, a full disk or a failed sync.
+test "whatever fails, a saved booking reaches the plan, and a retry doesn't book it twice"
+    with scenarios {
+  with_server(() => {
+    ann = sign_up("ann")
+    _ = add(ann, "/crews", crew("Day"))
+    mill = add(ann, "/buildings", building("Mill"))
+    clients = ["a", "b"].map(key => ann.with_header("idempotency-key", key))
+    replies = simulate(() => {
+      sent = tasks.map(clients, client => client.post("/jobs", job(mill)))
+      scenarios.wait(1s)  // so that faults strike the rebuild too
+      sent
+    })
+
+    expect_every_booking_in_plan(ann)
+    for reply in replies {
+      if reply.end is :status(201) { expect ready_plan(ann).contains(reply.text_at("id")) }
+    }
+
+    for client in clients { _ = add(client, "/jobs", job(mill)) }
+    expect ready_plan(ann).int_at("crews.0.stops.size") == 2
+  })
+}
