@@ -19,6 +19,7 @@ import ./crews
 import ./days
 import ./rebuild
 import ./state { database }
+import ./turns { Turns }
 
 // A company's rows can only be read for that company. This claim lists the ways to get a Reader.
 // Those in access.stet have claims about whose rows they read, and State's show nothing to anyone.
@@ -63,7 +64,8 @@ fn main() {
 
   // Check the settings first, since opening the data may upgrade it, and that can't be undone.
   http_config.validate(host)
-  with saved_state.Store = database.open(saved_state.Options { members: sessions }) {
+  with saved_state.Store = database.open(saved_state.Options { members: sessions }),
+      Turns = turns.new_queue() {
     // Up to four cores serve requests. They share what's provided above, and each has its own
     // copy of anything that's created inside this call.
     cores.each(config.core_count(port), _ => {

@@ -1,15 +1,15 @@
 // Rebuilds plans in the background. A day that's out of date has a saved job, which was added by
 // the change that made it so, and so a crash can't leave it that way.
-import cores
-import error
 import json { Json }
 import time { Date }
 import server/http
 import server/jobs
 import server/saved_state { Operator, Tx }
 import ./access
-import ./plan { Plan }
+import ./plan { Legend, Plan }
+import ./planner { Planner }
 import ./state { State, database }
+import ./turns
 
 data Rebuild { company: Text, date: Date }
 Rebuild is Json { is_saved = true }
@@ -26,8 +26,10 @@ pub fn request(edit tx: Tx, company: Str, date: Date) {
 }
 
 pub fn add_tasks(edit router: http.Router<Text>) {
+  router.background(() => turns.run_workers())
+
   options = jobs.Options {
-    max_concurrent_per_owner: 1,
+    max_concurrent_per_owner: 1,  // so that a company with many days gets no more turns
     waits: jobs.doubling(1s, 1m),
     give_up: :not_ever,
     try_timeout: 1h,
@@ -52,18 +54,20 @@ data Built { revision: Int, plan: Plan }
 
 // Returns none if the day needs no plan any more.
 fn build(operator: Operator, wanted: Rebuild) -> Built? {
+  (revision, planner, legend) = try prepare(operator, wanted)
+  finished = turns.finish(planner)
+  Built { revision, plan: turns.on_helper_thread(() => legend.describe(finished)) }
+}
+
+// Reads a day's revision and its rows as they were at one moment.
+fn prepare(operator: Operator, wanted: Rebuild) -> (Int, Planner, Legend)? {
   state = database.state()
   day = try state.days.get((wanted.company, wanted.date))
   if day.is_ready() { return none }
 
   viewer = access.rebuilder_for(operator, wanted.company)
-  built_plan = cores.compute(() => {
-    var (planner, legend) = plan.prepare(state, viewer, wanted.date)
-    planner.advance(planner.jobs.size)
-    legend.describe(planner)
-  }) else fail error.unavailable("the rebuild was canceled")
-
-  Built { revision: day.revision, plan: built_plan }
+  (planner, legend) = turns.on_helper_thread(() => plan.prepare(state, viewer, wanted.date))
+  (day.revision, planner, legend)
 }
 
 // If the day has changed meanwhile, the plan is still saved, and another rebuild follows. Dropping
