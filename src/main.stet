@@ -18,6 +18,7 @@ import ./company_settings
 import ./crews
 import ./days
 import ./rebuild
+import ./sheet
 import ./state { database }
 import ./turns { Turns }
 
@@ -38,6 +39,7 @@ fn add_routes(edit router: http.Router<Text>) {
   buildings.add_routes(edit router)
   bookings.add_routes(edit router)
   days.add_routes(edit router)
+  sheet.add_routes(edit router)
   rebuild.add_tasks(edit router)
   router.health("/healthz", () => true)
 }

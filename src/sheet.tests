@@ -1,0 +1,33 @@
+import server/scenarios
+import ./planner { Reason }
+import ./scenes { add, building, crew, job, ready_plan, sign_up, tomorrow, with_server }
+
+test "the sheet has a row for each placed job, and then each unplaced one" with scenarios {
+  with_server(() => {
+    ann = sign_up("ann")
+    _ = add(ann, "/crews", crew("Day"))
+    mill = add(ann, "/buildings", building("Mill, \"old\"", 0.1))
+    late = add(ann, "/jobs", job(mill, "=1+1", from: "18:00", to: "19:00"))
+    hall = add(ann, "/jobs", job(mill, "Hall", floor: -1, from: "09:00"))
+    _ = ready_plan(ann)
+
+    reply = ann.get("/days/{tomorrow}/plan.csv")
+    expect reply.header("content-disposition").contains("plan-2027-03-02.csv")
+    expect csv.rows(reply.body, ',').map(row => row.join("|")) == [
+      "date|crew|stop|start|end|building|floor|label|window_from|window_to|duration_minutes"
+        + "|travel_minutes|wait_minutes|unplaced_reason|job_id",
+      "2027-03-02|Day|1|09:00|10:00|Mill, \"old\"|-1|Hall|09:00|16:00|60|23|37||{hall}",
+      "2027-03-02|||||Mill, \"old\"|1|'=1+1|18:00|19:00|60|||{Reason.outside_shifts.words}|{late}",
+    ]
+  })
+}
+
+test "a plan that's out of date isn't exported" {
+  date = Date { year: 2027, month: 3, day: 2 }
+  expect sheet_of(PlanView {
+    date,
+    status: :rebuilding,
+    crews: [],
+    unplaced: [],
+  }) fails error.Error { status: 409, .. }
+}
