@@ -2,6 +2,7 @@
 import json { Json }
 import time { Date }
 import server/http { Request, Response, SignedIn }
+import server/updates
 import server/verbs { Verbs }
 import ./access { Viewer }
 import ./changes { Day }
@@ -11,6 +12,7 @@ import ./state { State, database }
 pub fn add_routes(edit router: http.Router<Text>) {
   router.read("GET /days", list)
   router.read("GET /days/:date/plan", show_plan)
+  router.stream("GET /days/:date/events", watch)
   router.write("DELETE /days/:date", clear)
 }
 
@@ -52,6 +54,20 @@ fn show_plan(caller: SignedIn<Text>, request: Request, date: Date) -> Response {
   database.read(request, state => {
     http.json_of(200, plan_view(state, access.viewer_for(caller), date))
   })
+}
+
+// Sends `changed` at once, when the plan goes out of date, and when a rebuild finishes.
+fn watch(caller: SignedIn<Text>, edit out: http.Stream, date: Date, request: Request) {
+  updates.notify_on_change(request, caller.id, edit out, () => {
+    some(progress(database.state(), access.viewer_for(caller), date))
+  })
+}
+
+// This never goes back to an earlier value, so a change that's soon undone still sends an event.
+// That's why a day with no jobs goes by its company's revision.
+fn progress(state: State, viewer: Viewer, date: Date) -> (Int, Status) {
+  if state.days.get((viewer.company(), date)) is some(day) { return (day.planned, status_of(day)) }
+  (state.revisions.get(viewer.company()) else 0, :ready)
 }
 
 // Cancels all of a day's jobs.

@@ -1,5 +1,5 @@
-import server/scenarios
-import ./scenes { add, building, job, sign_up, tomorrow, with_server }
+import server/scenarios { set_disk_fault }
+import ./scenes { add, building, job, ready_plan, sign_up, tomorrow, with_server }
 
 test "a day is listed while it has jobs, and can be cleared at once" with scenarios {
   with_server(() => {
@@ -13,5 +13,48 @@ test "a day is listed while it has jobs, and can be cleared at once" with scenar
     expect ann.delete("/days/{tomorrow}").status() == 204
     expect ann.get("/jobs?date={tomorrow}").int_at("jobs.size") == 0
     expect ann.get("/days").int_at("days.size") == 1
+  })
+}
+
+test "a watcher is told when the plan goes out of date, and when the new one is ready"
+    with scenarios {
+  with_server(() => {
+    ann = sign_up("ann")
+    mill = add(ann, "/buildings", building("Mill"))
+    _ = add(ann, "/jobs", job(mill))
+    _ = ready_plan(ann)
+    events = ann.stream("/days/{tomorrow}/events")
+    expect events.read_for(5s).size == 1
+
+    // A slow disk holds the rebuild back, so that the plan can be seen in between.
+    set_disk_fault(:slow(2s))
+    _ = add(ann, "/jobs", job(mill))
+    expect events.next(1s).header("event") == "changed"
+    waiting = ann.get("/days/{tomorrow}/plan")
+    expect waiting.text_at("status") == "rebuilding" and waiting.int_at("unplaced.size") == 1
+    expect ann.get("/days/{tomorrow}/plan.csv").status() == 409
+
+    expect events.next(30s).header("event") == "changed"
+    rebuilt = ann.get("/days/{tomorrow}/plan")
+    expect rebuilt.text_at("status") == "ready" and rebuilt.int_at("unplaced.size") == 2
+  })
+}
+
+test "a watcher hears nothing of other days or companies, but does when the day is cleared"
+    with scenarios {
+  with_server(() => {
+    (ann, bo) = (sign_up("ann"), sign_up("bo"))
+    mill = add(ann, "/buildings", building("Mill"))
+    _ = add(ann, "/jobs", job(mill))
+    _ = ready_plan(ann)
+    events = ann.stream("/days/{tomorrow}/events")
+    expect events.read_for(5s).size == 1
+
+    _ = add(ann, "/jobs", job(mill, date: "2027-03-03"))
+    _ = add(bo, "/jobs", job(add(bo, "/buildings", building("Barn"))))
+    expect events.read_for(5s).is_empty()
+
+    _ = ann.delete("/days/{tomorrow}")
+    expect events.read_for(5s).size == 1
   })
 }
