@@ -15,6 +15,13 @@ pub fn viewer_for(caller: http.SignedIn<Text>) -> Viewer {
   Viewer { reader: private_rows.read_as(caller.id) }
 }
 
+// For a page, which shows a sign-in form to everyone else.
+pub fn page_viewer_for(caller: http.PublicCaller<Text>) -> Viewer {
+  claim result.reader.owner == caller.id
+
+  Viewer { reader: private_rows.read_as(caller.id) }
+}
+
 // The company that a change is for, which a handler can't set.
 pub fn writer_for(tx: Tx) -> Viewer {
   claim result.reader.owner == tx.user_id

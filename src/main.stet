@@ -17,6 +17,7 @@ import ./buildings
 import ./company_settings
 import ./crews
 import ./days
+import ./pages
 import ./rebuild
 import ./sheet
 import ./state { database }
@@ -26,6 +27,7 @@ import ./turns { Turns }
 // Those in access.stet have claims about whose rows they read, and State's show nothing to anyone.
 claim never uses private_rows.read_as except [
   access.viewer_for,
+  access.page_viewer_for,
   access.writer_for,
   access.rebuilder_for,
   state.State.add_to_change,
@@ -40,6 +42,7 @@ fn add_routes(edit router: http.Router<Text>) {
   bookings.add_routes(edit router)
   days.add_routes(edit router)
   sheet.add_routes(edit router)
+  pages.add_routes(edit router)
   rebuild.add_tasks(edit router)
   router.health("/healthz", () => true)
 }

@@ -1,0 +1,133 @@
+// The dispatcher's pages: a list of days, and a day's plan, which pages.js keeps fresh.
+import markup
+import time { Date }
+import server/http { Anyone, IfSignedIn, Request, Response }
+import server/page
+import server/verbs { Verbs }
+import ./access
+import ./days { DaySummary, PlanView }
+import ./plan { CrewDay, PlanJob, UnplacedJob }
+import ./state { database }
+
+const style: Html = embed "style.html"
+const script: Literal = embed "pages.js"
+
+pub fn add_routes(edit router: http.Router<Text>) {
+  router.read("GET /", show_days)
+  router.read("GET /days/:date", show_plan)
+  router.read("GET /pages.js", (_: Anyone) => http.asset("text/javascript; charset=utf-8", script))
+}
+
+fn show_days(visitor: IfSignedIn<Text>, request: Request) -> Response {
+  caller = visitor.caller else return sign_in_page()
+  database.read(request, state => {
+    signed_in_page("Days", day_list(days.summaries(state, access.page_viewer_for(caller))))
+  })
+}
+
+fn show_plan(visitor: IfSignedIn<Text>, request: Request, date: Date) -> Response {
+  caller = visitor.caller else return sign_in_page()
+  database.read(request, state => {
+    view = days.plan_view(state, access.page_viewer_for(caller), date)
+    signed_in_page("Plan for {date}", plan_of(view))
+  })
+}
+
+fn document(status: u16, title: Str, body: Html) -> Response {
+  page.html(status, """
+    <!doctype html><html lang="en"><meta charset="utf-8">
+    <meta name="viewport" content="width=device-width, initial-scale=1">
+    <title>{title}</title>{style}<script src="/pages.js" defer></script>
+    {body}
+    </html>
+    """)
+}
+
+fn sign_in_page() -> Response {
+  document(
+    401,
+    "Sign in",
+    """
+      <h1>Sign in</h1>
+      <form method="post" action="/login">
+      <p><label>Company <input name="name" autocomplete="username" required></label></p>
+      <p><label>Password <input name="password" type="password" required></label></p>
+      <button>Sign in</button>
+      </form>
+      <p id="problem" role="alert"></p>
+      """,
+  )
+}
+
+fn signed_in_page(title: Str, content: Html) -> Response {
+  document(200, title, """
+    <nav><a href="/">All days</a><form method="post" action="/logout"><button>Sign out</button></form></nav>
+    <h1>{title}</h1>
+    <p id="problem" role="alert"></p>
+    {content}
+    """)
+}
+
+fn day_list(summaries: [DaySummary]) -> Html {
+  if summaries.is_empty() { return "<p>No jobs are booked.</p>" }
+
+  var items = List<Html>()
+  for day in reverse summaries {
+    jobs = day.jobs.with_noun("job", "jobs")
+    items.push("<li><a href='/days/{day.date}'>{day.date}</a>: {jobs}</li>")
+  }
+
+  "<ul>{items}</ul>"
+}
+
+fn plan_of(view: PlanView) -> Html {
+  status: Html = match view.status {
+    :ready => "<p>Up to date. <a href='/days/{view.date}/plan.csv'>Export as a sheet</a></p>"
+    :rebuilding =>
+      "<p class='stale'>Out of date. The new plan will appear here when it's ready.</p>"
+  }
+
+  var sections = List<Html>()
+  if not view.unplaced.is_empty() { sections.push(unplaced_table(view.unplaced)) }
+  for crew in view.crews { sections.push(crew_table(crew)) }
+  if sections.is_empty() and view.status is :ready { sections.push("<p>No jobs are booked.</p>") }
+
+  "<main>{status}{sections}</main>"
+}
+
+const job_headings: Html = "<th>Building</th><th>Floor</th><th>Job</th><th>Window</th>"
+
+fn job_cells(job: PlanJob) -> Html {
+  """
+    <td>{job.building_name}</td><td>{job.floor}</td><td>{job.label}</td>
+    <td>{job.window.from}–{job.window.to}</td>
+    """
+}
+
+fn unplaced_table(unplaced: [UnplacedJob]) -> Html {
+  var rows = List<Html>()
+  for it in unplaced {
+    rows.push("<tr>{job_cells(it.job)}<td>{it.reason.words}</td></tr>")
+  }
+
+  "<h2>Unplaced</h2><table><tr>{job_headings}<th>Reason</th></tr>{rows}</table>"
+}
+
+fn crew_table(crew: CrewDay) -> Html {
+  heading: Html = "<h2>{crew.name} <small>{crew.shift.from}–{crew.shift.to}</small></h2>"
+  if crew.stops.is_empty() { return "{heading}<p>No jobs.</p>" }
+
+  var rows = List<Html>()
+  for stop in crew.stops {
+    rows.push("""
+      <tr><td>{stop.start}–{stop.end}</td>{job_cells(stop.job)}
+      <td>{stop.travel_minutes} min</td><td>{stop.wait_minutes} min</td></tr>
+      """)
+  }
+
+  """
+    {heading}
+    <table><tr><th>Time</th>{job_headings}<th>Travel</th><th>Wait</th></tr>{rows}</table>
+    <p>Then {crew.travel_home_minutes} min back to the depot.</p>
+    """
+}
