@@ -1,0 +1,166 @@
+// Runs the largest day through the built server, kills it during a rebuild, and checks the plan
+// that it then serves against the spec's rules.
+import csv
+import exec
+import json { Json }
+import random
+import settings
+import tasks
+import web
+
+const crew_count = 1_000
+const building_count = 10_000
+const job_count = 10_000
+const drying_minutes = 45
+const date = "2999-01-04"
+
+data Span is Json { from: Text, to: Text }
+data Location is Json { latitude: F64, longitude: F64 }
+data NewCrew is Json { name: Text, depot: Location, shift: Span }
+data NewBuilding is Json { name: Text, location: Location }
+
+data Job is Json {
+  label: Text,
+  date: Text,
+  building: Text,
+  floor: Int,
+  window: Span,
+  duration_minutes: Int,
+}
+
+data Row is Json { id: Text }
+data Stop is Json { job: Row, start: Text }
+data CrewDay is Json { shift: Span, stops: List<Stop> }
+data Unplaced is Json { job: Row, reason: Text }
+data Plan is Json { status: Text, crews: List<CrewDay>, unplaced: List<Unplaced> }
+
+fn check(holds: Bool, rule: Str) {
+  if not holds { panic("it isn't true that {rule}") }
+}
+
+fn start() -> exec.Child {
+  program = settings.program("PROGRAM") else panic("PROGRAM isn't set")
+  options = exec.Start { output: :pipe, overrides: exec.any_environment() }
+  :started(server) = exec.start(program, options) else panic("the server didn't start")
+  check(Exec.stream(server, :output)?.next() is not none, "the server starts")
+  server
+}
+
+data Company { api: web.Client, cookie: Text }
+
+fn sign_up(api: web.Client) -> Company {
+  reply = api.post("/join", :json(`{"name":"ann","password":"a long password"}`))
+  cookie = reply.headers.get("set-cookie") else panic("there's no session")
+  Company { api, cookie: cookie.cut(';').0 }
+}
+
+fn Company.call(self, method: Str, path: Url, body: Str = "") -> Text {
+  request = web.Request {
+    method,
+    headers: [("cookie", @cookie)],
+    body: if body.is_empty() { :empty } else { :json(body) },
+    credential_headers: web.allow_credential_headers(),
+    max_body: 64 << 20,
+  }
+
+  @api.request(path, request).body.utf8_lossy()
+}
+
+// Returns the new rows' ids.
+fn Company.add_all<T: Json>(self, path: Url, rows: [T]) -> List<Text> {
+  tasks.map(rows, max_tasks: 64, row => json.decode<Row>(@call("POST", path, json.encode(row))).id)
+}
+
+fn Company.ready_plan(self) -> Plan {
+  for _ in 0..600 {
+    plan = json.decode<Plan>(@call("GET", "/days/{date}/plan"))
+    if plan.status == "ready" { return plan }
+    _ = tasks.sleep(200ms)
+  }
+
+  panic("the plan was never rebuilt")
+}
+
+fn hours(from: Int, to: Int) -> Span {
+  Span { from: "{from.zero_pad(2)}:00", to: "{to.zero_pad(2)}:00" }
+}
+
+fn minute_of(time: Str) -> Int {
+  (time[..2].to_int() else panic("bad hour")) * 60 + (time[3..].to_int() else panic("bad minute"))
+}
+
+fn somewhere(edit rng: random.Rng) -> Location {
+  Location { latitude: 51.4 + rng.float() * 0.2, longitude: rng.float() * 0.3 }
+}
+
+// Returns the jobs by their ids. They're in few of the buildings, so that many share a floor.
+fn book_largest_day(company: Company) -> Map<Text, Job> {
+  var rng = random.new(1)
+  name = "n".repeat(200)
+  _ = company.add_all("/crews", List.filled_by(crew_count, i => {
+    NewCrew { name, depot: somewhere(edit rng), shift: hours(6 + i % 12, 14 + i % 12) }
+  }))
+
+  buildings = company.add_all("/buildings", List.filled_by(building_count, _ => {
+    NewBuilding { name, location: somewhere(edit rng) }
+  }))
+
+  jobs = List.filled_by(job_count, _ => {
+    (building, floor, opens) = (buildings[rng.below(300)], rng.below(3), 4 + rng.below(20))
+    window = hours(opens, opens + rng.below(8))
+    Job { label: name, date, building, floor, window, duration_minutes: 5 + rng.below(60) }
+  })
+
+  var by_id = Map<Text, Job>()
+  for i, id in company.add_all("/jobs", jobs) { by_id[id] = jobs[i] }
+  by_id
+}
+
+fn check_crew_day(crew: CrewDay, jobs: Map<Text, Job>) {
+  var free_at = minute_of(crew.shift.from), mopped_at = Map<(Text, Int), Int>()
+  for stop in crew.stops {
+    job = jobs.get(stop.job.id) else panic("a job was made up")
+    starts = minute_of(stop.start)
+    check(free_at <= starts, "a crew does one job at a time")
+    check(minute_of(job.window.from) <= starts <= minute_of(job.window.to), "windows are kept")
+    if mopped_at.get((job.building, job.floor)) is some(mopped) {
+      check(starts - mopped >= drying_minutes, "floors dry")
+    }
+
+    free_at = starts + job.duration_minutes
+    mopped_at[(job.building, job.floor)] = free_at
+  }
+
+  check(free_at <= minute_of(crew.shift.to), "jobs end within the shift")
+}
+
+fn main() {
+  url = settings.url("URL") else panic("URL isn't set")
+  var server = start()
+  company = sign_up(web.Client { site: web.site(url) })
+  jobs = book_largest_day(company)
+
+  _ = company.call("PUT", "/settings", "\{\"drying_minutes\":{drying_minutes},\"speed_kmh\":25}")
+  _ = exec.stop(server, :kill, 0s)
+  server = start()
+
+  plan = company.ready_plan()
+  for crew in plan.crews { check_crew_day(crew, jobs) }
+  placed = plan.crews.flat_map(crew => crew.stops.map(stop => stop.job.id))
+  listed = placed + plan.unplaced.map(it => it.job.id)
+  check(listed.sorted() == jobs.keys().sorted(), "each job is in the plan once")
+  check(placed.size > job_count / 2, "most jobs are placed")
+
+  sheet = csv.rows(company.call("GET", "/days/{date}/plan.csv"), ',')
+  check(sheet.size == job_count + 1, "the sheet has a row for each job")
+  check(company.call("GET", "/days/{date}").count("<tr><td>") == job_count, "the page has each job")
+  check(company.call("GET", "/jobs?date={date}").count(`"id"`) == job_count, "each job is listed")
+  check(
+    company.call("GET", "/buildings").count(`"id"`) == building_count,
+    "each building is listed",
+  )
+
+  _ = company.call("DELETE", "/days/{date}")
+  check(company.ready_plan().crews.is_empty(), "the day can be cleared")
+  check(exec.stop(server, :term, 10s) is :exited(0), "the server stops cleanly")
+}
