@@ -13,7 +13,9 @@ pub fn add_routes(edit router: http.Router<Text>) {
   router.read("GET /days", list)
   router.read("GET /days/:date/plan", show_plan)
   router.stream("GET /days/:date/events", watch)
-  router.write("DELETE /days/:date", clear)
+
+  // Clearing the largest day takes nearly all of the usual 250 ms.
+  router.with(http.Options { cpu: 1s }, group => group.write("DELETE /days/:date", clear))
 }
 
 pub type Status = ready | rebuilding
