@@ -3,6 +3,7 @@
 ## Open questions about the spec
 - **May a job end on the very minute that the shift ends?** We say yes: 16:00 to 17:00 fits a shift that ends at 17:00.
 - **Must a crew be back at its depot by the end of its shift?** We say no, since the spec only asks that of the job. The drive home does count toward a position's cost.
+- **Should one crew keep off a floor that another has just mopped?** The spec only spaces jobs within one crew's day, and so do we. So a second crew may be sent to a floor that's still wet.
 - **Which day is "the next day"?** A job is booked for a date, and a change rebuilds that date's plan, whether it's tomorrow's or not. So a change to today's bookings rebuilds today's plan from the start of the shifts.
 - **Where do travel times come from?** The straight line between two places, at the company's average speed.
 - **In what order are jobs placed?** The order of booking, so a new booking never takes an earlier one's place.
@@ -11,8 +12,23 @@
 ## Rules that must always hold
 1. No booking is lost or done twice. In a plan that's ready, every booked job is in exactly one crew's day, or in the unplaced list with a reason.
 2. Every placed job starts inside its customer's window, and is over by the end of its crew's shift. The crew has time to get there.
-3. Nobody works on a wet floor. Two jobs on the same floor of the same building in one crew's day are at least the drying time apart, from the end of one to the start of the other.
+3. No crew works on a floor that it has left wet. Two jobs on the same floor of the same building in one crew's day are at least the drying time apart, from the end of one to the start of the other.
 4. Inserting a job never changes the order of the jobs already placed.
 5. A plan that's out of date says so, and is rebuilt, even after a crash.
 6. A small firm's edit doesn't wait for a large company's rebuild to finish.
 7. No company sees or changes another's data.
+
+## Other rules
+- While a day is being rebuilt, its last plan is still shown, marked as out of date. A new booking isn't in that plan yet.
+- A change to the crews, a building or the settings rebuilds every day from yesterday (in UTC) on. Older plans stay as they were, unless their own jobs change.
+- A company's days are rebuilt one at a time, in the order that they went out of date.
+- A crew works the same shift every day, of at most 24 hours. It leaves its depot as the shift begins, and each job starts as early as it can, so a wait before the first job counts as waiting.
+- Of positions that add the same travel and waiting, the one with the least travel wins, then the crew that was added first, and then the latest position in its day.
+- A job that's edited, even to another date, keeps its place in the order of booking.
+- A job goes only to its own date's shifts. For last night's crew to do one at 01:00, book it on the day before, at 25:00. Clock changes are ignored.
+- Travel is rounded up to a whole minute, and moving inside a building takes no time.
+- A building can't be deleted while it has jobs.
+- A day with no jobs has an empty plan, which lists no crews.
+- A company may have 1,000 crews, 10,000 buildings, 10,000 jobs on a day, 200,000 jobs in all, and jobs on 2,000 days. Past those, a write gets 409.
+- A name or a label has at most 200 bytes. A floor is -1,000 to 1,000, a job takes 1 to 1,440 minutes, drying takes 0 to 1,440, and the speed is 1 to 200 km/h.
+- Closing an account deletes all of its data.

@@ -1,3 +1,70 @@
 # Cleaning Crew Day Builder
 
-An HTTP service that builds each cleaning crew's day from a company's bookings. SPEC.md describes it.
+An HTTP service that builds each cleaning crew's day from a company's bookings. It places jobs in the order that they were booked, each where it adds the least travel and waiting, and leaves time for a floor to dry between two jobs on it. Plans are rebuilt in the background, with companies taking turns. Dispatchers watch a page that refreshes itself, and export it as a CSV sheet.
+
+## Running it
+
+    stet build
+    tmp/main
+
+It listens on 127.0.0.1:8080 and keeps its data in data/. Set `HOST`, `PORT` and `DATA` to change those. Sessions are cookies, so to serve other machines, put it behind an HTTPS proxy, and set `STET_BEHIND_PROXY=https` and `HOSTS` to its name.
+
+```sh
+api() { path=$1; shift; curl -s -b /tmp/cookies -c /tmp/cookies "127.0.0.1:8080$path" "$@"; }
+
+api /join --json '{"name": "sparkle", "password": "a long password"}'
+api /crews --json '{"name": "Early", "depot": {"latitude": 51.50, "longitude": -0.12},
+  "shift": {"from": "06:00", "to": "14:00"}}'
+mill=$(api /buildings --json '{"name": "The Mill", "location": {"latitude": 51.52, "longitude": -0.08}}' |
+  cut -d'"' -f4)
+for room in Kitchen Boardroom; do
+  api /jobs --json '{"label": "'$room'", "date": "2030-03-04", "building": "'$mill'", "floor": 2,
+    "window": {"from": "07:00", "to": "10:00"}, "duration_minutes": 45}'
+done
+sleep 1
+api /days/2030-03-04/plan.csv
+```
+
+The kitchen is cleaned at 07:00, and the boardroom at 08:15, once the floor is dry. To watch the plan, open http://127.0.0.1:8080/ and sign in.
+
+## Routes
+
+| Route | What it does |
+|-|-|
+| `POST /join`, `/login`, `/logout`, `DELETE /me` | A company's account, by `name` and `password` |
+| `GET`, `PUT /settings` | `drying_minutes` and `speed_kmh`, both 30 at first |
+| `GET`, `POST /crews`, and `PUT`, `DELETE /crews/:id` | Crews, with the fields above |
+| `GET`, `POST /buildings`, and `PUT`, `DELETE /buildings/:id` | Buildings |
+| `GET /jobs?date=`, `POST /jobs`, and `PUT`, `DELETE /jobs/:id` | Bookings. `window` is when the job may start, and `label` is optional |
+| `GET /days`, `DELETE /days/:date` | Lists the days that have jobs, or cancels all of one's |
+| `GET /days/:date/plan` | The plan: its `status` (`ready` or `rebuilding`), its `crews` with their `stops`, and the `unplaced` jobs |
+| `GET /days/:date/plan.csv` | The same as a sheet, or 409 while it's being rebuilt |
+| `GET /days/:date/events` | A server-sent `changed` event at the start, when the plan goes out of date, and when it's rebuilt |
+| `GET /`, `GET /days/:date` | The dispatcher's pages |
+
+Times are by the company's own clocks, and run on past midnight, so a night shift is `22:00` to `30:00`. A write may carry an `idempotency-key` header, which makes it safe to retry.
+
+An unplaced job has the first of these reasons that applies: `no_crews`, `outside_shifts`, `too_far` (from every depot), `floor_wet` (it would fit but for its floor's drying time) or `crews_busy`.
+
+## What's proved, and what isn't
+
+**Proved,** of every plan that the planner makes:
+- Each job that it's given is in exactly one crew's day, or in the unplaced list with a reason.
+- Each placed job starts inside its window, and is over by the end of its crew's shift. The crew has its travel time to get there.
+- Any two jobs on one floor of one building in a crew's day are at least the drying time apart.
+- Inserting a job never changes the order of the jobs already placed.
+
+It's also proved that a request opens only its own company's crews, buildings, jobs, settings and plans. That trusts sign-in.
+
+**Checked at run time:** a position is timed in full before it's used, and the rebuild fails if it doesn't fit. A plan is only saved as ready if it has each of the day's bookings once. A change is only saved if it touches one company's rows.
+
+**Only tested:**
+- That the position is the cheapest, and that a job is unplaced only if it fits nowhere. Both are compared with a slow, plain model.
+- The travel times, and which reason is given.
+- Passing stored rows to the planner, and showing its answer as JSON, a sheet and a page.
+- That each change leads to a rebuild and an event, through races, and to a rebuild through crashes and disk faults.
+- That a small firm's rebuild gets ahead of large ones.
+
+The page's script, src/pages.js, has no test, and hasn't been run in a browser.
+
+On four cores, the largest day (10,000 jobs and 1,000 crews) is rebuilt in about 2 s. While eight of those were under way, a small firm's took about 50 ms.
