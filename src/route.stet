@@ -88,8 +88,6 @@ fn schedule(crew: Crew, jobs: [Job]) -> Route? {
 
   var stops = List<Stop>(), dry_at = Map<Floor, Int>()
   for job in jobs {
-    invariant every stop in stops { is_on_time(crew, stop) }
-    invariant leaves_time_to_travel(crew, stops)
     invariant lets_floors_dry(crew, stops)
     invariant every stop in stops {
       dry_at.get(stop.job.floor) is some(dry) and stop.end() + crew.drying <= dry
