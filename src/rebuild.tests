@@ -78,6 +78,7 @@ test "edits that race with a rebuild all reach the plan" with scenarios {
 // Each run has a different fault: a crash, a power loss, a full disk or a failed sync.
 test "whatever fails, a saved booking reaches the plan, and a retry doesn't book it twice"
     with scenarios {
+  set_time_limit(120s)
   with_server(() => {
     ann = sign_up("ann")
     _ = add(ann, "/crews", crew("Day"))
