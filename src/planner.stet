@@ -24,15 +24,29 @@ pub type Planner {
   slacks: List<List<Slack>>,
 }
   claim @done <= @jobs.size
+  claim is_numbered(@jobs)
 
   // No job is lost, repeated, altered or made up.
   claim every job: Job {
     times_placed(@routes, job) + @unplaced.count(it => it.job == job)
       == @jobs[..@done].count(it => it == job)
   }
+  claim every route in @routes {
+    every job in route.jobs() { job.number < @done and job == @jobs[job.number] }
+  }
+  claim every it in @unplaced { it.job.number < @done and it.job == @jobs[it.job.number] }
+
+pub spec fn is_numbered(jobs: [Job]) -> Bool {
+  every i, job in jobs { job.number == i }
+}
 
 spec fn times_placed(routes: [Route], job: Job) -> Int {
   routes.sum(route => route.jobs().count(it => it == job))
+}
+
+// The jobs on a route that were booked before job `number`, in the route's order.
+spec fn booked_before(route: Route, number: Int) -> [Job] {
+  route.jobs().filter(job => job.number < number)
 }
 
 // `after` has all of `before` in the same order, and perhaps `job` too.
@@ -42,6 +56,7 @@ spec fn keeps_order(before: [Job], after: [Job], job: Job) -> Bool {
 
 // Jobs will be placed in the order that they're given.
 pub fn Planner.new(crews: [Crew], take jobs: List<Job>) -> Planner {
+  proved require is_numbered(jobs)
   claim result.jobs == old jobs and result.done == 0
   claim result.routes.map(route => route.crew) == crews
 
@@ -54,6 +69,13 @@ pub fn Planner.is_finished(self) -> Bool { @done == @jobs.size }
 // Deals with the next `count` jobs, or all that are left if that's fewer.
 pub fn Planner.advance(edit self, count: Size) {
   claim @jobs == old @jobs and @done == min(old @done + count, @jobs.size)
+
+  // Each crew keeps the jobs that it had, in the order that it had them.
+  claim @routes.size == old @routes.size
+  claim every i in 0..@routes.size {
+    @routes[i].crew == (old @routes)[i].crew
+      and booked_before(@routes[i], old @done) == (old @routes)[i].jobs()
+  }
 
   for _ in 0..min(count, @jobs.size - @done) { @place_next() }
 }
