@@ -1,5 +1,7 @@
 // One crew's day: the order of its jobs, and when each begins. A Route can only be made here, and
 // its claims are the rules about time.
+part proofs/route
+
 import ./clock { Minute, minutes_in_day }
 import ./place { Point, Speed, travel_minutes }
 
@@ -24,25 +26,25 @@ pub type Route { pub readonly crew: Crew, pub readonly stops: List<Stop> }
   claim every stop in @stops { is_on_time(@crew, stop) }
   claim leaves_time_to_travel(@crew, @stops)
   claim lets_floors_dry(@crew, @stops)
+  claim starts_promptly(@crew, @stops)
 
 // The job starts inside its customer's window, and is done within the crew's shift.
-spec fn is_on_time(crew: Crew, stop: Stop) -> Bool {
+pub spec fn is_on_time(crew: Crew, stop: Stop) -> Bool {
   stop.job.window.from <= stop.start <= stop.job.window.to
     and crew.shift.from <= stop.start
     and stop.start + stop.job.minutes <= crew.shift.to
 }
 
 // The crew is never needed in two places at once, or sooner than it can get there.
-spec fn leaves_time_to_travel(crew: Crew, stops: [Stop]) -> Bool {
-  every i in 0..stops.size {
-    (from, free_at) = if i == 0 {
-      (crew.depot, crew.shift.from)
-    } else {
-      (stops[i - 1].job.point, stops[i - 1].start + stops[i - 1].job.minutes)
-    }
+pub spec fn leaves_time_to_travel(crew: Crew, stops: [Stop]) -> Bool {
+  every i, stop in stops { arrives_at(crew, stops, i, stop.job.point) <= stop.start }
+}
 
-    free_at + travel_minutes(from, stops[i].job.point, crew.speed) <= stops[i].start
-  }
+// When the crew gets to `point`, if it goes there after the first `count` stops.
+pub spec fn arrives_at(crew: Crew, stops: [Stop], count: Int, point: Point) -> Int {
+  last =
+    stops.get(count - 1) else return crew.shift.from + travel_minutes(crew.depot, point, crew.speed)
+  last.start + last.job.minutes + travel_minutes(last.job.point, point, crew.speed)
 }
 
 // This covers any two jobs on a floor, even if the crew does others between them.
@@ -53,6 +55,59 @@ spec fn lets_floors_dry(crew: Crew, stops: [Stop]) -> Bool {
         stops[later].start - (stops[earlier].start + stops[earlier].job.minutes) >= crew.drying
       }
     }
+  }
+}
+
+// No crew waits for nothing, so no time is lost that another job could have had.
+pub spec fn starts_promptly(crew: Crew, stops: [Stop]) -> Bool {
+  every i, stop in stops { is_prompt(crew, stops, i, stop.job, crew.drying, stop.start) }
+}
+
+// After the first `count` stops, `start` is when the crew gets to the job, when its window opens
+// or when its floor is dry.
+pub spec fn is_prompt(
+  crew: Crew,
+  stops: [Stop],
+  count: Int,
+  job: Job,
+  drying: Int,
+  start: Int,
+) -> Bool {
+  start == arrives_at(crew, stops, count, job.point)
+    or start == job.window.from
+    or any i, stop in stops {
+      i < count and stop.job.floor == job.floor and start == stop.start + stop.job.minutes + drying
+    }
+}
+
+// A crew's day with one more job, which is at `position` in `stops`.
+pub spec data LongerDay { position: Int, stops: List<Stop> }
+
+// Whether the day's times keep the three rules above, except that its new job need only be `drying`
+// minutes from the others on its floor. So 0 asks whether it would fit but for the wet floor.
+pub spec fn is_workable(crew: Crew, day: LongerDay, drying: Int) -> Bool {
+  stops = day.stops
+  stops.all(stop => is_on_time(crew, stop))
+    and leaves_time_to_travel(crew, stops)
+    and every later in 0..stops.size {
+      every earlier in 0..later {
+        gap = if earlier == day.position or later == day.position { drying } else { crew.drying }
+        if stops[earlier].job.floor == stops[later].job.floor {
+          stops[later].start - (stops[earlier].start + stops[earlier].job.minutes) >= gap
+        }
+      }
+    }
+}
+
+pub spec fn inserts(day: LongerDay, jobs: [Job], job: Job) -> Bool {
+  0 <= day.position <= jobs.size
+    and day.stops.map(stop => stop.job) == jobs[..day.position] + [job] + jobs[day.position..]
+}
+
+// Whether there are any times at all at which the crew could do `jobs` with `job` at `position`.
+pub spec fn has_room_at(crew: Crew, jobs: [Job], job: Job, drying: Int, position: Int) -> Bool {
+  any day: LongerDay {
+    day.position == position and inserts(day, jobs, job) and is_workable(crew, day, drying)
   }
 }
 
@@ -77,6 +132,8 @@ pub fn Route.with_job(self, job: Job, position: Size) -> Route? {
     longer.crew == @crew and longer.jobs() == @jobs()[..position] + [job] + @jobs()[position..]
   }
 
+  claim if has_room_at(@crew, @jobs(), job, @crew.drying, position) { result is not none }
+
   var jobs = @jobs()
   jobs.insert(position, job)
   schedule(@crew, jobs)
@@ -85,16 +142,36 @@ pub fn Route.with_job(self, job: Job, position: Size) -> Route? {
 // Starts each job as early as it can be. Returns none if one misses its window or the shift's end.
 fn schedule(crew: Crew, jobs: [Job]) -> Route? {
   claim if result is some(route) { route.crew == crew and route.jobs() == jobs }
+  claim every day: LongerDay {
+    if day.stops.map(stop => stop.job) == jobs and is_workable(crew, day, crew.drying) {
+      result is not none
+    }
+  }
 
   var stops = List<Stop>(), dry_at = Map<Floor, Int>()
-  for job in jobs {
+  for at, job in jobs {
     invariant lets_floors_dry(crew, stops)
+    invariant starts_promptly(crew, stops)
+    invariant stops.map(stop => stop.job) == jobs[..at]
+    invariant every floor, dry in dry_at {
+      any stop in stops { stop.job.floor == floor and dry == stop.end() + crew.drying }
+    }
+
     invariant every stop in stops {
       dry_at.get(stop.job.floor) is some(dry) and stop.end() + crew.drying <= dry
     }
 
     var start = max(crew.arrival(stops, job.point), job.window.from)
     if dry_at.get(job.floor) is some(dry) { start = max(start, dry) }
+    prove is_prompt(crew, stops, at, job, crew.drying, start)
+    prove every day: LongerDay {
+      if day.stops.map(stop => stop.job) == jobs and is_workable(crew, day, crew.drying) {
+        start <= day.stops[at].start <= crew.latest_start(job)
+      }
+    } by {
+      no_day_is_sooner(crew, stops, at, day, crew.drying, start)
+    }
+
     if start > crew.latest_start(job) { return none }
     stops.push(Stop { job, start })
     dry_at[job.floor] = start + job.minutes + crew.drying
