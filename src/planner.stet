@@ -1,7 +1,7 @@
 // Builds every crew's day by cheapest insertion. It places one job at a time, so a caller can stop
 // between any two and let other work have a turn.
-import ./insertion { Opening, Slack }
-import ./route { Crew, Job, Route }
+import ./insertion { Opening, Slack, are_slacks }
+import ./route { Crew, Job, Route, has_room, has_room_at }
 
 // Why a job has no place. Each applies only if the ones above it don't.
 pub table Reason | words: Str {
@@ -25,6 +25,7 @@ pub type Planner {
 }
   claim @done <= @jobs.size
   claim is_numbered(@jobs)
+  claim @slacks.size == @routes.size and every i, route in @routes { are_slacks(route, @slacks[i]) }
 
   // No job is lost, repeated, altered or made up.
   claim every job: Job {
@@ -35,6 +36,11 @@ pub type Planner {
     every job in route.jobs() { job.number < @done and job == @jobs[job.number] }
   }
   claim every it in @unplaced { it.job.number < @done and it.job == @jobs[it.job.number] }
+
+  // No customer is turned away if a crew could have fitted the job in among the earlier bookings.
+  claim every it in @unplaced {
+    every route in @routes { not had_room(route, it.job, route.crew.drying) }
+  }
 
 pub spec fn is_numbered(jobs: [Job]) -> Bool {
   every i, job in jobs { job.number == i }
@@ -47,6 +53,11 @@ spec fn times_placed(routes: [Route], job: Job) -> Int {
 // The jobs on a route that were booked before job `number`, in the route's order.
 spec fn booked_before(route: Route, number: Int) -> [Job] {
   route.jobs().filter(job => job.number < number)
+}
+
+// Whether the route had room for the job when its turn came.
+spec fn had_room(route: Route, job: Job, drying: Int) -> Bool {
+  has_room(route.crew, booked_before(route, job.number), job, drying)
 }
 
 // `after` has all of `before` in the same order, and perhaps `job` too.
@@ -90,7 +101,9 @@ fn Planner.place_next(edit self) {
 
   job = @jobs[@done]
   if @cheapest_opening(job) is some((crew, opening)) {
-    route = @routes[crew].with_job(job, opening.position) else panic("an opening fits its job")
+    longer = @routes[crew].with_job(job, opening.position)
+    prove longer is not none  // So a rebuild can't stop at the next line.
+    route = longer else panic("an opening fits its job")
     @slacks[crew] = insertion.slacks_of(route)
     @routes[crew] = route
   } else {
@@ -102,6 +115,20 @@ fn Planner.place_next(edit self) {
 
 // Returns a crew's index with its opening. A tie goes to the first crew.
 fn Planner.cheapest_opening(self, job: Job) -> (Size, Opening)? {
+  claim match result {
+    some((i, opening)) => i < @routes.size
+      and has_room_at(
+        @routes[i].crew,
+        @routes[i].jobs(),
+        job,
+        @routes[i].crew.drying,
+        opening.position,
+      )
+    none => every route in @routes {
+      not has_room(route.crew, route.jobs(), job, route.crew.drying)
+    }
+  }
+
   var best: (Size, Opening)? = none
   for crew, route in @routes {
     opening = insertion.cheapest(route, @slacks[crew], job, route.crew.drying) else continue

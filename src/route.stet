@@ -111,6 +111,10 @@ pub spec fn has_room_at(crew: Crew, jobs: [Job], job: Job, drying: Int, position
   }
 }
 
+pub spec fn has_room(crew: Crew, jobs: [Job], job: Job, drying: Int) -> Bool {
+  any position in 0..jobs.size + 1 { has_room_at(crew, jobs, job, drying, position) }
+}
+
 pub fn Route.new(crew: Crew) -> Route {
   claim result.crew == crew and result.stops.is_empty()
 
