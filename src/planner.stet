@@ -1,7 +1,8 @@
 // Builds every crew's day by cheapest insertion. It places one job at a time, so a caller can stop
 // between any two and let other work have a turn.
+import ./clock { Minute }
 import ./insertion { Opening, Slack, are_slacks }
-import ./route { Crew, Job, Route, has_room, has_room_at }
+import ./route { Crew, Job, Route, Stop, has_room, has_room_at, is_on_time }
 
 // Why a job has no place. Each applies only if the ones above it don't.
 pub table Reason | words: Str {
@@ -41,6 +42,7 @@ pub type Planner {
   claim every it in @unplaced {
     every route in @routes { not had_room(route, it.job, route.crew.drying) }
   }
+  claim every it in @unplaced { it.reason == true_reason(@routes, it.job) }
 
 pub spec fn is_numbered(jobs: [Job]) -> Bool {
   every i, job in jobs { job.number == i }
@@ -58,6 +60,18 @@ spec fn booked_before(route: Route, number: Int) -> [Job] {
 // Whether the route had room for the job when its turn came.
 spec fn had_room(route: Route, job: Job, drying: Int) -> Bool {
   has_room(route.crew, booked_before(route, job.number), job, drying)
+}
+
+// What each reason means, for a job that had no room.
+spec fn true_reason(routes: [Route], job: Job) -> Reason {
+  if routes.is_empty() { return :no_crews }
+  if every route in routes { not shift_holds(route.crew, job) } { return :outside_shifts }
+  if every route in routes { not has_room(route.crew, [], job, 0) } { return :too_far }
+  if any route in routes { had_room(route, job, 0) } { :floor_wet } else { :crews_busy }
+}
+
+spec fn shift_holds(crew: Crew, job: Job) -> Bool {
+  any start: Minute { is_on_time(crew, Stop { job, start }) }
 }
 
 // `after` has all of `before` in the same order, and perhaps `job` too.
@@ -140,6 +154,9 @@ fn Planner.cheapest_opening(self, job: Job) -> (Size, Opening)? {
 }
 
 fn Planner.reason_for(self, job: Job) -> Reason {
+  proved require job.number == @done
+  claim result == true_reason(@routes, job)
+
   if @routes.is_empty() { return :no_crews }
   if not @routes.any(route => is_on_shift(route.crew, job)) { return :outside_shifts }
   if not @routes.any(route => could_do_alone(route.crew, job)) { return :too_far }
@@ -151,9 +168,21 @@ fn Planner.reason_for(self, job: Job) -> Reason {
 }
 
 fn is_on_shift(crew: Crew, job: Job) -> Bool {
+  claim result == shift_holds(crew, job)
+
+  spec first = Stop { job, start: max(crew.shift.from, job.window.from) }
+  prove is_on_time(crew, first) == (first.start <= crew.latest_start(job))
   max(crew.shift.from, job.window.from) <= crew.latest_start(job)
 }
 
 fn could_do_alone(crew: Crew, job: Job) -> Bool {
-  max(crew.arrival([], job.point), job.window.from) <= crew.latest_start(job)
+  claim result == has_room(crew, [], job, 0)
+
+  start = max(crew.arrival([], job.point), job.window.from)
+  prove if start <= crew.latest_start(job) { has_room_at(crew, [], job, 0, 0) } by {
+    day = route.LongerDay { position: 0, stops: [Stop { job, start }] }
+    prove route.inserts(day, [], job) and route.is_workable(crew, day, 0)
+  }
+
+  start <= crew.latest_start(job)
 }
