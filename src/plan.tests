@@ -1,7 +1,9 @@
+import time { Date }
 import server/saved_state
 import ./access
+import ./booked_day
 import ./place { Location }
-import ./state { Booking, Building, Settings }
+import ./state { Booking, Building, Crew, Settings, State }
 
 fn at(text: Str) -> ClockTime { ClockTime.read(text) else panic("that's a time") }
 
@@ -33,9 +35,10 @@ test "a plan shows the company's jobs for the day, by its own settings" {
     state.jobs.put(viewer.key(id), viewer.own(booking))
   }
 
-  var (planner, legend) = prepare(state, viewer, Date { year: 2027, month: 3, day: 2 })
+  booked = booked_day.read_rows(state, viewer, Date { year: 2027, month: 3, day: 2 })
+  var planner = prepare(booked)
   planner.advance(10)
-  Plan { crews, unplaced } = legend.describe(planner)
+  Plan { crews, unplaced } = describe(booked, planner)
   expect crews[0].stops.map(stop => {
     "{stop.job.id} {stop.start}-{stop.end}, travel {stop.travel_minutes}, wait {stop.wait_minutes}"
   })

@@ -6,8 +6,8 @@ import server/http
 import server/jobs
 import server/saved_state { Operator, Tx }
 import ./access
-import ./plan { Legend, Plan }
-import ./planner { Planner }
+import ./booked_day { BookedDay }
+import ./plan { Plan }
 import ./state { State, database }
 import ./turns
 
@@ -54,20 +54,19 @@ data Built { revision: Int, plan: Plan }
 
 // Returns none if the day needs no plan any more.
 fn build(operator: Operator, wanted: Rebuild) -> Built? {
-  (revision, planner, legend) = try prepare(operator, wanted)
-  finished = turns.finish(planner)
-  Built { revision, plan: turns.on_helper_thread(() => legend.describe(finished)) }
+  (revision, booked) = try read_day(operator, wanted)
+  finished = turns.finish(turns.on_helper_thread(() => plan.prepare(booked)))
+  Built { revision, plan: turns.on_helper_thread(() => plan.describe(booked, finished)) }
 }
 
 // Reads a day's revision and its rows as they were at one moment.
-fn prepare(operator: Operator, wanted: Rebuild) -> (Int, Planner, Legend)? {
+fn read_day(operator: Operator, wanted: Rebuild) -> (Int, BookedDay)? {
   state = database.state()
   day = try state.days.get((wanted.company, wanted.date))
   if day.is_ready() { return none }
 
   viewer = access.rebuilder_for(operator, wanted.company)
-  (planner, legend) = turns.on_helper_thread(() => plan.prepare(state, viewer, wanted.date))
-  (day.revision, planner, legend)
+  (day.revision, turns.on_helper_thread(() => booked_day.read_rows(state, viewer, wanted.date)))
 }
 
 // If the day has changed meanwhile, the plan is still saved, and another rebuild follows. Dropping
