@@ -4,6 +4,7 @@
 import json { Json }
 import ./booked_day { BookedCrew, BookedDay }
 import ./clock { ClockTime, Shift, Window }
+import ./place { Point, travel_minutes }
 import ./planner { Planner, Reason }
 import ./route { Floor, Route, Span }
 
@@ -43,8 +44,46 @@ pub fn Plan.job_ids(self) -> List<Text> {
   @crews.flat_map(crew => crew.stops.map(stop => stop.job.id)) + @unplaced.map(it => it.job.id)
 }
 
-// Returns a planner for the day, which has yet to place any job.
-pub fn prepare(booked: BookedDay) -> Planner {
+spec fn is_same_floor(a: PlanJob, b: PlanJob) -> Bool {
+  a.building == b.building and a.floor == b.floor
+}
+
+// Whether the planner has exactly this day's crews and jobs. Two jobs share a floor for it just
+// when they do for the dispatcher.
+spec fn is_for(planner: Planner, booked: BookedDay) -> Bool {
+  planner.routes.size == booked.crews.size
+    and planner.jobs.size == booked.jobs.size
+    and (every i, crew in booked.crews { is_same_crew(planner.routes[i].crew, crew, booked) })
+    and (every i, job in booked.jobs { is_same_job(planner.jobs[i], job, booked) })
+    and every i, a in booked.jobs {
+      every j, b in booked.jobs {
+        (planner.jobs[i].floor == planner.jobs[j].floor) == is_same_floor(a, b)
+      }
+    }
+}
+
+spec fn is_same_crew(given: route.Crew, crew: BookedCrew, booked: BookedDay) -> Bool {
+  given.depot == crew.depot
+    and given.shift.from == crew.shift.from.minute
+    and given.shift.to == crew.shift.to.minute
+    and given.speed == booked.settings.speed_kmh
+    and given.drying == booked.settings.drying_minutes
+}
+
+spec fn is_same_job(given: route.Job, job: PlanJob, booked: BookedDay) -> Bool {
+  booked.buildings.get(job.building) == given.point
+    and given.window.from == job.window.from.minute
+    and given.window.to == job.window.to.minute
+    and given.minutes == job.duration_minutes
+}
+
+// A day's bookings, and a planner for them that has yet to place any.
+pub type Prepared { pub readonly booked: BookedDay, pub readonly planner: Planner }
+  claim is_for(@planner, @booked) and @planner.done == 0
+
+pub fn prepare(take booked: BookedDay) -> Prepared {
+  claim identical(result.booked, old booked)
+
   crews = booked.crews.map(crew => route.Crew {
     depot: crew.depot,
     shift: Span { from: crew.shift.from.minute, to: crew.shift.to.minute },
@@ -54,6 +93,18 @@ pub fn prepare(booked: BookedDay) -> Planner {
 
   var jobs = List<route.Job>(), building_numbers = Map<Text, Size>()
   for number, job in booked.jobs {
+    invariant jobs.size == number and planner.is_numbered(jobs)
+    invariant every i, it in jobs { is_same_job(it, booked.jobs[i], booked) }
+    invariant every i, it in jobs {
+      building_numbers.get(booked.jobs[i].building) == it.floor.building
+        and it.floor.level == booked.jobs[i].floor
+    }
+
+    invariant every _, n in building_numbers { n < building_numbers.size }
+    invariant every a, m in building_numbers {
+      every b, n in building_numbers { a == b or m != n }
+    }
+
     next_number = building_numbers.size
     building = building_numbers.get_or_insert(job.building, next_number)
     jobs.push(route.Job {
@@ -65,30 +116,108 @@ pub fn prepare(booked: BookedDay) -> Planner {
     })
   }
 
-  Planner(crews, jobs)
+  Prepared { booked, planner: Planner(crews, jobs) }
 }
 
-pub fn describe(booked: BookedDay, finished: Planner) -> Plan {
+// Each job starts inside its window, takes as long as was booked, and is done within the shift.
+spec fn is_on_time(day: CrewDay) -> Bool {
+  every stop in day.stops {
+    stop.job.window.from.minute <= stop.start.minute <= stop.job.window.to.minute
+      and stop.end.minute == stop.start.minute + stop.job.duration_minutes
+      and day.shift.from.minute <= stop.start.minute
+      and stop.end.minute <= day.shift.to.minute
+  }
+}
+
+spec fn lets_floors_dry(day: CrewDay, drying_minutes: Int) -> Bool {
+  every later in 0..day.stops.size {
+    every earlier in 0..later {
+      if is_same_floor(day.stops[earlier].job, day.stops[later].job) {
+        day.stops[later].start.minute - day.stops[earlier].end.minute >= drying_minutes
+      }
+    }
+  }
+}
+
+// The crew has time for the drive to each job, and waits for the rest of the time since its last.
+spec fn accounts_for_travel(day: CrewDay, depot: Point, booked: BookedDay) -> Bool {
+  every i, stop in day.stops {
+    last = day.stops.get(i - 1)
+    origin: Point? = if last is some(it) { booked.buildings.get(it.job.building) } else { depot }
+    origin is some(from)
+      and booked.buildings.get(stop.job.building) is some(to)
+      and stop.travel_minutes == travel_minutes(from, to, booked.settings.speed_kmh)
+      and stop.wait_minutes >= 0
+      and stop.start.minute
+        == (last?.end else day.shift.from).minute + stop.travel_minutes + stop.wait_minutes
+  }
+}
+
+spec fn keeps_rules(day: CrewDay, crew: BookedCrew, booked: BookedDay) -> Bool {
+  (day.id == crew.id and day.name == crew.name and day.shift == crew.shift)
+    and is_on_time(day)
+    and lets_floors_dry(day, booked.settings.drying_minutes)
+    and accounts_for_travel(day, crew.depot, booked)
+}
+
+// Whether the day lists the route's jobs, in the route's order.
+spec fn shows(day: CrewDay, route: Route, booked: BookedDay) -> Bool {
+  day.stops.size == route.stops.size
+    and every i, stop in route.stops { booked.jobs.get(stop.job.number) == day.stops[i].job }
+}
+
+// The spec's rules, for what a dispatcher is shown.
+spec fn is_plan_for(plan: Plan, booked: BookedDay) -> Bool {
+  plan.crews.size == booked.crews.size
+    and (every i, crew in booked.crews { keeps_rules(plan.crews[i], crew, booked) })
+}
+
+pub fn Prepared.describe(self, finished: Planner) -> Plan {
+  // A proof can't follow the planner through the queue that companies share, so this is tested.
   require finished.is_finished()
+  require finished.jobs == @planner.jobs and finished.crews() == @planner.crews()
+  claim is_plan_for(result, @booked)
+
+  // So the planner's claims about order and unplaced jobs hold of the plan too.
+  claim every i, day in result.crews { shows(day, finished.routes[i], @booked) }
+  claim result.unplaced.size == finished.unplaced.size
+  claim every i, it in finished.unplaced {
+    result.unplaced[i].job == @booked.jobs[it.job.number] and result.unplaced[i].reason == it.reason
+  }
 
   var crews = List<CrewDay>()
-  for i, crew in booked.crews { crews.push(crew_day(booked, crew, finished.routes[i])) }
+  for i, crew in @booked.crews { crews.push(crew_day(@booked, crew, finished.routes[i])) }
   unplaced =
-    finished.unplaced.map(it => UnplacedJob { job: booked.jobs[it.job.number], reason: it.reason })
+    finished.unplaced.map(it => UnplacedJob { job: @booked.jobs[it.job.number], reason: it.reason })
   Plan { crews, unplaced }
 }
 
 fn crew_day(booked: BookedDay, crew: BookedCrew, day: Route) -> CrewDay {
+  proved require is_same_crew(day.crew, crew, booked)
+  proved require every stop in day.stops {
+    booked.jobs.get(stop.job.number) is some(job) and is_same_job(stop.job, job, booked)
+  }
+
+  proved require every a in day.stops {
+    every b in day.stops {
+      if is_same_floor(booked.jobs[a.job.number], booked.jobs[b.job.number]) {
+        a.job.floor == b.job.floor
+      }
+    }
+  }
+
+  claim keeps_rules(result, crew, booked) and shows(result, day, booked)
+
   var stops = List<PlanStop>()
   for i, stop in day.stops {
     (previous, free_at) = day.crew.after(day.stops[..i])
-    travel_minutes = day.crew.travel(previous, stop.job.point)
+    travel = day.crew.travel(previous, stop.job.point)
     stops.push(PlanStop {
       job: booked.jobs[stop.job.number],
       start: ClockTime { minute: stop.start },
       end: ClockTime { minute: stop.end() },
-      travel_minutes,
-      wait_minutes: stop.start - free_at - travel_minutes,
+      travel_minutes: travel,
+      wait_minutes: stop.start - free_at - travel,
     })
   }
 

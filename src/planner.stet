@@ -83,11 +83,13 @@ spec fn keeps_order(before: [Job], after: [Job], job: Job) -> Bool {
 pub fn Planner.new(crews: [Crew], take jobs: List<Job>) -> Planner {
   proved require is_numbered(jobs)
   claim result.jobs == old jobs and result.done == 0
-  claim result.routes.map(route => route.crew) == crews
+  claim result.crews() == crews
 
   routes = crews.map(crew => Route(crew))
   Planner { jobs, done: 0, routes, unplaced: [], slacks: List.filled(crews.size, List<Slack>()) }
 }
+
+pub fn Planner.crews(self) -> List<Crew> { @routes.map(route => route.crew) }
 
 pub fn Planner.is_finished(self) -> Bool { @done == @jobs.size }
 

@@ -55,8 +55,9 @@ data Built { revision: Int, plan: Plan }
 // Returns none if the day needs no plan any more.
 fn build(operator: Operator, wanted: Rebuild) -> Built? {
   (revision, booked) = try read_day(operator, wanted)
-  finished = turns.finish(turns.on_helper_thread(() => plan.prepare(booked)))
-  Built { revision, plan: turns.on_helper_thread(() => plan.describe(booked, finished)) }
+  prepared = turns.on_helper_thread(() => plan.prepare(booked))
+  finished = turns.finish(prepared.planner)
+  Built { revision, plan: turns.on_helper_thread(() => prepared.describe(finished)) }
 }
 
 // Reads a day's revision and its rows as they were at one moment.
