@@ -1,6 +1,8 @@
 // A day's plan as dispatchers see it, and the way from a day's bookings to the planner and back.
 // A plan has its own copy of everything that it shows, so later edits can't make it contradict
 // itself.
+part proofs/plan
+
 import json { Json }
 import ./booked_day { BookedCrew, BookedDay }
 import ./clock { ClockTime, Shift, Window }
@@ -166,9 +168,14 @@ spec fn shows(day: CrewDay, route: Route, booked: BookedDay) -> Bool {
     and every i, stop in route.stops { booked.jobs.get(stop.job.number) == day.stops[i].job }
 }
 
+spec fn listed_jobs(plan: Plan) -> [PlanJob] {
+  plan.crews.flat_map(day => day.stops.map(stop => stop.job)) + plan.unplaced.map(it => it.job)
+}
+
 // The spec's rules, for what a dispatcher is shown.
 spec fn is_plan_for(plan: Plan, booked: BookedDay) -> Bool {
-  plan.crews.size == booked.crews.size
+  is_permutation(listed_jobs(plan), booked.jobs)
+    and plan.crews.size == booked.crews.size
     and (every i, crew in booked.crews { keeps_rules(plan.crews[i], crew, booked) })
 }
 
@@ -189,6 +196,7 @@ pub fn Prepared.describe(self, finished: Planner) -> Plan {
   for i, crew in @booked.crews { crews.push(crew_day(@booked, crew, finished.routes[i])) }
   unplaced =
     finished.unplaced.map(it => UnplacedJob { job: @booked.jobs[it.job.number], reason: it.reason })
+  proof lists_each_job(Plan { crews, unplaced }, finished, @booked)
   Plan { crews, unplaced }
 }
 

@@ -1,5 +1,7 @@
 // Builds every crew's day by cheapest insertion. It places one job at a time, so a caller can stop
 // between any two and let other work have a turn.
+part proofs/planner
+
 import ./clock { Minute }
 import ./insertion { Opening, Slack, are_slacks }
 import ./route { Crew, Job, Route, Stop, has_room, has_room_at, is_on_time }

@@ -1,0 +1,29 @@
+part of planner
+
+// The Planner's claim that no job is lost, as one list.
+pub proof fn has_each_job(planner: Planner) {
+  claim is_permutation(
+    planner.routes.flat_map(route => route.jobs()) + planner.unplaced.map(it => it.job),
+    planner.jobs[..planner.done],
+  )
+
+  placed = planner.routes.flat_map(route => route.jobs())
+  unplaced = planner.unplaced.map(it => it.job)
+  dealt_with = planner.jobs[..planner.done]
+  prove every job: Job {
+    (placed + unplaced).count_of(job) == dealt_with.count_of(job)
+  } by {
+    counts_placed(planner.routes, job)
+    prove unplaced.count_of(job) == planner.unplaced.count(it => it.job == job)
+    prove dealt_with.count_of(job) == dealt_with.count(it => it == job)
+  }
+}
+
+proof fn counts_placed(routes: [Route], job: Job) {
+  claim routes.flat_map(route => route.jobs()).count_of(job) == times_placed(routes, job)
+
+  if routes.last() is some(last) {
+    counts_placed(routes[..routes.size - 1], job)
+    prove last.jobs().count_of(job) == last.jobs().count(it => it == job)
+  }
+}
