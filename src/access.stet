@@ -48,12 +48,24 @@ pub fn Viewer.open<T>(self, stored: Private<T>) -> read T {
   stored.read(@reader) else panic("a row belongs to the company that it's filed under")
 }
 
+// What a claim calls one of the company's rows.
+pub spec fn Viewer.row<T: store.Row + Copy + Owned, By: store.Indexes<(Text, Text), Private<T>>>(
+  self,
+  rows: store.Table<(Text, Text), Private<T>, store.InMemory, By>,
+  id: Str,
+) -> T? {
+  stored = try rows.row((@reader.owner, id))
+  stored.read(@reader)
+}
+
 // Returns one of the company's rows. Another company's gets 404, as if it didn't exist.
 pub fn Viewer.find<T: store.Row + Copy + Owned, By: store.Indexes<(Text, Text), Private<T>>>(
   self,
   rows: store.Table<(Text, Text), Private<T>, store.InMemory, By>,
   id: Str,
 ) -> T {
+  claim if succeeds { identical(@row(rows, id), some(result)) }
+
   @open(error.found(rows.get(@key(id))))
 }
 
@@ -62,5 +74,10 @@ pub fn Viewer.own<T>(self, take row: T) -> Private<T> { Private(@company(), row)
 
 // A company has the default settings until it saves its own.
 pub fn Viewer.settings(self, state: State) -> Settings {
+  claim match state.settings.row(@reader.owner) {
+    some(stored) => stored.read(@reader) == result
+    none => result == Settings {}
+  }
+
   @open(state.settings.get(@company()) else return Settings {})
 }

@@ -4,7 +4,7 @@ import ./access { Viewer }
 import ./clock { Shift }
 import ./place { Point }
 import ./plan { PlanJob }
-import ./state { Settings, State }
+import ./state { Crew, Settings, State }
 
 pub data BookedCrew { id: Text, name: Text, depot: Point, shift: Shift }
 
@@ -16,33 +16,142 @@ pub data BookedDay {
   buildings: Map<Text, Point>,
 }
 
-pub fn read_rows(state: State, viewer: Viewer, date: Date) -> BookedDay {
-  var crews = List<BookedCrew>()
-  for key in state.crews.all().under(viewer.company()).keys() {
-    crew = viewer.find(state.crews, key.1)
-    crews.push(BookedCrew {
-      id: key.1,
-      name: crew.name,
-      depot: crew.depot.point(),
-      shift: crew.shift,
+// Whether `crews` is all of the company's crews as they're stored, once each, in the order of ids.
+spec fn are_stored_crews(crews: [BookedCrew], state: State, viewer: Viewer) -> Bool {
+  (every crew in crews { is_stored_crew(crew, state, viewer) })
+    and (every id: Text {
+      if viewer.row(state.crews, id) is not none {
+        any crew in crews { crew.id == id }
+      }
     })
+    and every later in 0..crews.size {
+      every i in 0..later { crews[i].id < crews[later].id }
+    }
+}
+
+spec fn is_stored_crew(crew: BookedCrew, state: State, viewer: Viewer) -> Bool {
+  viewer.row(state.crews, crew.id) is some(stored)
+    and crew.name == stored.name
+    and crew.shift == stored.shift
+    and crew.depot == stored.depot.point()
+}
+
+// The same, for the jobs that are booked on `date`.
+spec fn are_stored_jobs(jobs: [PlanJob], state: State, viewer: Viewer, date: Date) -> Bool {
+  (every job in jobs { is_stored_job(job, state, viewer, date) })
+    and (every id: Text {
+      if viewer.row(state.jobs, id)?.date == date {
+        any job in jobs { job.id == id }
+      }
+    })
+    and every later in 0..jobs.size {
+      every i in 0..later { jobs[i].id < jobs[later].id }
+    }
+}
+
+spec fn is_stored_job(job: PlanJob, state: State, viewer: Viewer, date: Date) -> Bool {
+  viewer.row(state.jobs, job.id) is some(booking)
+    and booking.date == date
+    and job.label == booking.label
+    and job.building == booking.building
+    and job.building_name == viewer.row(state.buildings, booking.building)?.name
+    and job.floor == booking.floor
+    and job.window == booking.window
+    and job.duration_minutes == booking.duration_minutes
+}
+
+spec fn are_stored_places(points: Map<Text, Point>, state: State, viewer: Viewer) -> Bool {
+  every id, point in points {
+    viewer.row(state.buildings, id) is some(building) and point == building.location.point()
+  }
+}
+
+pub fn read_rows(state: State, viewer: Viewer, date: Date) -> BookedDay {
+  claim if succeeds {
+    result.settings == viewer.settings(state)
+      and are_stored_crews(result.crews, state, viewer)
+      and are_stored_jobs(result.jobs, state, viewer, date)
+      and are_stored_places(result.buildings, state, viewer)
   }
 
-  var jobs = List<PlanJob>(), buildings = Map<Text, Point>()
-  for key in state.jobs.all_with_key(it => it.day, (viewer.company(), date)).keys() {
+  jobs = read_jobs(state, viewer, date)
+  var buildings = Map<Text, Point>()
+  for job in jobs {
+    invariant are_stored_places(buildings, state, viewer)
+
+    if buildings.has(job.building) { continue }
+    buildings[job.building] = viewer.find(state.buildings, job.building).location.point()
+  }
+
+  BookedDay { settings: viewer.settings(state), crews: read_crews(state, viewer), jobs, buildings }
+}
+
+fn read_crews(state: State, viewer: Viewer) -> List<BookedCrew> {
+  claim if succeeds { are_stored_crews(result, state, viewer) }
+
+  keys = state.crews.all().under(viewer.company()).keys()
+  prove every key in keys { key.0 == viewer.company() }
+  prove every later in 0..keys.size {
+    every i in 0..later { keys[i].1 < keys[later].1 }
+  }
+
+  prove every id: Text {
+    if viewer.row(state.crews, id) is not none {
+      any key in keys { key.1 == id }
+    }
+  }
+
+  var crews = List<BookedCrew>()
+  for at, key in keys {
+    invariant crews.size == at
+    invariant every i, crew in crews {
+      crew.id == keys[i].1 and is_stored_crew(crew, state, viewer)
+    }
+
+    Crew { name, depot, shift } = viewer.find(state.crews, key.1)
+    crews.push(BookedCrew { id: key.1, name, depot: depot.point(), shift })
+  }
+
+  crews
+}
+
+fn read_jobs(state: State, viewer: Viewer, date: Date) -> List<PlanJob> {
+  claim if succeeds { are_stored_jobs(result, state, viewer, date) }
+
+  keys = state.jobs.all_with_key(it => it.day, (viewer.company(), date)).keys()
+  prove every key in keys { key.0 == viewer.company() }
+  prove every key in keys {
+    if viewer.row(state.jobs, key.1) is some(booking) { booking.date == date }
+  }
+
+  prove every id: Text {
+    if viewer.row(state.jobs, id)?.date == date {
+      any key in keys { key.1 == id }
+    }
+  }
+
+  prove every later in 0..keys.size {
+    every i in 0..later { keys[i].1 < keys[later].1 }
+  }
+
+  var jobs = List<PlanJob>()
+  for at, key in keys {
+    invariant jobs.size == at
+    invariant every i, job in jobs {
+      job.id == keys[i].1 and is_stored_job(job, state, viewer, date)
+    }
+
     booking = viewer.find(state.jobs, key.1)
-    building = viewer.find(state.buildings, booking.building)
-    buildings[booking.building] = building.location.point()
     jobs.push(PlanJob {
       id: key.1,
       label: booking.label,
       building: booking.building,
-      building_name: building.name,
+      building_name: viewer.find(state.buildings, booking.building).name,
       floor: booking.floor,
       window: booking.window,
       duration_minutes: booking.duration_minutes,
     })
   }
 
-  BookedDay { settings: viewer.settings(state), crews, jobs, buildings }
+  jobs
 }
