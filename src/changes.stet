@@ -16,10 +16,11 @@ pub fn mark_days(before: State, edit after: State, reader: Reader, edit tx: Tx) 
   company = reader.owner
   var dates = dates_of_changed_jobs(before, after, reader)
   if changes_every_day(before, after) {
-    // Older plans stay as a record. Yesterday in UTC is still being worked in some places.
+    // Older plans stay as a record. Yesterday in UTC is still being worked in some places. But an
+    // older one that's being rebuilt may have read the rows before this change.
     yesterday = time.date(tx.now - 24h)
-    for (_, date) in after.days.all().under(company).from((company, yesterday)).keys() {
-      dates.add(date)
+    for row in after.days.all().under(company) {
+      if row.key().1 >= yesterday or not row.value().is_ready() { dates.add(row.key().1) }
     }
   }
 

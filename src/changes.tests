@@ -68,3 +68,16 @@ test "a new building, or a job that's saved as it was, changes no plan" {
   expect stale_after(state => put_building(edit state, "b", "Barn")) == []
   expect stale_after(state => put_job(edit state, "10", 10)) == []
 }
+
+test "an older day that's being rebuilt is rebuilt again if the settings change meanwhile" {
+  var before = State {}
+  put_building(edit before, "a", "Mill")
+  put_job(edit before, "old", 1)
+  before.revisions.put("ann", 2)
+  before.days.put(("ann", march(1)), Day { revision: 2, planned: 1 })
+
+  var after = copy before, tx = saved_state.fake_tx("ann", march(10).start_of_day())
+  after.settings.put("ann", Private("ann", Settings {}))
+  mark_days(before, edit after, private_rows.read_as("ann"), edit tx)
+  expect after.days.get(("ann", march(1))) == Day { revision: 3, planned: 1 }
+}
