@@ -42,10 +42,6 @@ pub data UnplacedJob { job: PlanJob, reason: Reason }
 pub data Plan { crews: List<CrewDay> = [], unplaced: List<UnplacedJob> = [] }
 pub Plan is Json
 
-pub fn Plan.job_ids(self) -> List<Text> {
-  @crews.flat_map(crew => crew.stops.map(stop => stop.job.id)) + @unplaced.map(it => it.job.id)
-}
-
 spec fn is_same_floor(a: PlanJob, b: PlanJob) -> Bool {
   a.building == b.building and a.floor == b.floor
 }
@@ -122,7 +118,7 @@ pub fn prepare(take booked: BookedDay) -> Prepared {
 }
 
 // Each job starts inside its window, takes as long as was booked, and is done within the shift.
-spec fn is_on_time(day: CrewDay) -> Bool {
+pub spec fn is_on_time(day: CrewDay) -> Bool {
   every stop in day.stops {
     stop.job.window.from.minute <= stop.start.minute <= stop.job.window.to.minute
       and stop.end.minute == stop.start.minute + stop.job.duration_minutes
@@ -131,7 +127,7 @@ spec fn is_on_time(day: CrewDay) -> Bool {
   }
 }
 
-spec fn lets_floors_dry(day: CrewDay, drying_minutes: Int) -> Bool {
+pub spec fn lets_floors_dry(day: CrewDay, drying_minutes: Int) -> Bool {
   every later in 0..day.stops.size {
     every earlier in 0..later {
       if is_same_floor(day.stops[earlier].job, day.stops[later].job) {
@@ -142,7 +138,7 @@ spec fn lets_floors_dry(day: CrewDay, drying_minutes: Int) -> Bool {
 }
 
 // The crew has time for the drive to each job, and waits for the rest of the time since its last.
-spec fn accounts_for_travel(day: CrewDay, depot: Point, booked: BookedDay) -> Bool {
+pub spec fn accounts_for_travel(day: CrewDay, depot: Point, booked: BookedDay) -> Bool {
   every i, stop in day.stops {
     last = day.stops.get(i - 1)
     origin: Point? = if last is some(it) { booked.buildings.get(it.job.building) } else { depot }
@@ -155,7 +151,7 @@ spec fn accounts_for_travel(day: CrewDay, depot: Point, booked: BookedDay) -> Bo
   }
 }
 
-spec fn keeps_rules(day: CrewDay, crew: BookedCrew, booked: BookedDay) -> Bool {
+pub spec fn keeps_rules(day: CrewDay, crew: BookedCrew, booked: BookedDay) -> Bool {
   (day.id == crew.id and day.name == crew.name and day.shift == crew.shift)
     and is_on_time(day)
     and lets_floors_dry(day, booked.settings.drying_minutes)
@@ -168,12 +164,12 @@ spec fn shows(day: CrewDay, route: Route, booked: BookedDay) -> Bool {
     and every i, stop in route.stops { booked.jobs.get(stop.job.number) == day.stops[i].job }
 }
 
-spec fn listed_jobs(plan: Plan) -> [PlanJob] {
+pub spec fn listed_jobs(plan: Plan) -> [PlanJob] {
   plan.crews.flat_map(day => day.stops.map(stop => stop.job)) + plan.unplaced.map(it => it.job)
 }
 
 // The spec's rules, for what a dispatcher is shown.
-spec fn is_plan_for(plan: Plan, booked: BookedDay) -> Bool {
+pub spec fn is_plan_for(plan: Plan, booked: BookedDay) -> Bool {
   is_permutation(listed_jobs(plan), booked.jobs)
     and plan.crews.size == booked.crews.size
     and (every i, crew in booked.crews { keeps_rules(plan.crews[i], crew, booked) })

@@ -53,6 +53,10 @@ test "a night shift works on past midnight" with scenarios {
   })
 }
 
+fn Plan.job_ids(self) -> List<Text> {
+  @crews.flat_map(crew => crew.stops.map(stop => stop.job.id)) + @unplaced.map(it => it.job.id)
+}
+
 fn expect_every_booking_in_plan(client: TestClient) {
   booked = json.parse(client.get("/jobs?date={tomorrow}").body)
   var ids = List<Text>()

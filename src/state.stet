@@ -3,10 +3,13 @@ import time { Date }
 import server/private_rows { Private, Reader }
 import server/saved_state { Tx }
 import server/store
+import ./access { Viewer }
+import ./booked_day
 import ./changes { Day }
 import ./clock { Shift, Window }
 import ./place { Location, Speed }
 import ./plan { Plan }
+import ./plan_check
 import ./route { DryingMinutes, WorkMinutes }
 
 pub type Name = Text where not it.is_blank() and it.size <= 200, "must have 1 to 200 bytes of text"
@@ -138,18 +141,32 @@ fn guard_references(before: State, after: State, reader: Reader, edit tx: Tx) {
 }
 
 fn guard_plans(before: State, after: State, reader: Reader, edit tx: Tx) {
-  is_complete = after.days.all_changes(before.days, (key, _, _) => is_honest(after, reader, key))
-    and after.plans.all_changes(before.plans, (key, _, _) => is_honest(after, reader, key))
-  tx.guard_rule("a plan that's ready has each of its day's jobs once", is_complete)
+  // A rebuild changes both rows of a day, and the largest takes a while to test.
+  var keys = Set<(Text, Date)>()
+  _ = after.days.all_changes(before.days, (key, _, _) => {
+    keys.add(key)
+    true
+  })
+
+  viewer = access.writer_for(tx)
+  are_honest = keys.all(key => is_honest(after, reader, viewer, key))
+    and after.plans.all_changes(
+      before.plans,
+      (key, _, _) => keys.has(key) or is_honest(after, reader, viewer, key),
+    )
+  tx.guard_rule("a plan that's ready is right for its day's bookings", are_honest)
 }
 
-// Whether the day is out of date, or else its plan has exactly the jobs that are booked.
-fn is_honest(state: State, reader: Reader, key: (Text, Date)) -> Bool {
+// Whether the day is out of date, or else its plan keeps the spec's rules for the rows as they are.
+fn is_honest(state: State, reader: Reader, viewer: Viewer, key: (Text, Date)) -> Bool {
   if state.days.get(key) is some(day) and not day.is_ready() { return true }
 
-  booked = state.jobs.all_with_key(it => it.day, key).map(row => row.key().1)
-  stored = state.plans.get(key) else return booked.is_empty()
-  stored.read(reader)?.job_ids().sorted() == booked
+  stored = state.plans.get(key) else return state.jobs.count_by(it => it.day, key) == 0
+  plan = stored.read(reader) else return false
+
+  // A job has no building.
+  booked = booked_day.read_rows(state, viewer, key.1) catch _ { return false }
+  plan_check.is_right(plan, booked)
 }
 
 fn guard_quotas(before: State, after: State, reader: Reader, edit tx: Tx) {

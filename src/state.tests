@@ -1,7 +1,7 @@
 // These tests break each rule in `State.rules` on purpose. The routes never do, so nothing else
 // would notice if a rule were weakened or removed.
 import ./clock { ClockTime }
-import ./plan { PlanJob, UnplacedJob }
+import ./plan { CrewDay, PlanJob, PlanStop, UnplacedJob }
 
 const here = Location { latitude: 0.0, longitude: 0.0 }
 const mill = Building { name: "Mill", location: here }
@@ -65,23 +65,31 @@ test "a job's building exists" {
   expect not is_allowed("ann", state => state.buildings.remove(("ann", "0")))
 }
 
-// Saves a plan for Ann's day, which is then ready.
-fn add_plan(edit state: State, ids: [Str], owner: Str = "ann") {
-  window = Window { from: shift.from, to: shift.to }
-  unplaced = ids.map(id => UnplacedJob {
-    job: PlanJob {
-      id,
-      label: "",
-      building: "0",
-      building_name: "Mill",
-      floor: 1,
-      window,
-      duration_minutes: 60,
-    },
-    reason: :crews_busy,
+fn plan_job(id: Str) -> PlanJob {
+  PlanJob {
+    id,
+    label: "",
+    building: "0",
+    building_name: "Mill",
+    floor: 1,
+    window: Window { from: shift.from, to: shift.to },
+    duration_minutes: 60,
+  }
+}
+
+// Saves a plan for Ann's day, which is then ready. Her crew does the `placed` jobs, an hour apart.
+fn add_plan(edit state: State, ids: [Str], owner: Str = "ann", placed: [Str] = []) {
+  stops = List.filled_by(placed.size, i => PlanStop {
+    job: plan_job(placed[i]),
+    start: ClockTime { minute: 480 + 120 * i },
+    end: ClockTime { minute: 540 + 120 * i },
+    travel_minutes: 0,
+    wait_minutes: if i == 0 { 0 } else { 60 },
   })
 
-  state.plans.put(("ann", march(2)), Private(owner, Plan { unplaced }))
+  crew = CrewDay { id: "0", name: "Day", shift, stops, travel_home_minutes: 0 }
+  unplaced = ids.map(id => UnplacedJob { job: plan_job(id), reason: :crews_busy })
+  state.plans.put(("ann", march(2)), Private(owner, Plan { crews: [crew], unplaced }))
   state.days.put(("ann", march(2)), Day { revision: 1, planned: 1 })
 }
 
@@ -94,6 +102,49 @@ test "a plan that's ready has each of its day's jobs once" {
   expect not is_allowed("ann", state => {
     state.days.put(("ann", march(2)), Day { revision: 1, planned: 1 })
   })
+}
+
+// Returns whether a plan that places two of Ann's jobs can be saved as ready along with this edit.
+fn plan_survives(make_edit: fn(edit State)) -> Bool {
+  is_allowed("ann", state => {
+    add_job(edit state, "ann", 1)
+    add_plan(edit state, [], placed: ["0", "1"])
+    make_edit(edit state)
+  })
+}
+
+fn set_drying(edit state: State, drying_minutes: DryingMinutes) {
+  state.settings.put("ann", Private("ann", Settings { drying_minutes }))
+}
+
+test "a plan that's ready is right for the rows as they are" {
+  expect plan_survives(state => set_drying(edit state, 60))
+  expect not plan_survives(state => set_drying(edit state, 61))
+  expect not plan_survives(state => add_job(edit state, "ann", 1, day: 3))
+  expect not plan_survives(state => add_crew(edit state, "ann", 1))
+  expect not plan_survives(state => {
+    short_shift = Shift { ..shift, to: ClockTime { minute: 659 } }
+    state.crews.put(("ann", "0"), Private("ann", Crew {
+      name: "Day",
+      depot: here,
+      shift: short_shift,
+    }))
+  })
+
+  expect not plan_survives(state => {
+    moved = Building { ..mill, location: Location { latitude: 0.1, longitude: 0.0 } }
+    state.buildings.put(("ann", "0"), Private("ann", moved))
+  })
+}
+
+test "a ready day's plan can't be replaced by a wrong one" {
+  var before = State {}, tx = saved_state.fake_tx("ann", Moment.epoch())
+  set_up(edit before, "ann")
+  add_plan(edit before, ["0"])
+  var after = copy before
+  after.plans.put(("ann", march(2)), Private("ann", Plan {}))
+  saved_state.run_rules(before, after, edit tx)
+  expect tx.broken_rule is not none
 }
 
 test "a day has at most 10,000 jobs" {
