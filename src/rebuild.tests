@@ -103,3 +103,26 @@ test "whatever fails, a saved booking reaches the plan, and a retry doesn't book
     expect ready_plan(ann).int_at("crews.0.stops.size") == 2
   })
 }
+
+fn days_waiting(client: TestClient) -> Size { client.get("/days").body.count("rebuilding") }
+
+// A scene's work takes no time, so here it's a slow disk that makes each rebuild last. Large days
+// are in test/fair_turns.stet.
+test "a small firm's edit waits for only a few of a large company's many days" with scenarios {
+  with_server(() => {
+    (large, small) = (sign_up("large"), sign_up("small"))
+    tower = add(large, "/buildings", building("Tower"))
+    for day in 10..30 { _ = add(large, "/jobs", job(tower, date: "2027-03-{day}")) }
+    mill = add(small, "/buildings", building("Mill"))
+    expect scenarios.becomes_true(1m, () => days_waiting(large) == 0)
+
+    scenarios.set_disk_fault(:slow(1s))
+    _ = add(large, "/crews", crew("Day"))
+    _ = add(small, "/jobs", job(mill, "Hall"))
+    expect outline(ready_plan(small)) == ["Hall no_crews"]
+    expect days_waiting(large) >= 15
+
+    // The large company isn't starved either.
+    expect scenarios.becomes_true(1m, () => days_waiting(large) == 0)
+  })
+}

@@ -4,9 +4,10 @@ import csv
 import exec
 import json { Json }
 import random
-import settings
 import tasks
-import web
+import ./support/api {
+  Company, Job, NewBuilding, NewCrew, Row, Span, check, hours, sign_up, somewhere, start,
+}
 
 const crew_count = 1_000
 const building_count = 10_000
@@ -14,66 +15,14 @@ const job_count = 10_000
 const drying_minutes = 45
 const date = "2999-01-04"
 
-data Span is Json { from: Text, to: Text }
-data Location is Json { latitude: F64, longitude: F64 }
-data NewCrew is Json { name: Text, depot: Location, shift: Span }
-data NewBuilding is Json { name: Text, location: Location }
-
-data Job is Json {
-  label: Text,
-  date: Text,
-  building: Text,
-  floor: Int,
-  window: Span,
-  duration_minutes: Int,
-}
-
-data Row is Json { id: Text }
 data Stop is Json { job: Row, start: Text }
 data CrewDay is Json { shift: Span, stops: List<Stop> }
 data Unplaced is Json { job: Row, reason: Text }
 data Plan is Json { status: Text, crews: List<CrewDay>, unplaced: List<Unplaced> }
 
-fn check(holds: Bool, rule: Str) {
-  if not holds { panic("it isn't true that {rule}") }
-}
-
-fn start() -> exec.Child {
-  program = settings.program("PROGRAM") else panic("PROGRAM isn't set")
-  options = exec.Start { output: :pipe, overrides: exec.any_environment() }
-  :started(server) = exec.start(program, options) else panic("the server didn't start")
-  check(Exec.stream(server, :output)?.next() is not none, "the server starts")
-  server
-}
-
-data Company { api: web.Client, cookie: Text }
-
-fn sign_up(api: web.Client) -> Company {
-  reply = api.post("/join", :json(`{"name":"ann","password":"a long password"}`))
-  cookie = reply.headers.get("set-cookie") else panic("there's no session")
-  Company { api, cookie: cookie.cut(';').0 }
-}
-
-fn Company.call(self, method: Str, path: Url, body: Str = "") -> Text {
-  request = web.Request {
-    method,
-    headers: [("cookie", @cookie)],
-    body: if body.is_empty() { :empty } else { :json(body) },
-    credential_headers: web.allow_credential_headers(),
-    max_body: 64 << 20,
-  }
-
-  @api.request(path, request).body.utf8_lossy()
-}
-
-// Returns the new rows' ids.
-fn Company.add_all<T: Json>(self, path: Url, rows: [T]) -> List<Text> {
-  tasks.map(rows, max_tasks: 64, row => json.decode<Row>(@call("POST", path, json.encode(row))).id)
-}
-
-fn Company.ready_plan(self) -> Plan {
+fn ready_plan(company: Company) -> Plan {
   for _ in 0..600 {
-    plan = json.decode<Plan>(@call("GET", "/days/{date}/plan"))
+    plan = json.decode<Plan>(company.call("GET", "/days/{date}/plan"))
     if plan.status == "ready" { return plan }
     _ = tasks.sleep(200ms)
   }
@@ -81,16 +30,8 @@ fn Company.ready_plan(self) -> Plan {
   panic("the plan was never rebuilt")
 }
 
-fn hours(from: Int, to: Int) -> Span {
-  Span { from: "{from.zero_pad(2)}:00", to: "{to.zero_pad(2)}:00" }
-}
-
 fn minute_of(time: Str) -> Int {
   (time[..2].to_int() else panic("bad hour")) * 60 + (time[3..].to_int() else panic("bad minute"))
-}
-
-fn somewhere(edit rng: random.Rng) -> Location {
-  Location { latitude: 51.4 + rng.float() * 0.2, longitude: rng.float() * 0.3 }
 }
 
 // Returns the jobs by their ids. They're in few of the buildings, so that many share a floor.
@@ -135,16 +76,15 @@ fn check_crew_day(crew: CrewDay, jobs: Map<Text, Job>) {
 }
 
 fn main() {
-  url = settings.url("URL") else panic("URL isn't set")
   var server = start()
-  company = sign_up(web.Client { site: web.site(url) })
+  company = sign_up("ann")
   jobs = book_largest_day(company)
 
   _ = company.call("PUT", "/settings", "\{\"drying_minutes\":{drying_minutes},\"speed_kmh\":25}")
   _ = exec.stop(server, :kill, 0s)
   server = start()
 
-  plan = company.ready_plan()
+  plan = ready_plan(company)
   for crew in plan.crews { check_crew_day(crew, jobs) }
   placed = plan.crews.flat_map(crew => crew.stops.map(stop => stop.job.id))
   listed = placed + plan.unplaced.map(it => it.job.id)
@@ -161,6 +101,6 @@ fn main() {
   )
 
   _ = company.call("DELETE", "/days/{date}")
-  check(company.ready_plan().crews.is_empty(), "the day can be cleared")
+  check(ready_plan(company).crews.is_empty(), "the day can be cleared")
   check(exec.stop(server, :term, 10s) is :exited(0), "the server stops cleanly")
 }
