@@ -31,18 +31,22 @@ let isReading = false;
 let hasNews = false;
 let isListening = false;
 
+// There's one retry at most, or each failed connection in an outage would add another for good.
+let retry;
+
 async function refresh() {
   hasNews = true;
   if (isReading) return;
   isReading = true;
   while (hasNews) {
     hasNews = false;
+    clearTimeout(retry);
     try {
       await showLatestPlan();
       if (isListening) problem.textContent = "";
     } catch {
       problem.textContent = notLive;
-      setTimeout(refresh, retryMilliseconds);
+      retry = setTimeout(refresh, retryMilliseconds);
     }
   }
   isReading = false;

@@ -1,0 +1,165 @@
+// Follows one dispatcher's plan page through sign-in, rebuilds, an outage and sign-out.
+const assert = require("node:assert/strict");
+const { spawn } = require("node:child_process");
+const { once } = require("node:events");
+const { setTimeout: sleep } = require("node:timers/promises");
+const { Tab } = require("./tab.js");
+
+const origin = process.env.URL;
+const date = "2999-01-04";
+const account = { name: "ann", password: "a long password" };
+const tab = new Tab(origin, `/days/${date}`);
+let server, cookie, building;
+
+async function startServer() {
+  server = spawn(process.env.PROGRAM, { stdio: ["ignore", "pipe", "ignore"] });
+  await once(server.stdout, "data");
+}
+
+async function killServer() {
+  server.kill("SIGKILL");
+  await once(server, "exit");
+}
+
+// Calls the API as another of the company's dispatchers.
+async function call(method, path, body) {
+  const headers = { "content-type": "application/json", cookie: cookie ?? "" };
+  const reply = await fetch(origin + path, { method, headers, body: JSON.stringify(body) });
+  assert.ok(reply.ok, `${method} ${path} got ${reply.status}`);
+  cookie ??= reply.headers.get("set-cookie").split(";")[0];
+  return reply.json();
+}
+
+async function until(what, holds) {
+  for (let tries = 0; !(await holds()); tries += 1) {
+    assert.ok(tries < 3000, `it never became true that ${what}`);
+    await sleep(10);
+  }
+}
+
+// Books a job, and waits until the server has its plan.
+async function book(label) {
+  const window = { from: "08:00", to: "16:00" };
+  await call("POST", "/jobs", { label, date, building, floor: 1, window, duration_minutes: 30 });
+  const isReady = async () => (await call("GET", `/days/${date}/plan`)).status === "ready";
+  await until("the plan is rebuilt", isReady);
+}
+
+const isQuiet = () => tab.pendingReads === 0;
+const warns = () => tab.problem.includes("may be out of date");
+
+function untilShown(label) {
+  const isShown = () => tab.plan.includes(`<td>${label}</td>`) && tab.plan.includes("Up to date");
+  return until(`the page shows ${label}`, () => isShown() && tab.problem === "" && isQuiet());
+}
+
+async function signsIn() {
+  await tab.load();
+  assert.equal(tab.streams.size, 0);
+  tab.submit({ ...account, password: "the wrong password" });
+  await until("the refusal is shown", () => tab.problem !== "");
+  assert.equal(tab.problem, "those details don't match an account");
+  tab.submit(account);
+  await until("the plan's page is shown", () => tab.plan.includes("No jobs are booked"));
+}
+
+async function refreshesAfterEachRebuild() {
+  const loads = tab.loads;
+  for (const label of ["Hall", "Office"]) {
+    await book(label);
+    await untilShown(label);
+  }
+
+  assert.equal(tab.loads, loads);
+}
+
+async function slowReplyDoesNotHideNewerPlan() {
+  let release;
+  const usual = tab.onReply;
+  tab.onReply = (reply) => {
+    tab.onReply = usual;
+    return new Promise((resolve) => (release = () => resolve(reply)));
+  };
+
+  await book("Kitchen");
+  await until("a reply is held", () => release);
+  await book("Attic");
+  await sleep(200); // Its events reach the page in this time.
+  release();
+  await untilShown("Attic");
+}
+
+async function retriesFailedRead() {
+  const usual = tab.onReply;
+  tab.onReply = async () => new Response("busy", { status: 503 });
+  await book("Cellar");
+  await until("the page warns", () => warns() && isQuiet());
+  await sleep(200); // so that no event is left to do the retry's job
+  assert.ok(tab.plan.includes("Attic") && !tab.plan.includes("Cellar"));
+
+  tab.onReply = usual;
+  tab.fireTimers();
+  await untilShown("Cellar");
+}
+
+async function recoversFromOutage() {
+  await killServer();
+  await until("the page warns", warns);
+  for (let round = 0; round < 5; round += 1) {
+    tab.fireTimers();
+    await until("the tries have failed", () => isQuiet() && tab.streams.size === 0);
+    assert.ok(warns() && tab.plan.includes("Cellar"));
+    assert.ok(tab.timers.size <= 2, "one read and one connection are retried, at most");
+  }
+
+  await startServer();
+  await book("Porch");
+  tab.fireTimers();
+  await untilShown("Porch");
+
+  await book("Stairs");
+  await untilShown("Stairs");
+  assert.equal(tab.streams.size, 1);
+}
+
+async function showsSignInOnceSessionEnds() {
+  await tab.request("/logout", { method: "POST" });
+  await book("Lobby");
+  await until("the plan is gone", () => {
+    tab.fireTimers();
+    return tab.plan === "";
+  });
+}
+
+async function signsOut() {
+  tab.submit(account);
+  await untilShown("Lobby");
+  tab.submit();
+  await until("the plan is gone", () => tab.plan === "");
+  assert.equal((await tab.request(`/days/${date}/plan`)).status, 401);
+}
+
+async function main() {
+  await startServer();
+  await call("POST", "/join", account);
+  const location = { latitude: 51.5, longitude: 0 };
+  building = (await call("POST", "/buildings", { name: "Mill", location })).id;
+  const shift = { from: "08:00", to: "16:00" };
+  await call("POST", "/crews", { name: "Day", depot: location, shift });
+
+  for (const step of [
+    signsIn,
+    refreshesAfterEachRebuild,
+    slowReplyDoesNotHideNewerPlan,
+    retriesFailedRead,
+    recoversFromOutage,
+    showsSignInOnceSessionEnds,
+    signsOut,
+  ]) {
+    console.log(step.name);
+    await step();
+  }
+}
+
+process.on("exit", () => server?.kill("SIGKILL"));
+main().then(() => process.exit(0));

@@ -1,0 +1,143 @@
+// Just enough of a browser to run src/pages.js. The HTML, the script, the cookies and the event
+// stream come from the real server. Timers fire only when a test says so.
+const vm = require("node:vm");
+
+// Has only the elements that the script asks for, and those only if the HTML does.
+function parse(html) {
+  const outerHTML = html.match(/<main>.*<\/main>/s)?.[0];
+  const replaceWith = (other) => (main.outerHTML = other.outerHTML);
+  const main = outerHTML ? { outerHTML, replaceWith } : null;
+  const problem = html.includes('id="problem"') ? { textContent: "" } : null;
+  const forms = [...html.matchAll(/<form [^>]*action="(.*?)".*?<\/form>/gs)].map(([form, action]) =>
+    Object.assign(new EventTarget(), {
+      action,
+      fields: new Map([...form.matchAll(/<input name="(.*?)"/g)].map(([, name]) => [name, ""])),
+    }),
+  );
+
+  return {
+    forms,
+    getElementById: (id) => (id === "problem" ? problem : null),
+    querySelector: (selector) => (selector === "main" ? main : null),
+  };
+}
+
+class Tab {
+  cookie = "";
+  streams = new Set();
+  timers = new Set();
+  loads = 0;
+  pendingReads = 0;
+
+  // A test can replace this, to delay or spoil the replies that the script gets.
+  onReply = async (reply) => reply;
+
+  constructor(origin, path) {
+    Object.assign(this, { origin, path });
+  }
+
+  get plan() {
+    return this.document.querySelector("main")?.outerHTML ?? "";
+  }
+
+  get problem() {
+    return this.document.getElementById("problem").textContent;
+  }
+
+  async request(path, options = {}) {
+    const headers = { cookie: this.cookie, origin: this.origin };
+    const reply = await fetch(this.origin + path, { ...options, headers });
+    this.cookie = reply.headers.get("set-cookie")?.split(";")[0] ?? this.cookie;
+    return reply;
+  }
+
+  async load() {
+    for (const stream of this.streams) stream.close();
+    const html = await (await this.request(this.path)).text();
+    const script = await (await this.request(html.match(/<script src="(.*?)"/)[1])).text();
+    this.timers.clear();
+    this.document = parse(html);
+    vm.runInNewContext(script, this.globals());
+    this.loads += 1;
+  }
+
+  submit(values = {}) {
+    const [form] = this.document.forms;
+    for (const name of form.fields.keys()) form.fields.set(name, values[name]);
+    const isSentByBrowser = form.dispatchEvent(new Event("submit", { cancelable: true }));
+    if (isSentByBrowser) throw new Error("the browser would have left the page");
+  }
+
+  fireTimers() {
+    for (const timer of [...this.timers]) {
+      if (this.timers.delete(timer)) timer.run();
+    }
+  }
+
+  globals() {
+    const tab = this;
+    return {
+      document: tab.document,
+      location: { pathname: tab.path, reload: () => void tab.load() },
+      setTimeout(run) {
+        const timer = { run };
+        tab.timers.add(timer);
+        return timer;
+      },
+      clearTimeout: (timer) => tab.timers.delete(timer),
+      URLSearchParams,
+      FormData: function (form) {
+        return form.fields;
+      },
+      DOMParser: class {
+        parseFromString = parse;
+      },
+      EventSource: function (path) {
+        return tab.listen(path);
+      },
+      async fetch(path, options) {
+        tab.pendingReads += 1;
+        try {
+          const reply = await tab.request(path, options);
+          const body = (await reply.text()) || null;
+          return await tab.onReply(new Response(body, { status: reply.status }));
+        } finally {
+          tab.pendingReads -= 1;
+        }
+      },
+    };
+  }
+
+  // Like a browser's, it reports `error` when it's refused or the stream ends.
+  listen(path) {
+    const closer = new AbortController();
+    const stream = Object.assign(new EventTarget(), {
+      close: () => {
+        closer.abort();
+        this.streams.delete(stream);
+      },
+    });
+
+    const read = async () => {
+      const reply = await this.request(path, { signal: closer.signal });
+      if (!reply.ok || !reply.headers.get("content-type").startsWith("text/event-stream")) return;
+      let unread = "";
+      for await (const text of reply.body.pipeThrough(new TextDecoderStream())) {
+        const events = (unread + text).split("\n\n");
+        unread = events.pop();
+
+        // A browser drops an event that has no data.
+        for (const event of events.filter((it) => /^data/m.test(it))) {
+          stream.dispatchEvent(new Event(event.match(/^event: ?(.*)/m)?.[1] ?? "message"));
+        }
+      }
+    };
+
+    const reportEnd = () => closer.signal.aborted || stream.dispatchEvent(new Event("error"));
+    read().then(reportEnd, reportEnd);
+    this.streams.add(stream);
+    return stream;
+  }
+}
+
+module.exports = { Tab };
