@@ -1,0 +1,174 @@
+// Makes generated edits through the server, and after each compares all that a dispatcher can read
+// with a plain record of what was booked.
+import csv
+import json
+import server/scenarios { TestClient, kill, start }
+import ./plan { Plan, PlanJob }
+import ./scenes { add, building, crew, job, ready_plan, sign_up, with_server }
+
+// There are few of each thing, so that jobs often share a floor and compete for a crew.
+type Few = Int where 0 <= it <= 2
+type Which = Int where 0 <= it <= 1
+
+data Booked { date: Which, site: Which, floor: Which, opens: Few, slack: Few, length: Few }
+
+type Edit =
+  | book(Booked)
+  | rebook(Few, Booked)
+  | cancel(Few)
+  | set_shift(Which, Few)
+  | dismiss(Which)
+  | set_drying(Few)
+  | crash
+
+type Edits = List<Edit> where it.size <= 8
+
+const dates: List<Text> = ["2027-03-02", "2027-03-03"]
+
+fn Booked.window(self) -> (Int, Int) { (480 + 45 * @opens, 480 + 45 * @opens + 100 * @slack) }
+fn Booked.minutes(self) -> Int { 20 + 25 * @length }
+fn time_at(minute: Int) -> Text { "{(minute / 60).zero_pad(2)}:{(minute % 60).zero_pad(2)}" }
+
+// Every shift begins at 08:00, and `shift_ends` is by crew id.
+type Firm {
+  client: TestClient,
+  sites: List<Text>,
+  jobs: Map<Text, Booked> = Map(),
+  shift_ends: Map<Text, Int> = Map(),
+  drying: Int = 30,
+}
+
+fn Firm.job_body(self, it: Booked) -> Text {
+  (from, to) = it.window()
+  label = "Room {@jobs.size}"
+  job(@sites[it.site], label, dates[it.date], it.floor, time_at(from), time_at(to), it.minutes())
+}
+
+fn Firm.apply(edit self, change: Edit) {
+  match change {
+    :book(it) => @jobs[add(@client, "/jobs", @job_body(it))] = it
+    :rebook(at, it) => if @jobs.keys().get(at) is some(id) {
+      expect @client.put("/jobs/{id}", @job_body(it)).status() == 200
+      @jobs[id] = it
+    }
+    :cancel(at) => if @jobs.keys().get(at) is some(id) {
+      expect @client.delete("/jobs/{id}").status() == 204
+      _ = @jobs.swap_remove(id)
+    }
+    :set_shift(at, length) => {
+      ends = 570 + 120 * length
+      body = crew("Crew {at}", 0.05 * F64(at), to: time_at(ends))
+      id = @shift_ends.keys().get(at) else add(@client, "/crews", body)
+      expect @client.put("/crews/{id}", body).status() == 200
+      @shift_ends[id] = ends
+    }
+    :dismiss(at) => if @shift_ends.keys().get(at) is some(id) {
+      expect @client.delete("/crews/{id}").status() == 204
+      _ = @shift_ends.swap_remove(id)
+    }
+    :set_drying(steps) => {
+      @drying = 40 * steps
+      body = json.object().put("drying_minutes", @drying).put("speed_kmh", 30).finish()
+      expect @client.put("/settings", body).status() == 200
+    }
+    :crash => {
+      kill()
+      start([])
+    }
+  }
+}
+
+fn Firm.expect_rules(self, plan: Plan, date: Which) {
+  var listed = plan.unplaced.map(it => it.job.id)
+  for day in plan.crews {
+    var dry_at = Map<(Int, Int), Int>()
+    for stop in day.stops {
+      it = @jobs.get(stop.job.id) else panic("the job isn't booked")
+      (starts, ends) = (stop.start.minute, stop.start.minute + it.minutes())
+      expect it.window().0 <= starts <= it.window().1
+      expect @shift_ends.get(day.id) is some(shift_ends) and ends <= shift_ends
+      expect starts >= (dry_at.get((it.site, it.floor)) else 0)
+      dry_at[(it.site, it.floor)] = ends + @drying
+      listed.push(stop.job.id)
+    }
+  }
+
+  expect listed.sorted() == @jobs.keys().filter(id => @jobs.get(id)?.date == date).sorted()
+  expect listed.is_empty() or plan.crews.map(day => day.id) == @shift_ends.keys().sorted()
+}
+
+fn cells(it: PlanJob, between_times: Str) -> Text {
+  "{it.building_name}|{it.floor}|{it.label}|{it.window.from}{between_times}{it.window.to}"
+}
+
+fn expect_sheet_shows(sheet: Str, plan: Plan, date: Str) {
+  var rows = List<Text>()
+  for day in plan.crews {
+    for i, it in day.stops {
+      rows.push(
+        "{date}|{day.name}|{i + 1}|{it.start}|{it.end}|{cells(it.job, "|")}"
+          + "|{it.job.duration_minutes}|{it.travel_minutes}|{it.wait_minutes}||{it.job.id}"
+      )
+    }
+  }
+
+  for it in plan.unplaced {
+    rows.push(
+      "{date}|||||{cells(it.job, "|")}|{it.job.duration_minutes}|||{it.reason.words}|{it.job.id}"
+    )
+  }
+
+  expect csv.rows(sheet, ',')[1..].map(row => row.join("|")) == rows
+}
+
+// Returns the page's second-level headings and its tables' cells, in order.
+fn texts_on(page: Str) -> Text {
+  var texts = List<Text>()
+  for tag in page.split('<') {
+    (name, text) = tag.cut('>')
+    if name == "h2" or name == "small" or name == "td" { texts.push((text else "").trim()) }
+  }
+
+  texts.join("|").replace("&#39;", "'")
+}
+
+fn expect_page_shows(page: Str, plan: Plan) {
+  var texts = List<Text>()
+  if not plan.unplaced.is_empty() { texts.push("Unplaced") }
+  for it in plan.unplaced { texts.push("{cells(it.job, "–")}|{it.reason.words}") }
+  for day in plan.crews {
+    texts.push("{day.name}|{day.shift.from}–{day.shift.to}")
+    for it in day.stops {
+      texts.push(
+        "{it.start}–{it.end}|{cells(it.job, "–")}|{it.travel_minutes} min|{it.wait_minutes} min"
+      )
+    }
+  }
+
+  expect texts_on(page) == texts.join("|")
+}
+
+test "after any edits, the plan keeps the rules, and the sheet and the page show it" (edits: Edits)
+    with scenarios {
+  set_time_limit(120s)
+  with_server(() => {
+    client = sign_up("ann")
+    sites =
+      [building("Mill", 0.02), building("Barn", 0.04)].map(it => add(client, "/buildings", it))
+    var firm = Firm { client, sites }
+    for at in 0..2 { firm.apply(:set_shift(at, 1)) }
+    for opens in 0..3 {
+      firm.apply(:book(Booked { date: 0, site: 0, floor: 0, opens, slack: 1, length: 0 }))
+    }
+
+    for change in edits {
+      firm.apply(change)
+      for which, date in dates {
+        plan = json.decode<Plan>(ready_plan(client, date).body)
+        firm.expect_rules(plan, which)
+        expect_sheet_shows(client.get("/days/{date}/plan.csv").body, plan, date)
+        expect_page_shows(client.get("/days/{date}").body, plan)
+      }
+    }
+  })
+}
