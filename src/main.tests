@@ -41,6 +41,22 @@ test "nobody else can tell that Ann has a new building" with scenarios {
   })
 }
 
+// A job also makes a day, a plan and a revision, and the others rebuild the plan that Ann has.
+test "nobody else can tell that Ann has booked a job, or changed her crews or settings"
+    with scenarios {
+  set_time_limit(5m)
+  secret = each("job", "crew", "settings")
+  two_worlds.run(with_server, worlds => {
+    (ann, bo) = (set_up_company("ann").people[0], set_up_company("bo").people[0])
+    embassy = add(ann, "/buildings", building("Embassy"))
+    _ = worlds.secretly(owner: ann, outsiders: [bo, anonymous()], () => match secret {
+      "job" => ann.post("/jobs", job(embassy, "Vault"))
+      "crew" => ann.post("/crews", crew("Night watch"))
+      else => ann.put("/settings", `{"drying_minutes":77,"speed_kmh":25}`)
+    })
+  })
+}
+
 test "an old session needs the password to delete the account" with scenarios {
   with_server(() => {
     ann = sign_up("ann")
