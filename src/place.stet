@@ -32,11 +32,24 @@ fn part_of_radius(fraction: F64) -> Meters {
     else panic("a sine or a cosine is between -1 and 1")
 }
 
+// Whether a crew that goes straight for this long ends up less than a meter short of `to`.
+spec fn gets_there(from: Point, to: Point, speed: Speed, minutes: Int) -> Bool {
+  (x, y, z) = (to.x - from.x, to.y - from.y, to.z - from.z)
+  reach = minutes * speed * 1000 / 60 + 1
+  x * x + y * y + z * z < reach * reach
+}
+
 // The time to cover the straight line between two points, rounded up to a whole minute.
 pub fn travel_minutes(from: Point, to: Point, speed: Speed) -> Int {
   claim 0 <= result <= 2_000_000
+  claim gets_there(from, to, speed, result)
+  claim result == 0 or not gets_there(from, to, speed, result - 1)
 
   (x, y, z) = (to.x - from.x, to.y - from.y, to.z - from.z)
   meters = (x * x + y * y + z * z).isqrt()
-  (meters * 60).ceil_div(speed * 1000)
+  minutes = (meters * 60).ceil_div(speed * 1000)
+  spec reach = (minutes - 1) * speed * 1000 / 60 + 1
+  prove minutes == 0 or 0 <= reach <= meters
+  prove minutes == 0 or reach * reach <= meters * meters
+  minutes
 }
