@@ -77,8 +77,6 @@ pub fn read_rows(state: State, viewer: Viewer, date: Date) -> BookedDay {
   jobs = read_jobs(state, viewer, date)
   var buildings = Map<Text, Point>()
   for job in jobs {
-    invariant are_stored_places(buildings, state, viewer)
-
     if buildings.has(job.building) { continue }
     buildings[job.building] = viewer.find(state.buildings, job.building).location.point()
   }

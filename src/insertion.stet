@@ -97,6 +97,7 @@ pub fn cheapest(route: Route, slacks: [Slack], job: Job, drying: DryingMinutes) 
       every tried in 0..position { not has_room_at(crew, route.jobs(), job, drying, tried) }
     }
 
+    // These two are a position behind, until the `if` below catches them up.
     invariant is_first_on_floor(route, job.floor, max(position - 1, 0), next_on_floor)
     invariant is_dry_from(route, max(position - 1, 0), job, drying, earliest)
 
@@ -106,7 +107,6 @@ pub fn cheapest(route: Route, slacks: [Slack], job: Job, drying: DryingMinutes) 
     }
 
     prove is_first_on_floor(route, job.floor, position, next_on_floor)
-    prove is_dry_from(route, position, job, drying, earliest)
     (previous, free_at) = crew.after(stops[..position])
     prove if free_at > crew.latest_start(job) {
       every later in position..stops.size + 1 {

@@ -50,6 +50,5 @@ pub fn travel_minutes(from: Point, to: Point, speed: Speed) -> Int {
   minutes = (meters * 60).ceil_div(speed * 1000)
   spec reach = (minutes - 1) * speed * 1000 / 60 + 1
   prove minutes == 0 or 0 <= reach <= meters
-  prove minutes == 0 or reach * reach <= meters * meters
   minutes
 }

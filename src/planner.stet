@@ -174,8 +174,6 @@ fn Planner.reason_for(self, job: Job) -> Reason {
 fn is_on_shift(crew: Crew, job: Job) -> Bool {
   claim result == shift_holds(crew, job)
 
-  spec first = Stop { job, start: max(crew.shift.from, job.window.from) }
-  prove is_on_time(crew, first) == (first.start <= crew.latest_start(job))
   max(crew.shift.from, job.window.from) <= crew.latest_start(job)
 }
 

@@ -154,8 +154,6 @@ fn schedule(crew: Crew, jobs: [Job]) -> Route? {
 
   var stops = List<Stop>(), dry_at = Map<Floor, Int>()
   for at, job in jobs {
-    invariant lets_floors_dry(crew, stops)
-    invariant starts_promptly(crew, stops)
     invariant stops.map(stop => stop.job) == jobs[..at]
     invariant every floor, dry in dry_at {
       any stop in stops { stop.job.floor == floor and dry == stop.end() + crew.drying }

@@ -183,7 +183,6 @@ proof fn too_late_from(route: Route, position: Size, job: Job, drying: Int) {
       not is_workable(route.crew, day, drying)
     }
   } by {
-    jobs_around(route, job, day)
     if is_workable(route.crew, day, drying) {
       no_day_is_sooner(
         route.crew,

@@ -12,13 +12,12 @@ proof fn lists_each_job(plan: Plan, finished: Planner, booked: BookedDay) {
   unplaced = finished.unplaced.map(it => it.job)
   prove is_permutation(placed + unplaced, finished.jobs) by { planner.has_each_job(finished) }
   if booked.jobs.first() is some(first) {
+    // Every number is in range. `first` is only there to give the lookup a value for any job.
     permutation_map(placed + unplaced, finished.jobs, job => booked.jobs.get(job.number) else first)
     prove finished.jobs.map(job => booked.jobs.get(job.number) else first) == booked.jobs
     prove unplaced.map(job => booked.jobs.get(job.number) else first)
       == plan.unplaced.map(it => it.job)
     shows_placed(plan.crews, finished.routes, booked, first)
-  } else {
-    permutation_size(placed + unplaced, finished.jobs)
   }
 }
 

@@ -14,16 +14,11 @@ pub proof fn has_each_job(planner: Planner) {
     (placed + unplaced).count_of(job) == dealt_with.count_of(job)
   } by {
     counts_placed(planner.routes, job)
-    prove unplaced.count_of(job) == planner.unplaced.count(it => it.job == job)
-    prove dealt_with.count_of(job) == dealt_with.count(it => it == job)
   }
 }
 
 proof fn counts_placed(routes: [Route], job: Job) {
   claim routes.flat_map(route => route.jobs()).count_of(job) == times_placed(routes, job)
 
-  if routes.last() is some(last) {
-    counts_placed(routes[..routes.size - 1], job)
-    prove last.jobs().count_of(job) == last.jobs().count(it => it == job)
-  }
+  if routes.last() is some(last) { counts_placed(routes[..routes.size - 1], job) }
 }
