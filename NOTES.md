@@ -17,6 +17,7 @@
 5. A plan that's out of date says so, and is rebuilt, even after a crash.
 6. A small firm's edit doesn't wait for a large company's rebuild to finish.
 7. No company sees or changes another's data.
+8. A job is unplaced only if no crew had room for it among the earlier bookings, and its reason is true.
 
 ## Other rules
 - While a day is being rebuilt, its last plan is still shown, marked as out of date. A new booking isn't in that plan yet.

@@ -48,23 +48,29 @@ An unplaced job has the first of these reasons that applies: `no_crews`, `outsid
 
 ## What's proved, and what isn't
 
-**Proved,** of every plan that the planner makes:
-- Each job that it's given is in exactly one crew's day, or in the unplaced list with a reason.
-- Each placed job starts inside its window, and is over by the end of its crew's shift. The crew has its travel time to get there.
+**Proved,** of every plan that a rebuild makes, against the company's stored rows as the rebuild read them:
+- The plan has each of the company's crews. Each of the day's bookings is in exactly one crew's day, or in the unplaced list, with the details that were booked.
+- Each placed job starts inside its window, lasts as long as was booked, and is over by the end of its crew's shift. The crew has the time to get there in a straight line.
 - Any two jobs on one floor of one building in a crew's day are at least the drying time apart.
-- Inserting a job never changes the order of the jobs already placed.
+- Placing more jobs never moves a placed job to another crew, or changes the order of those already placed.
+- A job is unplaced only if no crew had room for it at any position and any times, given the earlier bookings in their order. Its reason is the first that applies. A different sharing out of the earlier bookings might still have left room.
 
-It's also proved that a request opens only its own company's crews, buildings, jobs, settings and plans. That trusts sign-in.
+Those proofs run from the rows (src/booked_day.stet), through the planner, to the `Plan` (src/plan.stet). They trust the store's tables and indexes. They don't say that a rebuild starts or finishes, and they stop before the plan is saved or shown. The lines in src/rebuild.stet that join the parts are covered by the first two checks below.
 
-**Checked at run time:** a position is timed in full before it's used, and the rebuild fails if it doesn't fit. A plan is only saved as ready if it has each of the day's bookings once. A change is only saved if it touches one company's rows.
+It's also proved that a request opens only its own company's crews, buildings, jobs, settings and plans. That trusts sign-in, and doesn't cover which rows exist or how many.
+
+**Checked at run time:**
+- The planner that comes back from the companies' shared queue has the crews and jobs that it went in with.
+- A plan is only saved as ready if it keeps the first three rules above for the rows as they are at that moment. It's proved that this check passes no plan that breaks them. That it passes every good one is only tested.
+- A change is only saved if it touches one company's rows, leaves each job with its building, and keeps within the limits in NOTES.md.
 
 **Only tested:**
-- That the position is the cheapest, and that a job is unplaced only if it fits nowhere. Both are compared with a slow, plain model.
-- The travel times, and which reason is given.
-- Passing stored rows to the planner, and showing its answer as JSON, a sheet and a page.
+- That the position is the cheapest. It's compared with a slow, plain model.
+- Turning a latitude and a longitude into a point, and the drive home that a plan shows.
+- That the JSON, the sheet and the page show the saved plan. They're compared with each other and with the bookings, after generated edits.
 - That each change leads to a rebuild and an event, through races, and to a rebuild through crashes and disk faults.
-- That a small firm's rebuild gets ahead of large ones.
+- That a small firm's edit is rebuilt ahead of eight of the largest days, and of a company with 2,000 days.
+- That no reply tells others of a company's new building, job, crew or settings. How long a reply takes isn't compared.
+- The page's script: signing in and out, refreshing, and recovering from slow replies and outages. It runs against the real server in Node.js, with a stand-in for the browser, and hasn't been run in a real one. The test is skipped on a machine with no `nodejs` command.
 
-The page's script, src/pages.js, has no test, and hasn't been run in a browser.
-
-On four cores, the largest day (10,000 jobs and 1,000 crews) is rebuilt in about 2 s. While eight of those were under way, a small firm's took about 50 ms.
+On four cores, the largest day (10,000 jobs and 1,000 crews) is rebuilt in about 2 s. While eight of those were under way, a small firm's took about 50 ms. Checking and saving such a plan holds up other writes for about 0.1 s.

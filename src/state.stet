@@ -164,7 +164,7 @@ fn is_honest(state: State, reader: Reader, viewer: Viewer, key: (Text, Date)) ->
   stored = state.plans.get(key) else return state.jobs.count_by(it => it.day, key) == 0
   plan = stored.read(reader) else return false
 
-  // A job has no building.
+  // This fails if a job's building is gone, and then no plan is right.
   booked = booked_day.read_rows(state, viewer, key.1) catch _ { return false }
   plan_check.is_right(plan, booked)
 }
