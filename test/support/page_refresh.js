@@ -1,14 +1,15 @@
-// Follows one dispatcher's plan page through sign-in, rebuilds, an outage and sign-out.
+// Follows a dispatcher's plan pages through sign-in, rebuilds, outages and sign-out.
 const assert = require("node:assert/strict");
 const { spawn } = require("node:child_process");
 const { once } = require("node:events");
 const { setTimeout: sleep } = require("node:timers/promises");
+const { Browser } = require("./browser.js");
 const { Tab } = require("./tab.js");
 
 const origin = process.env.URL;
 const date = "2999-01-04";
 const account = { name: "ann", password: "a long password" };
-const tab = new Tab(origin, `/days/${date}`);
+const tab = new Tab(new Browser(), origin, `/days/${date}`);
 let server, cookie, building;
 
 async function startServer() {
@@ -38,19 +39,27 @@ async function until(what, holds) {
 }
 
 // Books a job, and waits until the server has its plan.
-async function book(label) {
+async function book(label, day = date) {
   const window = { from: "08:00", to: "16:00" };
-  await call("POST", "/jobs", { label, date, building, floor: 1, window, duration_minutes: 30 });
-  const isReady = async () => (await call("GET", `/days/${date}/plan`)).status === "ready";
+  const job = { label, date: day, building, floor: 1, window, duration_minutes: 30 };
+  await call("POST", "/jobs", job);
+  const isReady = async () => (await call("GET", `/days/${day}/plan`)).status === "ready";
   await until("the plan is rebuilt", isReady);
 }
 
 const isQuiet = () => tab.pendingReads === 0;
 const warns = () => tab.problem.includes("may be out of date");
+const shows = (it, label) => it.plan.includes(`<td>${label}</td>`) && it.plan.includes("Up to date");
 
-function untilShown(label) {
-  const isShown = () => tab.plan.includes(`<td>${label}</td>`) && tab.plan.includes("Up to date");
-  return until(`the page shows ${label}`, () => isShown() && tab.problem === "" && isQuiet());
+function untilShown(label, it = tab) {
+  const isShown = () => shows(it, label) && it.problem === "" && it.pendingReads === 0;
+  return until(`the page shows ${label}`, isShown);
+}
+
+async function openTab(browser, day) {
+  const opened = Object.assign(new Tab(browser, origin, `/days/${day}`), { cookie });
+  await opened.load();
+  return opened;
 }
 
 async function signsIn() {
@@ -139,6 +148,33 @@ async function signsOut() {
   assert.equal((await tab.request(`/days/${date}/plan`)).status, 401);
 }
 
+async function refreshesWithAWeekOfTabsOpen() {
+  const browser = new Browser();
+  const tabs = [];
+  for (let day = 1; day <= 7; day += 1) {
+    tabs.at(-1)?.setHidden(true);
+    tabs.push(await openTab(browser, `2999-02-0${day}`));
+  }
+
+  await book("Sunday", "2999-02-07");
+  await untilShown("Sunday", tabs[6]);
+
+  await book("Monday", "2999-02-01");
+  tabs[6].setHidden(true);
+  tabs[0].setHidden(false);
+  await untilShown("Monday", tabs[0]);
+}
+
+async function noticesDeadStream() {
+  const browser = new Browser();
+  const watching = await openTab(browser, date);
+  await untilShown("Lobby", watching);
+  browser.killConnections();
+  await book("Garage");
+  await browser.pass(120);
+  assert.ok(shows(watching, "Garage"), "the page catches up after its stream has died");
+}
+
 async function main() {
   await startServer();
   await call("POST", "/join", account);
@@ -155,6 +191,8 @@ async function main() {
     recoversFromOutage,
     showsSignInOnceSessionEnds,
     signsOut,
+    refreshesWithAWeekOfTabsOpen,
+    noticesDeadStream,
   ]) {
     console.log(step.name);
     await step();

@@ -15,25 +15,29 @@ function parse(html) {
     }),
   );
 
-  return {
+  return Object.assign(new EventTarget(), {
+    hidden: false,
     forms,
     getElementById: (id) => (id === "problem" ? problem : null),
     querySelector: (selector) => (selector === "main" ? main : null),
-  };
+  });
 }
 
 class Tab {
   cookie = "";
   streams = new Set();
-  timers = new Set();
   loads = 0;
   pendingReads = 0;
 
   // A test can replace this, to delay or spoil the replies that the script gets.
   onReply = async (reply) => reply;
 
-  constructor(origin, path) {
-    Object.assign(this, { origin, path });
+  constructor(browser, origin, path) {
+    Object.assign(this, { browser, origin, path });
+  }
+
+  get timers() {
+    return new Set([...this.browser.timers].filter((timer) => timer.tab === this));
   }
 
   get plan() {
@@ -55,7 +59,7 @@ class Tab {
     for (const stream of this.streams) stream.close();
     const html = await (await this.request(this.path)).text();
     const script = await (await this.request(html.match(/<script src="(.*?)"/)[1])).text();
-    this.timers.clear();
+    for (const timer of this.timers) this.browser.timers.delete(timer);
     this.document = parse(html);
     vm.runInNewContext(script, this.globals());
     this.loads += 1;
@@ -68,9 +72,16 @@ class Tab {
     if (isSentByBrowser) throw new Error("the browser would have left the page");
   }
 
+  // A tab is hidden while another is in front of it.
+  setHidden(hidden) {
+    if (this.document.hidden === hidden) return;
+    this.document.hidden = hidden;
+    this.document.dispatchEvent(new Event("visibilitychange"));
+  }
+
   fireTimers() {
-    for (const timer of [...this.timers]) {
-      if (this.timers.delete(timer)) timer.run();
+    for (const timer of this.timers) {
+      if (this.browser.timers.delete(timer)) timer.run();
     }
   }
 
@@ -79,12 +90,8 @@ class Tab {
     return {
       document: tab.document,
       location: { pathname: tab.path, reload: () => void tab.load() },
-      setTimeout(run) {
-        const timer = { run };
-        tab.timers.add(timer);
-        return timer;
-      },
-      clearTimeout: (timer) => tab.timers.delete(timer),
+      setTimeout: (run, milliseconds) => tab.browser.setTimer(run, milliseconds, tab),
+      clearTimeout: (timer) => tab.browser.timers.delete(timer),
       URLSearchParams,
       FormData: function (form) {
         return form.fields;
@@ -97,11 +104,15 @@ class Tab {
       },
       async fetch(path, options) {
         tab.pendingReads += 1;
+        let connection;
         try {
+          connection = await tab.browser.connect(options.signal);
           const reply = await tab.request(path, options);
           const body = (await reply.text()) || null;
+          if (connection.isDead) throw await connection.aborted;
           return await tab.onReply(new Response(body, { status: reply.status }));
         } finally {
+          connection?.close();
           tab.pendingReads -= 1;
         }
       },
@@ -118,23 +129,31 @@ class Tab {
       },
     });
 
-    const read = async () => {
+    const read = async (connection) => {
       const reply = await this.request(path, { signal: closer.signal });
       if (!reply.ok || !reply.headers.get("content-type").startsWith("text/event-stream")) return;
       let unread = "";
       for await (const text of reply.body.pipeThrough(new TextDecoderStream())) {
         const events = (unread + text).split("\n\n");
         unread = events.pop();
+        if (connection.isDead) continue;
 
         // A browser drops an event that has no data.
         for (const event of events.filter((it) => /^data/m.test(it))) {
           stream.dispatchEvent(new Event(event.match(/^event: ?(.*)/m)?.[1] ?? "message"));
+          connection.isAnswered = true;
         }
       }
     };
 
-    const reportEnd = () => closer.signal.aborted || stream.dispatchEvent(new Event("error"));
-    read().then(reportEnd, reportEnd);
+    const follow = async (connection) => {
+      await read(connection).catch(() => {});
+      if (connection.isDead || closer.signal.aborted) return;
+      connection.close();
+      stream.dispatchEvent(new Event("error"));
+    };
+
+    this.browser.connect(closer.signal).then(follow, () => {});
     this.streams.add(stream);
     return stream;
   }
