@@ -48,7 +48,7 @@ async function book(label, day = date) {
 }
 
 const isQuiet = () => tab.pendingReads === 0;
-const warns = () => tab.problem.includes("may be out of date");
+const warns = (it = tab) => it.problem.includes("may be out of date");
 const shows = (it, label) => it.plan.includes(`<td>${label}</td>`) && it.plan.includes("Up to date");
 
 function untilShown(label, it = tab) {
@@ -175,6 +175,51 @@ async function noticesDeadStream() {
   assert.ok(shows(watching, "Garage"), "the page catches up after its stream has died");
 }
 
+// Whatever happens to the tabs and their connections, a page that's in view shows its day's last
+// booking within two minutes, or else warns. Once the trouble is over, it shows it.
+async function isNeverSilentlyBehind() {
+  let seed = 1;
+  const below = (count) => (seed = (seed * 48271) % 2147483647) % count;
+  for (let run = 0; run < 20; run += 1) {
+    const browser = new Browser();
+    const days = [1, 2].map((month) => `${3000 + run}-0${month}-01`);
+    const tabs = [];
+    for (let count = 1 + below(8); count > 0; count -= 1) {
+      tabs.push(await openTab(browser, days[count % 2]));
+    }
+
+    const lastBooked = new Map();
+    const bookOn = async (day) => {
+      lastBooked.set(`/days/${day}`, `Room ${seed}`);
+      await book(`Room ${seed}`, day);
+    };
+
+    const isLatest = (it) => !lastBooked.has(it.path) || shows(it, lastBooked.get(it.path));
+    const inView = () => tabs.filter((it) => !it.document.hidden);
+    const steps = [
+      () => bookOn(days[below(2)]),
+      () => tabs[below(tabs.length)].setHidden(below(2) === 0),
+      () => browser.killConnections(),
+      () => (browser.isStalled = below(2) === 0),
+      () => browser.pass(below(70)),
+    ];
+
+    for (let round = 0; round < 4; round += 1) {
+      for (let count = below(8); count > 0; count -= 1) await steps[below(steps.length)]();
+      await browser.pass(120);
+      const isHonest = inView().every((it) => isLatest(it) || warns(it));
+      assert.ok(isHonest, `run ${run}: a page is behind, and doesn't say so`);
+    }
+
+    browser.isStalled = false;
+    for (const it of inView().slice(5)) it.setHidden(true);
+    await browser.pass(120);
+    const hasRecovered = inView().every((it) => isLatest(it) && !warns(it));
+    assert.ok(hasRecovered, `run ${run}: a page hasn't recovered`);
+    for (const it of tabs) it.close();
+  }
+}
+
 async function main() {
   await startServer();
   await call("POST", "/join", account);
@@ -193,6 +238,7 @@ async function main() {
     signsOut,
     refreshesWithAWeekOfTabsOpen,
     noticesDeadStream,
+    isNeverSilentlyBehind,
   ]) {
     console.log(step.name);
     await step();

@@ -55,11 +55,15 @@ class Tab {
     return reply;
   }
 
-  async load() {
+  close() {
     for (const stream of this.streams) stream.close();
+    for (const timer of this.timers) this.browser.timers.delete(timer);
+  }
+
+  async load() {
     const html = await (await this.request(this.path)).text();
     const script = await (await this.request(html.match(/<script src="(.*?)"/)[1])).text();
-    for (const timer of this.timers) this.browser.timers.delete(timer);
+    this.close();
     this.document = parse(html);
     vm.runInNewContext(script, this.globals());
     this.loads += 1;
