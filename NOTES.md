@@ -21,6 +21,7 @@
 
 ## Other rules
 - While a day is being rebuilt, its last plan is still shown, marked as out of date. A new booking isn't in that plan yet.
+- A plan's page that's in view shows a new plan within two minutes at worst, or says that it has lost touch. A hidden tab catches up when it's shown. Over plain HTTP, more than five in view at once in one browser hold each other up.
 - A change to the crews, a building or the settings rebuilds every day from yesterday (in UTC) on. Older plans stay as they were, unless their own jobs change or they're still being rebuilt.
 - A company's days are rebuilt one at a time, in the order that they went out of date.
 - A crew works the same shift every day, of at most 24 hours. It leaves its depot as the shift begins, and each job starts as early as it can, so a wait before the first job counts as waiting.

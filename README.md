@@ -71,6 +71,6 @@ It's also proved that a request opens only its own company's crews, buildings, j
 - That each change leads to a rebuild and an event, through races, and to a rebuild through crashes and disk faults.
 - That a small firm's edit is rebuilt ahead of eight of the largest days, and of a company with 2,000 days.
 - That no reply tells others of a company's new building, job, crew or settings. How long a reply takes isn't compared.
-- The page's script: signing in and out, refreshing, and recovering from slow replies and outages. It runs against the real server in Node.js, with a stand-in for the browser, and hasn't been run in a real one. The test is skipped on a machine with no `nodejs` command.
+- The page's script: signing in and out, refreshing, and recovering from slow replies, outages and dead connections, in up to eight tabs. It runs against the real server in Node.js, with a stand-in for the browser, and hasn't been run in a real one. The test is skipped on a machine with no `nodejs` command.
 
 On four cores, the largest day (10,000 jobs and 1,000 crews) is rebuilt in about 2 s. While eight of those were under way, a small firm's took about 50 ms. Checking and saving such a plan holds up other writes for about 0.1 s.

@@ -118,7 +118,7 @@ async function recoversFromOutage() {
     tab.fireTimers();
     await until("the tries have failed", () => isQuiet() && tab.streams.size === 0);
     assert.ok(warns() && tab.plan.includes("Cellar"));
-    assert.ok(tab.timers.size <= 2, "one read and one connection are retried, at most");
+    assert.ok(tab.timers.size <= 1, "retries don't pile up");
   }
 
   await startServer();

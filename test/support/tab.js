@@ -96,6 +96,13 @@ class Tab {
       location: { pathname: tab.path, reload: () => void tab.load() },
       setTimeout: (run, milliseconds) => tab.browser.setTimer(run, milliseconds, tab),
       clearTimeout: (timer) => tab.browser.timers.delete(timer),
+      AbortSignal: {
+        timeout(milliseconds) {
+          const deadline = new AbortController();
+          tab.browser.setTimer(() => deadline.abort(), milliseconds);
+          return deadline.signal;
+        },
+      },
       URLSearchParams,
       FormData: function (form) {
         return form.fields;
