@@ -40,6 +40,36 @@ test "a plan follows each change to the bookings, crews, buildings and settings"
   })
 }
 
+test "a job that's moved from another day doesn't take a placed job's place" with scenarios {
+  with_server(() => {
+    ann = sign_up("ann")
+    _ = add(ann, "/crews", crew("Day"))
+    mill = add(ann, "/buildings", building("Mill"))
+    attic = add(ann, "/jobs", job(mill, "Attic", date: "2027-03-09"))
+    _ = add(ann, "/jobs", job(mill, "Hall", to: "08:00"))
+    expect outline(ready_plan(ann)) == ["Hall 08:00"]
+
+    _ = ann.put("/jobs/{attic}", job(mill, "Attic", to: "08:00"))
+    expect outline(ready_plan(ann)) == ["Hall 08:00", "Attic crews_busy"]
+  })
+}
+
+test "a job that's moved from another day leaves the placed jobs in their order" with scenarios {
+  with_server(() => {
+    ann = sign_up("ann")
+    _ = add(ann, "/crews", crew("Day"))
+    [near, middle, far] = [0.02, 0.04, 0.1].map(it => add(ann, "/buildings", building("Mill", it)))
+      else panic("there are three")
+    attic = add(ann, "/jobs", job(far, "Attic", date: "2027-03-09"))
+    _ = add(ann, "/jobs", job(near, "Hall"))
+    _ = add(ann, "/jobs", job(middle, "Office"))
+    expect outline(ready_plan(ann)) == ["Hall 08:05", "Office 09:10"]
+
+    _ = ann.put("/jobs/{attic}", job(far, "Attic", to: "08:30"))
+    expect outline(ready_plan(ann)) == ["Attic 08:23", "Hall 09:41", "Office 10:46"]
+  })
+}
+
 test "a night shift works on past midnight" with scenarios {
   with_server(() => {
     ann = sign_up("ann")
