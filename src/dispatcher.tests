@@ -2,6 +2,7 @@
 // with a plain record of what was booked.
 import csv
 import json
+import random
 import server/scenarios { TestClient, kill, start }
 import ./plan { Plan, PlanJob }
 import ./scenes { add, building, crew, job, ready_plan, sign_up, with_server }
@@ -148,27 +149,76 @@ fn expect_page_shows(page: Str, plan: Plan) {
   expect texts_on(page) == texts.join("|")
 }
 
+// Has two crews, and three jobs on the first day.
+fn new_firm() -> Firm {
+  client = sign_up("ann")
+  sites = [building("Mill", 0.02), building("Barn", 0.04)].map(it => add(client, "/buildings", it))
+  var firm = Firm { client, sites }
+  for at in 0..2 { firm.apply(:set_shift(at, 1)) }
+  for opens in 0..3 {
+    firm.apply(:book(Booked { date: 0, site: 0, floor: 0, opens, slack: 1, length: 0 }))
+  }
+
+  firm
+}
+
+fn Firm.plan(self, date: Str) -> Plan { json.decode<Plan>(ready_plan(@client, date).body) }
+
 test "after any edits, the plan keeps the rules, and the sheet and the page show it" (edits: Edits)
     with scenarios {
   set_time_limit(120s)
   with_server(() => {
-    client = sign_up("ann")
-    sites =
-      [building("Mill", 0.02), building("Barn", 0.04)].map(it => add(client, "/buildings", it))
-    var firm = Firm { client, sites }
-    for at in 0..2 { firm.apply(:set_shift(at, 1)) }
-    for opens in 0..3 {
-      firm.apply(:book(Booked { date: 0, site: 0, floor: 0, opens, slack: 1, length: 0 }))
-    }
-
+    var firm = new_firm()
     for change in edits {
       firm.apply(change)
       for which, date in dates {
-        plan = json.decode<Plan>(ready_plan(client, date).body)
+        plan = firm.plan(date)
         firm.expect_rules(plan, which)
-        expect_sheet_shows(client.get("/days/{date}/plan.csv").body, plan, date)
-        expect_page_shows(client.get("/days/{date}").body, plan)
+        expect_sheet_shows(firm.client.get("/days/{date}/plan.csv").body, plan, date)
+        expect_page_shows(firm.client.get("/days/{date}").body, plan)
       }
+    }
+  })
+}
+
+// Lists each placed job's crew and id, in the order that the crews do them.
+fn placements(plan: Plan) -> List<(Text, Text)> {
+  plan.crews.flat_map(day => day.stops.map(stop => (day.id, stop.job.id)))
+}
+
+fn job_ids(plan: Plan) -> List<Text> {
+  placements(plan).map(((_, id)) => id) + plan.unplaced.map(it => it.job.id)
+}
+
+fn random_booking(edit rng: random.Rng) -> Booked {
+  Booked {
+    date: rng.below(2),
+    site: rng.below(2),
+    floor: rng.below(2),
+    opens: rng.below(3),
+    slack: rng.below(3),
+    length: rng.below(3),
+  }
+}
+
+test "however a day gains a job, those that were placed keep their crews and order" (seed: u64)
+    with scenarios {
+  set_time_limit(120s)
+  with_server(() => {
+    var rng = random.new(seed), firm = new_firm()
+    var plans = dates.map(date => firm.plan(date))
+    for _ in 0..20 {
+      it = random_booking(edit rng)
+      firm.apply(if rng.below(2) == 0 { :book(it) } else { :rebook(rng.below(3), it) })
+
+      latest = dates.map(date => firm.plan(date))
+      (before, after) = (plans[it.date], latest[it.date])
+      old_ids = job_ids(before)
+      if job_ids(after).size > old_ids.size {
+        expect placements(after).filter(((_, id)) => old_ids.has(id)) == placements(before)
+      }
+
+      plans = latest
     }
   })
 }
