@@ -6,14 +6,14 @@
 - **Should one crew keep off a floor that another has just mopped?** The spec only spaces jobs within one crew's day, and so do we. So a second crew may be sent to a floor that's still wet.
 - **Which day is "the next day"?** A job is booked for a date, and a change rebuilds that date's plan, whether it's tomorrow's or not. So a change to today's bookings rebuilds today's plan from the start of the shifts.
 - **Where do travel times come from?** The straight line between two places, at the company's average speed.
-- **In what order are jobs placed?** The order of booking, so a new booking never takes an earlier one's place.
+- **In what order are jobs placed?** The order in which they were booked for that date, so a job that's new or moved from another date never takes an earlier one's place.
 - **Does each dispatcher need a login?** A company has one account, which its dispatchers share.
 
 ## Rules that must always hold
 1. No booking is lost or done twice. In a plan that's ready, every booked job is in exactly one crew's day, or in the unplaced list with a reason.
 2. Every placed job starts inside its customer's window, and is over by the end of its crew's shift. The crew has time to get there.
 3. No crew works on a floor that it has left wet. Two jobs on the same floor of the same building in one crew's day are at least the drying time apart, from the end of one to the start of the other.
-4. Inserting a job never changes the order of the jobs already placed.
+4. Inserting a job never changes the order of the jobs already placed, whether it's a new booking or was moved from another date.
 5. A plan that's out of date says so, and is rebuilt, even after a crash.
 6. A small firm's edit doesn't wait for a large company's rebuild to finish.
 7. No company sees or changes another's data.
@@ -26,7 +26,7 @@
 - A company's days are rebuilt one at a time, in the order that they went out of date.
 - A crew works the same shift every day, of at most 24 hours. It leaves its depot as the shift begins, and each job starts as early as it can, so a wait before the first job counts as waiting.
 - Of positions that add the same travel and waiting, the one with the least travel wins, then the crew that was added first, and then the latest position in its day.
-- A job that's edited, even to another date, keeps its place in the order of booking.
+- A job that's edited keeps its place in its day's order of booking. One that's moved to another date comes after the jobs that are already there, even if it's moved back.
 - A job goes only to its own date's shifts. For last night's crew to do one at 01:00, book it on the day before, at 25:00. Clock changes are ignored.
 - Travel is rounded up to a whole minute, and moving inside a building takes no time.
 - A building can't be deleted while it has jobs.

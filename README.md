@@ -1,6 +1,6 @@
 # Cleaning Crew Day Builder
 
-An HTTP service that builds each cleaning crew's day from a company's bookings. It places jobs in the order that they were booked, each where it adds the least travel and waiting, and leaves time for a floor to dry between two jobs on it. Plans are rebuilt in the background, with companies taking turns. Dispatchers watch a page that refreshes itself, and export it as a CSV sheet.
+An HTTP service that builds each cleaning crew's day from a company's bookings. It places jobs in the order that they were booked for that day, each where it adds the least travel and waiting, and leaves time for a floor to dry between two jobs on it. Plans are rebuilt in the background, with companies taking turns. Dispatchers watch a page that refreshes itself, and export it as a CSV sheet.
 
 ## Running it
 
@@ -52,7 +52,7 @@ An unplaced job has the first of these reasons that applies: `no_crews`, `outsid
 - The plan has each of the company's crews. Each of the day's bookings is in exactly one crew's day, or in the unplaced list, with the details that were booked.
 - Each placed job starts inside its window, lasts as long as was booked, and is over by the end of its crew's shift. The crew has the time to get there in a straight line.
 - Any two jobs on one floor of one building in a crew's day are at least the drying time apart.
-- Placing more jobs never moves a placed job to another crew, or changes the order of those already placed.
+- Within a rebuild, placing more jobs never moves a placed job to another crew, or changes the order of those already placed.
 - A job is unplaced only if no crew had room for it at any position and any times, given the earlier bookings in their order. Its reason is the first that applies. A different sharing out of the earlier bookings might still have left room.
 
 Those proofs run from the rows (src/booked_day.stet), through the planner, to the `Plan` (src/plan.stet). They trust the store's tables and indexes. They don't say that a rebuild starts or finishes, and they stop before the plan is saved or shown. The lines in src/rebuild.stet that join the parts are covered by the first two checks below.
@@ -66,6 +66,7 @@ It's also proved that a request opens only its own company's crews, buildings, j
 
 **Only tested:**
 - That the position is the cheapest. It's compared with a slow, plain model.
+- That a job that's new or moved from another date comes last in its day's order, so that the jobs in the day's previous plan keep their crews and their order.
 - Turning a latitude and a longitude into a point, and the drive home that a plan shows.
 - That the JSON, the sheet and the page show the saved plan. They're compared with each other and with the bookings, after generated edits.
 - That each change leads to a rebuild and an event, through races, and to a rebuild through crashes and disk faults.

@@ -36,7 +36,7 @@ spec fn is_stored_crew(crew: BookedCrew, state: State, viewer: Viewer) -> Bool {
     and crew.depot == stored.depot.point()
 }
 
-// The same, for the jobs that are booked on `date`.
+// The same, for the jobs that are booked on `date`, in the order of their ranks.
 spec fn are_stored_jobs(jobs: [PlanJob], state: State, viewer: Viewer, date: Date) -> Bool {
   (every job in jobs { is_stored_job(job, state, viewer, date) })
     and (every id: Text {
@@ -45,8 +45,15 @@ spec fn are_stored_jobs(jobs: [PlanJob], state: State, viewer: Viewer, date: Dat
       }
     })
     and every later in 0..jobs.size {
-      every i in 0..later { jobs[i].id < jobs[later].id }
+      every i in 0..later {
+        jobs[i].id != jobs[later].id
+          and rank_of(jobs[i].id, state, viewer) <= rank_of(jobs[later].id, state, viewer)
+      }
     }
+}
+
+spec fn rank_of(id: Text, state: State, viewer: Viewer) -> Text {
+  viewer.row(state.jobs, id)?.rank(id) else id
 }
 
 spec fn is_stored_job(job: PlanJob, state: State, viewer: Viewer, date: Date) -> Bool {
@@ -113,6 +120,8 @@ fn read_crews(state: State, viewer: Viewer) -> List<BookedCrew> {
   crews
 }
 
+data RankedJob { rank: Text, job: PlanJob }
+
 fn read_jobs(state: State, viewer: Viewer, date: Date) -> List<PlanJob> {
   claim if succeeds { are_stored_jobs(result, state, viewer, date) }
 
@@ -132,15 +141,17 @@ fn read_jobs(state: State, viewer: Viewer, date: Date) -> List<PlanJob> {
     every i in 0..later { keys[i].1 < keys[later].1 }
   }
 
-  var jobs = List<PlanJob>()
+  var ranked = List<RankedJob>()
   for at, key in keys {
-    invariant jobs.size == at
-    invariant every i, job in jobs {
-      job.id == keys[i].1 and is_stored_job(job, state, viewer, date)
+    invariant ranked.size == at
+    invariant every i, it in ranked {
+      it.job.id == keys[i].1
+        and is_stored_job(it.job, state, viewer, date)
+        and it.rank == rank_of(it.job.id, state, viewer)
     }
 
     booking = viewer.find(state.jobs, key.1)
-    jobs.push(PlanJob {
+    job = PlanJob {
       id: key.1,
       label: booking.label,
       building: booking.building,
@@ -148,8 +159,11 @@ fn read_jobs(state: State, viewer: Viewer, date: Date) -> List<PlanJob> {
       floor: booking.floor,
       window: booking.window,
       duration_minutes: booking.duration_minutes,
-    })
+    }
+
+    ranked.push(RankedJob { rank: booking.rank(key.1), job })
   }
 
-  jobs
+  ranked.sort_by(it => it.rank[..])
+  ranked.map(it => it.job)
 }

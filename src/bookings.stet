@@ -36,7 +36,7 @@ data JobView is Json {
 }
 
 fn view(id: Str, job: Booking) -> JobView {
-  Booking { label, date, building, floor, window, duration_minutes } = job
+  Booking { label, date, building, floor, window, duration_minutes, move_id: _ } = job
   JobView { id, label, date, building, floor, window, duration_minutes }
 }
 
@@ -54,19 +54,22 @@ fn list(caller: SignedIn<Text>, request: Request, wanted: OnDate) -> JobList {
 fn book(caller: SignedIn<Text>, request: Request, input: JobInput) -> Response {
   database.write(request, caller, (state, tx) => {
     id = tx.new_id()
-    Created(save(edit state, access.writer_for(tx), id, input)).respond()
+    Created(save(edit state, access.writer_for(tx), id, input, move_id: none)).respond()
   })
 }
 
 fn change(caller: SignedIn<Text>, request: Request, id: Str, input: JobInput) -> Response {
   database.write(request, caller, (state, tx) => {
     viewer = access.writer_for(tx)
-    _ = viewer.find(state.jobs, id)
-    http.json_of(200, save(edit state, viewer, id, input))
+    job = viewer.find(state.jobs, id)
+
+    // On another date, it comes after the jobs that are already there, so it can't displace them.
+    move_id: Text? = if input.date == job.date { job.move_id } else { tx.new_id() }
+    http.json_of(200, save(edit state, viewer, id, input, move_id))
   })
 }
 
-fn save(edit state: State, viewer: Viewer, id: Str, input: JobInput) -> JobView {
+fn save(edit state: State, viewer: Viewer, id: Str, input: JobInput, move_id: Text?) -> JobView {
   JobInput { label, date, building, floor, window, duration_minutes } = input
   _ = error.check_field(
     "building",
@@ -74,7 +77,7 @@ fn save(edit state: State, viewer: Viewer, id: Str, input: JobInput) -> JobView 
     "must be the id of one of your buildings",
   )
 
-  job = Booking { label, date, building, floor, window, duration_minutes }
+  job = Booking { label, date, building, floor, window, duration_minutes, move_id }
   state.jobs.put(viewer.key(id), viewer.own(job))
   view(id, job)
 }

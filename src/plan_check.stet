@@ -21,7 +21,7 @@ pub fn is_right(plan: Plan, booked: BookedDay) -> Bool {
   var jobs =
     plan.crews.flat_map(day => day.stops.map(stop => stop.job)) + plan.unplaced.map(it => it.job)
   jobs.sort_by(job => job.id[..])
-  jobs == booked.jobs
+  jobs == booked.jobs.sorted_by(job => job.id[..])
 }
 
 fn has_right_times(day: CrewDay, crew: BookedCrew, booked: BookedDay) -> Bool {

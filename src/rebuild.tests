@@ -51,6 +51,11 @@ test "a job that's moved from another day doesn't take a placed job's place" wit
 
     _ = ann.put("/jobs/{attic}", job(mill, "Attic", to: "08:00"))
     expect outline(ready_plan(ann)) == ["Hall 08:00", "Attic crews_busy"]
+
+    // It stays between the earlier and the later bookings when it's edited on that day.
+    _ = add(ann, "/jobs", job(mill, "Porch", to: "08:00"))
+    _ = ann.put("/jobs/{attic}", job(mill, "Loft", to: "08:00"))
+    expect outline(ready_plan(ann)) == ["Hall 08:00", "Loft crews_busy", "Porch crews_busy"]
   })
 }
 

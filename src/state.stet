@@ -23,7 +23,7 @@ pub data Building { name: Name, location: Location }
 pub type Label = Text where it.size <= 200
 pub type Level = Int where -1_000 <= it <= 1_000
 
-// A job as it was booked. Ids rise with time, so a day's jobs are found in the order of booking.
+// A job as it was booked. `move_id` is an id that was made when it was last moved to another date.
 pub data Booking {
   label: Label,
   date: Date,
@@ -31,7 +31,11 @@ pub data Booking {
   floor: Level,
   window: Window,
   duration_minutes: WorkMinutes,
+  move_id: Text? = none,
 }
+
+// Ids rise with time, so this sorts a day's jobs in the order that they were booked for that day.
+pub fn Booking.rank(self, id: Str) -> Text { @move_id else Text(id) }
 
 pub data JobIndexes { day: store.Index<(Text, Date)>, building: store.Index<(Text, Text)> }
 
