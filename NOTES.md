@@ -7,7 +7,11 @@
 - **Which day is "the next day"?** A job is booked for a date, and a change rebuilds that date's plan, whether it's tomorrow's or not. So a change to today's bookings rebuilds today's plan from the start of the shifts.
 - **Where do travel times come from?** The straight line between two places, at the company's average speed.
 - **In what order are jobs placed?** The order in which they were booked for that date, so a job that's new or moved from another date never takes an earlier one's place.
-- **Does each dispatcher need a login?** A company has one account, which its dispatchers share.
+- **May a cancellation or an edit reshuffle the day?** We say yes, since the spec only promises the order for an insertion. So after one, any later booking may change its crew or its turn, or even become unplaced.
+- **Should a crew's days be planned together?** We plan each date alone. So a crew with a 24-hour shift may end one day far from its depot, and start the next there a minute later.
+- **When is a day over?** Once it's before yesterday in UTC, since we don't know a company's time zone. Its plan then still says "Up to date" after a crew is deleted, though a shift that runs past 36:00 may still be under way west of Greenwich.
+- **Does each dispatcher need a login?** A company has one account, which its dispatchers share. Its password can't be changed, so a dispatcher who leaves keeps their access.
+- **May anyone sign up?** We say yes. Each day's plan keeps a copy of every crew, so 3,000 requests (1,000 crews, and a job on each of 2,000 days) take over 300 MB of memory, and nothing limits the total of all companies.
 
 ## Rules that must always hold
 1. No booking is lost or done twice. In a plan that's ready, every booked job is in exactly one crew's day, or in the unplaced list with a reason.
