@@ -1,15 +1,6 @@
 # Notes
 
 ## Open questions about the spec
-- **May a job end on the very minute that the shift ends?** We say yes: 16:00 to 17:00 fits a shift that ends at 17:00.
-- **Must a crew be back at its depot by the end of its shift?** We say no, since the spec only asks that of the job. The drive home does count toward a position's cost.
-- **Should one crew keep off a floor that another has just mopped?** The spec only spaces jobs within one crew's day, and so do we. So a second crew may be sent to a floor that's still wet.
-- **Which day is "the next day"?** A job is booked for a date, and a change rebuilds that date's plan, whether it's tomorrow's or not. So a change to today's bookings rebuilds today's plan from the start of the shifts.
-- **Where do travel times come from?** The straight line between two places, at the company's average speed.
-- **In what order are jobs placed?** The order in which they were booked for that date, so a job that's new or moved from another date never takes an earlier one's place.
-- **May a cancellation or an edit reshuffle the day?** We say yes, since the spec only promises the order for an insertion. So after one, any later booking may change its crew or its turn, or even become unplaced.
-- **Should a crew's days be planned together?** We plan each date alone. So a crew with a 24-hour shift may end one day far from its depot, and start the next there a minute later.
-- **When is a day over?** Once it's before yesterday in UTC, since we don't know a company's time zone. Its plan then still says "Up to date" after a crew is deleted, though a shift that runs past 36:00 may still be under way west of Greenwich.
 - **Does each dispatcher need a login?** A company has one account, which its dispatchers share. Its password can't be changed, so a dispatcher who leaves keeps their access.
 - **May anyone sign up?** We say yes. Each day's plan keeps a copy of every crew, so 3,000 requests (1,000 crews, and a job on each of 2,000 days) take over 300 MB of memory, and nothing limits the total of all companies.
 
@@ -24,6 +15,15 @@
 8. A job is unplaced only if no crew had room for it among the earlier bookings, and its reason is true.
 
 ## Other rules
+- A job may end on the very minute that its crew's shift ends: 16:00 to 17:00 fits a shift that ends at 17:00.
+- A crew needn't be back at its depot by the end of its shift. The drive home does count toward a position's cost.
+- A change to a job rebuilds its date's plan, whether that's tomorrow's or not. So a change to today's bookings rebuilds today's plan from the start of the shifts.
+- A travel time is that of the straight line between two places, at the company's average speed.
+- Jobs are placed in the order that they were booked for their date, so one that's new or moved from another date never takes an earlier one's place.
+- Drying is kept within one crew's day, so a second crew may be sent to a floor that's still wet.
+- Each date is planned alone. So a crew with a 24-hour shift may end one day far from its depot, and start the next there a minute later.
+- After a cancellation or an edit, any later booking may change its crew or its turn, or even become unplaced.
+- A day is over once it's before yesterday in UTC, whatever the company's time zone. Its plan is then a record, which still says "Up to date" after a crew is deleted.
 - While a day is being rebuilt, its last plan is still shown, marked as out of date. A new booking isn't in that plan yet.
 - A plan's page that's in view shows a new plan within two minutes at worst, or says that it has lost touch. A hidden tab catches up when it's shown. Over plain HTTP, more than five in view at once in one browser hold each other up.
 - A change to the crews, a building or the settings rebuilds every day from yesterday (in UTC) on. Older plans stay as they were, unless their own jobs change or they're still being rebuilt.

@@ -46,6 +46,13 @@ Times are by the company's own clocks, and run on past midnight, so a night shif
 
 An unplaced job has the first of these reasons that applies: `no_crews`, `outside_shifts`, `too_far` (from every depot), `floor_wet` (it would fit but for its floor's drying time) or `crews_busy`.
 
+## Limits
+
+- Drying is kept within one crew's day, not between crews.
+- Each date is planned alone, with every crew starting from its depot.
+- A cancellation or an edit may reshuffle later bookings.
+- A plan from before yesterday (UTC) is a record, which ignores later changes to crews, buildings and settings. If one of its own jobs changes, it's rebuilt with those as they are then.
+
 ## What's proved, and what isn't
 
 **Proved,** of every plan that a rebuild makes, against the company's stored rows as the rebuild read them:
