@@ -1,6 +1,9 @@
 import json
-import server/scenarios { Reply, TestClient, anonymous, kill, start }
-import ./scenes { add, building, crew, job, log_in, sign_up, with_server }
+import tasks
+import server/scenarios {
+  Reply, TestClient, anonymous, as_user, fill_in_path, kill, power_loss, served_routes, start,
+}
+import ./scenes { add, building, crew, job, log_in, sign_up, tomorrow, with_server }
 
 // sign_up gives Ann the first of these.
 const first = "ann password"
@@ -64,5 +67,88 @@ test "a change that's refused says why, and changes nothing" with scenarios {
     expect ann.get("/crews").status() == 200 and colleague.get("/crews").status() == 200
     expect try_password(first).status() == 200
     expect try_password(second).status() == 401
+  })
+}
+
+// Sends a request to each route that needs a session, including any that's added later.
+fn try_every_route(client: TestClient) -> List<Reply> {
+  public = ["/join", "/login", "/pages.js", "/healthz"]
+  served_routes().filter(route => not public.has(route.1)).flat_map(((method, pattern)) => {
+    fill_in_path(pattern, [tomorrow]).map(path => client.call(method, path, ""))
+  })
+}
+
+type Step = sign_in | change_password(by: u8) | lose_power
+type Steps = List<Step> where it.size <= 8
+
+test "only the latest password, and the sessions since it was set, get in" (steps: Steps)
+    with scenarios {
+  set_time_limit(120s)
+  with_server(() => {
+    var passwords: List<Text> = [first], live: List<TestClient> = [sign_up("ann")]
+    var ended = List<TestClient>()
+    for i, step in steps {
+      password = passwords[passwords.size - 1]
+      match step {
+        :sign_in => live.push(as_user("ann").with_login(try_password(password)))
+        :change_password(by) => {
+          renewed = change(live[Int(by) % live.size], password, "{second} {i}")
+          ended.append(replace(edit live, [renewed]))
+          passwords.push("{second} {i}")
+        }
+        :lose_power => {
+          power_loss()
+          start([])
+        }
+      }
+    }
+
+    for client in ended {
+      expect try_every_route(client).all(reply => reply.status() == 401)
+    }
+
+    for client in live { expect client.get("/crews").status() == 200 }
+    for i, password in passwords {
+      expect try_password(password).status() == if i == passwords.size - 1 { 200 } else { 401 }
+    }
+  })
+}
+
+// Each run has a different fault: a crash, a power loss, a full disk or a failed sync.
+test "whatever fails, a change that's confirmed holds, and none is half done" with scenarios {
+  set_time_limit(120s)
+  with_server(() => {
+    (ann, leaver) = (sign_up("ann"), log_in("ann"))
+    reply = simulate(() => send_change(ann, first, second))
+    power_loss()
+    start([])
+
+    is_changed = try_password(second).status() == 200
+    if reply.end is :status(200) {
+      expect is_changed and ann.with_login(reply).get("/crews").status() == 200
+    }
+
+    for earlier in [try_password(first), ann.get("/crews"), leaver.get("/crews")] {
+      expect earlier.status() == if is_changed { 401 } else { 200 }
+    }
+  })
+}
+
+test "of two changes at once one wins, and a sign-in that races them doesn't last" with scenarios {
+  with_server(() => {
+    clients = [sign_up("ann"), log_in("ann")]
+    replies = simulate(only: [], () => tasks.map_index(4, i => {
+      if i < 2 { send_change(clients[i], first, "{second} {i}") } else { try_password(first) }
+    }))
+
+    expect replies[..2].count(reply => reply.status() == 200) == 1
+    for i, reply in replies {
+      has_won = i < 2 and reply.status() == 200
+      expect try_password("{second} {i}").status() == if has_won { 200 } else { 401 }
+      if reply.status() == 200 {
+        expect as_user("ann").with_login(reply).get("/crews").status()
+          == if has_won { 200 } else { 401 }
+      }
+    }
   })
 }
