@@ -1,7 +1,8 @@
 # Notes
 
 ## Open questions about the spec
-- **Does each dispatcher need a login?** A company has one account, which its dispatchers share. Its password can't be changed, so a dispatcher who leaves keeps their access.
+- **May the new password be one that was used before?** We refuse the present one with 400, since the change would shut nobody out. Older ones aren't remembered, so going back to one lets in whoever knew it.
+- **What if the dispatcher who left changes the password first?** They know it too, so they can lock the company out, and nothing recovers the account. We add no way for the host to reset one.
 - **May anyone sign up?** We say yes. Each day's plan keeps a copy of every crew, so 3,000 requests (1,000 crews, and a job on each of 2,000 days) take over 300 MB of memory, and nothing limits the total of all companies.
 
 ## Rules that must always hold
@@ -13,6 +14,7 @@
 6. A small firm's edit doesn't wait for a large company's rebuild to finish.
 7. No company sees or changes another's data.
 8. A job is unplaced only if no crew had room for it among the earlier bookings, and its reason is true.
+9. Once a password change is confirmed, no earlier session and no earlier password reads or changes that company's data, even after a crash.
 
 ## Other rules
 - A job may end on the very minute that its crew's shift ends: 16:00 to 17:00 fits a shift that ends at 17:00.
@@ -37,4 +39,6 @@
 - A day with no jobs has an empty plan, which lists no crews.
 - A company may have 1,000 crews, 10,000 buildings, 10,000 jobs on a day, 200,000 jobs in all, and jobs on 2,000 days. Past those, a write gets 409.
 - A name or a label has at most 200 bytes. A floor is -1,000 to 1,000, a job takes 1 to 1,440 minutes, drying takes 0 to 1,440, and the speed is 1 to 200 km/h.
+- A company has one account, which its dispatchers share.
+- A wrong old password gets 403, and a new one that isn't allowed gets 400. After five wrong ones, guesses are slowed.
 - Closing an account deletes all of its data.

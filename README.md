@@ -32,6 +32,7 @@ The kitchen is cleaned at 07:00, and the boardroom at 08:15, once the floor is d
 | Route | What it does |
 |-|-|
 | `POST /join`, `/login`, `/logout`, `DELETE /me` | A company's account, by `name` and `password` |
+| `PUT /me/password` | Changes the password, by `old_password` and `new_password`. Every session ends, and the reply's cookie begins a new one for the caller |
 | `GET`, `PUT /settings` | `drying_minutes` and `speed_kmh`, both 30 at first |
 | `GET`, `POST /crews`, and `PUT`, `DELETE /crews/:id` | Crews, with the fields above |
 | `GET`, `POST /buildings`, and `PUT`, `DELETE /buildings/:id` | Buildings |
@@ -48,6 +49,7 @@ An unplaced job has the first of these reasons that applies: `no_crews`, `outsid
 
 ## Limits
 
+- A company's dispatchers share one account, so change its password when one of them leaves. A forgotten password can't be recovered.
 - Drying is kept within one crew's day, not between crews.
 - Each date is planned alone, with every crew starting from its depot.
 - A cancellation or an edit may reshuffle later bookings.

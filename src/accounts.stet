@@ -1,4 +1,6 @@
-// Signing up, logging in and leaving. An account is a company.
+// Signing up, logging in, changing the password and leaving. An account is a company.
+import error
+import unicode
 import server/account
 import server/http { Anyone, NoLimit, Request, Response, SignedIn }
 import server/members
@@ -12,6 +14,7 @@ pub fn add_routes(edit router: http.Router<Text>) {
   router.with(members.slow, group => {
     group.write("POST /join", join)
     group.write("POST /login", log_in)
+    group.write("PUT /me/password", change_password)
     group.write("DELETE /me", leave)
   })
 
@@ -31,6 +34,27 @@ fn log_in(_: Anyone<NoLimit>, request: Request) -> Response {
 
 fn log_out(caller: SignedIn<Text>, request: Request) -> Response {
   members.log_out(request, caller, database)
+}
+
+// Ends all of the company's sessions, and gives the caller a new one.
+fn change_password(caller: SignedIn<Text>, request: Request) -> Response {
+  from = account.password_in(request, "old_password")
+  to = account.password_in(request, "new_password")
+
+  // Whoever knew the old one could just sign in again.
+  if repeats_password(request) {
+    fail error.bad_request("the new password is the same as the old one", code: "bad_password")
+  }
+
+  members.new_password(request, caller, from, to, database, (_, member) => member.to_response())
+}
+
+// Passwords can't be compared, so this reads them as text, in the NFC form that's hashed. That
+// fails for one that has a NUL, which nobody can type.
+fn repeats_password(request: Request) -> Bool {
+  from = account.text_in(request, "old_password") catch _ { return false }
+  to = account.text_in(request, "new_password") catch _ { return false }
+  unicode.nfc(from) == unicode.nfc(to)
 }
 
 // Ten minutes after logging in, a company has to send its password to do this.

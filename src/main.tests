@@ -6,7 +6,10 @@ import server/two_worlds
 import ./scenes { add, building, crew, job, log_in, ready_plan, sign_up, tomorrow, with_server }
 
 fn set_up_company(name: Str) -> Customer {
-  (owner, spare) = (sign_up(name), log_in(name))
+  founder = sign_up(name)
+  renewal = "old_password={name}+password&new_password={name}+new+password"
+  owner = founder.with_login(founder.put("/me/password", renewal, :form))
+  spare = log_in(name, "{name}+new+password")
   _ = owner.put("/settings", `{"drying_minutes":20,"speed_kmh":25}`)
   _ = add(owner, "/crews", crew("{name} crew"))
   tower = add(owner, "/buildings", building("{name} tower"))

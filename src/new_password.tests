@@ -1,9 +1,10 @@
 import json
 import tasks
 import server/scenarios {
-  Reply, TestClient, anonymous, as_user, fill_in_path, kill, power_loss, served_routes, start,
+  Reply, TestClient, anonymous, as_user, checkpoint, count_writes_containing, fill_in_path, kill,
+  power_loss, served_routes, start, stored_rows, wait,
 }
-import ./scenes { add, building, crew, job, log_in, sign_up, tomorrow, with_server }
+import ./scenes { add, building, crew, job, log_in, ready_plan, sign_up, tomorrow, with_server }
 
 // sign_up gives Ann the first of these.
 const first = "ann password"
@@ -149,6 +150,56 @@ test "of two changes at once one wins, and a sign-in that races them doesn't las
         expect as_user("ann").with_login(reply).get("/crews").status()
           == if has_won { 200 } else { 401 }
       }
+    }
+  })
+}
+
+test "the old password can't be kept by spelling its accent another way" with scenarios {
+  with_server(() => {
+    ann = change(sign_up("ann"), to: "caf\u{e9} password")
+    expect try_password("cafe\u{301} password").status() == 200
+    expect send_change(ann, "caf\u{e9} password", "cafe\u{301} password").status() == 400
+  })
+}
+
+// Returns how many milliseconds eight wrong guesses take.
+fn time_guesses(status: Int, guess: fn() -> Reply) -> Int {
+  began = checkpoint().at
+  for _ in 0..8 { expect guess().status() == status }
+  checkpoint().at - began
+}
+
+test "guessing the old password is slowed as it is at sign-in" with scenarios {
+  with_server(() => {
+    ann = sign_up("ann")
+
+    // After five, there's one every 1.5 s.
+    expect time_guesses(401, () => try_password("a guess")) >= 4_000
+    expect time_guesses(403, () => send_change(ann, "a guess", second)) >= 4_000
+    _ = change(ann)
+  })
+}
+
+test "a new password changes no other data, and isn't logged or stored" with scenarios {
+  with_server(() => {
+    ann = sign_up("ann")
+    _ = ann.put("/settings", `{"drying_minutes":20,"speed_kmh":25}`)
+    _ = add(ann, "/crews", crew("Early"))
+    _ = add(ann, "/jobs", job(add(ann, "/buildings", building("Mill"))))
+    plan = ready_plan(ann).body
+
+    // A rebuild would change `days` and `revisions`.
+    tables = ["settings", "crews", "buildings", "jobs", "plans", "days", "revisions"]
+    rows = tables.map(name => stored_rows(name))
+    since = checkpoint()
+    renewed = change(ann)
+    wait(1m)
+    expect tables.map(name => stored_rows(name)) == rows
+    expect renewed.get("/days/{tomorrow}/plan").body == plan
+
+    expect since.was_logged("has a new password")
+    for password in [first, second] {
+      expect since.places_reached(password).is_empty() and count_writes_containing(password) == 0
     }
   })
 }

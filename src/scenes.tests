@@ -9,9 +9,9 @@ pub fn sign_up(name: Str) -> TestClient {
   as_user(name).with_login(anonymous().post("/join", "name={name}&password={name}+password", :form))
 }
 
-pub fn log_in(name: Str) -> TestClient {
-  as_user(name)
-    .with_login(anonymous().post("/login", "name={name}&password={name}+password", :form))
+pub fn log_in(name: Str, password: Str? = none) -> TestClient {
+  form = "name={name}&password={password else "{name}+password"}"
+  as_user(name).with_login(anonymous().post("/login", form, :form))
 }
 
 // A place on the prime meridian. A tenth of a degree is 11.1 km.
