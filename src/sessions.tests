@@ -1,6 +1,7 @@
 // A session that ends while one of its requests is under way.
 import tasks
-import server/scenarios { wait }
+import test_server { RequestEnd }
+import server/scenarios { Call, fill_in_path, served_routes, wait }
 import ./scenes { add, building, job, log_in, sign_up, tomorrow, with_server }
 
 const renewal = "old_password=ann+password&new_password=another+long+password"
@@ -34,5 +35,44 @@ test "a stream that's open across a password change hears of no later booking" w
 
     _ = add(bo, "/jobs", job(add(bo, "/buildings", building("Barn"))))
     expect others.next(5s).header("event") == "changed"
+  })
+}
+
+// This finds each route by itself, including any that's added later.
+test "however a session ends, every request that it had begun gets 401" with scenarios {
+  ending = each("a new password", "signing out")
+  with_server(() => {
+    (ann, leaver) = (sign_up("ann"), log_in("ann"))
+    _ = add(ann, "/jobs", job(add(ann, "/buildings", building("Mill"))))
+    _ = add(leaver.with_header("idempotency-key", "k"), "/buildings", building("Shed"))
+
+    // The library itself gives up on an ended session's request, with 503, after a few seconds.
+    slow = leaver.with_slow_body(800ms)
+    var calls: List<Call> = [
+      slow.new_request("POST", "/buildings", building("Barn")),
+      slow.with_header("idempotency-key", "k").new_request("POST", "/buildings", building("Shed")),
+      slow.new_request("PUT", "/settings", `{"drying_minutes":1,"speed_kmh":1}`),
+      slow.new_request("DELETE", "/days/{tomorrow}", `{"slow":true}`),
+      slow.new_request("DELETE", "/me", `{"slow":true}`),
+    ]
+    for (method, pattern) in served_routes() {
+      if method != "GET" or ["/pages.js", "/healthz"].has(pattern) { continue }
+      for path in fill_in_path(pattern, [tomorrow]) {
+        calls.push(slow.new_request(method, "{path}?date={tomorrow}", "a slow body"))
+      }
+    }
+
+    (replies, _) = tasks.all(
+      () => tasks.map(calls, max_tasks: calls.size, call => call.send()),
+      () => {
+        wait(200ms)
+        match ending {
+          "a new password" => ann.put("/me/password", renewal, :form)
+          else => leaver.post("/logout", "")
+        }
+      },
+    )
+
+    expect replies.map(reply => reply.end) == calls.map(_ => RequestEnd.status(401))
   })
 }
