@@ -41,4 +41,5 @@
 - A name or a label has at most 200 bytes. A floor is -1,000 to 1,000, a job takes 1 to 1,440 minutes, drying takes 0 to 1,440, and the speed is 1 to 200 km/h.
 - A company has one account, which its dispatchers share.
 - A wrong old password gets 403, and a new one that isn't allowed gets 400. After five wrong ones, guesses are slowed.
+- When a session ends, its event streams end, and a request that it was still sending gets 401, or 503 if that had taken some seconds.
 - Closing an account deletes all of its data.

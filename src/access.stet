@@ -2,21 +2,58 @@
 import error
 import server/http
 import server/private_rows { Private, Reader }
+import server/rules
 import server/saved_state { Operator, Tx }
 import server/store
-import ./state { Settings, State }
+import ./state { Settings, State, database }
 
 // The company that is asking. The field is private, so that handlers can't read a row themselves.
 pub check Viewer { reader: Reader }
 
-pub fn viewer_for(caller: http.SignedIn<Text>) -> Viewer {
+// A request can outlast the session that it began with, as when it's a stream or has a slow body.
+// So a read takes the data first, and then checks the session. The store checks a write's itself.
+pub fn state_for(caller: http.SignedIn<Text>) -> (Frozen<State>, Viewer) {
+  state = database.state()
+  if not has_session(rules.caller(caller)) {
+    fail error.new(401, "the session has ended", code: "bad_key")
+  }
+
+  (state, viewer_for(caller))
+}
+
+// For a read that loops over rows. Other requests are served while `f` runs.
+pub fn read<T: Copy + Owned>(
+  request: http.Request,
+  caller: http.SignedIn<Text>,
+  f: pure fn(State, Viewer) -> T fails error.Error,
+) -> T {
+  (state, viewer) = state_for(caller)
+  request.compute(() => f(state, viewer))
+}
+
+// The same for a page. It returns none for someone who has to sign in first.
+pub fn read_page(
+  request: http.Request,
+  visitor: http.IfSignedIn<Text>,
+  f: pure fn(State, Viewer) -> http.Response,
+) -> http.Response? {
+  caller = try visitor.caller
+  state = database.state()
+  if not has_session(rules.caller_or_anonymous(visitor.caller)) { return none }
+  request.compute(() => f(state, page_viewer_for(caller)))
+}
+
+fn has_session(caller: rules.Actor<Text>) -> Bool {
+  database.members().list_sessions(caller).any(session => session.is_current)
+}
+
+fn viewer_for(caller: http.SignedIn<Text>) -> Viewer {
   claim result.reader.owner == caller.id
 
   Viewer { reader: private_rows.read_as(caller.id) }
 }
 
-// For a page, which shows a sign-in form to everyone else.
-pub fn page_viewer_for(caller: http.PublicCaller<Text>) -> Viewer {
+fn page_viewer_for(caller: http.PublicCaller<Text>) -> Viewer {
   claim result.reader.owner == caller.id
 
   Viewer { reader: private_rows.read_as(caller.id) }

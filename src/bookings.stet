@@ -44,8 +44,7 @@ data OnDate is http.Query { date: Date }
 data JobList is Json { jobs: List<JobView> }
 
 fn list(caller: SignedIn<Text>, request: Request, wanted: OnDate) -> JobList {
-  database.read(request, state => {
-    viewer = access.viewer_for(caller)
+  access.read(request, caller, (state, viewer) => {
     rows = state.jobs.all_with_key(it => it.day, (viewer.company(), wanted.date))
     JobList { jobs: rows.map(row => view(row.key().1, viewer.open(row.value()))) }
   })

@@ -25,8 +25,7 @@ fn view(id: Str, building: Building) -> BuildingView {
 data BuildingList is Json { buildings: List<BuildingView> }
 
 fn list(caller: SignedIn<Text>, request: Request) -> BuildingList {
-  database.read(request, state => {
-    viewer = access.viewer_for(caller)
+  access.read(request, caller, (state, viewer) => {
     rows = state.buildings.all().under(viewer.company())
     BuildingList { buildings: rows.map(row => view(row.key().1, viewer.open(row.value()))) }
   })

@@ -16,7 +16,8 @@ pub fn add_routes(edit router: http.Router<Text>) {
 data SettingsBody is Json { drying_minutes: DryingMinutes, speed_kmh: Speed }
 
 fn show(caller: SignedIn<Text>) -> SettingsBody {
-  Settings { drying_minutes, speed_kmh } = access.viewer_for(caller).settings(database.state())
+  (state, viewer) = access.state_for(caller)
+  Settings { drying_minutes, speed_kmh } = viewer.settings(state)
   SettingsBody { drying_minutes, speed_kmh }
 }
 

@@ -26,8 +26,7 @@ fn view(id: Str, crew: Crew) -> CrewView {
 data CrewList is Json { crews: List<CrewView> }
 
 fn list(caller: SignedIn<Text>, request: Request) -> CrewList {
-  database.read(request, state => {
-    viewer = access.viewer_for(caller)
+  access.read(request, caller, (state, viewer) => {
     rows = state.crews.all().under(viewer.company())
     CrewList { crews: rows.map(row => view(row.key().1, viewer.open(row.value()))) }
   })

@@ -37,7 +37,7 @@ pub fn summaries(state: State, viewer: Viewer) -> List<DaySummary> {
 }
 
 fn list(caller: SignedIn<Text>, request: Request) -> DayList {
-  database.read(request, state => DayList { days: summaries(state, access.viewer_for(caller)) })
+  access.read(request, caller, (state, viewer) => DayList { days: summaries(state, viewer) })
 }
 
 pub data PlanView { date: Date, status: Status, crews: List<CrewDay>, unplaced: List<UnplacedJob> }
@@ -53,15 +53,14 @@ pub fn plan_view(state: State, viewer: Viewer, date: Date) -> PlanView {
 }
 
 fn show_plan(caller: SignedIn<Text>, request: Request, date: Date) -> Response {
-  database.read(request, state => {
-    http.json_of(200, plan_view(state, access.viewer_for(caller), date))
-  })
+  access.read(request, caller, (state, viewer) => http.json_of(200, plan_view(state, viewer, date)))
 }
 
 // Sends `changed` at once, when the plan goes out of date, and when a rebuild finishes.
 fn watch(caller: SignedIn<Text>, edit out: http.Stream, date: Date, request: Request) {
   updates.notify_on_change(request, caller.id, edit out, () => {
-    some(progress(database.state(), access.viewer_for(caller), date))
+    (state, viewer) = access.state_for(caller)
+    some(progress(state, viewer, date))
   })
 }
 

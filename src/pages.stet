@@ -7,7 +7,6 @@ import server/verbs { Verbs }
 import ./access
 import ./days { DaySummary, PlanView }
 import ./plan { CrewDay, PlanJob, UnplacedJob }
-import ./state { database }
 
 const style: Html = embed "style.html"
 const script: Literal = embed "pages.js"
@@ -19,18 +18,15 @@ pub fn add_routes(edit router: http.Router<Text>) {
 }
 
 fn show_days(visitor: IfSignedIn<Text>, request: Request) -> Response {
-  caller = visitor.caller else return sign_in_page()
-  database.read(request, state => {
-    signed_in_page("Days", day_list(days.summaries(state, access.page_viewer_for(caller))))
-  })
+  access.read_page(request, visitor, (state, viewer) => {
+    signed_in_page("Days", day_list(days.summaries(state, viewer)))
+  }) else sign_in_page()
 }
 
 fn show_plan(visitor: IfSignedIn<Text>, request: Request, date: Date) -> Response {
-  caller = visitor.caller else return sign_in_page()
-  database.read(request, state => {
-    view = days.plan_view(state, access.page_viewer_for(caller), date)
-    signed_in_page("Plan for {date}", plan_of(view))
-  })
+  access.read_page(request, visitor, (state, viewer) => {
+    signed_in_page("Plan for {date}", plan_of(days.plan_view(state, viewer, date)))
+  }) else sign_in_page()
 }
 
 fn document(status: u16, title: Str, body: Html) -> Response {

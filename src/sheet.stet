@@ -8,7 +8,6 @@ import server/verbs { Verbs }
 import ./access
 import ./days { PlanView }
 import ./plan { PlanJob }
-import ./state { database }
 
 pub fn add_routes(edit router: http.Router<Text>) {
   router.read("GET /days/:date/plan.csv", download)
@@ -48,11 +47,8 @@ const column_formats: List<csv.ColumnFormat> = [
 ]
 
 fn download(caller: SignedIn<Text>, request: Request, date: Date) -> Response {
-  database.read(request, state => {
-    sheets.download(
-      "plan-{date}.csv",
-      sheet_of(days.plan_view(state, access.viewer_for(caller), date)),
-    )
+  access.read(request, caller, (state, viewer) => {
+    sheets.download("plan-{date}.csv", sheet_of(days.plan_view(state, viewer, date)))
   })
 }
 
