@@ -42,4 +42,5 @@
 - A company has one account, which its dispatchers share.
 - A wrong old password gets 403, and a new one that isn't allowed gets 400. After five wrong ones, guesses are slowed.
 - When a session ends, its event streams end, and a request that it was still sending gets 401, or 503 if that had taken some seconds.
+- If a password change gets no clear reply, its form says that the change may have been made.
 - Closing an account deletes all of its data.

@@ -41,7 +41,7 @@ The kitchen is cleaned at 07:00, and the boardroom at 08:15, once the floor is d
 | `GET /days/:date/plan` | The plan: its `status` (`ready` or `rebuilding`), its `crews` with their `stops`, and the `unplaced` jobs |
 | `GET /days/:date/plan.csv` | The same as a sheet, or 409 while it's being rebuilt |
 | `GET /days/:date/events` | A server-sent `changed` event at the start, when the plan goes out of date, and when it's rebuilt |
-| `GET /`, `GET /days/:date` | The dispatcher's pages |
+| `GET /`, `GET /days/:date`, `GET /me/password` | The dispatcher's pages: the days, a day's plan, and the form for a new password |
 
 Times are by the company's own clocks, and run on past midnight, so a night shift is `22:00` to `30:00`. A write may carry an `idempotency-key` header, which makes it safe to retry.
 

@@ -1,17 +1,61 @@
-// Sends the sign-in and sign-out forms, and reads the plan again whenever it changes.
+// Sends the forms, and reads the plan again whenever it changes.
 const problem = document.getElementById("problem");
+const progress = document.getElementById("progress");
+
+async function signInOrOut(form) {
+  try {
+    const body = new URLSearchParams(new FormData(form));
+    const reply = await fetch(form.action, { method: "POST", body });
+    if (reply.ok) location.reload();
+    else problem.textContent = (await reply.json()).message;
+  } catch {
+    problem.textContent = "The server can't be reached.";
+  }
+}
+
+// The server may hold a password back for a minute, to slow down guessing.
+const passwordMilliseconds = 90000;
+
+// A second press would be refused, since the first ends its session, and so would hide a success.
+let isChanging = false;
+
+async function changePassword(form) {
+  if (isChanging) return;
+  progress.textContent = problem.textContent = "";
+  const body = new URLSearchParams(new FormData(form));
+  if (body.get("new_password") !== body.get("new_password_again")) {
+    problem.textContent = "The two new passwords differ, so nothing was changed.";
+    return;
+  }
+
+  body.delete("new_password_again");
+  isChanging = true;
+  progress.textContent = "Sending…";
+  try {
+    const signal = AbortSignal.timeout(passwordMilliseconds);
+    const reply = await fetch(form.action, { method: "PUT", body, signal });
+    if (reply.status >= 500) throw new Error(`status ${reply.status}`);
+    if (reply.ok) {
+      form.reset();
+      progress.textContent = "The password has been changed. Everyone else is signed out.";
+    } else {
+      problem.textContent = `The password wasn't changed: ${(await reply.json()).message}.`;
+    }
+  } catch {
+    problem.textContent =
+      "The server didn't confirm the change, but may have made it. Reload this page. " +
+      "If you're asked to sign in, try the new password.";
+  }
+
+  if (problem.textContent) progress.textContent = "";
+  isChanging = false;
+}
 
 for (const form of document.forms) {
-  form.addEventListener("submit", async (event) => {
+  form.addEventListener("submit", (event) => {
     event.preventDefault();
-    try {
-      const body = new URLSearchParams(new FormData(form));
-      const reply = await fetch(form.action, { method: "POST", body });
-      if (reply.ok) location.reload();
-      else problem.textContent = (await reply.json()).message;
-    } catch {
-      problem.textContent = "The server can't be reached.";
-    }
+    if (form.id === "change-password") changePassword(form);
+    else signInOrOut(form);
   });
 }
 

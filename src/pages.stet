@@ -1,4 +1,5 @@
-// The dispatcher's pages: a list of days, and a day's plan, which pages.js keeps fresh.
+// The dispatcher's pages: a list of days, a day's plan, which pages.js keeps fresh, and the form
+// for a new password.
 import markup
 import time { Date }
 import server/http { Anyone, IfSignedIn, Request, Response }
@@ -14,6 +15,7 @@ const script: Literal = embed "pages.js"
 pub fn add_routes(edit router: http.Router<Text>) {
   router.read("GET /", show_days)
   router.read("GET /days/:date", show_plan)
+  router.read("GET /me/password", show_password_form)
   router.read("GET /pages.js", (_: Anyone) => http.asset("text/javascript; charset=utf-8", script))
 }
 
@@ -27,6 +29,28 @@ fn show_plan(visitor: IfSignedIn<Text>, request: Request, date: Date) -> Respons
   access.read_page(request, visitor, (state, viewer) => {
     signed_in_page("Plan for {date}", plan_of(days.plan_view(state, viewer, date)))
   }) else sign_in_page()
+}
+
+fn show_password_form(visitor: IfSignedIn<Text>) -> Response {
+  if visitor.caller is none { return sign_in_page() }
+
+  signed_in_page(
+    "Change password",
+    """
+      <p>This signs out all of your company's other dispatchers, who will need the new password.
+      A forgotten password can't be recovered.</p>
+      <form id="change-password" method="post" action="/me/password">
+      <p><label>Old password
+      <input name="old_password" type="password" autocomplete="current-password" required></label></p>
+      <p><label>New password
+      <input name="new_password" type="password" autocomplete="new-password" required></label></p>
+      <p><label>New password again
+      <input name="new_password_again" type="password" autocomplete="new-password" required></label></p>
+      <button>Change password</button>
+      </form>
+      <p id="progress" role="status"></p>
+      """,
+  )
 }
 
 fn document(status: u16, title: Str, body: Html) -> Response {
@@ -57,7 +81,8 @@ fn sign_in_page() -> Response {
 
 fn signed_in_page(title: Str, content: Html) -> Response {
   document(200, title, """
-    <nav><a href="/">All days</a><form method="post" action="/logout"><button>Sign out</button></form></nav>
+    <nav><a href="/">All days</a><a href="/me/password">Change password</a>
+    <form method="post" action="/logout"><button>Sign out</button></form></nav>
     <h1>{title}</h1>
     <p id="problem" role="alert"></p>
     {content}

@@ -33,6 +33,17 @@ test "a dispatcher signs in, and finds the day's plan" with scenarios {
   })
 }
 
+test "every signed-in page leads to the form for a new password" with scenarios {
+  with_server(() => {
+    ann = sign_up("ann")
+    for path in ["/", "/days/{tomorrow}", "/me/password"] {
+      expect ann.get(path).body.contains(`<a href="/me/password">Change password</a>`)
+    }
+
+    expect ann.get("/me/password").body.count(`type="password"`) == 3
+  })
+}
+
 test "a plan that's out of date says so, and offers no sheet" {
   date = Date { year: 2027, month: 3, day: 2 }
   shown = plan_of(PlanView { date, status: :rebuilding, crews: [], unplaced: [] })

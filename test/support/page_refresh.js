@@ -1,4 +1,5 @@
-// Follows a dispatcher's plan pages through sign-in, rebuilds, outages and sign-out.
+// Follows a dispatcher's plan pages through sign-in, rebuilds, outages, sign-out and a change of
+// password.
 const assert = require("node:assert/strict");
 const { spawn } = require("node:child_process");
 const { once } = require("node:events");
@@ -27,7 +28,7 @@ async function call(method, path, body) {
   const headers = { "content-type": "application/json", cookie: cookie ?? "" };
   const reply = await fetch(origin + path, { method, headers, body: JSON.stringify(body) });
   assert.ok(reply.ok, `${method} ${path} got ${reply.status}`);
-  cookie ??= reply.headers.get("set-cookie").split(";")[0];
+  cookie = reply.headers.get("set-cookie")?.split(";")[0] ?? cookie;
   return reply.json();
 }
 
@@ -220,6 +221,89 @@ async function isNeverSilentlyBehind() {
   }
 }
 
+// Signs in as a dispatcher with a browser of their own.
+async function signInAt(path) {
+  const opened = new Tab(new Browser(), origin, path);
+  await opened.load();
+  opened.submit(account);
+  await until("the dispatcher is signed in", () => opened.loads === 2);
+  return opened;
+}
+
+async function signInStatus(password) {
+  const body = new URLSearchParams({ ...account, password });
+  return (await fetch(`${origin}/login`, { method: "POST", body })).status;
+}
+
+async function shutsOutPageOfEndedSession() {
+  const leaver = await signInAt(`/days/${date}`);
+  await untilShown("Garage", leaver);
+  leaver.onReply = async (reply) => {
+    if ((await reply.clone().text()).includes("Vault")) leaver.hasSeenVault = true;
+    return reply;
+  };
+
+  const old_password = account.password;
+  account.password = "another long password";
+  await call("PUT", "/me/password", { old_password, new_password: account.password });
+  await book("Vault");
+  await leaver.browser.pass(120);
+  await until("the sign-in form is shown", () => leaver.form.action === "/login");
+  assert.ok(!leaver.hasSeenVault && leaver.plan === "");
+}
+
+function submitPasswords(it, new_password, others = {}) {
+  const old_password = account.password;
+  it.submit({ old_password, new_password, new_password_again: new_password, ...others });
+}
+
+async function changesPasswordOnForm() {
+  const dispatcher = await signInAt(`/days/${date}`);
+  await dispatcher.follow("Change password");
+  const password = "p&ss wörd + 100%";
+
+  submitPasswords(dispatcher, password, { new_password_again: "a slip of the hand" });
+  assert.equal(dispatcher.problem, "The two new passwords differ, so nothing was changed.");
+  assert.equal(dispatcher.pendingReads, 0);
+
+  submitPasswords(dispatcher, password, { old_password: "the wrong password" });
+  await until("the refusal is shown", () => dispatcher.problem !== "");
+  assert.equal(dispatcher.problem, "The password wasn't changed: the password is wrong.");
+  assert.equal(dispatcher.progress, "");
+  assert.equal(await signInStatus(account.password), 200);
+
+  // A double click sends it once.
+  submitPasswords(dispatcher, password);
+  submitPasswords(dispatcher, password);
+  assert.equal(dispatcher.pendingReads, 1);
+  await until("the change is confirmed", () => dispatcher.progress.includes("has been changed"));
+  assert.equal(dispatcher.problem, "");
+  assert.deepEqual([...dispatcher.form.fields.values()], ["", "", ""]);
+  assert.equal((await dispatcher.request("/crews")).status, 200);
+  assert.equal(await signInStatus(account.password), 401);
+  account.password = password;
+}
+
+// The change is made each time, so the page mustn't say that it wasn't.
+async function admitsWhenChangeIsUnconfirmed() {
+  const troubles = [
+    (it) => (it.browser.isStalled = true),
+    (it) => (it.onReply = async () => Response.json({ message: "bad gateway" }, { status: 502 })),
+  ];
+
+  for (const [i, causeTrouble] of troubles.entries()) {
+    const dispatcher = await signInAt("/me/password");
+    const before = dispatcher.cookie;
+    causeTrouble(dispatcher);
+    submitPasswords(dispatcher, `unconfirmed password ${i}`);
+    await until("the server has made the change", () => dispatcher.cookie !== before);
+    account.password = `unconfirmed password ${i}`;
+    await dispatcher.browser.pass(120);
+    await until("the page says so", () => dispatcher.problem.includes("may have made it"));
+    assert.equal(dispatcher.progress, "");
+  }
+}
+
 async function main() {
   await startServer();
   await call("POST", "/join", account);
@@ -239,6 +323,9 @@ async function main() {
     refreshesWithAWeekOfTabsOpen,
     noticesDeadStream,
     isNeverSilentlyBehind,
+    shutsOutPageOfEndedSession,
+    changesPasswordOnForm,
+    admitsWhenChangeIsUnconfirmed,
   ]) {
     console.log(step.name);
     await step();

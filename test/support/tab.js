@@ -7,18 +7,28 @@ function parse(html) {
   const outerHTML = html.match(/<main>.*<\/main>/s)?.[0];
   const replaceWith = (other) => (main.outerHTML = other.outerHTML);
   const main = outerHTML ? { outerHTML, replaceWith } : null;
-  const problem = html.includes('id="problem"') ? { textContent: "" } : null;
+  const messages = new Map(
+    [...html.matchAll(/<p id="(.*?)"/g)].map(([, id]) => [id, { textContent: "" }]),
+  );
+  const links = new Map(
+    [...html.matchAll(/<a href="(.*?)">(.*?)<\/a>/g)].map(([, href, text]) => [text, href]),
+  );
   const forms = [...html.matchAll(/<form [^>]*action="(.*?)".*?<\/form>/gs)].map(([form, action]) =>
     Object.assign(new EventTarget(), {
+      id: form.match(/^<form id="(.*?)"/)?.[1] ?? "",
       action,
       fields: new Map([...form.matchAll(/<input name="(.*?)"/g)].map(([, name]) => [name, ""])),
+      reset() {
+        for (const name of this.fields.keys()) this.fields.set(name, "");
+      },
     }),
   );
 
   return Object.assign(new EventTarget(), {
     hidden: false,
     forms,
-    getElementById: (id) => (id === "problem" ? problem : null),
+    links,
+    getElementById: (id) => messages.get(id) ?? null,
     querySelector: (selector) => (selector === "main" ? main : null),
   });
 }
@@ -48,6 +58,15 @@ class Tab {
     return this.document.getElementById("problem").textContent;
   }
 
+  get progress() {
+    return this.document.getElementById("progress").textContent;
+  }
+
+  // A page's own form comes after the one that signs out.
+  get form() {
+    return this.document.forms.at(-1);
+  }
+
   async request(path, options = {}) {
     const headers = { cookie: this.cookie, origin: this.origin };
     const reply = await fetch(this.origin + path, { ...options, headers });
@@ -69,8 +88,13 @@ class Tab {
     this.loads += 1;
   }
 
+  follow(link) {
+    this.path = this.document.links.get(link);
+    return this.load();
+  }
+
   submit(values = {}) {
-    const [form] = this.document.forms;
+    const { form } = this;
     for (const name of form.fields.keys()) form.fields.set(name, values[name]);
     const isSentByBrowser = form.dispatchEvent(new Event("submit", { cancelable: true }));
     if (isSentByBrowser) throw new Error("the browser would have left the page");
