@@ -1,6 +1,7 @@
 import json
 import server/scenarios {
-  Reply, anonymous, checkpoint, count_writes_containing, main_host, start, start_command,
+  BodyType, Reply, anonymous, checkpoint, count_writes_containing, main_host, start, start_command,
+  stored_rows,
 }
 import ./main
 import ./scenes { log_in, sign_up, with_server }
@@ -52,4 +53,55 @@ test "a join code of under 16 bytes stops the server before it opens its data" w
     expect code.is_empty() or not server.stderr().contains(code)
     expect main_host().edit_disk(disk => disk.files.is_empty())
   })
+}
+
+// With a code set, each body gets the very reply that an empty one does, and nothing is stored.
+fn expect_refused(bodies: [(Text, BodyType)]) {
+  with_server(() => {
+    _ = sign_up("sparkle")
+    start(["JOIN_CODE={join_code}"])
+    (rows, since) = (stored_rows(), checkpoint())
+    refusal = anonymous().post("/join", "").body
+    for (body, body_type) in bodies {
+      reply = anonymous().post("/join", body, body_type)
+      expect reply.status() == 403 and reply.body == refusal
+    }
+
+    expect stored_rows() == rows and since.places_reached(join_code).is_empty()
+  })
+}
+
+type Place = Int where 0 <= it <= join_code.size
+
+// It draws a part of the code to replace, so that most of its tries are near misses.
+test "no other code creates a company, or tells which names are taken" (
+  from: Place,
+  to: Place,
+  slip: Text,
+) with scenarios {
+  code = "{join_code[..from]}{slip}{join_code[to..]}"
+  if code == join_code { return }
+
+  var bodies = List<(Text, BodyType)>()
+  for name in ["shine", "sparkle"] {
+    fields = json.object().put("name", name).put("password", "a long password").put("code", code)
+    bodies.push((fields.finish(), :json))
+    bodies.push(("name={name}&password=a+long+password&code={code.percent_encode()}", :form))
+  }
+
+  expect_refused(bodies)
+}
+
+test "a code that can't be read is refused in the same way" with scenarios {
+  var bodies: List<(Text, BodyType)> = [
+    ("\{\"code\":\"{join_code}\"", :json),
+    ("name=shine&password=a+long+password&code=%ff", :form),
+    ("name=shine&password=abc", :form),
+    (join_code, :text),
+  ]
+  for code in ["null", "true", "2030", "[\"{join_code}\"]", "\"{join_code}\\u0000\""] {
+    bodies.push(("\{\"name\":\"shine\",\"password\":\"a long password\",\"code\":{code}}", :json))
+  }
+
+  expect_refused(bodies)
 }
