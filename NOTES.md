@@ -3,7 +3,6 @@
 ## Open questions about the spec
 - **May the new password be one that was used before?** We refuse the present one with 400, since the change would shut nobody out. Older ones aren't remembered, so going back to one lets in whoever knew it.
 - **What if the dispatcher who left changes the password first?** They know it too, so they can lock the company out, and nothing recovers the account. We add no way for the host to reset one.
-- **May anyone sign up?** We say yes. Each day's plan keeps a copy of every crew, so 3,000 requests (1,000 crews, and a job on each of 2,000 days) take over 300 MB of memory, and nothing limits the total of all companies.
 
 ## Rules that must always hold
 1. No booking is lost or done twice. In a plan that's ready, every booked job is in exactly one crew's day, or in the unplaced list with a reason.
@@ -15,6 +14,7 @@
 7. No company sees or changes another's data.
 8. A job is unplaced only if no crew had room for it among the earlier bookings, and its reason is true.
 9. Once a password change is confirmed, no earlier session and no earlier password reads or changes that company's data, even after a crash.
+10. While a join code is set, no company is created without it. The code appears in no reply and no log.
 
 ## Other rules
 - A job may end on the very minute that its crew's shift ends: 16:00 to 17:00 fits a shift that ends at 17:00.
@@ -43,4 +43,5 @@
 - A wrong old password gets 403, and a new one that isn't allowed gets 400. After five wrong ones, guesses are slowed.
 - When a session ends, its event streams end, and a request that it was still sending gets 401, or 503 if that had taken some seconds.
 - If a password change gets no clear reply, its form says that the change may have been made.
+- While a join code is set, a sign-up without it gets the same 403 whatever its name and password are, even if its body can't be read.
 - Closing an account deletes all of its data.

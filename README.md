@@ -9,6 +9,8 @@ An HTTP service that builds each cleaning crew's day from a company's bookings. 
 
 It listens on 127.0.0.1:8080 and keeps its data in data/. Set `HOST`, `PORT` and `DATA` to change those. Sessions are cookies, so to serve other machines, put it behind an HTTPS proxy, and set `STET_BEHIND_PROXY=https` and `HOSTS` to its name.
 
+**If you serve other machines, set `JOIN_CODE`,** and give it only to your customers. `POST /join` then needs a field `code` that equals it exactly, and gets 403 otherwise. Companies that have joined sign in without it, so you can change it at any restart. If it has fewer than 16 bytes, or is empty, the server refuses to start. If it isn't set, anyone may join, as here:
+
 ```sh
 api() { path=$1; shift; curl -s -b /tmp/cookies -c /tmp/cookies "127.0.0.1:8080$path" "$@"; }
 
@@ -31,7 +33,7 @@ The kitchen is cleaned at 07:00, and the boardroom at 08:15, once the floor is d
 
 | Route | What it does |
 |-|-|
-| `POST /join`, `/login`, `/logout`, `DELETE /me` | A company's account, by `name` and `password` |
+| `POST /join`, `/login`, `/logout`, `DELETE /me` | A company's account, by `name` and `password`. Joining also takes the `code`, if one is set |
 | `PUT /me/password` | Changes the password, by `old_password` and `new_password`. Every session ends, and the reply's cookie begins a new one for the caller |
 | `GET`, `PUT /settings` | `drying_minutes` and `speed_kmh`, both 30 at first |
 | `GET`, `POST /crews`, and `PUT`, `DELETE /crews/:id` | Crews, with the fields above |
@@ -49,6 +51,7 @@ An unplaced job has the first of these reasons that applies: `no_crews`, `outsid
 
 ## Limits
 
+- Each company has its own limits, in NOTES.md, but nothing limits the total of all companies. One with 1,000 crews and jobs on 2,000 days takes about 300 MB of memory, so choose who joins, with `JOIN_CODE`.
 - A company's dispatchers share one account, so change its password when one of them leaves. A forgotten password can't be recovered.
 - Drying is kept within one crew's day, not between crews.
 - Each date is planned alone, with every crew starting from its depot.
@@ -68,7 +71,10 @@ Those proofs run from the rows (src/booked_day.stet), through the planner, to th
 
 It's also proved that a request opens only its own company's crews, buildings, jobs, settings and plans. That trusts sign-in, and doesn't cover which rows exist or how many.
 
+And it's proved that a sign-up only begins once a code has been admitted, that only the exact code is while one is set, and that a `JOIN_CODE` that's set is never taken for none. Reading the code from the request, and refusing a short setting, are only tested.
+
 **Checked at run time:**
+- A read is given a company's data only if its session is still live after that data was taken. The store checks a write's session as it saves.
 - The planner that comes back from the companies' shared queue has the crews and jobs that it went in with.
 - A plan is only saved as ready if it keeps the first three rules above for the rows as they are at that moment. It's proved that this check passes no plan that breaks them. That it passes every good one is only tested.
 - A change is only saved if it touches one company's rows, leaves each job with its building, and keeps within the limits in NOTES.md.
@@ -81,6 +87,8 @@ It's also proved that a request opens only its own company's crews, buildings, j
 - That each change leads to a rebuild and an event, through races, and to a rebuild through crashes and disk faults.
 - That a small firm's edit is rebuilt ahead of eight of the largest days, and of a company with 2,000 days.
 - That no reply tells others of a company's new building, job, crew or settings. How long a reply takes isn't compared.
-- The page's script: signing in and out, refreshing, and recovering from slow replies, outages and dead connections, in up to eight tabs. It runs against the real server in Node.js, with a stand-in for the browser, and hasn't been run in a real one. The test is skipped on a machine with no `nodejs` command.
+- That a password change ends every earlier session on every route, and the old password, through races, crashes and disk faults. That includes open streams and requests that are still being sent. The passwords and sessions themselves are kept by Stet's server library.
+- That the join code reaches no reply, log or file.
+- The page's script: signing in and out, changing the password, refreshing, and recovering from slow replies, outages and dead connections, in up to eight tabs. It runs against the real server in Node.js, with a stand-in for the browser, and hasn't been run in a real one. The test is skipped on a machine with no `nodejs` command.
 
 On four cores, the largest day (10,000 jobs and 1,000 crews) is rebuilt in about 2 s. While eight of those were under way, a small firm's took about 50 ms. Checking and saving such a plan holds up other writes for about 0.1 s.

@@ -1,10 +1,12 @@
 // Signing up, logging in, changing the password and leaving. An account is a company.
 import error
+import settings
 import unicode
 import server/account
 import server/http { Anyone, NoLimit, Request, Response, SignedIn }
 import server/members
 import server/verbs { Verbs }
+import ./join_code { JoinCode }
 import ./state { database, State }
 
 pub fn add_routes(edit router: http.Router<Text>) {
@@ -25,6 +27,15 @@ pub fn add_routes(edit router: http.Router<Text>) {
 
 // server/members limits these two itself.
 fn join(_: Anyone<NoLimit>, request: Request) -> Response {
+  claim before account.sign_up_with_rules { last JoinCode.admits returned true }
+
+  // This comes first, or a 409 would tell a stranger which names are taken. A code that can't be
+  // read is as good as none.
+  code = account.text_if_sent(request, "code") catch _ { none }
+  if not settings.Given<JoinCode>.get().admits(code) {
+    fail error.forbidden("joining needs the right code", code: "bad_code")
+  }
+
   members.sign_up_by_name(request, database)
 }
 

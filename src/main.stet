@@ -4,6 +4,7 @@
 import cores
 import settings
 import system
+import server/account
 import server/auth
 import server/config
 import server/http
@@ -17,6 +18,7 @@ import ./buildings
 import ./company_settings
 import ./crews
 import ./days
+import ./join_code
 import ./pages
 import ./rebuild
 import ./sheet
@@ -33,6 +35,9 @@ claim never uses private_rows.read_as except [
   state.State.add_to_change,
   state.State.rules,
 ]
+
+// Only accounts.join signs a company up, and it has a claim about the join code.
+claim never uses account.sign_up_with_rules except [accounts.join]
 
 fn add_routes(edit router: http.Router<Text>) {
   accounts.add_routes(edit router)
@@ -51,7 +56,8 @@ fn sign_in(request: http.SignInRequest) -> auth.SignIn<Text> {
   members.identify_caller(request, database.members())
 }
 
-// HOSTS lists the names that the server answers to, and DATA is the folder for its data.
+// HOSTS lists the names that the server answers to, DATA is the folder for its data, and
+// JOIN_CODE is what a company needs in order to join.
 fn main() {
   system.private_file_modes()  // so that this machine's other users can't read what it saves
   host = settings.host("HOST") else "127.0.0.1"
@@ -69,8 +75,10 @@ fn main() {
 
   // Check the settings first, since opening the data may upgrade it, and that can't be undone.
   http_config.validate(host)
+  code = join_code.from_settings()
   with saved_state.Store = database.open(saved_state.Options { members: sessions }),
-      Turns = turns.new_queue() {
+      Turns = turns.new_queue(),
+      settings.Given = settings.give(code) {
     // Up to four cores serve requests. They share what's provided above, and each has its own
     // copy of anything that's created inside this call.
     cores.each(config.core_count(port), _ => {
