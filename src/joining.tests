@@ -1,10 +1,10 @@
 import json
 import server/scenarios {
-  BodyType, Reply, anonymous, checkpoint, count_writes_containing, main_host, start, start_command,
-  stored_rows,
+  BodyType, Reply, anonymous, as_user, checkpoint, count_writes_containing, main_host, start,
+  start_command, stored_rows, wait,
 }
 import ./main
-import ./scenes { log_in, sign_up, with_server }
+import ./scenes { add, job, log_in, sign_up, with_server }
 
 const join_code = "mops-and-buckets-2030"
 
@@ -47,11 +47,11 @@ test "with a join code, only those who have it can join" with scenarios {
 test "a join code of under 16 bytes stops the server before it opens its data" with scenarios {
   code = each("", "short", "only-15-bytes-x")
   scenarios.run(main.main, autostart: false, () => {
-    server = start_command("JOIN_CODE={code} PORT=8090")
+    server = start_command("JOIN_CODE={code} PORT=8090 DATA=fresh")
     expect server.wait_for_exit(1m) == 2
     expect server.stderr().contains("JOIN_CODE") and server.stderr().contains("at least 16 bytes")
     expect code.is_empty() or not server.stderr().contains(code)
-    expect main_host().edit_disk(disk => disk.files.is_empty())
+    expect main_host().edit_disk(disk => disk.files.is_empty() and not disk.is_folder("fresh"))
   })
 }
 
@@ -104,4 +104,32 @@ test "a code that can't be read is refused in the same way" with scenarios {
   }
 
   expect_refused(bodies)
+}
+
+test "with no join code, README.md's example runs as it's shown" with scenarios {
+  with_server(() => {
+    joined = anonymous().post("/join", `{"name": "sparkle", "password": "a long password"}`)
+    sparkle = as_user("sparkle").with_login(joined)
+    _ = add(
+      sparkle,
+      "/crews",
+      """
+        \{"name": "Early", "depot": \{"latitude": 51.50, "longitude": -0.12},
+        "shift": \{"from": "06:00", "to": "14:00"}}
+        """,
+    )
+    mill = add(
+      sparkle,
+      "/buildings",
+      `{"name": "The Mill", "location": {"latitude": 51.52, "longitude": -0.08}}`,
+    )
+    for room in ["Kitchen", "Boardroom"] {
+      _ = add(sparkle, "/jobs", job(mill, room, "2030-03-04", 2, "07:00", "10:00", minutes: 45))
+    }
+
+    wait(1s)
+    sheet = sparkle.get("/days/2030-03-04/plan.csv")
+    expect sheet.contains("07:00,07:45,The Mill,2,Kitchen")
+    expect sheet.contains("08:15,09:00,The Mill,2,Boardroom")
+  })
 }
