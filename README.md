@@ -71,7 +71,7 @@ Those proofs run from the rows (src/booked_day.stet), through the planner, to th
 
 It's also proved that a request opens only its own company's crews, buildings, jobs, settings and plans. That trusts sign-in, and doesn't cover which rows exist or how many.
 
-And it's proved that a sign-up only begins once a code has been admitted, that only the exact code is while one is set, and that a `JOIN_CODE` that's set is never taken for none. Reading the code from the request, and refusing a short setting, are only tested.
+And it's proved that a sign-up only begins once a code has been admitted, that only the exact code is while one is set, and that a `JOIN_CODE` that's set is never taken for none. Reading the code from the setting and from the request, and refusing a short one, are only tested.
 
 **Checked at run time:**
 - A read is given a company's data only if its session is still live after that data was taken. The store checks a write's session as it saves.
