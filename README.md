@@ -45,7 +45,7 @@ The kitchen is cleaned at 07:00, and the boardroom at 08:15, once the floor is d
 | `GET /days/:date/events` | A server-sent `changed` event at the start, when the plan goes out of date, and when it's rebuilt |
 | `GET /`, `GET /days/:date`, `GET /me/password` | The dispatcher's pages: the days, a day's plan, and the form for a new password |
 
-Times are by the company's own clocks, and run on past midnight, so a night shift is `22:00` to `30:00`. A write may carry an `idempotency-key` header, which makes it safe to retry.
+Times are by the company's own clocks, and run on past midnight, so a night shift is `22:00` to `30:00`. A write may carry an `idempotency-key` header, which makes it safe to retry. If a password change was made but its reply was lost, a retry gets 401, so sign in with the new password.
 
 An unplaced job has the first of these reasons that applies: `no_crews`, `outside_shifts`, `too_far` (from every depot), `floor_wet` (it would fit but for its floor's drying time) or `crews_busy`.
 
@@ -71,7 +71,7 @@ Those proofs run from the rows (src/booked_day.stet), through the planner, to th
 
 It's also proved that a request opens only its own company's crews, buildings, jobs, settings and plans. That trusts sign-in, and doesn't cover which rows exist or how many.
 
-And it's proved that a sign-up only begins once a code has been admitted, that only the exact code is while one is set, and that a `JOIN_CODE` that's set is never taken for none. Reading the code from the setting and from the request, and refusing a short one, are only tested.
+And it's proved that no sign-up begins until it has passed the check of the join code, that the check passes only the exact code if there is one, and that a `JOIN_CODE` that's set is never taken for none. Reading the code from the setting and from the request, and refusing a short one, are only tested.
 
 **Checked at run time:**
 - A read is given a company's data only if its session is still live after that data was taken. The store checks a write's session as it saves.
