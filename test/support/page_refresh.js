@@ -259,6 +259,9 @@ function submitPasswords(it, new_password, others = {}) {
 
 async function changesPasswordOnForm() {
   const dispatcher = await signInAt(`/days/${date}`);
+
+  // A Tab doesn't drop a page's requests when it leaves, so let the plan's first read finish.
+  await dispatcher.browser.pass(0);
   await dispatcher.follow("Change password");
   const password = "p&ss wörd + 100%";
 
