@@ -1,36 +1,47 @@
 # Notes
 
 ## Open questions about the spec
-- **May the new password be one that was used before?** We refuse the present one with 400, since the change would shut nobody out. Older ones aren't remembered, so going back to one lets in whoever knew it.
-- **What if the dispatcher who left changes the password first?** They know it too, so they can lock the company out, and nothing recovers the account. We add no way for the host to reset one.
+- **Should a job that a crew was told about, after the sending, stay put too?** We follow the ticket: only the record is kept steady. So a later booking, or a sent job that a change to crews, buildings or settings displaced, can move again at the next edit. If it goes back to where the record has it, or was never in the record and is cancelled, it just leaves the list of changes. Sending again after telling the crews avoids that.
+- **Should records count toward a company's 200,000 jobs?** They don't, since the ticket gives no limit. A record keeps its cancelled jobs, up to 10,000 for each day that still has a job.
 
 ## Rules that must always hold
-1. No booking is lost or done twice. In a plan that's ready, every booked job is in exactly one crew's day, or in the unplaced list with a reason.
+1. No booking is lost or done twice. In a plan that's ready, whether or not its day is sent, every booked job is in exactly one crew's day, or in the unplaced list with a reason.
 2. Every placed job starts inside its customer's window, and is over by the end of its crew's shift. The crew has time to get there.
 3. No crew works on a floor that it has left wet. Two jobs on the same floor of the same building in one crew's day are at least the drying time apart, from the end of one to the start of the other.
 4. Inserting a job never changes the order of the jobs already placed, whether it's a new booking or was moved from another date.
 5. A plan that's out of date says so, and is rebuilt, even after a crash.
 6. A small firm's edit doesn't wait for a large company's rebuild to finish.
 7. No company sees or changes another's data.
-8. A job is unplaced only if no crew had room for it among the earlier bookings, and its reason is true.
+8. A job is unplaced only if no crew had room for it among the jobs placed before it, and its reason is true.
 9. Once a password change is confirmed, no earlier session and no earlier password reads or changes that company's data, even after a crash.
 10. While a join code is set, no company is created without it. The code appears in no reply and no log.
+11. On a sent day, no booking, edit or cancellation changes the crew or order of the unedited sent jobs, or starts one earlier than was sent, even after a crash. Only a change to crews, buildings or settings since the sending can.
+12. A dispatcher sends only the plan that they saw, and sending moves nothing.
+13. A sent day's `changes` lists a job exactly when its place differs from the record.
 
 ## Other rules
 - A job may end on the very minute that its crew's shift ends: 16:00 to 17:00 fits a shift that ends at 17:00.
 - A crew needn't be back at its depot by the end of its shift. The drive home does count toward a position's cost.
 - A change to a job rebuilds its date's plan, whether that's tomorrow's or not. So a change to today's bookings rebuilds today's plan from the start of the shifts.
 - A travel time is that of the straight line between two places, at the company's average speed.
-- Jobs are placed in the order that they were booked for their date, so one that's new or moved from another date never takes an earlier one's place.
+- On a day that isn't sent, jobs are placed in the order that they were booked for their date, so one that's new or moved from another date never takes an earlier one's place.
+- Sending records each crew's jobs, order and times, in place of any earlier record. It gets 409 if the version isn't current, the plan is rebuilding or the day has no jobs. Sending and withdrawing both get 409 once the day is over.
+- A job is *sent* if it's in the record, and hasn't since been cancelled or left that date, even to come back. It's *edited* while its building, floor, window or duration differs from the record.
+- A sent day is always rebuilt from its record, in three steps. First each crew keeps its unedited sent jobs, in their recorded order, each if it fits after those kept before it, and none before its recorded start. Then each other sent job, in booking order, takes the cheapest position in its recorded crew, or failing that in any. Then the rest are placed in booking order. The later steps may delay a kept job within its window.
+- Withdrawing a day plans it as if it had never been sent. The record also goes with the day's last job.
+- Sending rebuilds nothing, so the version and the unplaced jobs' reasons stay as they were until the next change.
+- A plan's version changes with every rebuild, even one that moves nothing, and is good only for its own company and date.
+- Unplaced jobs are listed in the order that they were tried, so on a sent day the sent ones come first. There the page and the sheet say that busy crews have "earlier bookings or sent jobs".
+- A change has its job's present label, or the recorded one if the job has left the day. The page names a crew or a building as the plan does, or as the record does if the plan no longer has it.
 - Drying is kept within one crew's day, so a second crew may be sent to a floor that's still wet.
 - Each date is planned alone. So a crew with a 24-hour shift may end one day far from its depot, and start the next there a minute later.
-- After a cancellation or an edit, any later booking may change its crew or its turn, or even become unplaced.
+- After a cancellation or an edit, any later booking that isn't sent may change its crew or its turn, or even become unplaced.
 - A day is over once it's before yesterday in UTC, whatever the company's time zone. Its plan is then a record, which still says "Up to date" after a crew is deleted.
-- While a day is being rebuilt, its last plan is still shown, marked as out of date. A new booking isn't in that plan yet.
+- While a day is being rebuilt, its last plan is still shown, marked as out of date. A new booking isn't in that plan yet, or in its changes.
 - A plan's page that's in view shows a new plan within two minutes at worst, or says that it has lost touch. A hidden tab catches up when it's shown. Over plain HTTP, more than five in view at once in one browser hold each other up.
 - A change to the crews, a building or the settings rebuilds every day from yesterday (in UTC) on. Older plans stay as they were, unless their own jobs change or they're still being rebuilt.
 - A company's days are rebuilt one at a time, in the order that they went out of date.
-- A crew works the same shift every day, of at most 24 hours. It leaves its depot as the shift begins, and each job starts as early as it can, so a wait before the first job counts as waiting.
+- A crew works the same shift every day, of at most 24 hours. It leaves its depot as the shift begins, and each job starts as early as it can, or as its record lets it, so a wait before the first job counts as waiting.
 - Of positions that add the same travel and waiting, the one with the least travel wins, then the crew that was added first, and then the latest position in its day.
 - A job that's edited keeps its place in its day's order of booking. One that's moved to another date comes after the jobs that are already there, even if it's moved back.
 - A job goes only to its own date's shifts. For last night's crew to do one at 01:00, book it on the day before, at 25:00. Clock changes are ignored.
@@ -41,6 +52,8 @@
 - A name or a label has at most 200 bytes. A floor is -1,000 to 1,000, a job takes 1 to 1,440 minutes, drying takes 0 to 1,440, and the speed is 1 to 200 km/h.
 - A company has one account, which its dispatchers share.
 - A wrong old password gets 403, and a new one that isn't allowed gets 400. After five wrong ones, guesses are slowed.
+- A new password that equals the present one gets 400. Older ones aren't remembered.
+- Nobody can reset a password, not even the host. So whoever knows it can lock the company out by changing it.
 - When a session ends, its event streams end, and a request that it was still sending gets 401, or 503 if that had taken some seconds.
 - If a password change gets no clear reply, its form says that the change may have been made.
 - While a join code is set, a sign-up without it gets the same 403 whatever its name and password are, even if its body can't be read.

@@ -52,7 +52,7 @@ An unplaced job has the first of these reasons that applies: `no_crews`, `outsid
 ## Limits
 
 - Each company has its own limits, in NOTES.md, but nothing limits the total of all companies. One with 1,000 crews and jobs on 2,000 days takes about 300 MB of memory, so choose who joins, with `JOIN_CODE`.
-- A company's dispatchers share one account, so change its password when one of them leaves. A forgotten password can't be recovered.
+- A company's dispatchers share one account, so change its password **before** one of them leaves. Nobody can reset it, so the account is lost if it's forgotten, or if whoever left changes it first.
 - Drying is kept within one crew's day, not between crews.
 - Each date is planned alone, with every crew starting from its depot.
 - A cancellation or an edit may reshuffle later bookings.
