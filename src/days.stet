@@ -40,16 +40,30 @@ fn list(caller: SignedIn<Text>, request: Request) -> DayList {
   access.read(request, caller, (state, viewer) => DayList { days: summaries(state, viewer) })
 }
 
-pub data PlanView { date: Date, status: Status, crews: List<CrewDay>, unplaced: List<UnplacedJob> }
+// A plan only changes in a rebuild, which raises `planned`. Other days and companies have the same
+// numbers, so those are named too.
+fn version_of(state: State, viewer: Viewer, date: Date) -> Text {
+  planned = state.days.get((viewer.company(), date))?.planned else 0
+  "{viewer.company()}.{date}.{planned}"
+}
+
+pub data PlanView {
+  date: Date,
+  status: Status,
+  version: Text,
+  crews: List<CrewDay>,
+  unplaced: List<UnplacedJob>,
+}
+
 PlanView is Json
 
 // While a day is being rebuilt, this is its last plan. A day with no jobs has an empty one.
 pub fn plan_view(state: State, viewer: Viewer, date: Date) -> PlanView {
   key = (Text(viewer.company()), date)
   status: Status = if state.days.get(key) is some(day) { status_of(day) } else { :ready }
-  stored = state.plans.get(key) else return PlanView { date, status, crews: [], unplaced: [] }
-  Plan { crews, unplaced } = viewer.open(stored)
-  PlanView { date, status, crews, unplaced }
+  plan = state.plans.read(key, stored => copy viewer.open(stored)) else Plan {}
+  Plan { crews, unplaced } = take plan
+  PlanView { date, status, version: version_of(state, viewer, date), crews, unplaced }
 }
 
 fn show_plan(caller: SignedIn<Text>, request: Request, date: Date) -> Response {

@@ -1,5 +1,5 @@
 import server/scenarios { set_disk_fault }
-import ./scenes { add, building, job, ready_plan, sign_up, tomorrow, with_server }
+import ./scenes { add, building, crew, job, ready_plan, sign_up, tomorrow, with_server }
 
 test "a day is listed while it has jobs, and can be cleared at once" with scenarios {
   with_server(() => {
@@ -56,5 +56,32 @@ test "a watcher hears nothing of other days or companies, but does when the day 
 
     _ = ann.delete("/days/{tomorrow}")
     expect events.read_for(5s).size == 1
+  })
+}
+
+test "no two plans have the same version, even if a day is cleared and booked again"
+    with scenarios {
+  with_server(() => {
+    var versions = List<Text>()
+    for client in [sign_up("ann"), sign_up("bo")] {
+      mill = add(client, "/buildings", building("Mill"))
+      hall = add(client, "/jobs", job(mill, "Hall"))
+      versions.push(ready_plan(client).text_at("version"))
+
+      _ = add(client, "/jobs", job(mill, date: "2027-03-03"))
+      expect ready_plan(client).text_at("version") == versions.last()
+
+      // This rebuilds both days at the same revision.
+      _ = add(client, "/crews", crew("Day"))
+      versions.push(ready_plan(client).text_at("version"))
+      versions.push(ready_plan(client, "2027-03-03").text_at("version"))
+
+      _ = client.delete("/jobs/{hall}")
+      versions.push(ready_plan(client).text_at("version"))
+      _ = add(client, "/jobs", job(mill, "Attic"))
+      versions.push(ready_plan(client).text_at("version"))
+    }
+
+    expect Set.of(versions).size == 10
   })
 }

@@ -46,6 +46,6 @@ test "every signed-in page leads to the form for a new password" with scenarios 
 
 test "a plan that's out of date says so, and offers no sheet" {
   date = Date { year: 2027, month: 3, day: 2 }
-  shown = plan_of(PlanView { date, status: :rebuilding, crews: [], unplaced: [] })
+  shown = plan_of(PlanView { date, status: :rebuilding, version: "1", crews: [], unplaced: [] })
   expect shown.text().contains("Out of date") and not shown.text().contains("plan.csv")
 }

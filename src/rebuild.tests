@@ -36,7 +36,9 @@ test "a plan follows each change to the bookings, crews, buildings and settings"
     expect outline(ready_plan(ann, "2027-03-03")) == ["Hall 08:00"]
 
     _ = ann.delete("/jobs/{office}")
-    expect ready_plan(ann).body == `{"date":"2027-03-02","status":"ready","crews":[],"unplaced":[]}`
+    empty = ready_plan(ann)
+    expect empty.body.replace(empty.text_at("version"), "v")
+      == `{"date":"2027-03-02","status":"ready","version":"v","crews":[],"unplaced":[]}`
   })
 }
 

@@ -27,6 +27,7 @@ test "a plan that's out of date isn't exported" {
   expect sheet_of(PlanView {
     date,
     status: :rebuilding,
+    version: "1",
     crews: [],
     unplaced: [],
   }) fails error.Error { status: 409, .. }
