@@ -13,8 +13,19 @@ pub data Span { from: Minute, to: Minute }
 
 pub data Floor { building: Size, level: Int }
 
+// The steps of a rebuild, in order: the sent jobs that their crews keep, the other sent jobs, and
+// the rest. A day that isn't sent has only the last.
+pub type Step = kept | sent | unsent
+
 // `number` is the job's place in the day's order of booking. It has to start inside `window`.
-pub data Job { number: Size, point: Point, floor: Floor, window: Span, minutes: WorkMinutes }
+pub data Job {
+  number: Size,
+  point: Point,
+  floor: Floor,
+  window: Span,
+  minutes: WorkMinutes,
+  step: Step = :unsent,
+}
 
 pub data Crew { depot: Point, shift: Span, speed: Speed, drying: DryingMinutes }
 
@@ -141,6 +152,19 @@ pub fn Route.with_job(self, job: Job, position: Size) -> Route? {
   var jobs = @jobs()
   jobs.insert(position, job)
   schedule(@crew, jobs)
+}
+
+// Adds `job` after the last stop, and returns whether it fitted. Unlike `with_job`, this doesn't
+// time the other stops again, so it's quick enough to put back a whole day.
+pub fn Route.append(edit self, job: Job) -> Bool {
+  var start = max(@crew.arrival(@stops, job.point), job.window.from)
+  for stop in @stops {
+    if stop.job.floor == job.floor { start = max(start, stop.end() + @crew.drying) }
+  }
+
+  if start > @crew.latest_start(job) { return false }
+  @stops.push(Stop { job, start })
+  true
 }
 
 // Starts each job as early as it can be. Returns none if one misses its window or the shift's end.

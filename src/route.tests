@@ -1,4 +1,5 @@
-import ./samples { crew, job }
+import random
+import ./samples { crew, job, random_crew, random_job }
 
 fn starts(team: Crew, jobs: [Job]) -> List<Int>? {
   (try schedule(team, jobs)).stops.map(stop => Int(stop.start))
@@ -36,4 +37,16 @@ test "an inserted job delays those after it, unless one would be late" {
   two = one.with_job(job(1), 0) else panic("it fits")
   expect two.stops.map(stop => (stop.job.number, stop.start)) == [(1, 0), (0, 40)]
   expect two.with_job(job(2, level: 1), 0) is none
+}
+
+test "appending a job is the same as inserting it last" (seed: u64) {
+  var rng = random.new(seed)
+  var route = Route(random_crew(edit rng))
+  for number in 0..15 {
+    new = random_job(edit rng, number)
+    longer = route.with_job(new, route.stops.size)
+    expected = copy (longer else route).stops
+    expect route.append(new) == (longer is not none)
+    expect route.stops == expected
+  }
 }
