@@ -1,5 +1,6 @@
 // A slow, plain version of the spec, for tests to compare the planner with. It shares only types
 // with the planner. Places are on the samples' road, where a kilometer takes a minute.
+import ./clock { Minute }
 import ./place { Point }
 import ./route { Crew, Job }
 
@@ -55,20 +56,49 @@ pub fn best_choice(crew: Crew, jobs: [Job], job: Job) -> Choice? {
   choices.min_by(choice => choice.cost)
 }
 
-// Returns each crew's jobs, and then those that fit nowhere.
-pub fn plan(crews: [Crew], jobs: [Job]) -> (List<List<Job>>, List<Job>) {
-  var days = List.filled(crews.size, List<Job>()), unplaced = List<Job>()
-  for job in jobs {
-    var choices = List<(Size, Choice)>()
-    for i, crew in crews {
-      if best_choice(crew, days[i], job) is some(choice) { choices.push((i, choice)) }
-    }
+// One of the jobs that a crew was sent, and that hasn't left the day.
+pub data Recorded { number: Size, start: Minute, is_edited: Bool }
 
-    match choices.min_by(((_, choice)) => choice.cost) {
-      some((i, choice)) => days[i].insert(choice.position, job)
-      none => unplaced.push(job)
+// Returns each crew's jobs, and then those that fit nowhere. `record` lists what each crew was
+// sent, in order, and any further lists are those of crews that have been deleted.
+pub fn plan(
+  crews: [Crew],
+  jobs: [Job],
+  record: [List<Recorded>] = [],
+) -> (List<List<Job>>, List<Job>) {
+  var days = List.filled(crews.size, List<Job>()), unplaced = List<Job>()
+  for i, crew in crews {
+    for it in record.get(i) else continue {
+      var job = jobs[it.number]
+      job.window.from = it.start
+      if not it.is_edited and time_day(crew, days[i] + [job]) is not none { days[i].push(job) }
     }
   }
 
+  for job in jobs {
+    recorded = record.find_where(sent => sent.any(it => it.number == job.number)) else continue
+    if days.any(day => day.any(it => it.number == job.number)) { continue }
+    is_placed = place(crews, edit days, job, only: recorded) or place(crews, edit days, job)
+    if not is_placed { unplaced.push(job) }
+  }
+
+  for job in jobs {
+    if record.any(sent => sent.any(it => it.number == job.number)) { continue }
+    if not place(crews, edit days, job) { unplaced.push(job) }
+  }
+
   (days, unplaced)
+}
+
+// Puts the job at its cheapest position, and returns whether it had one.
+fn place(crews: [Crew], edit days: List<List<Job>>, job: Job, only: Size? = none) -> Bool {
+  var choices = List<(Size, Choice)>()
+  for i, crew in crews {
+    if only is some(wanted) and wanted != i { continue }
+    if best_choice(crew, days[i], job) is some(choice) { choices.push((i, choice)) }
+  }
+
+  (i, choice) = choices.min_by(((_, it)) => it.cost) else return false
+  days[i].insert(choice.position, job)
+  true
 }

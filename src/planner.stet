@@ -4,7 +4,8 @@ part proofs/planner
 
 import ./clock { Minute }
 import ./insertion { Opening, Slack, are_slacks }
-import ./route { Crew, Job, Route, Stop, has_room, has_room_at, is_on_time }
+import ./keeping { Sent }
+import ./route { Crew, Job, Route, Step, Stop, has_room, has_room_at, is_on_time }
 
 // Why a job has no place. Each applies only if the ones above it don't.
 pub table Reason | words: Str {
@@ -17,30 +18,36 @@ pub table Reason | words: Str {
 
 pub data Unplaced { job: Job, reason: Reason }
 
-// The first `done` of `jobs` have been dealt with. `routes` and `slacks` have an item for each
-// crew.
+// Each step goes through `jobs`, and deals with those that are its own. The present one has passed
+// the first `done`. `routes` and `slacks` have an item for each crew.
 pub type Planner {
   pub readonly jobs: List<Job>,
+  pub readonly sent: Map<Size, Sent>,
+  pub readonly step: Step,
   pub readonly done: Size,
   pub readonly routes: List<Route>,
   pub readonly unplaced: List<Unplaced>,
   slacks: List<List<Slack>>,
 }
-  claim @done <= @jobs.size
+  claim @done <= @jobs.size and @step is not :kept
   claim is_numbered(@jobs)
   claim @slacks.size == @routes.size and every i, route in @routes { are_slacks(route, @slacks[i]) }
 
   // No job is lost, repeated, altered or made up.
   claim every job: Job {
     times_placed(@routes, job) + @unplaced.count(it => it.job == job)
-      == @jobs[..@done].count(it => it == job)
+      == Int(@jobs.get(job.number) == job and is_before(job, @step, @done))
   }
   claim every route in @routes {
-    every job in route.jobs() { job.number < @done and job == @jobs[job.number] }
+    every job in route.jobs() {
+      @jobs.get(job.number) == job and is_before(job, @step, @done)
+    }
   }
-  claim every it in @unplaced { it.job.number < @done and it.job == @jobs[it.job.number] }
+  claim every it in @unplaced {
+    @jobs.get(it.job.number) == it.job and is_before(it.job, @step, @done)
+  }
 
-  // No customer is turned away if a crew could have fitted the job in among the earlier bookings.
+  // No customer is turned away if a crew could have fitted the job in among those placed before it.
   claim every it in @unplaced {
     every route in @routes { not had_room(route, it.job, route.crew.drying) }
   }
@@ -54,14 +61,19 @@ spec fn times_placed(routes: [Route], job: Job) -> Int {
   routes.sum(route => route.jobs().count(it => it == job))
 }
 
-// The jobs on a route that were booked before job `number`, in the route's order.
-spec fn booked_before(route: Route, number: Int) -> [Job] {
-  route.jobs().filter(job => job.number < number)
+// Whether the job's turn comes before that of job `number` in `step`.
+spec fn is_before(job: Job, step: Step, number: Int) -> Bool {
+  Int(job.step) < Int(step) or (job.step == step and job.number < number)
+}
+
+// The jobs on a route that were placed before that turn, in the route's order.
+spec fn placed_before(route: Route, step: Step, number: Int) -> [Job] {
+  route.jobs().filter(job => is_before(job, step, number))
 }
 
 // Whether the route had room for the job when its turn came.
 spec fn had_room(route: Route, job: Job, drying: Int) -> Bool {
-  has_room(route.crew, booked_before(route, job.number), job, drying)
+  has_room(route.crew, placed_before(route, job.step, job.number), job, drying)
 }
 
 // What each reason means, for a job that had no room.
@@ -81,36 +93,52 @@ spec fn keeps_order(before: [Job], after: [Job], job: Job) -> Bool {
   after == before or any at in 0..before.size + 1 { after == before[..at] + [job] + before[at..] }
 }
 
-// Jobs will be placed in the order that they're given.
-pub fn Planner.new(crews: [Crew], take jobs: List<Job>) -> Planner {
+// The crews start with the sent jobs that they can keep. `sent` is by the jobs' numbers.
+pub fn Planner.new(
+  crews: [Crew],
+  take jobs: List<Job>,
+  take sent: Map<Size, Sent> = Map(),
+) -> Planner {
   proved require is_numbered(jobs)
-  claim result.jobs == old jobs and result.done == 0
   claim result.crews() == crews
 
-  routes = crews.map(crew => Route(crew))
-  Planner { jobs, done: 0, routes, unplaced: [], slacks: List.filled(crews.size, List<Slack>()) }
+  routes = keeping.keep(crews, edit jobs, sent)
+  slacks = routes.map(route => insertion.slacks_of(route))
+  step: Step = if sent.is_empty() { :unsent } else { :sent }
+  Planner { jobs, sent, step, done: 0, routes, unplaced: [], slacks }
 }
 
 pub fn Planner.crews(self) -> List<Crew> { @routes.map(route => route.crew) }
 
-pub fn Planner.is_finished(self) -> Bool { @done == @jobs.size }
+pub fn Planner.is_finished(self) -> Bool { @step is :unsent and @done == @jobs.size }
 
 // Deals with the next `count` jobs, or all that are left if that's fewer.
 pub fn Planner.advance(edit self, count: Size) {
-  claim @jobs == old @jobs and @done == min(old @done + count, @jobs.size)
+  claim @jobs == old @jobs
 
   // Each crew keeps the jobs that it had, in the order that it had them.
   claim @routes.size == old @routes.size
   claim every i in 0..@routes.size {
     @routes[i].crew == (old @routes)[i].crew
-      and booked_before(@routes[i], old @done) == (old @routes)[i].jobs()
+      and placed_before(@routes[i], old @step, old @done) == (old @routes)[i].jobs()
   }
 
-  for _ in 0..min(count, @jobs.size - @done) { @place_next() }
+  var left = count
+  while left > 0 and not @is_finished() {
+    if @done == @jobs.size {
+      @step = :unsent
+      @done = 0
+    } else if @jobs[@done].step != @step {
+      @done += 1
+    } else {
+      @place_next()
+      left -= 1
+    }
+  }
 }
 
 fn Planner.place_next(edit self) {
-  require @done < @jobs.size
+  require @done < @jobs.size and @jobs[@done].step == @step
   claim @jobs == old @jobs and @done == old @done + 1 and @routes.size == old @routes.size
   claim every i in 0..@routes.size {
     @routes[i].crew == (old @routes)[i].crew
@@ -131,7 +159,8 @@ fn Planner.place_next(edit self) {
   @done += 1
 }
 
-// Returns a crew's index with its opening. A tie goes to the first crew.
+// Returns a crew's index with its opening. A sent job stays with its recorded crew if that has
+// room. Otherwise a tie goes to the first crew.
 fn Planner.cheapest_opening(self, job: Job) -> (Size, Opening)? {
   claim match result {
     some((i, opening)) => i < @routes.size
@@ -147,6 +176,13 @@ fn Planner.cheapest_opening(self, job: Job) -> (Size, Opening)? {
     }
   }
 
+  if @sent.get(job.number)?.crew is some(crew) {
+    route = @routes[crew]
+    if insertion.cheapest(route, @slacks[crew], job, route.crew.drying) is some(opening) {
+      return (crew, opening)
+    }
+  }
+
   var best: (Size, Opening)? = none
   for crew, route in @routes {
     opening = insertion.cheapest(route, @slacks[crew], job, route.crew.drying) else continue
@@ -158,7 +194,7 @@ fn Planner.cheapest_opening(self, job: Job) -> (Size, Opening)? {
 }
 
 fn Planner.reason_for(self, job: Job) -> Reason {
-  proved require job.number == @done
+  proved require job.step == @step and job.number == @done
   claim result == true_reason(@routes, job)
 
   if @routes.is_empty() { return :no_crews }

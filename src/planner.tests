@@ -1,5 +1,5 @@
 import random
-import ./model
+import ./model { Recorded }
 import ./samples { crew, job, random_crew, random_job }
 
 fn planned(crews: [Crew], jobs: [Job]) -> Planner {
@@ -55,6 +55,64 @@ test "the plan is the plain model's, however the work is divided" (seed: u64) {
   (days, unplaced) = model.plan(crews, jobs)
   expect planner.routes.map(route => route.jobs()) == days
   expect planner.unplaced.map(it => it.job) == unplaced
+  for i, route in planner.routes {
+    expect route.stops.map(stop => Int(stop.start)) == model.time_day(crews[i], days[i])?.starts
+  }
+}
+
+test "a job's reason is judged against the sent jobs, even those booked after it" {
+  jobs = [job(0, from: 20, to: 20), job(1, to: 20)]
+  for (start, reason) in [(0, Reason.floor_wet), (20, Reason.crews_busy)] {
+    var planner =
+      Planner([crew()], jobs, Map.of_pairs([(1, Sent { crew: 0, start, is_edited: false })]))
+    planner.advance(1)
+    expect planner.unplaced == [Unplaced { job: jobs[0], reason }]
+  }
+}
+
+// Plans and sends a day. Then some of its jobs leave and come back, some are edited, and some of
+// its crews change or go.
+fn sent_and_changed(edit rng: random.Rng) -> (List<Crew>, List<Job>, List<List<Recorded>>) {
+  var crews = List.filled_by(rng.below(5), _ => random_crew(edit rng))
+  var jobs = List.filled_by(rng.below(30), number => random_job(edit rng, number))
+  var record = List<List<Recorded>>()
+  for route in planned(crews, jobs).routes {
+    var sent = List<Recorded>()
+    for stop in route.stops {
+      (number, is_edited) = (stop.job.number, rng.below(5) == 0)
+      if is_edited { jobs[number] = random_job(edit rng, number) }
+      if rng.below(5) > 0 { sent.push(Recorded { number, start: stop.start, is_edited }) }
+    }
+
+    record.push(sent)
+  }
+
+  for edit it in crews {
+    if rng.below(3) == 0 { it = random_crew(edit rng) }
+  }
+
+  if rng.below(3) == 0 { _ = crews.pop() }
+  (crews, jobs, record)
+}
+
+fn without_steps(jobs: [Job]) -> List<Job> { jobs.map(it => Job { ..it, step: :unsent }) }
+
+test "a sent day's plan is the plain model's, however the work is divided" (seed: u64) {
+  var rng = random.new(seed), sent = Map<Size, Sent>()
+  (crews, jobs, record) = sent_and_changed(edit rng)
+  for i, stops in record {
+    to: Size? = if i < crews.size { i } else { none }
+    for it in stops.sorted_by(it => it.number) {
+      sent[it.number] = Sent { crew: to, start: it.start, is_edited: it.is_edited }
+    }
+  }
+
+  var planner = Planner(crews, jobs, sent)
+  while not planner.is_finished() { planner.advance(rng.below(10)) }
+
+  (days, unplaced) = model.plan(crews, jobs, record)
+  expect planner.routes.map(route => without_steps(route.jobs())) == days
+  expect without_steps(planner.unplaced.map(it => it.job)) == unplaced
   for i, route in planner.routes {
     expect route.stops.map(stop => Int(stop.start)) == model.time_day(crews[i], days[i])?.starts
   }

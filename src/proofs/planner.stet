@@ -2,16 +2,16 @@ part of planner
 
 // The Planner's claim that no job is lost, as one list.
 pub proof fn has_each_job(planner: Planner) {
+  require planner.is_finished()
   claim is_permutation(
     planner.routes.flat_map(route => route.jobs()) + planner.unplaced.map(it => it.job),
-    planner.jobs[..planner.done],
+    planner.jobs,
   )
 
   placed = planner.routes.flat_map(route => route.jobs())
   unplaced = planner.unplaced.map(it => it.job)
-  dealt_with = planner.jobs[..planner.done]
   prove every job: Job {
-    (placed + unplaced).count_of(job) == dealt_with.count_of(job)
+    (placed + unplaced).count_of(job) == planner.jobs.count_of(job)
   } by {
     counts_placed(planner.routes, job)
   }
