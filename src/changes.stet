@@ -12,15 +12,22 @@ pub data Day { revision: Int, planned: Int }
 
 pub fn Day.is_ready(self) -> Bool { @planned == @revision }
 
+// Yesterday in UTC is still being worked in some places.
+pub fn is_over(date: Date, now: Moment) -> Bool { date < time.date(now - 24h) }
+
 pub fn mark_days(before: State, edit after: State, reader: Reader, edit tx: Tx) {
   company = reader.owner
   var dates = dates_of_changed_jobs(before, after, reader)
+  _ = after.records.all_changes(before.records, (key, _, row) => {
+    if row is none { dates.add(key.1) }  // It was withdrawn.
+    true
+  })
+
   if changes_every_day(before, after) {
-    // Older plans stay as a record. Yesterday in UTC is still being worked in some places. But an
-    // older one that's being rebuilt may have read the rows before this change.
-    yesterday = time.date(tx.now - 24h)
+    // The plan of a day that's over stays as it was. But one that's being rebuilt may have read the
+    // rows before this change.
     for row in after.days.all().under(company) {
-      if row.key().1 >= yesterday or not row.value().is_ready() { dates.add(row.key().1) }
+      if not is_over(row.key().1, tx.now) or not row.value().is_ready() { dates.add(row.key().1) }
     }
   }
 
@@ -36,6 +43,7 @@ fn mark_day(edit state: State, edit tx: Tx, company: Str, date: Date, revision: 
   if state.jobs.count_by(it => it.day, key) == 0 {
     state.days.remove(key)
     state.plans.remove(key)
+    state.records.remove(key)
     return
   }
 

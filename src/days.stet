@@ -24,7 +24,7 @@ fn status_of(day: Day) -> Status {
   if day.is_ready() { :ready } else { :rebuilding }
 }
 
-pub data DaySummary { date: Date, jobs: Int, status: Status }
+pub data DaySummary { date: Date, jobs: Int, status: Status, sent: Bool }
 data DayList is Json { days: List<DaySummary> }
 
 // Lists the days that have jobs, from the earliest.
@@ -33,6 +33,7 @@ pub fn summaries(state: State, viewer: Viewer) -> List<DaySummary> {
     date: row.key().1,
     jobs: state.jobs.count_by(it => it.day, row.key()),
     status: status_of(row.value()),
+    sent: state.records.has(row.key()),
   })
 }
 
@@ -42,7 +43,7 @@ fn list(caller: SignedIn<Text>, request: Request) -> DayList {
 
 // A plan only changes in a rebuild, which raises `planned`. Other days and companies have the same
 // numbers, so those are named too.
-fn version_of(state: State, viewer: Viewer, date: Date) -> Text {
+pub fn version_of(state: State, viewer: Viewer, date: Date) -> Text {
   planned = state.days.get((viewer.company(), date))?.planned else 0
   "{viewer.company()}.{date}.{planned}"
 }
@@ -51,6 +52,7 @@ pub data PlanView {
   date: Date,
   status: Status,
   version: Text,
+  sent: Bool = false,
   crews: List<CrewDay>,
   unplaced: List<UnplacedJob>,
 }
@@ -63,18 +65,21 @@ pub fn plan_view(state: State, viewer: Viewer, date: Date) -> PlanView {
   status: Status = if state.days.get(key) is some(day) { status_of(day) } else { :ready }
   plan = state.plans.read(key, stored => copy viewer.open(stored)) else Plan {}
   Plan { crews, unplaced } = take plan
-  PlanView { date, status, version: version_of(state, viewer, date), crews, unplaced }
+  version = version_of(state, viewer, date)
+  PlanView { date, status, version, sent: state.records.has(key), crews, unplaced }
 }
 
 fn show_plan(caller: SignedIn<Text>, request: Request, date: Date) -> Response {
   access.read(request, caller, (state, viewer) => http.json_of(200, plan_view(state, viewer, date)))
 }
 
-// Sends `changed` at once, when the plan goes out of date, and when a rebuild finishes.
+// Sends `changed` at once, when the plan goes out of date, when a rebuild finishes, and when the
+// day is sent or withdrawn.
 fn watch(caller: SignedIn<Text>, edit out: http.Stream, date: Date, request: Request) {
   updates.notify_on_change(request, caller.id, edit out, () => {
     (state, viewer) = access.state_for(caller)
-    some(progress(state, viewer, date))
+    sending = state.records.read((viewer.company(), date), stored => copy viewer.open(stored).id)
+    some((progress(state, viewer, date), sending))
   })
 }
 

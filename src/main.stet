@@ -21,6 +21,7 @@ import ./days
 import ./join_code
 import ./pages
 import ./rebuild
+import ./sending
 import ./sheet
 import ./state { database }
 import ./turns { Turns }
@@ -46,6 +47,7 @@ fn add_routes(edit router: http.Router<Text>) {
   buildings.add_routes(edit router)
   bookings.add_routes(edit router)
   days.add_routes(edit router)
+  sending.add_routes(edit router)
   sheet.add_routes(edit router)
   pages.add_routes(edit router)
   rebuild.add_tasks(edit router)

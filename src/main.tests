@@ -3,6 +3,7 @@ import server/access_test { Customer }
 import server/request_search
 import server/scenarios { anonymous, becomes_true, day, stored_rows, wait }
 import server/two_worlds
+import ./sample_day { send_version }
 import ./scenes { add, building, crew, job, log_in, ready_plan, sign_up, tomorrow, with_server }
 
 fn set_up_company(name: Str) -> Customer {
@@ -16,7 +17,8 @@ fn set_up_company(name: Str) -> Customer {
   _ = add(owner, "/buildings", building("{name} annex", 0.1))
   _ = add(owner, "/jobs", job(tower, "{name} lobby"))
   _ = owner.get("/jobs?date={tomorrow}")
-  _ = ready_plan(owner)
+  _ = owner.delete("/days/{tomorrow}/send")
+  expect send_version(owner, ready_plan(owner).text_at("version"), tomorrow).status() == 204
   _ = owner.delete("/days/2027-03-09")
   Customer { people: [owner], leavers: [(spare, spare.new_request("POST", "/logout", ""))] }
 }
@@ -45,15 +47,16 @@ test "nobody else can tell that Ann has a new building" with scenarios {
 }
 
 // A job also makes a day, a plan and a revision, and the others rebuild the plan that Ann has.
-test "nobody else can tell that Ann has booked a job, or changed her crews or settings"
+test "nobody else can tell that Ann has booked a job, withdrawn a day, or changed her crews or settings"
     with scenarios {
   set_time_limit(5m)
-  secret = each("job", "crew", "settings")
+  secret = each("job", "withdrawal", "crew", "settings")
   two_worlds.run(with_server, worlds => {
     (ann, bo) = (set_up_company("ann").people[0], set_up_company("bo").people[0])
     embassy = add(ann, "/buildings", building("Embassy"))
     _ = worlds.secretly(owner: ann, outsiders: [bo, anonymous()], () => match secret {
       "job" => ann.post("/jobs", job(embassy, "Vault"))
+      "withdrawal" => ann.delete("/days/{tomorrow}/send")
       "crew" => ann.post("/crews", crew("Night watch"))
       else => ann.put("/settings", `{"drying_minutes":77,"speed_kmh":25}`)
     })
@@ -77,7 +80,7 @@ test "a closed account's rows are deleted, and nobody else's are" with scenarios
     expect ann.delete("/me").status() == 204
 
     // Bo has two buildings, and one row in each other table.
-    tables = ["settings", "crews", "jobs", "plans", "days", "revisions"]
+    tables = ["settings", "crews", "jobs", "plans", "records", "days", "revisions"]
     expect becomes_true(1m, () => tables.all(name => stored_rows(name).size == 1))
     expect stored_rows("buildings").size == 2
     expect bo.get("/days").int_at("days.0.jobs") == 1

@@ -53,6 +53,8 @@ test "however a session ends, every request that it had begun gets 401" with sce
       slow.with_header("idempotency-key", "k").new_request("POST", "/buildings", building("Shed")),
       slow.new_request("PUT", "/settings", `{"drying_minutes":1,"speed_kmh":1}`),
       slow.new_request("DELETE", "/days/{tomorrow}", `{"slow":true}`),
+      slow.new_request("POST", "/days/{tomorrow}/send", `{"version":"1"}`),
+      slow.new_request("DELETE", "/days/{tomorrow}/send", `{"slow":true}`),
       slow.new_request("DELETE", "/me", `{"slow":true}`),
     ]
     for (method, pattern) in served_routes() {

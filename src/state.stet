@@ -10,6 +10,7 @@ import ./clock { Shift, Window }
 import ./place { Location, Speed }
 import ./plan { Plan }
 import ./plan_check
+import ./record { Record }
 import ./route { DryingMinutes, WorkMinutes }
 
 pub type Name = Text where not it.is_blank() and it.size <= 200, "must have 1 to 200 bytes of text"
@@ -54,6 +55,7 @@ pub type State {
   pub buildings: store.Table<(Text, Text), Private<Building>> = store.Table(),
   pub jobs: store.Table<(Text, Text), Private<Booking>, store.InMemory, JobIndexes> = store.Table(),
   pub plans: store.Table<(Text, Date), Private<Plan>> = store.Table(),
+  pub records: store.Table<(Text, Date), Private<Record>> = store.Table(),
 
   // These hold only counters. A company's revision rises with each change to any of its days.
   pub days: store.Table<(Text, Date), Day> = store.Table(),
@@ -72,10 +74,20 @@ pub fn State.remove_jobs_on(edit self, company: Str, date: Date) {
 // more. The library calls it as that company.
 pub fn State.remove_company(edit self, edit tx: Tx, _company: Str) -> Bool {
   // A new table won't compile until it's listed here.
-  State { settings: _, crews: _, buildings: _, jobs: _, plans: _, days: _, revisions: _ } = self
+  State {
+    settings: _,
+    crews: _,
+    buildings: _,
+    jobs: _,
+    plans: _,
+    records: _,
+    days: _,
+    revisions: _,
+  } = self
+
   company = tx.user_id
 
-  // A day and its plan go with the last of its jobs.
+  // A day, its plan and its record go with the last of its jobs.
   if @days.all().under(company).limit(1).keys() is [(_, date)] {
     @remove_jobs_on(company, date)
     return true
@@ -108,13 +120,14 @@ pub State is saved_state.Stored {
 
 fn guard_ownership(before: State, after: State, edit tx: Tx) {
   // A new table won't compile until it's listed here.
-  State { settings, crews, buildings, jobs, plans, days, revisions } = after
+  State { settings, crews, buildings, jobs, plans, records, days, revisions } = after
   me = tx.user_id
   only_own_rows = settings.all_changes(before.settings, (key, _, row) => is_own(me, key, row))
     and crews.all_changes(before.crews, (key, _, row) => is_own(me, key.0, row))
     and buildings.all_changes(before.buildings, (key, _, row) => is_own(me, key.0, row))
     and jobs.all_changes(before.jobs, (key, _, row) => is_own(me, key.0, row))
     and plans.all_changes(before.plans, (key, _, row) => is_own(me, key.0, row))
+    and records.all_changes(before.records, (key, _, row) => is_own(me, key.0, row))
     and days.all_changes(before.days, (key, _, _) => key.0 == me)
     and revisions.all_changes(before.revisions, (key, _, _) => key == me)
   tx.guard_rule("a company changes only its own rows", only_own_rows)

@@ -30,6 +30,10 @@ fn add_day(edit state: State, number: Int) {
   state.days.put(("ann", date), Day { revision: 1, planned: 0 })
 }
 
+fn add_record(edit state: State, owner: Str) {
+  state.records.put(("ann", march(2)), Private(owner, Record { id: "0", stops: [] }))
+}
+
 fn set_up(edit state: State, company: Str) {
   state.settings.put(company, Private(company, Settings {}))
   add_crew(edit state, company, 0)
@@ -56,6 +60,8 @@ test "a company changes only its own rows" {
   expect is_allowed(company, state => add_job(edit state, "ann", 1)) == is_ann
   expect is_allowed(company, state => state.revisions.put("ann", 9)) == is_ann
   expect is_allowed(company, state => add_day(edit state, 0)) == is_ann
+  expect is_allowed(company, state => add_record(edit state, "ann")) == is_ann
+  expect not is_allowed("ann", state => add_record(edit state, "bo"))
   expect not is_allowed("bo", state => state.buildings.remove(("ann", "0")))
   expect not is_allowed("bo", state => state.buildings.insert(("bo", "1"), Private("ann", mill)))
 }

@@ -1,0 +1,30 @@
+// What a day's crews were sent. It has its own copy of each name, so it outlasts a deleted job,
+// crew or building.
+import ./clock { ClockTime }
+import ./plan { Plan, PlanJob }
+
+// `move_id` is the booking's. If that has changed, the job has left the day since.
+pub data SentStop {
+  crew: Text,
+  crew_name: Text,
+  job: PlanJob,
+  start: ClockTime,
+  end: ClockTime,
+  move_id: Text? = none,
+}
+
+// Each sending has a new `id`.
+pub data Record { id: Text, stops: List<SentStop> }
+
+// Lists the placed jobs, crew by crew.
+pub fn stops_of(plan: Plan) -> List<SentStop> {
+  plan.crews.flat_map(crew => crew.stops.map(stop => {
+    SentStop {
+      crew: crew.id,
+      crew_name: crew.name,
+      job: stop.job,
+      start: stop.start,
+      end: stop.end,
+    }
+  }))
+}

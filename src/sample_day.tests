@@ -1,0 +1,68 @@
+// A small day for the tests of sending. Crews A and B work 08:00 to 11:00 at the only building.
+// Each job takes an hour, and may start from 08:00 to 10:00.
+import json
+import server/scenarios { Reply, TestClient }
+import ./plan { Plan }
+import ./scenes { add, building, crew, job, ready_plan, sign_up }
+
+pub const date = "2030-03-04"
+pub const first_plan = "A: P 08:00, Q 09:00, R 10:00 | B: S 08:00"
+
+// `ids` has the crews, the building and the jobs, by their names.
+pub data SampleDay { client: TestClient, ids: Map<Text, Text> }
+
+pub fn SampleDay.new(company: Str = "ann") -> SampleDay {
+  var day = SampleDay { client: sign_up(company), ids: Map() }
+  for name in ["A", "B"] {
+    day.ids[name] = add(day.client, "/crews", crew(name, to: "11:00"))
+  }
+
+  day.ids["Mill"] = add(day.client, "/buildings", building("Mill"))
+  for name in ["P", "Q", "R", "S"] { day.book(name) }
+  expect day.outline() == first_plan
+  day
+}
+
+pub fn SampleDay.id(self, name: Str) -> Text { @ids.get(name) else panic("nothing has that name") }
+
+table floor_of(name: Str) -> Int {
+  "P" or "R" => 1
+  "Q"        => 2
+  "S"        => 3
+  "T"        => 4
+  else       => 5
+}
+
+pub fn SampleDay.booking(
+  self,
+  name: Str,
+  on: Str = date,
+  from: Str = "08:00",
+  minutes: Int = 60,
+) -> Text {
+  job(@id("Mill"), name, on, floor_of(name), from, "10:00", minutes)
+}
+
+pub fn SampleDay.book(edit self, name: Str) { @ids[name] = add(@client, "/jobs", @booking(name)) }
+
+pub fn SampleDay.plan(self) -> Reply { ready_plan(@client, date) }
+
+pub fn SampleDay.is_sent(self) -> Bool { @plan().json_at("sent") == "true" }
+
+// Lists each crew's stops, and then the unplaced jobs.
+pub fn SampleDay.outline(self) -> Text {
+  Plan { crews, unplaced } = json.decode<Plan>(@plan().body)
+  days =
+    crews.map(day => "{day.name}: {day.stops.map(it => "{it.job.label} {it.start}").join(", ")}")
+  (days + unplaced.map(it => "{it.job.label} {it.reason.name}")).join(" | ")
+}
+
+pub fn send_version(client: TestClient, version: Str, on: Str = date) -> Reply {
+  client.post("/days/{on}/send", json.object().put("version", version).finish())
+}
+
+pub fn SampleDay.send(self) {
+  expect send_version(@client, @plan().text_at("version")).status() == 204
+}
+
+pub fn SampleDay.withdraw(self) { expect @client.delete("/days/{date}/send").status() == 204 }
