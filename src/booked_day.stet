@@ -4,16 +4,19 @@ import ./access { Viewer }
 import ./clock { Shift }
 import ./place { Point }
 import ./plan { PlanJob }
+import ./record { SentStop }
 import ./state { Crew, Settings, State }
 
 pub data BookedCrew { id: Text, name: Text, depot: Point, shift: Shift }
 
 // `jobs` are in the order of booking, and `buildings` says where each of theirs is, by its id.
+// `sent` has what the record says of each sent job, by the job's id.
 pub data BookedDay {
   settings: Settings,
   crews: List<BookedCrew>,
   jobs: List<PlanJob>,
   buildings: Map<Text, Point>,
+  sent: Map<Text, SentStop> = Map(),
 }
 
 // Whether `crews` is all of the company's crews as they're stored, once each, in the order of ids.
@@ -88,7 +91,20 @@ pub fn read_rows(state: State, viewer: Viewer, date: Date) -> BookedDay {
     buildings[job.building] = viewer.find(state.buildings, job.building).location.point()
   }
 
-  BookedDay { settings: viewer.settings(state), crews: read_crews(state, viewer), jobs, buildings }
+  (crews, sent) = (read_crews(state, viewer), read_sent(state, viewer, date))
+  BookedDay { settings: viewer.settings(state), crews, jobs, buildings, sent }
+}
+
+// Leaves out the recorded jobs that have been cancelled or moved, even if they were moved back.
+fn read_sent(state: State, viewer: Viewer, date: Date) -> Map<Text, SentStop> {
+  var sent = Map<Text, SentStop>()
+  stored = state.records.get((viewer.company(), date)) else return sent
+  for stop in viewer.open(stored).stops {
+    booking = state.jobs.get(viewer.key(stop.job.id)) else continue
+    if viewer.open(booking).move_id == stop.move_id { sent[stop.job.id] = stop }
+  }
+
+  sent
 }
 
 fn read_crews(state: State, viewer: Viewer) -> List<BookedCrew> {

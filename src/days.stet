@@ -7,6 +7,7 @@ import server/verbs { Verbs }
 import ./access { Viewer }
 import ./changes { Day }
 import ./plan { CrewDay, Plan, UnplacedJob }
+import ./planner { Reason }
 import ./state { State, database }
 
 pub fn add_routes(edit router: http.Router<Text>) {
@@ -58,6 +59,15 @@ pub data PlanView {
 }
 
 PlanView is Json
+
+// On a sent day, a job that was booked later may have been placed first.
+pub fn PlanView.explain(self, reason: Reason) -> Text {
+  if @sent and reason is :crews_busy {
+    return "The crews that could do it are busy with earlier bookings or sent jobs."
+  }
+
+  reason.words
+}
 
 // While a day is being rebuilt, this is its last plan. A day with no jobs has an empty one.
 pub fn plan_view(state: State, viewer: Viewer, date: Date) -> PlanView {

@@ -7,7 +7,7 @@ import server/page
 import server/verbs { Verbs }
 import ./access
 import ./days { DaySummary, PlanView }
-import ./plan { CrewDay, PlanJob, UnplacedJob }
+import ./plan { CrewDay, PlanJob }
 
 const style: Html = embed "style.html"
 const script: Literal = embed "pages.js"
@@ -109,7 +109,7 @@ fn plan_of(view: PlanView) -> Html {
   }
 
   var sections = List<Html>()
-  if not view.unplaced.is_empty() { sections.push(unplaced_table(view.unplaced)) }
+  if not view.unplaced.is_empty() { sections.push(unplaced_table(view)) }
   for crew in view.crews { sections.push(crew_table(crew)) }
   if sections.is_empty() and view.status is :ready { sections.push("<p>No jobs are booked.</p>") }
 
@@ -125,10 +125,10 @@ fn job_cells(job: PlanJob) -> Html {
     """
 }
 
-fn unplaced_table(unplaced: [UnplacedJob]) -> Html {
+fn unplaced_table(view: PlanView) -> Html {
   var rows = List<Html>()
-  for it in unplaced {
-    rows.push("<tr>{job_cells(it.job)}<td>{it.reason.words}</td></tr>")
+  for it in view.unplaced {
+    rows.push("<tr>{job_cells(it.job)}<td>{view.explain(it.reason)}</td></tr>")
   }
 
   "<h2>Unplaced</h2><table><tr>{job_headings}<th>Reason</th></tr>{rows}</table>"

@@ -6,6 +6,7 @@ part proofs/plan
 import json { Json }
 import ./booked_day { BookedCrew, BookedDay }
 import ./clock { ClockTime, Shift, Window }
+import ./keeping { Sent }
 import ./place { Point, travel_minutes }
 import ./planner { Planner, Reason }
 import ./route { Floor, Route, Span }
@@ -114,7 +115,19 @@ pub fn prepare(take booked: BookedDay) -> Prepared {
     })
   }
 
-  Prepared { booked, planner: Planner(crews, jobs) }
+  Prepared { booked, planner: Planner(crews, jobs, sent_jobs(booked)) }
+}
+
+// The record as the planner sees it, with numbers in place of ids.
+fn sent_jobs(booked: BookedDay) -> Map<Size, Sent> {
+  var sent = Map<Size, Sent>()
+  for number, job in booked.jobs {
+    stop = booked.sent.get(job.id) else continue
+    crew = booked.crews.find_where(it => it.id == stop.crew)
+    sent[number] = Sent { crew, start: stop.start.minute, is_edited: stop.is_edited(job) }
+  }
+
+  sent
 }
 
 // Each job starts inside its window, takes as long as was booked, and is done within the shift.
@@ -179,6 +192,7 @@ pub fn Prepared.describe(self, finished: Planner) -> Plan {
   // A proof can't follow the planner through the queue that companies share, so this is tested.
   require finished.is_finished()
   require finished.jobs == @planner.jobs and finished.crews() == @planner.crews()
+  require finished.sent == @planner.sent
   claim is_plan_for(result, @booked)
 
   // So the planner's claims about order and unplaced jobs hold of the plan too.

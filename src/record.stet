@@ -13,6 +13,14 @@ pub data SentStop {
   move_id: Text? = none,
 }
 
+// A new label, or a new name for its building, doesn't make a job edited.
+pub fn SentStop.is_edited(self, job: PlanJob) -> Bool {
+  job.building != @job.building
+    or job.floor != @job.floor
+    or job.window != @job.window
+    or job.duration_minutes != @job.duration_minutes
+}
+
 // Each sending has a new `id`.
 pub data Record { id: Text, stops: List<SentStop> }
 

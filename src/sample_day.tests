@@ -45,6 +45,23 @@ pub fn SampleDay.booking(
 
 pub fn SampleDay.book(edit self, name: Str) { @ids[name] = add(@client, "/jobs", @booking(name)) }
 
+pub fn SampleDay.change(self, name: Str, booking: Str) {
+  expect @client.put("/jobs/{@id(name)}", booking).status() == 200
+}
+
+pub fn SampleDay.cancel(self, name: Str) {
+  expect @client.delete("/jobs/{@id(name)}").status() == 204
+}
+
+pub fn SampleDay.end_shift(self, name: Str, at: Str) {
+  expect @client.put("/crews/{@id(name)}", crew(name, to: at)).status() == 200
+}
+
+pub fn SampleDay.set_drying(self, minutes: Int) {
+  body = json.object().put("drying_minutes", minutes).put("speed_kmh", 30).finish()
+  expect @client.put("/settings", body).status() == 200
+}
+
 pub fn SampleDay.plan(self) -> Reply { ready_plan(@client, date) }
 
 pub fn SampleDay.is_sent(self) -> Bool { @plan().json_at("sent") == "true" }

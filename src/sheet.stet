@@ -84,7 +84,7 @@ fn lines(view: PlanView) -> List<Line> {
   }
 
   for it in view.unplaced {
-    all.push(Line { ..line_for(view.date, it.job), unplaced_reason: it.reason.words })
+    all.push(Line { ..line_for(view.date, it.job), unplaced_reason: view.explain(it.reason) })
   }
 
   all
