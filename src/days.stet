@@ -6,6 +6,7 @@ import server/updates
 import server/verbs { Verbs }
 import ./access { Viewer }
 import ./changes { Day }
+import ./differences { Change }
 import ./plan { CrewDay, Plan, UnplacedJob }
 import ./planner { Reason }
 import ./state { State, database }
@@ -56,6 +57,7 @@ pub data PlanView {
   sent: Bool = false,
   crews: List<CrewDay>,
   unplaced: List<UnplacedJob>,
+  changes: List<Change> = [],
 }
 
 PlanView is Json
@@ -74,9 +76,11 @@ pub fn plan_view(state: State, viewer: Viewer, date: Date) -> PlanView {
   key = (Text(viewer.company()), date)
   status: Status = if state.days.get(key) is some(day) { status_of(day) } else { :ready }
   plan = state.plans.read(key, stored => copy viewer.open(stored)) else Plan {}
+  changes =
+    state.records.read(key, stored => differences.between(viewer.open(stored), plan)) else []
   Plan { crews, unplaced } = take plan
   version = version_of(state, viewer, date)
-  PlanView { date, status, version, sent: state.records.has(key), crews, unplaced }
+  PlanView { date, status, version, sent: state.records.has(key), crews, unplaced, changes }
 }
 
 fn show_plan(caller: SignedIn<Text>, request: Request, date: Date) -> Response {

@@ -38,7 +38,8 @@ test "a plan follows each change to the bookings, crews, buildings and settings"
     _ = ann.delete("/jobs/{office}")
     empty = ready_plan(ann)
     expect empty.body.replace(empty.text_at("version"), "v")
-      == `{"date":"2027-03-02","status":"ready","version":"v","sent":false,"crews":[],"unplaced":[]}`
+      == `{"date":"2027-03-02","status":"ready","version":"v","sent":false,`
+        + `"crews":[],"unplaced":[],"changes":[]}`
   })
 }
 

@@ -1,7 +1,8 @@
 // A small day for the tests of sending. Crews A and B work 08:00 to 11:00 at the only building.
 // Each job takes an hour, and may start from 08:00 to 10:00.
-import json
+import json { Json }
 import server/scenarios { Reply, TestClient }
+import ./differences { Change, Place }
 import ./plan { Plan }
 import ./scenes { add, building, crew, job, ready_plan, sign_up }
 
@@ -72,6 +73,19 @@ pub fn SampleDay.outline(self) -> Text {
   days =
     crews.map(day => "{day.name}: {day.stops.map(it => "{it.job.label} {it.start}").join(", ")}")
   (days + unplaced.map(it => "{it.job.label} {it.reason.name}")).join(" | ")
+}
+
+data Changes is Json { changes: List<Change> }
+
+pub fn changes_in(plan: Reply) -> List<Change> { json.decode<Changes>(plan.body).changes }
+
+pub fn SampleDay.changes(self) -> List<Text> {
+  changes_in(@plan()).map(it => "{it.label}: {@describe(it.was)} to {@describe(it.now)}")
+}
+
+fn SampleDay.describe(self, place: Place?) -> Text {
+  it = place else return "none"
+  "{if it.crew == @id("A") { "A" } else { "B" }} {it.start}-{it.end}"
 }
 
 pub fn send_version(client: TestClient, version: Str, on: Str = date) -> Reply {

@@ -1,4 +1,5 @@
-// How a sent day is rebuilt, through the server.
+// How a sent day is rebuilt, and what it lists as changed, through the server.
+import json
 import server/scenarios { kill, start }
 import ./sample_day { SampleDay, date, first_plan }
 import ./scenes { with_server }
@@ -13,11 +14,20 @@ fn with_sent_day(scene: fn(edit SampleDay)) {
 
 test "a cancellation moves no other job, even after a crash" with scenarios {
   with_sent_day(day => {
-    expect day.outline() == first_plan
+    expect day.outline() == first_plan and day.changes() == []
     kill()
     start([])
     day.cancel("P")
     expect day.outline() == "A: Q 09:00, R 10:00 | B: S 08:00" and day.is_sent()
+    was = json.object()
+      .put("crew", day.id("A"))
+      .put("building", day.id("Mill"))
+      .put("floor", 1)
+      .put("start", "08:00")
+      .put("end", "09:00")
+      .finish()
+    expect day.plan().json_at("changes")
+      == `[{"job_id":"` + day.id("P") + `","label":"P","was":` + was + `,"now":null}]`
   })
 }
 
@@ -26,12 +36,15 @@ test "a new booking fills a gap, and a withdrawn day is planned as if never sent
     day.cancel("P")
     day.book("T")
     expect day.outline() == "A: T 08:00, Q 09:00, R 10:00 | B: S 08:00"
+    expect day.changes() == ["P: A 08:00-09:00 to none", "T: none to A 08:00-09:00"]
+    expect day.plan().json_at("changes.1.was") == "null"
 
     day.send()
-    expect day.outline() == "A: T 08:00, Q 09:00, R 10:00 | B: S 08:00"
+    expect day.outline() == "A: T 08:00, Q 09:00, R 10:00 | B: S 08:00" and day.changes() == []
 
     day.withdraw()
     expect day.outline() == "A: Q 08:00, R 09:00, S 10:00 | B: T 08:00" and not day.is_sent()
+    expect day.changes() == []
   })
 }
 
@@ -39,16 +52,17 @@ test "an edited job stays with its crew if it can, and goes back when the edit i
     with scenarios {
   with_sent_day(day => {
     day.change("Q", day.booking("Q").replace(`"Q"`, `"Quay"`))
-    expect day.outline() == first_plan.replace("Q", "Quay")
+    expect day.outline() == first_plan.replace("Q", "Quay") and day.changes() == []
 
     day.change("S", day.booking("S", minutes: 30))
     expect day.outline() == first_plan.replace("Q", "Quay")
+    expect day.changes() == ["S: B 08:00-09:00 to B 08:00-08:30"]
 
     day.change("P", day.booking("P", from: "10:00"))
     expect day.outline() == "A: Quay 09:00, R 10:00 | B: S 08:00, P 10:00"
 
     for name in ["P", "S"] { day.change(name, day.booking(name)) }
-    expect day.outline() == first_plan.replace("Q", "Quay")
+    expect day.outline() == first_plan.replace("Q", "Quay") and day.changes() == []
   })
 }
 
@@ -60,6 +74,7 @@ test "a sent job that loses its place comes before later bookings" with scenario
 
     day.end_shift("A", "10:00")
     expect day.outline() == "A: P 08:00, Q 09:00 | B: S 08:00, R 09:00, T 10:00 | U crews_busy"
+    expect day.changes() == ["R: A 10:00-11:00 to B 09:00-10:00", "T: none to B 10:00-11:00"]
 
     day.end_shift("A", "11:00")
     expect day.outline() == full_day
@@ -74,6 +89,11 @@ test "a longer drying time or a deleted crew moves only the jobs that it has to"
     day.set_drying(30)
     expect day.client.delete("/crews/{day.id("A")}").status() == 204
     expect day.outline() == "B: S 08:00, P 09:00, Q 10:00 | R crews_busy"
+    expect day.changes() == [
+      "P: A 08:00-09:00 to B 09:00-10:00",
+      "Q: A 09:00-10:00 to B 10:00-11:00",
+      "R: A 10:00-11:00 to none",
+    ]
 
     // R was booked before S, so it isn't only earlier bookings that are in its way.
     for path in ["/days/{date}", "/days/{date}/plan.csv"] {
@@ -88,6 +108,7 @@ test "a job that's moved away and back is a new booking, until it's sent again" 
     day.book("T")
     day.change("P", day.booking("P"))
     expect day.outline() == "A: T 08:00, Q 09:00, R 10:00 | B: S 08:00, P 09:00"
+    expect day.changes() == ["P: A 08:00-09:00 to B 09:00-10:00", "T: none to A 08:00-09:00"]
 
     day.send()
     day.cancel("T")
@@ -103,5 +124,21 @@ test "a day whose jobs were all cancelled is no longer sent" with scenarios {
     day.cancel("T")
     day.book("P")
     expect not day.is_sent()
+  })
+}
+
+test "a job that's back in its recorded place isn't listed, though it was away" with scenarios {
+  with_sent_day(day => {
+    day.change("P", day.booking("P", "2030-03-05"))
+    expect day.changes() == ["P: A 08:00-09:00 to none"]
+    day.change("P", day.booking("P"))
+    expect day.outline() == first_plan and day.changes() == []
+  })
+}
+
+test "a change has its job's present label, even if that's unplaced" with scenarios {
+  with_sent_day(day => {
+    day.change("P", day.booking("P", minutes: 600).replace(`"P"`, `"Porch"`))
+    expect day.changes() == ["Porch: A 08:00-09:00 to none"]
   })
 }
