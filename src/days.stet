@@ -58,9 +58,10 @@ pub data PlanView {
   crews: List<CrewDay>,
   unplaced: List<UnplacedJob>,
   changes: List<Change> = [],
+  names: Map<Text, Text> = Map(),  // for the ids in `changes`
 }
 
-PlanView is Json
+PlanView is Json { skip names }
 
 // On a sent day, a job that was booked later may have been placed first.
 pub fn PlanView.explain(self, reason: Reason) -> Text {
@@ -78,9 +79,11 @@ pub fn plan_view(state: State, viewer: Viewer, date: Date) -> PlanView {
   plan = state.plans.read(key, stored => copy viewer.open(stored)) else Plan {}
   changes =
     state.records.read(key, stored => differences.between(viewer.open(stored), plan)) else []
+  names =
+    state.records.read(key, stored => differences.names_in(viewer.open(stored), plan)) else Map()
   Plan { crews, unplaced } = take plan
   version = version_of(state, viewer, date)
-  PlanView { date, status, version, sent: state.records.has(key), crews, unplaced, changes }
+  PlanView { date, status, version, sent: state.records.has(key), crews, unplaced, changes, names }
 }
 
 fn show_plan(caller: SignedIn<Text>, request: Request, date: Date) -> Response {

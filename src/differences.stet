@@ -41,3 +41,20 @@ pub fn between(sent: Record, plan: Plan) -> List<Change> {
   changes.sort_by(change => change.job_id[..])
   changes
 }
+
+// Has the name of every crew and building that a change can mention, by id. The plan's are newer.
+pub fn names_in(sent: Record, plan: Plan) -> Map<Text, Text> {
+  var names = Map<Text, Text>()
+  for stop in sent.stops {
+    names[stop.crew] = stop.crew_name
+    names[stop.job.building] = stop.job.building_name
+  }
+
+  for crew in plan.crews {
+    names[crew.id] = crew.name
+    for stop in crew.stops { names[stop.job.building] = stop.job.building_name }
+  }
+
+  for it in plan.unplaced { names[it.job.building] = it.job.building_name }
+  names
+}

@@ -7,6 +7,7 @@ import server/page
 import server/verbs { Verbs }
 import ./access
 import ./days { DaySummary, PlanView }
+import ./differences { Change, Place }
 import ./plan { CrewDay, PlanJob }
 
 const style: Html = embed "style.html"
@@ -109,11 +110,43 @@ fn plan_of(view: PlanView) -> Html {
   }
 
   var sections = List<Html>()
+  if not view.changes.is_empty() { sections.push(change_list(view)) }
   if not view.unplaced.is_empty() { sections.push(unplaced_table(view)) }
   for crew in view.crews { sections.push(crew_table(crew)) }
   if sections.is_empty() and view.status is :ready { sections.push("<p>No jobs are booked.</p>") }
 
-  "<main>{status}{sections}</main>"
+  "<main>{status}{sending_status(view)}{sections}</main>"
+}
+
+fn sending_status(view: PlanView) -> Html {
+  if view.sent { "<p>This day is sent.</p>" } else { "<p>This day is not sent.</p>" }
+}
+
+fn change_list(view: PlanView) -> Html {
+  var items = List<Html>()
+  for change in view.changes {
+    label = if change.label.is_blank() { "A job with no label" } else { change.label[..] }
+    items.push("<li>{label}: {change_in_words(change, view.names)}.</li>")
+  }
+
+  "<h2>Changes to tell the crews</h2><ul>{items}</ul>"
+}
+
+fn change_in_words(change: Change, names: Map<Text, Text>) -> Text {
+  was = change.was.map(place => place_in_words(place, names))
+  now = change.now.map(place => place_in_words(place, names))
+  match (was, now) {
+    (some(from), some(to)) => "was with {from}, and is now with {to}"
+    (some(from), none) => "taken from {from}"
+    (none, some(to)) => "given to {to}"
+    (none, none) => panic("a change's two places differ")
+  }
+}
+
+fn place_in_words(place: Place, names: Map<Text, Text>) -> Text {
+  crew = names.get(place.crew) else panic("the plan or the record names each crew")
+  building = names.get(place.building) else panic("the plan or the record names each building")
+  "{crew} at {place.start}–{place.end} ({building}, floor {place.floor})"
 }
 
 const job_headings: Html = "<th>Building</th><th>Floor</th><th>Job</th><th>Window</th>"

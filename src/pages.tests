@@ -1,4 +1,5 @@
 import server/scenarios { anonymous }
+import ./sample_day { SampleDay }
 import ./scenes { add, building, crew, job, ready_plan, sign_up, tomorrow, with_server }
 
 test "a dispatcher signs in, and finds the day's plan" with scenarios {
@@ -48,4 +49,53 @@ test "a plan that's out of date says so, and offers no sheet" {
   date = Date { year: 2027, month: 3, day: 2 }
   shown = plan_of(PlanView { date, status: :rebuilding, version: "1", crews: [], unplaced: [] })
   expect shown.text().contains("Out of date") and not shown.text().contains("plan.csv")
+}
+
+fn page_of(day: SampleDay) -> Text {
+  _ = day.plan()
+  day.client.get("/days/{sample_day.date}").body
+}
+
+fn listed_changes(page: Str) -> List<Text> {
+  page.split_text("<li>").list()[1..].map(item => Text(item.cut_text("</li>").0))
+}
+
+test "the page says whether the day is sent, and lists the changes above the crews" with scenarios {
+  with_server(() => {
+    var day = SampleDay()
+    expect page_of(day).contains("This day is not sent.")
+    day.send()
+    expect page_of(day).contains("This day is sent.") and listed_changes(page_of(day)) == []
+
+    day.cancel("P")
+    day.change("S", day.booking("S", minutes: 30).replace(`"S"`, `"<b>"`))
+    _ = add(day.client, "/jobs", day.booking("T").replace(`"T"`, `""`))
+    _ = day.client.put("/crews/{day.id("A")}", crew("Early", to: "11:00"))
+    expect listed_changes(page_of(day).cut_text("<h2>Early").0) == [
+      "P: taken from Early at 08:00–09:00 (Mill, floor 1).",
+      "&lt;b&gt;: was with B at 08:00–09:00 (Mill, floor 3), "
+        + "and is now with B at 08:00–08:30 (Mill, floor 3).",
+      "A job with no label: given to Early at 08:00–09:00 (Mill, floor 4).",
+    ]
+  })
+}
+
+test "the changes still name a crew and a building that were deleted" with scenarios {
+  with_server(() => {
+    day = SampleDay()
+    day.send()
+    barn = add(day.client, "/buildings", building("Barn"))
+    for name in ["P", "Q", "R", "S"] {
+      day.change(name, day.booking(name).replace(day.id("Mill"), barn))
+    }
+
+    expect day.client.delete("/buildings/{day.id("Mill")}").status() == 204
+    expect day.client.delete("/crews/{day.id("A")}").status() == 204
+    expect listed_changes(page_of(day)) == [
+      "P: was with A at 08:00–09:00 (Mill, floor 1), and is now with B at 08:00–09:00 (Barn, floor 1).",
+      "Q: was with A at 09:00–10:00 (Mill, floor 2), and is now with B at 09:00–10:00 (Barn, floor 2).",
+      "R: was with A at 10:00–11:00 (Mill, floor 1), and is now with B at 10:00–11:00 (Barn, floor 1).",
+      "S: taken from B at 08:00–09:00 (Mill, floor 3).",
+    ]
+  })
 }

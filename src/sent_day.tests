@@ -94,6 +94,7 @@ test "a longer drying time or a deleted crew moves only the jobs that it has to"
       "Q: A 09:00-10:00 to B 10:00-11:00",
       "R: A 10:00-11:00 to none",
     ]
+    expect day.client.get("/days/{date}").body.count(" A at ") == 3
 
     // R was booked before S, so it isn't only earlier bookings that are in its way.
     for path in ["/days/{date}", "/days/{date}/plan.csv"] {
