@@ -1,6 +1,7 @@
-// Sends the forms, and reads the plan again whenever it changes.
+// Sends the forms, sends or withdraws the plan, and reads the plan again whenever it changes.
 const problem = document.getElementById("problem");
 const progress = document.getElementById("progress");
+const refusal = document.getElementById("refusal");
 
 async function signInOrOut(form) {
   try {
@@ -143,8 +144,46 @@ function watch() {
   });
 }
 
+let isSending = false;
+
+// `what` is "send" or "withdraw". The refreshed plan shows whether it worked.
+async function changeSending(what, request) {
+  isSending = true;
+  refusal.textContent = "";
+  try {
+    const signal = AbortSignal.timeout(replyMilliseconds);
+    const reply = await fetch(`${location.pathname}/send`, { ...request, signal });
+    if (reply.status >= 500) throw new Error(`status ${reply.status}`);
+    if (!reply.ok) {
+      refusal.textContent = `Your request to ${what} was refused. ${(await reply.json()).message}`;
+    }
+  } catch {
+    refusal.textContent =
+      `The server didn't confirm your request to ${what}, but may have carried it out.`;
+  }
+
+  isSending = false;
+  refresh();
+}
+
+const withdrawalQuestion =
+  "Withdraw this plan? The day will be planned afresh, so any job may move, " +
+  "and the changes will no longer be listed.";
+
+// The buttons are replaced along with the plan, so the version is that of the plan in view.
+function press({ target }) {
+  if (isSending) return;
+  if (target.id === "send") {
+    const body = JSON.stringify({ version: target.dataset.version });
+    changeSending("send", { method: "POST", headers: { "content-type": "application/json" }, body });
+  } else if (target.id === "withdraw" && confirm(withdrawalQuestion)) {
+    changeSending("withdraw", { method: "DELETE" });
+  }
+}
+
 // Only a plan's page has a main element.
 if (document.querySelector("main")) {
+  document.addEventListener("click", press);
   document.addEventListener("visibilitychange", watch);
   watch();
 }

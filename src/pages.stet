@@ -115,11 +115,17 @@ fn plan_of(view: PlanView) -> Html {
   for crew in view.crews { sections.push(crew_table(crew)) }
   if sections.is_empty() and view.status is :ready { sections.push("<p>No jobs are booked.</p>") }
 
-  "<main>{status}{sending_status(view)}{sections}</main>"
+  // A refusal is outside the part that's refreshed, since a new plan is often the reason for it.
+  refusal: Html = `<p id="refusal" role="alert"></p>`
+  "{refusal}<main>{status}{sending_status(view)}{sections}</main>"
 }
 
 fn sending_status(view: PlanView) -> Html {
-  if view.sent { "<p>This day is sent.</p>" } else { "<p>This day is not sent.</p>" }
+  version = markup.attribute_text(view.version)
+  send: Html = "<button id='send' data-version='{version}'>Send this plan</button>"
+  if not view.sent { return "<p>This day is not sent. {send}</p>" }
+
+  "<p>This day is sent. {send} <button id='withdraw'>Withdraw</button></p>"
 }
 
 fn change_list(view: PlanView) -> Html {

@@ -4,6 +4,6 @@
   table { border-collapse: collapse; width: 100%; font-variant-numeric: tabular-nums; }
   th, td { border-bottom: 1px solid #ddd; padding: 0.3rem 0.6rem 0.3rem 0; text-align: left; }
   small { color: #555; font-weight: normal; }
-  .stale, #problem:not(:empty) { background: #fff3cd; padding: 0.5rem; }
-  @media print { nav { display: none; } }
+  .stale, #problem:not(:empty), #refusal:not(:empty) { background: #fff3cd; padding: 0.5rem; }
+  @media print { nav, button { display: none; } }
 </style>

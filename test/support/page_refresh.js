@@ -1,5 +1,5 @@
-// Follows a dispatcher's plan pages through sign-in, rebuilds, outages, sign-out and a change of
-// password.
+// Follows a dispatcher's plan pages through sign-in, rebuilds, outages, sign-out, sending and a
+// change of password.
 const assert = require("node:assert/strict");
 const { spawn } = require("node:child_process");
 const { once } = require("node:events");
@@ -29,7 +29,7 @@ async function call(method, path, body) {
   const reply = await fetch(origin + path, { method, headers, body: JSON.stringify(body) });
   assert.ok(reply.ok, `${method} ${path} got ${reply.status}`);
   cookie = reply.headers.get("set-cookie")?.split(";")[0] ?? cookie;
-  return reply.json();
+  return reply.status === 204 ? null : reply.json();
 }
 
 async function until(what, holds) {
@@ -39,13 +39,14 @@ async function until(what, holds) {
   }
 }
 
-// Books a job, and waits until the server has its plan.
+// Books a job, waits until the server has its plan, and returns its id.
 async function book(label, day = date) {
   const window = { from: "08:00", to: "16:00" };
   const job = { label, date: day, building, floor: 1, window, duration_minutes: 30 };
-  await call("POST", "/jobs", job);
+  const { id } = await call("POST", "/jobs", job);
   const isReady = async () => (await call("GET", `/days/${day}/plan`)).status === "ready";
   await until("the plan is rebuilt", isReady);
+  return id;
 }
 
 const isQuiet = () => tab.pendingReads === 0;
@@ -221,6 +222,65 @@ async function isNeverSilentlyBehind() {
   }
 }
 
+const isSent = async (day) => (await call("GET", `/days/${day}/plan`)).sent;
+
+function untilAllSay(tabs, text) {
+  const says = (it) => it.plan.includes(text) && it.pendingReads === 0;
+  return until(`each page says "${text}"`, () => tabs.every(says));
+}
+
+async function twoDispatchersSeeDaySentAndWithdrawn() {
+  const day = "2999-03-01";
+  const porch = await book("Porch", day);
+  await book("Hall", day);
+  const tabs = [await openTab(new Browser(), day), await openTab(new Browser(), day)];
+  await untilAllSay(tabs, "This day is not sent.");
+
+  tabs[0].press("Send this plan");
+  await untilAllSay(tabs, "This day is sent.");
+  await call("DELETE", `/jobs/${porch}`);
+  await untilAllSay(tabs, "Porch: taken from Day at 08:00");
+
+  tabs[1].agrees = false;
+  tabs[1].press("Withdraw");
+  assert.equal(tabs[1].questions.length, 1);
+  await tabs[1].browser.pass(0);
+  assert.ok(await isSent(day));
+
+  tabs[1].agrees = true;
+  tabs[1].press("Withdraw");
+  await untilAllSay(tabs, "This day is not sent.");
+  assert.ok(tabs.every((it) => it.refusal === "" && !it.plan.includes("Porch")));
+  for (const it of tabs) it.close();
+}
+
+async function sendsOnlyThePlanInView() {
+  const day = "2999-03-02";
+  await book("Hall", day);
+  const behind = await openTab(new Browser(), day);
+  await behind.browser.pass(0);
+  behind.browser.killConnections();
+  await book("Attic", day);
+
+  // The refusal outlasts the refreshes that follow it.
+  behind.press("Send this plan");
+  await untilShown("Attic", behind);
+  await behind.browser.pass(120);
+  const refused = "Your request to send was refused. The plan has changed. Look at the new one first.";
+  assert.equal(behind.refusal, refused);
+  assert.ok(!(await isSent(day)));
+
+  // This time it's sent, but the reply is lost.
+  behind.browser.isStalled = true;
+  behind.press("Send this plan");
+  await until("the server has sent the day", () => isSent(day));
+  behind.browser.isStalled = false;
+  await behind.browser.pass(120);
+  await until("the page says so", () => behind.refusal.includes("may have carried it out"));
+  await untilAllSay([behind], "This day is sent.");
+  behind.close();
+}
+
 // Signs in as a dispatcher with a browser of their own.
 async function signInAt(path) {
   const opened = new Tab(new Browser(), origin, path);
@@ -326,6 +386,8 @@ async function main() {
     refreshesWithAWeekOfTabsOpen,
     noticesDeadStream,
     isNeverSilentlyBehind,
+    twoDispatchersSeeDaySentAndWithdrawn,
+    sendsOnlyThePlanInView,
     shutsOutPageOfEndedSession,
     changesPasswordOnForm,
     admitsWhenChangeIsUnconfirmed,

@@ -39,6 +39,10 @@ class Tab {
   loads = 0;
   pendingReads = 0;
 
+  // What the page has asked the dispatcher, and how they answer.
+  questions = [];
+  agrees = true;
+
   // A test can replace this, to delay or spoil the replies that the script gets.
   onReply = async (reply) => reply;
 
@@ -62,13 +66,17 @@ class Tab {
     return this.document.getElementById("progress").textContent;
   }
 
+  get refusal() {
+    return this.document.getElementById("refusal").textContent;
+  }
+
   // A page's own form comes after the one that signs out.
   get form() {
     return this.document.forms.at(-1);
   }
 
   async request(path, options = {}) {
-    const headers = { cookie: this.cookie, origin: this.origin };
+    const headers = { ...options.headers, cookie: this.cookie, origin: this.origin };
     const reply = await fetch(this.origin + path, { ...options, headers });
     this.cookie = reply.headers.get("set-cookie")?.split(";")[0] ?? this.cookie;
     return reply;
@@ -100,6 +108,14 @@ class Tab {
     if (isSentByBrowser) throw new Error("the browser would have left the page");
   }
 
+  // Clicks one of the buttons in the plan that's shown.
+  press(text) {
+    const [, attributes] = this.plan.match(new RegExp(`<button ([^>]*)>${text}</button>`));
+    const attribute = (name) => attributes.match(new RegExp(`${name}=(["'])(.*?)\\1`))?.[2];
+    const value = { id: attribute("id"), dataset: { version: attribute("data-version") } };
+    this.document.dispatchEvent(Object.defineProperty(new Event("click"), "target", { value }));
+  }
+
   // A tab is hidden while another is in front of it.
   setHidden(hidden) {
     if (this.document.hidden === hidden) return;
@@ -126,6 +142,10 @@ class Tab {
           tab.browser.setTimer(() => deadline.abort(), milliseconds);
           return deadline.signal;
         },
+      },
+      confirm(question) {
+        tab.questions.push(question);
+        return tab.agrees;
       },
       URLSearchParams,
       FormData: function (form) {
