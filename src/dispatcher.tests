@@ -4,7 +4,9 @@ import csv
 import json
 import random
 import server/scenarios { TestClient, kill, start }
-import ./plan { Plan, PlanJob }
+import ./differences { Place }
+import ./plan { Plan, PlanJob, UnplacedJob }
+import ./sample_day { changes_in, send_version }
 import ./scenes { add, building, crew, job, ready_plan, sign_up, with_server }
 
 // There are few of each thing, so that jobs often share a floor and compete for a crew.
@@ -20,6 +22,8 @@ type Edit =
   | set_shift(Which, Few)
   | dismiss(Which)
   | set_drying(Few)
+  | send(Which)
+  | withdraw(Which)
   | crash
 
 type Edits = List<Edit> where it.size <= 8
@@ -30,6 +34,10 @@ fn Booked.window(self) -> (Int, Int) { (480 + 45 * @opens, 480 + 45 * @opens + 1
 fn Booked.minutes(self) -> Int { 20 + 25 * @length }
 fn time_at(minute: Int) -> Text { "{(minute / 60).zero_pad(2)}:{(minute % 60).zero_pad(2)}" }
 
+// What a day's crews were told. `jobs` loses each one that leaves the day, and `is_upset` is set by
+// any change to the crews or the settings.
+data Told { plan: Plan, jobs: Map<Text, Booked>, is_upset: Bool = false }
+
 // Every shift begins at 08:00, and `shift_ends` is by crew id.
 type Firm {
   client: TestClient,
@@ -37,6 +45,7 @@ type Firm {
   jobs: Map<Text, Booked> = Map(),
   shift_ends: Map<Text, Int> = Map(),
   drying: Int = 30,
+  told: Map<Which, Told> = Map(),
 }
 
 fn Firm.job_body(self, it: Booked) -> Text {
@@ -72,10 +81,56 @@ fn Firm.apply(edit self, change: Edit) {
       body = json.object().put("drying_minutes", @drying).put("speed_kmh", 30).finish()
       expect @client.put("/settings", body).status() == 200
     }
+    :send(date) => {
+      reply = ready_plan(@client, dates[date])
+      status = send_version(@client, reply.text_at("version"), dates[date]).status()
+      expect status == if @jobs.any((_, it) => it.date == date) { 204 } else { 409 }
+      @told[date] = Told { plan: json.decode<Plan>(reply.body), jobs: @jobs }
+    }
+    :withdraw(date) => {
+      expect @client.delete("/days/{dates[date]}/send").status() == 204
+      _ = @told.swap_remove(date)
+    }
     :crash => {
       kill()
       start([])
     }
+  }
+
+  jobs = copy @jobs
+  @told.retain((date, _) => jobs.any((_, it) => it.date == date))
+  for date, edit told in @told {
+    told.jobs.retain((id, _) => jobs.get(id)?.date == date)
+    if change is :set_shift(_, _) | :dismiss(_) | :set_drying(_) { told.is_upset = true }
+  }
+}
+
+// These are in the order that the crews do them.
+fn places(plan: Plan) -> Map<Text, Place> {
+  Map.of_pairs(plan.crews.flat_map(day => day.stops.map(it => {
+    (building, floor) = (it.job.building, it.job.floor)
+    (it.job.id, Place { crew: day.id, building, floor, start: it.start, end: it.end })
+  })))
+}
+
+fn Firm.expect_steady(self, date: Which) {
+  reply = ready_plan(@client, dates[date])
+  expect reply.json_at("sent") == "{@told.has(date)}"
+  told = @told.get(date) else {
+    expect changes_in(reply).is_empty()
+    return
+  }
+
+  (was, now) = (places(told.plan), places(json.decode<Plan>(reply.body)))
+  ids = Set.of(was.keys() + now.keys()).keys().sorted()
+  expect changes_in(reply).map(it => (it.job_id, it.was, it.now))
+    == ids.filter(id => was.get(id) != now.get(id)).map(id => (id, was.get(id), now.get(id)))
+  if told.is_upset { return }
+
+  unedited = was.keys().filter(id => told.jobs.has(id) and told.jobs.get(id) == @jobs.get(id))
+  expect now.keys().filter(id => unedited.has(id)) == unedited
+  for id in unedited {
+    expect now[id].crew == was[id].crew and now[id].start.minute >= was[id].start.minute
   }
 }
 
@@ -102,7 +157,15 @@ fn cells(it: PlanJob, between_times: Str) -> Text {
   "{it.building_name}|{it.floor}|{it.label}|{it.window.from}{between_times}{it.window.to}"
 }
 
-fn expect_sheet_shows(sheet: Str, plan: Plan, date: Str) {
+fn reason_in_words(it: UnplacedJob, is_sent: Bool) -> Text {
+  if is_sent {
+    it.reason.words.replace("bookings", "bookings or sent jobs")
+  } else {
+    it.reason.words
+  }
+}
+
+fn expect_sheet_shows(sheet: Str, plan: Plan, date: Str, is_sent: Bool) {
   var rows = List<Text>()
   for day in plan.crews {
     for i, it in day.stops {
@@ -114,9 +177,8 @@ fn expect_sheet_shows(sheet: Str, plan: Plan, date: Str) {
   }
 
   for it in plan.unplaced {
-    rows.push(
-      "{date}|||||{cells(it.job, "|")}|{it.job.duration_minutes}|||{it.reason.words}|{it.job.id}"
-    )
+    reason = reason_in_words(it, is_sent)
+    rows.push("{date}|||||{cells(it.job, "|")}|{it.job.duration_minutes}|||{reason}|{it.job.id}")
   }
 
   expect csv.rows(sheet, ',')[1..].map(row => row.join("|")) == rows
@@ -133,10 +195,15 @@ fn texts_on(page: Str) -> Text {
   texts.join("|").replace("&#39;", "'")
 }
 
-fn expect_page_shows(page: Str, plan: Plan) {
+fn expect_page_shows(page: Str, plan: Plan, is_sent: Bool, change_count: Int) {
+  expect page.contains("This day is sent.") == is_sent and page.count("<li>") == change_count
   var texts = List<Text>()
+  if change_count > 0 { texts.push("Changes to tell the crews") }
   if not plan.unplaced.is_empty() { texts.push("Unplaced") }
-  for it in plan.unplaced { texts.push("{cells(it.job, "–")}|{it.reason.words}") }
+  for it in plan.unplaced {
+    texts.push("{cells(it.job, "–")}|{reason_in_words(it, is_sent)}")
+  }
+
   for day in plan.crews {
     texts.push("{day.name}|{day.shift.from}–{day.shift.to}")
     for it in day.stops {
@@ -164,6 +231,17 @@ fn new_firm() -> Firm {
 
 fn Firm.plan(self, date: Str) -> Plan { json.decode<Plan>(ready_plan(@client, date).body) }
 
+fn Firm.expect_all_is_right(self) {
+  for which, date in dates {
+    (plan, is_sent) = (@plan(date), @told.has(which))
+    @expect_rules(plan, which)
+    @expect_steady(which)
+    expect_sheet_shows(@client.get("/days/{date}/plan.csv").body, plan, date, is_sent)
+    change_count = ready_plan(@client, date).int_at("changes.size")
+    expect_page_shows(@client.get("/days/{date}").body, plan, is_sent, change_count)
+  }
+}
+
 test "after any edits, the plan keeps the rules, and the sheet and the page show it" (edits: Edits)
     with scenarios {
   set_time_limit(120s)
@@ -171,12 +249,7 @@ test "after any edits, the plan keeps the rules, and the sheet and the page show
     var firm = new_firm()
     for change in edits {
       firm.apply(change)
-      for which, date in dates {
-        plan = firm.plan(date)
-        firm.expect_rules(plan, which)
-        expect_sheet_shows(firm.client.get("/days/{date}/plan.csv").body, plan, date)
-        expect_page_shows(firm.client.get("/days/{date}").body, plan)
-      }
+      firm.expect_all_is_right()
     }
   })
 }
@@ -209,6 +282,7 @@ test "however a day gains a job, those that were placed keep their crews and ord
     var plans = dates.map(date => firm.plan(date))
     for _ in 0..20 {
       it = random_booking(edit rng)
+      if rng.below(8) == 0 { firm.apply(:send(it.date)) }
       firm.apply(if rng.below(2) == 0 { :book(it) } else { :rebook(rng.below(3), it) })
 
       latest = dates.map(date => firm.plan(date))
@@ -219,6 +293,30 @@ test "however a day gains a job, those that were placed keep their crews and ord
       }
 
       plans = latest
+    }
+  })
+}
+
+test "a busy day that's sent stays steady, and lists exactly what has changed" (seed: u64)
+    with scenarios {
+  set_time_limit(120s)
+  with_server(() => {
+    var rng = random.new(seed), firm = new_firm()
+    for _ in 0..8 {
+      firm.apply(:book(Booked { ..random_booking(edit rng), date: 0 }))
+    }
+
+    firm.apply(:send(0))
+    for _ in 0..12 {
+      firm.apply(match rng.below(12) {
+        0 => :send(0)
+        1 => :set_drying(rng.below(3))
+        2..=4 => :cancel(rng.below(3))
+        5..=8 => :rebook(rng.below(3), random_booking(edit rng))
+        else => :book(random_booking(edit rng))
+      })
+
+      firm.expect_all_is_right()
     }
   })
 }

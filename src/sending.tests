@@ -1,3 +1,4 @@
+import tasks
 import server/scenarios { anonymous, set_disk_fault, wait }
 import ./sample_day { SampleDay, date, first_plan, send_version }
 import ./scenes { add, ready_plan, with_server }
@@ -114,5 +115,74 @@ test "a watcher is told when the day is sent, sent again and withdrawn" with sce
 
     day.withdraw()
     expect not events.read_for(5s).is_empty()
+  })
+}
+
+test "a sending that races with edits records the plan that was seen, or nothing" with scenarios {
+  with_server(() => {
+    day = SampleDay()
+    seen = day.plan().text_at("version")
+    (first, second, _) = simulate(
+      only: [],
+      () => tasks.all(
+        () => send_version(day.client, seen).status(),
+        () => send_version(day.client, seen).status(),
+        () => day.cancel("P"),
+      ),
+    )
+
+    expect [204, 409].has(first) and [204, 409].has(second)
+    expect_only_p_is_gone(day, is_sent: first == 204 or second == 204)
+  })
+}
+
+fn expect_only_p_is_gone(day: SampleDay, is_sent: Bool) {
+  expect day.is_sent() == is_sent
+  if is_sent {
+    expect day.outline() == "A: Q 09:00, R 10:00 | B: S 08:00"
+    expect day.changes() == ["P: A 08:00-09:00 to none"]
+  } else {
+    expect day.outline() == "A: Q 08:00, R 09:00, S 10:00 | B: " and day.changes() == []
+  }
+}
+
+test "a withdrawal that races with a rebuild leaves no trace of the record" with scenarios {
+  with_server(() => {
+    day = SampleDay()
+    day.send()
+    _ = simulate(only: [], () => tasks.all(() => day.cancel("P"), () => day.withdraw()))
+    expect_only_p_is_gone(day, is_sent: false)
+  })
+}
+
+// Each run has a different fault: a crash, a power loss, a full disk or a failed sync.
+test "whatever fails, a confirmed sending holds" with scenarios {
+  set_time_limit(120s)
+  with_server(() => {
+    day = SampleDay()
+    seen = day.plan().text_at("version")
+    reply = simulate(() => send_version(day.client, seen))
+    is_sent = day.is_sent()
+    expect is_sent or reply.end is not :status(204)
+    day.cancel("P")
+    expect_only_p_is_gone(day, is_sent)
+  })
+}
+
+test "whatever fails, a confirmed withdrawal holds, and reaches the plan" with scenarios {
+  set_time_limit(120s)
+  with_server(() => {
+    day = SampleDay()
+    day.send()
+    day.cancel("P")
+    reply = simulate(() => {
+      withdrawal = day.client.delete("/days/{date}/send")
+      wait(1s)  // so that faults strike the rebuilds too
+      withdrawal
+    })
+
+    is_sent = day.is_sent()
+    expect not is_sent or reply.end is not :status(204)
+    expect_only_p_is_gone(day, is_sent)
   })
 }
