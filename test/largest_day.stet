@@ -1,5 +1,5 @@
 // Runs the largest day through the built server, kills it during a rebuild, and checks the plan
-// that it then serves against the spec's rules.
+// that it then serves against the spec's rules. Then it sends the day, and changes it.
 import csv
 import exec
 import json { Json }
@@ -18,7 +18,17 @@ const date = "2999-01-04"
 data Stop is Json { job: Row, start: Text }
 data CrewDay is Json { shift: Span, stops: List<Stop> }
 data Unplaced is Json { job: Row, reason: Text }
-data Plan is Json { status: Text, crews: List<CrewDay>, unplaced: List<Unplaced> }
+data Change is Json { job_id: Text }
+
+data Plan is Json {
+  status: Text,
+  version: Text,
+  crews: List<CrewDay>,
+  unplaced: List<Unplaced>,
+  changes: List<Change>,
+}
+
+fn Plan.placed(self) -> List<Text> { @crews.flat_map(crew => crew.stops.map(stop => stop.job.id)) }
 
 fn ready_plan(company: Company) -> Plan {
   for _ in 0..600 {
@@ -75,18 +85,54 @@ fn check_crew_day(crew: CrewDay, jobs: Map<Text, Job>) {
   check(free_at <= minute_of(crew.shift.to), "jobs end within the shift")
 }
 
+fn set_speed(company: Company, speed_kmh: Int) {
+  settings = json.object().put("drying_minutes", drying_minutes).put("speed_kmh", speed_kmh)
+  _ = company.call("PUT", "/settings", settings.finish())
+}
+
+fn check_sending(company: Company, sent: Plan, jobs: Map<Text, Job>) {
+  _ = company.call("POST", "/days/{date}/send", json.object().put("version", sent.version).finish())
+  gone = sent.placed()[0]
+  _ = company.call("DELETE", "/jobs/{gone}")
+  steady = ready_plan(company)
+  was_placed = Set.of(sent.placed())
+  for i, crew in steady.crews {
+    kept = crew.stops.map(stop => stop.job.id).filter(id => was_placed.has(id))
+    told = sent.crews[i].stops.map(stop => stop.job.id).filter(id => id != gone)
+    check(kept == told, "a cancellation moves no other sent job")
+  }
+
+  check(steady.changes.any(it => it.job_id == gone), "the cancellation is listed")
+
+  set_speed(company, 5)
+  slowed = ready_plan(company)
+  for crew in slowed.crews { check_crew_day(crew, jobs) }
+  check(slowed.placed().size + slowed.unplaced.size == job_count - 1, "no job is lost")
+  check(slowed.changes.size > job_count / 2, "slow travel changes most jobs")
+  page = company.call("GET", "/days/{date}")
+  check(page.count("<li>") == slowed.changes.size, "the page has each change")
+
+  _ = company.call("DELETE", "/days/{date}/send")
+  withdrawn = ready_plan(company)
+  check(withdrawn.changes.is_empty(), "the day can be withdrawn")
+
+  // So the day that's cleared next has a record too.
+  again = json.object().put("version", withdrawn.version).finish()
+  _ = company.call("POST", "/days/{date}/send", again)
+}
+
 fn main() {
   var server = start()
   company = sign_up("ann")
   jobs = book_largest_day(company)
 
-  _ = company.call("PUT", "/settings", "\{\"drying_minutes\":{drying_minutes},\"speed_kmh\":25}")
+  set_speed(company, 25)
   _ = exec.stop(server, :kill, 0s)
   server = start()
 
   plan = ready_plan(company)
   for crew in plan.crews { check_crew_day(crew, jobs) }
-  placed = plan.crews.flat_map(crew => crew.stops.map(stop => stop.job.id))
+  placed = plan.placed()
   listed = placed + plan.unplaced.map(it => it.job.id)
   check(listed.sorted() == jobs.keys().sorted(), "each job is in the plan once")
   check(placed.size > job_count / 2, "most jobs are placed")
@@ -100,6 +146,7 @@ fn main() {
     "each building is listed",
   )
 
+  check_sending(company, plan, jobs)
   _ = company.call("DELETE", "/days/{date}")
   check(ready_plan(company).crews.is_empty(), "the day can be cleared")
   check(exec.stop(server, :term, 10s) is :exited(0), "the server stops cleanly")
