@@ -1,19 +1,56 @@
 // The first step of rebuilding a sent day: each crew keeps what it can of the jobs it was sent.
 import ./clock { Minute }
+import ./planner { is_numbered, times_placed }
 import ./route { Crew, Job, Route, Span }
 
 // What the record says of a sent job. `crew` is none if its crew has been deleted.
 pub data Sent { crew: Size?, start: Minute, is_edited: Bool }
 
+// Whether `job` is `booked` with its step, and with a later window if it's kept.
+pub spec fn is_marked(job: Job, booked: Job, sent: Sent?) -> Bool {
+  it = sent else return job == Job { ..booked, step: :unsent }
+  job == Job { ..booked, step: :sent } or (not it.is_edited and job == held(booked, it.start))
+}
+
 // Returns each crew's kept jobs, and gives every job its step. `sent` is by the jobs' numbers.
 pub fn keep(crews: [Crew], edit jobs: List<Job>, sent: Map<Size, Sent>) -> List<Route> {
+  proved require is_numbered(jobs)
+  claim result.map(route => route.crew) == crews
+  claim jobs.size == old jobs.size
+  claim every i, job in jobs { is_marked(job, (old jobs)[i], sent.get(i)) }
+  claim every route in result {
+    every job in route.jobs() { jobs.get(job.number) == job and job.step is :kept }
+  }
+
+  claim every job: Job {
+    times_placed(result, job) == Int(jobs.get(job.number) == job and job.step is :kept)
+  }
+
   for edit job in jobs {
     job.step = if sent.has(job.number) { :sent } else { :unsent }
   }
 
   // A crew does one job at a time, so its recorded order is that of the recorded starts.
   var routes = crews.map(crew => Route(crew))
-  for entry in sent.entry_list().sorted_by(entry => entry.value.start) {
+  entries = sent.entry_list().sorted_by(entry => entry.value.start)
+  prove every later in 0..entries.size {
+    every i in 0..later { entries[i].key != entries[later].key }
+  }
+
+  prove every entry in entries { sent.get(entry.key) == entry.value }
+  for at, entry in entries {
+    invariant routes.size == crews.size and every i, route in routes { route.crew == crews[i] }
+    invariant jobs.size == old jobs.size and is_numbered(jobs)
+    invariant every i, job in jobs { is_marked(job, (old jobs)[i], sent.get(i)) }
+    invariant every i in at..entries.size { jobs.get(entries[i].key)?.step != :kept }
+    invariant every route in routes {
+      every job in route.jobs() { jobs.get(job.number) == job and job.step is :kept }
+    }
+
+    invariant every job: Job {
+      times_placed(routes, job) == Int(jobs.get(job.number) == job and job.step is :kept)
+    }
+
     (number, it) = (entry.key, entry.value)
     crew = it.crew else continue
     job = held(jobs[number], it.start)

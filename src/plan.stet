@@ -9,7 +9,7 @@ import ./clock { ClockTime, Shift, Window }
 import ./keeping { Sent }
 import ./place { Point, travel_minutes }
 import ./planner { Planner, Reason }
-import ./route { Floor, Route, Span }
+import ./route { Floor, Route, Span, Step }
 
 pub data PlanJob {
   id: Text,
@@ -69,14 +69,33 @@ spec fn is_same_crew(given: route.Crew, crew: BookedCrew, booked: BookedDay) -> 
     and given.drying == booked.settings.drying_minutes
 }
 
-spec fn is_same_job(given: route.Job, job: PlanJob, booked: BookedDay) -> Bool {
+spec fn is_as_booked(given: route.Job, job: PlanJob, booked: BookedDay) -> Bool {
   booked.buildings.get(job.building) == given.point
     and given.window.from == job.window.from.minute
     and given.window.to == job.window.to.minute
     and given.minutes == job.duration_minutes
 }
 
-// A day's bookings, and a planner for them that has yet to place any.
+// The same, once the job has its step.
+spec fn is_same_job(given: route.Job, job: PlanJob, booked: BookedDay) -> Bool {
+  booked.buildings.get(job.building) == given.point
+    and (given.step is :unsent) == not booked.sent.has(job.id)
+    and given.window.from == earliest_start(job, given.step, booked)
+    and given.window.to == job.window.to.minute
+    and given.minutes == job.duration_minutes
+}
+
+// Only a kept job is bound by its recorded start.
+spec fn earliest_start(job: PlanJob, step: Step, booked: BookedDay) -> Int {
+  sent = booked.sent.get(job.id) else return job.window.from.minute
+  if step is :kept {
+    max(job.window.from.minute, sent.start.minute)
+  } else {
+    job.window.from.minute
+  }
+}
+
+// A day's bookings, and a planner for them that has placed only the kept jobs.
 pub type Prepared { pub readonly booked: BookedDay, pub readonly planner: Planner }
   claim is_for(@planner, @booked) and @planner.done == 0
 
@@ -93,7 +112,7 @@ pub fn prepare(take booked: BookedDay) -> Prepared {
   var jobs = List<route.Job>(), building_numbers = Map<Text, Size>()
   for number, job in booked.jobs {
     invariant jobs.size == number and planner.is_numbered(jobs)
-    invariant every i, it in jobs { is_same_job(it, booked.jobs[i], booked) }
+    invariant every i, it in jobs { is_as_booked(it, booked.jobs[i], booked) }
     invariant every i, it in jobs {
       building_numbers.get(booked.jobs[i].building) == it.floor.building
         and it.floor.level == booked.jobs[i].floor
@@ -120,14 +139,24 @@ pub fn prepare(take booked: BookedDay) -> Prepared {
 
 // The record as the planner sees it, with numbers in place of ids.
 fn sent_jobs(booked: BookedDay) -> Map<Size, Sent> {
+  claim every i, job in booked.jobs { result.get(i) == sent_job(job, booked) }
+  claim every number, _ in result { number < booked.jobs.size }
+
   var sent = Map<Size, Sent>()
   for number, job in booked.jobs {
-    stop = booked.sent.get(job.id) else continue
-    crew = booked.crews.find_where(it => it.id == stop.crew)
-    sent[number] = Sent { crew, start: stop.start.minute, is_edited: stop.is_edited(job) }
+    invariant every i in 0..number { sent.get(i) == sent_job(booked.jobs[i], booked) }
+    invariant every i, _ in sent { i < number }
+
+    if sent_job(job, booked) is some(it) { sent[number] = it }
   }
 
   sent
+}
+
+fn sent_job(job: PlanJob, booked: BookedDay) -> Sent? {
+  stop = try booked.sent.get(job.id)
+  crew = booked.crews.find_where(it => it.id == stop.crew)
+  Sent { crew, start: stop.start.minute, is_edited: stop.is_edited(job) }
 }
 
 // Each job starts inside its window, takes as long as was booked, and is done within the shift.

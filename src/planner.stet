@@ -4,7 +4,7 @@ part proofs/planner
 
 import ./clock { Minute }
 import ./insertion { Opening, Slack, are_slacks }
-import ./keeping { Sent }
+import ./keeping { Sent, is_marked }
 import ./route { Crew, Job, Route, Step, Stop, has_room, has_room_at, is_on_time }
 
 // Why a job has no place. Each applies only if the ones above it don't.
@@ -57,7 +57,7 @@ pub spec fn is_numbered(jobs: [Job]) -> Bool {
   every i, job in jobs { job.number == i }
 }
 
-spec fn times_placed(routes: [Route], job: Job) -> Int {
+pub spec fn times_placed(routes: [Route], job: Job) -> Int {
   routes.sum(route => route.jobs().count(it => it == job))
 }
 
@@ -100,7 +100,9 @@ pub fn Planner.new(
   take sent: Map<Size, Sent> = Map(),
 ) -> Planner {
   proved require is_numbered(jobs)
-  claim result.crews() == crews
+  claim result.crews() == crews and identical(result.sent, old sent)
+  claim result.jobs.size == old jobs.size and result.done == 0
+  claim every i, job in result.jobs { is_marked(job, (old jobs)[i], result.sent.get(i)) }
 
   routes = keeping.keep(crews, edit jobs, sent)
   slacks = routes.map(route => insertion.slacks_of(route))
@@ -112,9 +114,14 @@ pub fn Planner.crews(self) -> List<Crew> { @routes.map(route => route.crew) }
 
 pub fn Planner.is_finished(self) -> Bool { @step is :unsent and @done == @jobs.size }
 
+spec fn Planner.jobs_dealt_with(self) -> Int {
+  @routes.sum(route => route.stops.size) + @unplaced.size
+}
+
 // Deals with the next `count` jobs, or all that are left if that's fewer.
 pub fn Planner.advance(edit self, count: Size) {
-  claim @jobs == old @jobs
+  claim @jobs == old @jobs and identical(@sent, old @sent)
+  claim @is_finished() or @jobs_dealt_with() == (old self).jobs_dealt_with() + count
 
   // Each crew keeps the jobs that it had, in the order that it had them.
   claim @routes.size == old @routes.size
@@ -125,6 +132,14 @@ pub fn Planner.advance(edit self, count: Size) {
 
   var left = count
   while left > 0 and not @is_finished() {
+    invariant @jobs_dealt_with() + left == (old self).jobs_dealt_with() + count
+    invariant Int(old @step) < Int(@step) or (@step == old @step and old @done <= @done)
+    invariant @routes.size == old @routes.size
+    invariant every i in 0..@routes.size {
+      @routes[i].crew == (old @routes)[i].crew
+        and placed_before(@routes[i], old @step, old @done) == (old @routes)[i].jobs()
+    }
+
     if @done == @jobs.size {
       @step = :unsent
       @done = 0
@@ -139,7 +154,9 @@ pub fn Planner.advance(edit self, count: Size) {
 
 fn Planner.place_next(edit self) {
   require @done < @jobs.size and @jobs[@done].step == @step
-  claim @jobs == old @jobs and @done == old @done + 1 and @routes.size == old @routes.size
+  claim @jobs == old @jobs and identical(@sent, old @sent) and @routes.size == old @routes.size
+  claim @step == old @step and @done == old @done + 1
+  claim @jobs_dealt_with() == (old self).jobs_dealt_with() + 1
   claim every i in 0..@routes.size {
     @routes[i].crew == (old @routes)[i].crew
       and keeps_order((old @routes)[i].jobs(), @routes[i].jobs(), @jobs[old @done])

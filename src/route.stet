@@ -157,8 +157,17 @@ pub fn Route.with_job(self, job: Job, position: Size) -> Route? {
 // Adds `job` after the last stop, and returns whether it fitted. Unlike `with_job`, this doesn't
 // time the other stops again, so it's quick enough to put back a whole day.
 pub fn Route.append(edit self, job: Job) -> Bool {
+  claim @crew == old @crew
+  claim @jobs() == if result { (old self).jobs() + [job] } else { (old self).jobs() }
+
   var start = max(@crew.arrival(@stops, job.point), job.window.from)
-  for stop in @stops {
+  for at, stop in @stops {
+    invariant is_prompt(@crew, @stops, @stops.size, job, @crew.drying, start)
+    invariant start >= max(arrives_at(@crew, @stops, @stops.size, job.point), job.window.from)
+    invariant every i in 0..at {
+      if @stops[i].job.floor == job.floor { @stops[i].end() + @crew.drying <= start }
+    }
+
     if stop.job.floor == job.floor { start = max(start, stop.end() + @crew.drying) }
   }
 
