@@ -76,12 +76,26 @@ spec fn are_stored_places(points: Map<Text, Point>, state: State, viewer: Viewer
   }
 }
 
+// Whether `sent` has just the recorded jobs that have stayed on the day, as they were recorded.
+spec fn are_sent_jobs(sent: Map<Text, SentStop>, state: State, viewer: Viewer, date: Date) -> Bool {
+  stored = state.records.row((viewer.company(), date)) else return sent.is_empty()
+  stops = viewer.open(stored).stops
+  (every id, stop in sent {
+    stop.job.id == id and stops.has(stop) and has_stayed(stop, state, viewer)
+  }) and every stop in stops { not has_stayed(stop, state, viewer) or sent.has(stop.job.id) }
+}
+
+spec fn has_stayed(stop: SentStop, state: State, viewer: Viewer) -> Bool {
+  viewer.row(state.jobs, stop.job.id) is some(booking) and booking.move_id == stop.move_id
+}
+
 pub fn read_rows(state: State, viewer: Viewer, date: Date) -> BookedDay {
   claim if succeeds {
     result.settings == viewer.settings(state)
       and are_stored_crews(result.crews, state, viewer)
       and are_stored_jobs(result.jobs, state, viewer, date)
       and are_stored_places(result.buildings, state, viewer)
+      and are_sent_jobs(result.sent, state, viewer, date)
   }
 
   jobs = read_jobs(state, viewer, date)
@@ -97,6 +111,8 @@ pub fn read_rows(state: State, viewer: Viewer, date: Date) -> BookedDay {
 
 // Leaves out the recorded jobs that have been cancelled or moved, even if they were moved back.
 fn read_sent(state: State, viewer: Viewer, date: Date) -> Map<Text, SentStop> {
+  claim are_sent_jobs(result, state, viewer, date)
+
   var sent = Map<Text, SentStop>()
   stored = state.records.get((viewer.company(), date)) else return sent
   for stop in viewer.open(stored).stops {

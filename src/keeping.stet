@@ -1,7 +1,7 @@
 // The first step of rebuilding a sent day: each crew keeps what it can of the jobs it was sent.
 import ./clock { Minute }
 import ./planner { is_numbered, times_placed }
-import ./route { Crew, Job, Route, Span }
+import ./route { Crew, Job, Route, Span, Stop, can_follow, can_make }
 
 // What the record says of a sent job. `crew` is none if its crew has been deleted.
 pub data Sent { crew: Size?, start: Minute, is_edited: Bool }
@@ -10,6 +10,47 @@ pub data Sent { crew: Size?, start: Minute, is_edited: Bool }
 pub spec fn is_marked(job: Job, booked: Job, sent: Sent?) -> Bool {
   it = sent else return job == Job { ..booked, step: :unsent }
   job == Job { ..booked, step: :sent } or (not it.is_edited and job == held(booked, it.start))
+}
+
+// Whether the kept ones among a crew's jobs were sent to that crew, and in this order.
+pub spec fn follows_record(jobs: [Job], crew: Int, sent: Map<Size, Sent>) -> Bool {
+  every later, job in jobs {
+    if job.step is :kept {
+      sent.get(job.number) is some(it)
+        and it.crew is some(to)
+        and to == crew
+        and every i in 0..later {
+          if jobs[i].step is :kept {
+            sent.get(jobs[i].number) is some(first) and first.start <= it.start
+          }
+        }
+    }
+  }
+}
+
+// Whether the crews could still do the unedited jobs at their recorded times.
+pub spec fn still_fits(crews: [Crew], jobs: [Job], sent: Map<Size, Sent>) -> Bool {
+  every number, it in sent {
+    if not it.is_edited {
+      it.crew is some(to)
+        and crews.get(to) is some(crew)
+        and jobs.get(number) is some(job)
+        and can_make(crew, Stop { job, start: it.start })
+        and every other, first in sent {
+          if other != number
+              and not first.is_edited
+              and first.crew == it.crew
+              and first.start <= it.start {
+            jobs.get(other) is some(earlier)
+              and can_follow(
+                crew,
+                Stop { job: earlier, start: first.start },
+                Stop { job, start: it.start },
+              )
+          }
+        }
+    }
+  }
 }
 
 // Returns each crew's kept jobs, and gives every job its step. `sent` is by the jobs' numbers.
@@ -26,6 +67,12 @@ pub fn keep(crews: [Crew], edit jobs: List<Job>, sent: Map<Size, Sent>) -> List<
     times_placed(result, job) == Int(jobs.get(job.number) == job and job.step is :kept)
   }
 
+  claim every crew, route in result { follows_record(route.jobs(), crew, sent) }
+  claim if still_fits(crews, old jobs, sent) {
+    every number, it in sent { it.is_edited or jobs.get(number)?.step == :kept }
+  }
+
+  spec fits = still_fits(crews, jobs, sent)
   for edit job in jobs {
     job.step = if sent.has(job.number) { :sent } else { :unsent }
   }
@@ -51,9 +98,33 @@ pub fn keep(crews: [Crew], edit jobs: List<Job>, sent: Map<Size, Sent>) -> List<
       times_placed(routes, job) == Int(jobs.get(job.number) == job and job.step is :kept)
     }
 
+    invariant every crew, route in routes { follows_record(route.jobs(), crew, sent) }
+    invariant every route in routes {
+      every stop in route.stops {
+        sent.get(stop.job.number) is some(first)
+          and (not fits or stop.start == first.start)
+          and every i in at..entries.size { first.start <= entries[i].value.start }
+      }
+    }
+
+    invariant if fits {
+      every i in 0..at {
+        entries[i].value.is_edited or jobs.get(entries[i].key)?.step == :kept
+      }
+    }
+
     (number, it) = (entry.key, entry.value)
     crew = it.crew else continue
     job = held(jobs[number], it.start)
+    prove if fits and not it.is_edited {
+      job == held((old jobs)[number], it.start)
+        and job.window.from == it.start
+        and can_make(crews[crew], Stop { job, start: it.start })
+        and every stop in routes[crew].stops {
+          can_follow(crews[crew], stop, Stop { job, start: it.start })
+        }
+    }
+
     if not it.is_edited and routes[crew].append(job) { jobs[number] = job }
   }
 

@@ -1,4 +1,6 @@
 // Where buildings and depots are, and how long it takes to get from one to another.
+part proofs/place
+
 import json { Json }
 
 pub type Latitude = F64 where -90.0 <= it <= 90.0

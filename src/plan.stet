@@ -6,10 +6,11 @@ part proofs/plan
 import json { Json }
 import ./booked_day { BookedCrew, BookedDay }
 import ./clock { ClockTime, Shift, Window }
-import ./keeping { Sent }
+import ./keeping { Sent, still_fits }
 import ./place { Point, travel_minutes }
 import ./planner { Planner, Reason }
 import ./route { Floor, Route, Span, Step }
+import ./steady { is_steady, is_steady_day, record_fits, unedited }
 
 pub data PlanJob {
   id: Text,
@@ -98,6 +99,12 @@ spec fn earliest_start(job: PlanJob, step: Step, booked: BookedDay) -> Int {
 // A day's bookings, and a planner for them that has placed only the kept jobs.
 pub type Prepared { pub readonly booked: BookedDay, pub readonly planner: Planner }
   claim is_for(@planner, @booked) and @planner.done == 0
+  claim every i, job in @booked.jobs { @planner.sent.get(i) == sent_job(job, @booked) }
+  claim if record_fits(@booked) {
+    every i, job in @booked.jobs {
+      unedited(job, @booked) is none or @planner.jobs.get(i)?.step == :kept
+    }
+  }
 
 pub fn prepare(take booked: BookedDay) -> Prepared {
   claim identical(result.booked, old booked)
@@ -134,7 +141,9 @@ pub fn prepare(take booked: BookedDay) -> Prepared {
     })
   }
 
-  Prepared { booked, planner: Planner(crews, jobs, sent_jobs(booked)) }
+  sent = sent_jobs(booked)
+  prove if record_fits(booked) { still_fits(crews, jobs, sent) }
+  Prepared { booked, planner: Planner(crews, jobs, sent) }
 }
 
 // The record as the planner sees it, with numbers in place of ids.
@@ -200,10 +209,11 @@ pub spec fn keeps_rules(day: CrewDay, crew: BookedCrew, booked: BookedDay) -> Bo
     and accounts_for_travel(day, crew.depot, booked)
 }
 
-// Whether the day lists the route's jobs, in the route's order.
+// Whether the day lists the route's jobs, in the route's order and at its times.
 spec fn shows(day: CrewDay, route: Route, booked: BookedDay) -> Bool {
-  day.stops.size == route.stops.size
-    and every i, stop in route.stops { booked.jobs.get(stop.job.number) == day.stops[i].job }
+  day.stops.size == route.stops.size and every i, stop in route.stops {
+    booked.jobs.get(stop.job.number) == day.stops[i].job and day.stops[i].start.minute == stop.start
+  }
 }
 
 pub spec fn listed_jobs(plan: Plan) -> [PlanJob] {
@@ -223,6 +233,7 @@ pub fn Prepared.describe(self, finished: Planner) -> Plan {
   require finished.jobs == @planner.jobs and finished.crews() == @planner.crews()
   require finished.sent == @planner.sent
   claim is_plan_for(result, @booked)
+  claim if record_fits(@booked) { is_steady(result, @booked) }
 
   // So the planner's claims about order and unplaced jobs hold of the plan too.
   claim every i, day in result.crews { shows(day, finished.routes[i], @booked) }
@@ -233,9 +244,18 @@ pub fn Prepared.describe(self, finished: Planner) -> Plan {
 
   var crews = List<CrewDay>()
   for i, crew in @booked.crews { crews.push(crew_day(@booked, crew, finished.routes[i])) }
+  prove every it in finished.unplaced { it.job.number < @booked.jobs.size }
   unplaced =
     finished.unplaced.map(it => UnplacedJob { job: @booked.jobs[it.job.number], reason: it.reason })
   proof lists_each_job(Plan { crews, unplaced }, finished, @booked)
+  prove if record_fits(@booked) {
+    every day in crews { is_steady_day(day, @booked) }
+  } by {
+    prove every i, day in crews { is_steady_day(day, @booked) } by {
+      shows_steady_day(day, i, finished, @booked)
+    }
+  }
+
   Plan { crews, unplaced }
 }
 

@@ -4,7 +4,7 @@ part proofs/planner
 
 import ./clock { Minute }
 import ./insertion { Opening, Slack, are_slacks }
-import ./keeping { Sent, is_marked }
+import ./keeping { Sent, follows_record, is_marked, still_fits }
 import ./route { Crew, Job, Route, Step, Stop, has_room, has_room_at, is_on_time }
 
 // Why a job has no place. Each applies only if the ones above it don't.
@@ -46,6 +46,10 @@ pub type Planner {
   claim every it in @unplaced {
     @jobs.get(it.job.number) == it.job and is_before(it.job, @step, @done)
   }
+
+  // A kept job stays with the crew that it was sent to, in its recorded order.
+  claim every crew, route in @routes { follows_record(route.jobs(), crew, @sent) }
+  claim every it in @unplaced { it.job.step is not :kept }
 
   // No customer is turned away if a crew could have fitted the job in among those placed before it.
   claim every it in @unplaced {
@@ -103,6 +107,9 @@ pub fn Planner.new(
   claim result.crews() == crews and identical(result.sent, old sent)
   claim result.jobs.size == old jobs.size and result.done == 0
   claim every i, job in result.jobs { is_marked(job, (old jobs)[i], result.sent.get(i)) }
+  claim if still_fits(crews, old jobs, result.sent) {
+    every number, it in result.sent { it.is_edited or result.jobs.get(number)?.step == :kept }
+  }
 
   routes = keeping.keep(crews, edit jobs, sent)
   slacks = routes.map(route => insertion.slacks_of(route))

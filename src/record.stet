@@ -24,8 +24,18 @@ pub fn SentStop.is_edited(self, job: PlanJob) -> Bool {
 // Each sending has a new `id`.
 pub data Record { id: Text, stops: List<SentStop> }
 
+pub spec fn is_in_plan(sent: SentStop, plan: Plan) -> Bool {
+  any day in plan.crews {
+    day.id == sent.crew
+      and any stop in day.stops { stop.job == sent.job and stop.start == sent.start }
+  }
+}
+
 // Lists the placed jobs, crew by crew.
 pub fn stops_of(plan: Plan) -> List<SentStop> {
+  claim every stop in result { is_in_plan(stop, plan) }
+  claim result.map(stop => stop.job) == plan.crews.flat_map(day => day.stops.map(stop => stop.job))
+
   plan.crews.flat_map(crew => crew.stops.map(stop => {
     SentStop {
       crew: crew.id,

@@ -154,11 +154,29 @@ pub fn Route.with_job(self, job: Job, position: Size) -> Route? {
   schedule(@crew, jobs)
 }
 
+// Whether the crew could make this stop, if it had no other.
+pub spec fn can_make(crew: Crew, stop: Stop) -> Bool {
+  is_on_time(crew, stop) and arrives_at(crew, [], 0, stop.job.point) <= stop.start
+}
+
+// Whether the crew could go straight from one stop to the next, and find its floor dry.
+pub spec fn can_follow(crew: Crew, first: Stop, next: Stop) -> Bool {
+  gap = next.start - first.end()
+  gap >= crew.travel(first.job.point, next.job.point)
+    and (first.job.floor != next.job.floor or gap >= crew.drying)
+}
+
 // Adds `job` after the last stop, and returns whether it fitted. Unlike `with_job`, this doesn't
 // time the other stops again, so it's quick enough to put back a whole day.
 pub fn Route.append(edit self, job: Job) -> Bool {
   claim @crew == old @crew
   claim @jobs() == if result { (old self).jobs() + [job] } else { (old self).jobs() }
+  claim result or @stops == old @stops
+  spec prompt = Stop { job, start: job.window.from }
+  claim if can_make(@crew, prompt)
+      and every stop in old @stops { can_follow(@crew, stop, prompt) } {
+    result and @stops == old @stops + [prompt]
+  }
 
   var start = max(@crew.arrival(@stops, job.point), job.window.from)
   for at, stop in @stops {

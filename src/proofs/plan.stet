@@ -33,3 +33,32 @@ proof fn shows_placed(days: [CrewDay], routes: [Route], booked: BookedDay, other
       == days[last].stops.map(stop => stop.job)
   }
 }
+
+// The planner holds its kept jobs to the record, and they're all of the unedited ones.
+proof fn shows_steady_day(day: CrewDay, crew: Size, finished: Planner, booked: BookedDay) {
+  require crew < booked.crews.size and crew < finished.routes.size
+  require day.id == booked.crews[crew].id and shows(day, finished.routes[crew], booked)
+  require finished.jobs.size == booked.jobs.size
+  require every i, job in booked.jobs {
+    is_same_job(finished.jobs[i], job, booked)
+      and finished.sent.get(i) == sent_job(job, booked)
+      and (unedited(job, booked) is none or finished.jobs[i].step is :kept)
+  }
+
+  claim is_steady_day(day, booked)
+
+  route = finished.routes[crew]
+  prove keeping.follows_record(route.jobs(), crew, finished.sent)
+  prove every i, stop in day.stops {
+    if unedited(stop.job, booked) is some(sent) {
+      route.jobs()[i].step is :kept
+        and finished.sent.get(route.jobs()[i].number)?.start == sent.start.minute
+        and day.id == sent.crew
+        and stop.start.minute >= sent.start.minute
+    }
+  } by {
+    job = route.jobs()[i]
+    prove finished.jobs.get(job.number) == job and booked.jobs[job.number] == stop.job
+    prove finished.sent.get(job.number) == sent_job(stop.job, booked)
+  }
+}
