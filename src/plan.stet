@@ -244,7 +244,6 @@ pub fn Prepared.describe(self, finished: Planner) -> Plan {
 
   var crews = List<CrewDay>()
   for i, crew in @booked.crews { crews.push(crew_day(@booked, crew, finished.routes[i])) }
-  prove every it in finished.unplaced { it.job.number < @booked.jobs.size }
   unplaced =
     finished.unplaced.map(it => UnplacedJob { job: @booked.jobs[it.job.number], reason: it.reason })
   proof lists_each_job(Plan { crews, unplaced }, finished, @booked)

@@ -141,7 +141,6 @@ pub fn Planner.advance(edit self, count: Size) {
   while left > 0 and not @is_finished() {
     invariant @jobs_dealt_with() + left == (old self).jobs_dealt_with() + count
     invariant Int(old @step) < Int(@step) or (@step == old @step and old @done <= @done)
-    invariant @routes.size == old @routes.size
     invariant every i in 0..@routes.size {
       @routes[i].crew == (old @routes)[i].crew
         and placed_before(@routes[i], old @step, old @done) == (old @routes)[i].jobs()

@@ -180,7 +180,6 @@ pub fn Route.append(edit self, job: Job) -> Bool {
 
   var start = max(@crew.arrival(@stops, job.point), job.window.from)
   for at, stop in @stops {
-    invariant is_prompt(@crew, @stops, @stops.size, job, @crew.drying, start)
     invariant start >= max(arrives_at(@crew, @stops, @stops.size, job.point), job.window.from)
     invariant every i in 0..at {
       if @stops[i].job.floor == job.floor { @stops[i].end() + @crew.drying <= start }

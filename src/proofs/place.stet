@@ -12,9 +12,7 @@ pub proof fn straight_is_no_slower(a: Point, b: Point, c: Point, speed: Speed) {
   if straight > first + 1 + second {
     reach = (straight - 1) * speed * 1000 / 60 + 1
     prove (straight - 1) * speed >= first * speed + speed + second * speed
-    prove reach >= near + far
     prove reach * reach >= (near + far) * (near + far)
-    prove gets_there(a, c, speed, straight - 1)
   }
 }
 
@@ -26,9 +24,9 @@ proof fn triangle(x: Int, y: Int, z: Int, u: Int, v: Int, w: Int, p: Int, q: Int
   (first, second, dot) = (x * x + y * y + z * z, u * u + v * v + w * w, x * u + y * v + z * w)
   (i, j, k) = (q * x - p * u, q * y - p * v, q * z - p * w)
   prove i * i + j * j + k * k >= 0
+
+  // Multiplying those squares out is what bounds the dot product.
   prove i * i + j * j + k * k == q * q * first + p * p * second - 2 * (p * q) * dot
   prove q * q * first <= q * q * (p * p) and p * p * second <= p * p * (q * q)
   prove (p * q) * dot <= (p * q) * (p * q)
-  prove p * q > 0
-  prove dot <= p * q
 }

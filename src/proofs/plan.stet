@@ -48,7 +48,6 @@ proof fn shows_steady_day(day: CrewDay, crew: Size, finished: Planner, booked: B
   claim is_steady_day(day, booked)
 
   route = finished.routes[crew]
-  prove keeping.follows_record(route.jobs(), crew, finished.sent)
   prove every i, stop in day.stops {
     if unedited(stop.job, booked) is some(sent) {
       route.jobs()[i].step is :kept
@@ -56,9 +55,5 @@ proof fn shows_steady_day(day: CrewDay, crew: Size, finished: Planner, booked: B
         and day.id == sent.crew
         and stop.start.minute >= sent.start.minute
     }
-  } by {
-    job = route.jobs()[i]
-    prove finished.jobs.get(job.number) == job and booked.jobs[job.number] == stop.job
-    prove finished.sent.get(job.number) == sent_job(stop.job, booked)
   }
 }

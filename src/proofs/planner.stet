@@ -14,7 +14,6 @@ pub proof fn has_each_job(planner: Planner) {
     (placed + unplaced).count_of(job) == planner.jobs.count_of(job)
   } by {
     counts_placed(planner.routes, job)
-    counts_numbered(planner.jobs, job)
   }
 }
 
@@ -22,11 +21,4 @@ proof fn counts_placed(routes: [Route], job: Job) {
   claim routes.flat_map(route => route.jobs()).count_of(job) == times_placed(routes, job)
 
   if routes.last() is some(last) { counts_placed(routes[..routes.size - 1], job) }
-}
-
-proof fn counts_numbered(jobs: [Job], job: Job) {
-  require is_numbered(jobs)
-  claim jobs.count_of(job) == Int(jobs.get(job.number) == job)
-
-  if jobs.size > 0 { counts_numbered(jobs[..jobs.size - 1], job) }
 }

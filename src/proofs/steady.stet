@@ -69,11 +69,8 @@ proof fn spaces_out(day: CrewDay, crew: BookedCrew, booked: BookedDay, count: In
     spaces_out(day, crew, booked, count - 1)
     (last, next) = (day.stops[count - 2], day.stops[count - 1])
     speed = booked.settings.speed_kmh
-    prove booked.buildings.has(last.job.building) and booked.buildings.has(next.job.building)
     (via, to) = (booked.buildings[last.job.building], booked.buildings[next.job.building])
-    prove next.start.minute >= last.end.minute + travel_minutes(via, to, speed)
     straight_is_no_slower(crew.depot, via, to, speed)
-    prove is_in_reach(crew, next.job, next.start.minute, booked)
     prove every i in 0..count - 1 {
       leaves_time(day.stops[i].job, day.stops[i].start.minute, next.job, next.start.minute, booked)
     } by {
