@@ -35,7 +35,7 @@
 - A change has its job's present label, or the recorded one if the job has left the day. The page names a crew or a building as the plan does, or as the record does if the plan no longer has it.
 - Drying is kept within one crew's day, so a second crew may be sent to a floor that's still wet.
 - Each date is planned alone. So a crew with a 24-hour shift may end one day far from its depot, and start the next there a minute later.
-- After a cancellation or an edit, any later booking that isn't sent may change its crew or its turn, or even become unplaced.
+- After a cancellation or an edit, any later booking, other than a kept sent job, may change its crew or its turn, or even become unplaced.
 - A day is over once it's before yesterday in UTC, whatever the company's time zone. Its plan is then a record, which still says "Up to date" after a crew is deleted.
 - While a day is being rebuilt, its last plan is still shown, marked as out of date. A new booking isn't in that plan yet, or in its changes.
 - A plan's page that's in view shows a new plan within two minutes at worst, or says that it has lost touch. A hidden tab catches up when it's shown. Over plain HTTP, more than five in view at once in one browser hold each other up.

@@ -1,6 +1,6 @@
 # Cleaning Crew Day Builder
 
-An HTTP service that builds each cleaning crew's day from a company's bookings. It places jobs in the order that they were booked for that day, each where it adds the least travel and waiting, and leaves time for a floor to dry between two jobs on it. Plans are rebuilt in the background, with companies taking turns. Dispatchers watch a page that refreshes itself, and export it as a CSV sheet.
+An HTTP service that builds each cleaning crew's day from a company's bookings. It places jobs in the order that they were booked for that day, each where it adds the least travel and waiting, and leaves time for a floor to dry between two jobs on it. Plans are rebuilt in the background, with companies taking turns. Dispatchers watch a page that refreshes itself, export it as a CSV sheet, and send it out, after which it stays steady and lists whom to tell of each change.
 
 ## Running it
 
@@ -29,6 +29,32 @@ api /days/2030-03-04/plan.csv
 
 The kitchen is cleaned at 07:00, and the boardroom at 08:15, once the floor is dry. To watch the plan, open http://127.0.0.1:8080/ and sign in.
 
+## Sending a day out
+
+Once the crews have their sheets, press **Send this plan** on its page, or post the `version` of the plan that you read. That records each crew's jobs, order and times. It doesn't contact anyone. To go on with the example, here the kitchen is cancelled afterward:
+
+```sh
+version=$(api /days/2030-03-04/plan | sed 's/.*"version":"\([^"]*\)".*/\1/')
+api /days/2030-03-04/send --json '{"version": "'$version'"}'
+kitchen=$(api '/jobs?date=2030-03-04' | cut -d'"' -f6)
+api /jobs/$kitchen -X DELETE
+sleep 1
+api /days/2030-03-04/plan
+```
+
+The boardroom stays at 08:15, and the plan says whom to tell:
+
+```json
+"changes": [{"job_id": "…", "label": "Kitchen", "now": null,
+  "was": {"crew": "…", "building": "…", "floor": 2, "start": "07:00", "end": "07:45"}}]
+```
+
+A sent job keeps its crew and its order, and never starts earlier than was sent, unless you edit its building, floor, window or duration, or change the crews, buildings or settings. Another job may still delay it within its window. An edited job stays with its crew if there's room, and new bookings are fitted in last. A job that's moved to another date and back is a new booking.
+
+`changes` always compares with the record, so **send again once you've told the crews.** That empties the list, and holds the new jobs steady too. Withdrawing plans the day as if it had never been sent.
+
+**A plan doesn't know which jobs are already done.** A change during the day may put a job at a time that has passed, or move one that's finished.
+
 ## Routes
 
 | Route | What it does |
@@ -39,10 +65,12 @@ The kitchen is cleaned at 07:00, and the boardroom at 08:15, once the floor is d
 | `GET`, `POST /crews`, and `PUT`, `DELETE /crews/:id` | Crews, with the fields above |
 | `GET`, `POST /buildings`, and `PUT`, `DELETE /buildings/:id` | Buildings |
 | `GET /jobs?date=`, `POST /jobs`, and `PUT`, `DELETE /jobs/:id` | Bookings. `window` is when the job may start, and `label` is optional |
-| `GET /days`, `DELETE /days/:date` | Lists the days that have jobs, or cancels all of one's |
-| `GET /days/:date/plan` | The plan: its `status` (`ready` or `rebuilding`), its `crews` with their `stops`, and the `unplaced` jobs |
-| `GET /days/:date/plan.csv` | The same as a sheet, or 409 while it's being rebuilt |
-| `GET /days/:date/events` | A server-sent `changed` event at the start, when the plan goes out of date, and when it's rebuilt |
+| `GET /days`, `DELETE /days/:date` | Lists the days that have jobs, and whether each is `sent`, or cancels all of one's |
+| `GET /days/:date/plan` | The plan: its `status` (`ready` or `rebuilding`), its `version`, whether it's `sent`, its `crews` with their `stops`, the `unplaced` jobs, and the `changes` since it was sent |
+| `GET /days/:date/plan.csv` | The stops and the unplaced jobs as a sheet, or 409 while the plan is being rebuilt |
+| `POST /days/:date/send` | Sends the plan with that `version`. A 409 says why not: `day_over` (before yesterday in UTC), `no_jobs`, `rebuilding` or `old_version` |
+| `DELETE /days/:date/send` | Withdraws the day, if it was sent, or gets 409 with `day_over` |
+| `GET /days/:date/events` | A server-sent `changed` event at the start, and when the plan goes out of date, is rebuilt, is sent or is withdrawn |
 | `GET /`, `GET /days/:date`, `GET /me/password` | The dispatcher's pages: the days, a day's plan, and the form for a new password |
 
 Times are by the company's own clocks, and run on past midnight, so a night shift is `22:00` to `30:00`. A write may carry an `idempotency-key` header, which makes it safe to retry. If a password change was made but its reply was lost, a retry gets 401, so sign in with the new password.
@@ -55,7 +83,9 @@ An unplaced job has the first of these reasons that applies: `no_crews`, `outsid
 - A company's dispatchers share one account, so change its password **before** one of them leaves. Nobody can reset it, so the account is lost if it's forgotten, or if whoever left changes it first.
 - Drying is kept within one crew's day, not between crews.
 - Each date is planned alone, with every crew starting from its depot.
-- A cancellation or an edit may reshuffle later bookings.
+- A cancellation or an edit may reshuffle later bookings that aren't sent.
+- A sent day's record takes about as much memory as its plan did, and keeps its cancelled jobs, which don't count toward the company's limit. It goes with the day's last job.
+- An earlier build can't open this one's data.
 - A plan from before yesterday (UTC) is a record, which ignores later changes to crews, buildings and settings. If one of its own jobs changes, it's rebuilt with those as they are then.
 
 ## What's proved, and what isn't
@@ -65,22 +95,25 @@ An unplaced job has the first of these reasons that applies: `no_crews`, `outsid
 - Each placed job starts inside its window, lasts as long as was booked, and is over by the end of its crew's shift. The crew has the time to get there in a straight line.
 - Any two jobs on one floor of one building in a crew's day are at least the drying time apart.
 - Within a rebuild, placing more jobs never moves a placed job to another crew, or changes the order of those already placed.
-- A job is unplaced only if no crew had room for it at any position and any times, given the earlier bookings in their order. Its reason is the first that applies. A different sharing out of the earlier bookings might still have left room.
+- A job is unplaced only if no crew had room for it at any position and any times, given the jobs placed before it in their order, with no kept job before its recorded start. Its reason is the first that applies. A different sharing out of those jobs might still have left room.
+- On a sent day, each unedited sent job is with its recorded crew, in its recorded order, and no earlier than was sent, so long as the crews, buildings and settings still allow those jobs' recorded times. A second proof shows that they do, whatever is booked, edited or cancelled, if the plan that was sent kept the first three rules, and the crews, settings and buildings' places haven't changed since.
 
-Those proofs run from the rows (src/booked_day.stet), through the planner, to the `Plan` (src/plan.stet). They trust the store's tables and indexes. They don't say that a rebuild starts or finishes, and they stop before the plan is saved or shown. The lines in src/rebuild.stet that join the parts are covered by the first two checks below.
+Those proofs run from the rows (src/booked_day.stet), through the planner, to the `Plan` (src/plan.stet). They trust the store's tables and indexes. They don't say that a rebuild starts or finishes, and they stop before the plan is saved or shown. Saving the record, and noting that a job has left its date, are only tested. The lines in src/rebuild.stet that join the parts are covered by the first two checks below.
 
-It's also proved that a request opens only its own company's crews, buildings, jobs, settings and plans. That trusts sign-in, and doesn't cover which rows exist or how many.
+It's also proved that a request opens only its own company's crews, buildings, jobs, settings, plans and records. That trusts sign-in, and doesn't cover which rows exist or how many.
 
 And it's proved that no sign-up begins until it has passed the check of the join code, that the check passes only the exact code if there is one, and that a `JOIN_CODE` that's set is never taken for none. Reading the code from the setting and from the request, and refusing a short one, are only tested.
 
 **Checked at run time:**
 - A read is given a company's data only if its session is still live after that data was taken. The store checks a write's session as it saves.
-- The planner that comes back from the companies' shared queue has the crews and jobs that it went in with.
+- The planner that comes back from the companies' shared queue has the crews, jobs and record that it went in with.
 - A plan is only saved as ready if it keeps the first three rules above for the rows as they are at that moment. It's proved that this check passes no plan that breaks them. That it passes every good one is only tested.
 - A change is only saved if it touches one company's rows, leaves each job with its building, and keeps within the limits in NOTES.md.
 
 **Only tested:**
-- That the position is the cheapest. It's compared with a slow, plain model.
+- That the position is the cheapest, that an edited or displaced job tries its recorded crew first, and which jobs are kept once the record no longer fits. They're compared with a slow, plain model.
+- That only the plan that was seen is sent, and that a confirmed sending or withdrawal holds, through races, crashes and disk faults.
+- That `changes` lists exactly the jobs whose places differ from the record, after generated edits.
 - That a job that's new or moved from another date comes last in its day's order, so that the jobs in the day's previous plan keep their crews and their order.
 - Turning a latitude and a longitude into a point, and the drive home that a plan shows.
 - That the JSON, the sheet and the page show the saved plan. They're compared with each other and with the bookings, after generated edits.
@@ -89,6 +122,6 @@ And it's proved that no sign-up begins until it has passed the check of the join
 - That no reply tells others of a company's new building, job, crew or settings. How long a reply takes isn't compared.
 - That a password change ends every earlier session on every route, and the old password, through races, crashes and disk faults. That includes open streams and requests that are still being sent. The passwords and sessions themselves are kept by Stet's server library.
 - That the join code reaches no reply, log or file.
-- The page's script: signing in and out, changing the password, refreshing, and recovering from slow replies, outages and dead connections, in up to eight tabs. It runs against the real server in Node.js, with a stand-in for the browser, and hasn't been run in a real one. The test is skipped on a machine with no `nodejs` command.
+- The page's script: signing in and out, changing the password, sending and withdrawing, refreshing, and recovering from slow replies, outages and dead connections, in up to eight tabs. It runs against the real server in Node.js, with a stand-in for the browser, and hasn't been run in a real one. The test is skipped on a machine with no `nodejs` command.
 
-On four cores, the largest day (10,000 jobs and 1,000 crews) is rebuilt in about 2 s. While eight of those were under way, a small firm's took about 50 ms. Checking and saving such a plan holds up other writes for about 0.1 s.
+On four cores, the largest day (10,000 jobs and 1,000 crews) is rebuilt in about 2 s. While eight of those were under way, a small firm's took about 50 ms. Checking and saving such a plan holds up other writes for about 0.1 s. Sending it takes about 50 ms, and its rebuild after a cancellation then takes about 0.5 s.

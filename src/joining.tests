@@ -4,7 +4,8 @@ import server/scenarios {
   start_command, stored_rows, wait,
 }
 import ./main
-import ./scenes { add, job, log_in, sign_up, with_server }
+import ./sample_day { send_version }
+import ./scenes { add, job, log_in, ready_plan, sign_up, with_server }
 
 const join_code = "mops-and-buckets-2030"
 
@@ -131,5 +132,14 @@ test "with no join code, README.md's example runs as it's shown" with scenarios 
     sheet = sparkle.get("/days/2030-03-04/plan.csv")
     expect sheet.contains("07:00,07:45,The Mill,2,Kitchen")
     expect sheet.contains("08:15,09:00,The Mill,2,Boardroom")
+
+    expect send_version(sparkle, ready_plan(sparkle, "2030-03-04").text_at("version")).status()
+      == 204
+    kitchen = sparkle.get("/jobs?date=2030-03-04").text_at("jobs.0.id")
+    _ = sparkle.delete("/jobs/{kitchen}")
+    plan = ready_plan(sparkle, "2030-03-04")
+    expect plan.text_at("crews.0.stops.0.start") == "08:15" and plan.int_at("changes.size") == 1
+    expect plan.text_at("changes.0.label") == "Kitchen"
+      and plan.text_at("changes.0.was.end") == "07:45"
   })
 }
