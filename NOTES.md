@@ -1,8 +1,8 @@
 # Notes
 
 ## Open questions about the spec
-- **Should a job that a crew was told about, after the sending, stay put too?** We follow the ticket: only the record is kept steady. So a later booking, or a sent job that a change to crews, buildings or settings displaced, can move again at the next edit. If it goes back to where the record has it, or was never in the record and is cancelled, it just leaves the list of changes. Sending again after telling the crews avoids that.
-- **Should records count toward a company's 200,000 jobs?** They don't, since the ticket gives no limit. A record keeps its cancelled jobs, up to 10,000 for each day that still has a job.
+- **Should a day off have its own reason for an unplaced job?** The ticket gives no new one, so the reasons count only the crews that are working. A day on which every crew is off gets `no_crews`, and a job that only an absent crew's shift could hold gets `outside_shifts`.
+- **Should days off that are past count toward a crew's 400?** They do, since the ticket removes none. So a crew that reaches 400 needs its old ones taken back.
 
 ## Rules that must always hold
 1. No booking is lost or done twice. In a plan that's ready, whether or not its day is sent, every booked job is in exactly one crew's day, or in the unplaced list with a reason.
@@ -12,12 +12,15 @@
 5. A plan that's out of date says so, and is rebuilt, even after a crash.
 6. A small firm's edit doesn't wait for a large company's rebuild to finish.
 7. No company sees or changes another's data.
-8. A job is unplaced only if no crew had room for it among the jobs placed before it, and its reason is true.
+8. A job is unplaced only if no working crew had room for it among the jobs placed before it, and its reason is true.
 9. Once a password change is confirmed, no earlier session and no earlier password reads or changes that company's data, even after a crash.
 10. While a join code is set, no company is created without it. The code appears in no reply and no log.
-11. On a sent day, no booking, edit or cancellation changes the crew or order of the unedited sent jobs, or starts one earlier than was sent, even after a crash. Only a change to crews, buildings or settings since the sending can.
+11. On a sent day, no booking, edit or cancellation changes the crew or order of the unedited sent jobs, or starts one earlier than was sent, even after a crash. Only a change to crews (a day off is one), buildings or settings since the sending can.
 12. A dispatcher sends only the plan that they saw, and sending moves nothing.
 13. A sent day's `changes` lists a job exactly when its place differs from the record.
+14. A ready plan gives no job to a crew on its day off, even after a crash.
+15. A day off changes no other date's plan or version.
+16. Saved data still opens. In data from before there were days off, nobody is off.
 
 ## Other rules
 - A job may end on the very minute that its crew's shift ends: 16:00 to 17:00 fits a shift that ends at 17:00.
@@ -28,10 +31,16 @@
 - Sending records each crew's jobs, order and times, in place of any earlier record. It gets 409 if the version isn't current, the plan is rebuilding or the day has no jobs. Sending and withdrawing both get 409 once the day is over.
 - A job is *sent* if it's in the record, and hasn't since been cancelled or left that date, even to come back. It's *edited* while its building, floor, window or duration differs from the record.
 - A sent day is always rebuilt from its record, in three steps. First each crew keeps its unedited sent jobs, in their recorded order, each if it fits after those kept before it, and none before its recorded start. Then each other sent job, in booking order, takes the cheapest position in its recorded crew, or failing that in any. Then the rest are placed in booking order. The later steps may delay a kept job within its window.
+- Only the record is kept steady. A later booking, or a sent job that was displaced, can move again at the next edit. If it goes back to where the record has it, or was never in the record and is cancelled, it just leaves the list of changes.
 - Withdrawing a day plans it as if it had never been sent. The record also goes with the day's last job.
 - Sending rebuilds nothing, so the version and the unplaced jobs' reasons stay as they were until the next change.
 - A plan's version changes with every rebuild, even one that moves nothing, and is good only for its own company and date.
 - Unplaced jobs are listed in the order that they were tried, so on a sent day the sent ones come first. There the page and the sheet say that busy crews have "earlier bookings or sent jobs".
+- A day off is for the date of the plan, so a night shift is off whole, and the night before is still worked to its end. The date needn't have jobs.
+- Giving a day off or taking it back rebuilds only that date's plan, and nothing if there's nothing to change. On a sent day the record stays, so the crew's sent jobs go to others, and come back if the day off is taken back.
+- Giving a day off gets 409 once that day is over, even if the crew already has it. Taking it back still removes the date, and the plan stays as it was, unless it's still being rebuilt.
+- A crew's days off are kept when it's edited, and go when it's deleted.
+- A crew that's off keeps its place in the plan. On such a day, the page and the sheet word `no_crews` as "Every crew has the day off.", and speak of "working" crews in the other reasons that would otherwise be false.
 - A change has its job's present label, or the recorded one if the job has left the day. The page names a crew or a building as the plan does, or as the record does if the plan no longer has it.
 - Drying is kept within one crew's day, so a second crew may be sent to a floor that's still wet.
 - Each date is planned alone. So a crew with a 24-hour shift may end one day far from its depot, and start the next there a minute later.
@@ -39,16 +48,16 @@
 - A day is over once it's before yesterday in UTC, whatever the company's time zone. Its plan is then a record, which still says "Up to date" after a crew is deleted.
 - While a day is being rebuilt, its last plan is still shown, marked as out of date. A new booking isn't in that plan yet, or in its changes.
 - A plan's page that's in view shows a new plan within two minutes at worst, or says that it has lost touch. A hidden tab catches up when it's shown. Over plain HTTP, more than five in view at once in one browser hold each other up.
-- A change to the crews, a building or the settings rebuilds every day from yesterday (in UTC) on. Older plans stay as they were, unless their own jobs change or they're still being rebuilt.
+- A change to the crews (other than a day off), a building or the settings rebuilds every day from yesterday (in UTC) on. Older plans stay as they were, unless their own jobs change or they're still being rebuilt.
 - A company's days are rebuilt one at a time, in the order that they went out of date.
-- A crew works the same shift every day, of at most 24 hours. It leaves its depot as the shift begins, and each job starts as early as it can, or as its record lets it, so a wait before the first job counts as waiting.
+- A crew works the same shift every day that it isn't off, of at most 24 hours. It leaves its depot as the shift begins, and each job starts as early as it can, or as its record lets it, so a wait before the first job counts as waiting.
 - Of positions that add the same travel and waiting, the one with the least travel wins, then the crew that was added first, and then the latest position in its day.
 - A job that's edited keeps its place in its day's order of booking. One that's moved to another date comes after the jobs that are already there, even if it's moved back.
 - A job goes only to its own date's shifts. For last night's crew to do one at 01:00, book it on the day before, at 25:00. Clock changes are ignored.
 - Travel is rounded up to a whole minute, and moving inside a building takes no time.
 - A building can't be deleted while it has jobs.
 - A day with no jobs has an empty plan, which lists no crews.
-- A company may have 1,000 crews, 10,000 buildings, 10,000 jobs on a day, 200,000 jobs in all, and jobs on 2,000 days. Past those, a write gets 409.
+- A company may have 1,000 crews, 10,000 buildings, 10,000 jobs on a day, 200,000 jobs in all, and jobs on 2,000 days, and a crew may have 400 days off. Past those, a write gets 409. Records don't count toward the 200,000.
 - A name or a label has at most 200 bytes. A floor is -1,000 to 1,000, a job takes 1 to 1,440 minutes, drying takes 0 to 1,440, and the speed is 1 to 200 km/h.
 - A company has one account, which its dispatchers share.
 - A wrong old password gets 403, and a new one that isn't allowed gets 400. After five wrong ones, guesses are slowed.
