@@ -1,4 +1,4 @@
-import ./samples { crew, job }
+import ./samples { crew, job, off }
 
 fn sent_at(start: Minute, to: Size? = 0, is_edited: Bool = false) -> Sent {
   Sent { crew: to, start, is_edited }
@@ -35,3 +35,5 @@ test "a job isn't kept if it would only fit before its recorded start" {
 test "a job isn't kept if it was edited, or its crew is gone" {
   expect kept(crew(), [job(0), job(1)], [sent_at(0, is_edited: true), sent_at(40, to: none)]) == []
 }
+
+test "a crew that's off keeps nothing" { expect kept(off(crew()), [job(0)], [sent_at(0)]) == [] }

@@ -13,6 +13,7 @@ pub fn time_day(crew: Crew, jobs: [Job]) -> TimedDay? {
   var day = TimedDay { starts: [], travel: 0, waiting: 0 }
   var now = Int(crew.shift.from), here = crew.depot
   for job in jobs {
+    if crew.is_off { return none }
     day.travel += minutes_apart(here, job.point)
     now += minutes_apart(here, job.point)
     while now < job.window.from or is_wet(crew, jobs, day.starts, job, now) {

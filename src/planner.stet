@@ -7,7 +7,8 @@ import ./insertion { Opening, Slack, are_slacks }
 import ./keeping { Sent, follows_record, is_marked, still_fits }
 import ./route { Crew, Job, Route, Step, Stop, has_room, has_room_at, is_on_time }
 
-// Why a job has no place. Each applies only if the ones above it don't.
+// Why a job has no place. Each applies only if the ones above it don't. Crews that are off
+// don't count.
 pub table Reason | words: Str {
   no_crews       | "There are no crews."
   outside_shifts | "No crew's shift can hold it inside its window."
@@ -82,7 +83,7 @@ spec fn had_room(route: Route, job: Job, drying: Int) -> Bool {
 
 // What each reason means, for a job that had no room.
 spec fn true_reason(routes: [Route], job: Job) -> Reason {
-  if routes.is_empty() { return :no_crews }
+  if every route in routes { route.crew.is_off } { return :no_crews }
   if every route in routes { not shift_holds(route.crew, job) } { return :outside_shifts }
   if every route in routes { not has_room(route.crew, [], job, 0) } { return :too_far }
   if any route in routes { had_room(route, job, 0) } { :floor_wet } else { :crews_busy }
@@ -220,7 +221,7 @@ fn Planner.reason_for(self, job: Job) -> Reason {
   proved require job.step == @step and job.number == @done
   claim result == true_reason(@routes, job)
 
-  if @routes.is_empty() { return :no_crews }
+  if @routes.all(route => route.crew.is_off) { return :no_crews }
   if not @routes.any(route => is_on_shift(route.crew, job)) { return :outside_shifts }
   if not @routes.any(route => could_do_alone(route.crew, job)) { return :too_far }
   for crew, route in @routes {

@@ -1,6 +1,6 @@
 import random
 import ./model { Recorded }
-import ./samples { crew, job, random_crew, random_job }
+import ./samples { crew, job, off, random_crew, random_job }
 
 fn planned(crews: [Crew], jobs: [Job]) -> Planner {
   var planner = Planner(crews, jobs)
@@ -44,6 +44,30 @@ test "each unplaced job has its reason" {
   expect reasons([crew()], [job(0, to: 0), job(1, to: 9)]) == [:crews_busy]
 }
 
+test "a crew that's off gets no job, even if it's the nearest" {
+  expect numbers([off(crew()), crew(km: 20)], [job(0)]) == [[], [0]]
+}
+
+test "a job's reason counts only the crews that are working" {
+  expect reasons([off(crew()), off(crew())], [job(0)]) == [:no_crews]
+  expect reasons([off(crew()), crew(from: 100)], [job(0, to: 99)]) == [:outside_shifts]
+  expect reasons([off(crew()), crew(km: 20)], [job(0, to: 19)]) == [:too_far]
+  expect reasons([off(crew()), crew()], [job(0, to: 0), job(1, to: 39)]) == [:floor_wet]
+  expect reasons([off(crew()), crew()], [job(0, to: 0), job(1, to: 9)]) == [:crews_busy]
+}
+
+test "a day off is planned as if the crew weren't there" (seed: u64) {
+  var rng = random.new(seed)
+  working = List.filled_by(rng.below(4), _ => random_crew(edit rng))
+  jobs = List.filled_by(rng.below(30), number => random_job(edit rng, number))
+  at = rng.below(working.size + 1)
+  var crews = copy working, expected = numbers(working, jobs)
+  crews.insert(at, off(random_crew(edit rng)))
+  expected.insert(at, [])
+  expect numbers(crews, jobs) == expected
+  expect planned(crews, jobs).unplaced == planned(working, jobs).unplaced
+}
+
 test "the plan is the plain model's, however the work is divided" (seed: u64) {
   var rng = random.new(seed), crews = List<Crew>(), jobs = List<Job>()
   for _ in 0..rng.below(4) { crews.push(random_crew(edit rng)) }
@@ -71,7 +95,7 @@ test "a job's reason is judged against the sent jobs, even those booked after it
 }
 
 // Plans and sends a day. Then some of its jobs leave and come back, some are edited, and some of
-// its crews change or go.
+// its crews change, are off or go.
 fn sent_and_changed(edit rng: random.Rng) -> (List<Crew>, List<Job>, List<List<Recorded>>) {
   var crews = List.filled_by(rng.below(5), _ => random_crew(edit rng))
   var jobs = List.filled_by(rng.below(30), number => random_job(edit rng, number))
@@ -89,6 +113,7 @@ fn sent_and_changed(edit rng: random.Rng) -> (List<Crew>, List<Job>, List<List<R
 
   for edit it in crews {
     if rng.below(3) == 0 { it = random_crew(edit rng) }
+    it.is_off = rng.below(6) == 0
   }
 
   if rng.below(3) == 0 { _ = crews.pop() }

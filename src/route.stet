@@ -27,7 +27,13 @@ pub data Job {
   step: Step = :unsent,
 }
 
-pub data Crew { depot: Point, shift: Span, speed: Speed, drying: DryingMinutes }
+pub data Crew {
+  depot: Point,
+  shift: Span,
+  speed: Speed,
+  drying: DryingMinutes,
+  is_off: Bool = false,
+}
 
 pub data Stop { job: Job, start: Minute }
 
@@ -39,9 +45,11 @@ pub type Route { pub readonly crew: Crew, pub readonly stops: List<Stop> }
   claim lets_floors_dry(@crew, @stops)
   claim starts_promptly(@crew, @stops)
 
-// The job starts inside its customer's window, and is done within the crew's shift.
+// The job starts inside its customer's window, and is done within the crew's shift. A crew that's
+// off has no such time.
 pub spec fn is_on_time(crew: Crew, stop: Stop) -> Bool {
-  stop.job.window.from <= stop.start <= stop.job.window.to
+  not crew.is_off
+    and stop.job.window.from <= stop.start <= stop.job.window.to
     and crew.shift.from <= stop.start
     and stop.start + stop.job.minutes <= crew.shift.to
 }
@@ -232,8 +240,11 @@ fn schedule(crew: Crew, jobs: [Job]) -> Route? {
   Route { crew, stops }
 }
 
-// The last minute at which the job's window and the crew's shift both let it start.
-pub fn Crew.latest_start(self, job: Job) -> Int { min(job.window.to, @shift.to - job.minutes) }
+// The last minute at which the job's window and the crew's shift both let it start. It's negative
+// if the crew is off, so that every minute of the day is too late.
+pub fn Crew.latest_start(self, job: Job) -> Int {
+  if @is_off { -1 } else { min(job.window.to, @shift.to - job.minutes) }
+}
 
 pub fn Crew.travel(self, from: Point, to: Point) -> Int { travel_minutes(from, to, @speed) }
 

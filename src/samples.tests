@@ -10,6 +10,8 @@ pub fn crew(km: Size = 0, from: Minute = 0, to: Minute = 480, drying: DryingMinu
   Crew { depot: at_km(km), shift: Span { from, to }, speed: 60, drying }
 }
 
+pub fn off(team: Crew) -> Crew { Crew { ..team, is_off: true } }
+
 // Each kilometer has one building.
 pub fn job(
   number: Size,
