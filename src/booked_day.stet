@@ -7,7 +7,7 @@ import ./plan { PlanJob }
 import ./record { SentStop }
 import ./state { Crew, Settings, State }
 
-pub data BookedCrew { id: Text, name: Text, depot: Point, shift: Shift }
+pub data BookedCrew { id: Text, name: Text, depot: Point, shift: Shift, is_off: Bool = false }
 
 // `jobs` are in the order of booking, and `buildings` says where each of theirs is, by its id.
 // `sent` has what the record says of each sent job, by the job's id.
@@ -20,8 +20,8 @@ pub data BookedDay {
 }
 
 // Whether `crews` is all of the company's crews as they're stored, once each, in the order of ids.
-spec fn are_stored_crews(crews: [BookedCrew], state: State, viewer: Viewer) -> Bool {
-  (every crew in crews { is_stored_crew(crew, state, viewer) })
+spec fn are_stored_crews(crews: [BookedCrew], state: State, viewer: Viewer, date: Date) -> Bool {
+  (every crew in crews { is_stored_crew(crew, state, viewer, date) })
     and (every id: Text {
       if viewer.row(state.crews, id) is not none {
         any crew in crews { crew.id == id }
@@ -32,11 +32,12 @@ spec fn are_stored_crews(crews: [BookedCrew], state: State, viewer: Viewer) -> B
     }
 }
 
-spec fn is_stored_crew(crew: BookedCrew, state: State, viewer: Viewer) -> Bool {
+spec fn is_stored_crew(crew: BookedCrew, state: State, viewer: Viewer, date: Date) -> Bool {
   viewer.row(state.crews, crew.id) is some(stored)
     and crew.name == stored.name
     and crew.shift == stored.shift
     and crew.depot == stored.depot.point()
+    and crew.is_off == stored.days_off.has(date)
 }
 
 // The same, for the jobs that are booked on `date`, in the order of their ranks.
@@ -92,7 +93,7 @@ spec fn has_stayed(stop: SentStop, state: State, viewer: Viewer) -> Bool {
 pub fn read_rows(state: State, viewer: Viewer, date: Date) -> BookedDay {
   claim if succeeds {
     result.settings == viewer.settings(state)
-      and are_stored_crews(result.crews, state, viewer)
+      and are_stored_crews(result.crews, state, viewer, date)
       and are_stored_jobs(result.jobs, state, viewer, date)
       and are_stored_places(result.buildings, state, viewer)
       and are_sent_jobs(result.sent, state, viewer, date)
@@ -105,7 +106,7 @@ pub fn read_rows(state: State, viewer: Viewer, date: Date) -> BookedDay {
     buildings[job.building] = viewer.find(state.buildings, job.building).location.point()
   }
 
-  (crews, sent) = (read_crews(state, viewer), read_sent(state, viewer, date))
+  (crews, sent) = (read_crews(state, viewer, date), read_sent(state, viewer, date))
   BookedDay { settings: viewer.settings(state), crews, jobs, buildings, sent }
 }
 
@@ -123,8 +124,8 @@ fn read_sent(state: State, viewer: Viewer, date: Date) -> Map<Text, SentStop> {
   sent
 }
 
-fn read_crews(state: State, viewer: Viewer) -> List<BookedCrew> {
-  claim if succeeds { are_stored_crews(result, state, viewer) }
+fn read_crews(state: State, viewer: Viewer, date: Date) -> List<BookedCrew> {
+  claim if succeeds { are_stored_crews(result, state, viewer, date) }
 
   keys = state.crews.all().under(viewer.company()).keys()
   prove every key in keys { key.0 == viewer.company() }
@@ -142,11 +143,12 @@ fn read_crews(state: State, viewer: Viewer) -> List<BookedCrew> {
   for at, key in keys {
     invariant crews.size == at
     invariant every i, crew in crews {
-      crew.id == keys[i].1 and is_stored_crew(crew, state, viewer)
+      crew.id == keys[i].1 and is_stored_crew(crew, state, viewer, date)
     }
 
-    Crew { name, depot, shift } = viewer.find(state.crews, key.1)
-    crews.push(BookedCrew { id: key.1, name, depot: depot.point(), shift })
+    Crew { name, depot, shift, days_off } = viewer.find(state.crews, key.1)
+    is_off = days_off.has(date)
+    crews.push(BookedCrew { id: key.1, name, depot: depot.point(), shift, is_off })
   }
 
   crews

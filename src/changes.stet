@@ -4,7 +4,7 @@ import time { Date }
 import server/private_rows { Reader }
 import server/saved_state { Tx }
 import ./rebuild
-import ./state { State }
+import ./state { Crew, State }
 
 // A day that has jobs. `revision` is the company's when the day last changed, and `planned` is the
 // one that its plan was built from.
@@ -23,12 +23,17 @@ pub fn mark_days(before: State, edit after: State, reader: Reader, edit tx: Tx) 
     true
   })
 
-  if changes_every_day(before, after) {
-    // The plan of a day that's over stays as it was. But one that's being rebuilt may have read the
-    // rows before this change.
-    for row in after.days.all().under(company) {
-      if not is_over(row.key().1, tx.now) or not row.value().is_ready() { dates.add(row.key().1) }
-    }
+  affected = if changes_every_day(before, after, reader) {
+    after.days.all().under(company).map(row => row.key().1)
+  } else {
+    changed_days_off(before, after, reader).keys()
+  }
+
+  // The plan of a day that's over stays as it was. But one that's being rebuilt may have read the
+  // rows before this change.
+  for date in affected {
+    day = after.days.get((company, date)) else continue
+    if not is_over(date, tx.now) or not day.is_ready() { dates.add(date) }
   }
 
   if dates.is_empty() { return }
@@ -67,9 +72,26 @@ fn dates_of_changed_jobs(before: State, after: State, reader: Reader) -> Set<Dat
   dates
 }
 
-fn changes_every_day(before: State, after: State) -> Bool {
+// The dates that a crew was given off, or that were taken back.
+fn changed_days_off(before: State, after: State, reader: Reader) -> Set<Date> {
+  var dates = Set<Date>()
+  _ = after.crews.all_changes(before.crews, (_, old_row, new_row) => {
+    was = Set.of(old_row?.read(reader)?.days_off else [])
+    now = Set.of(new_row?.read(reader)?.days_off else [])
+    dates.add_all(was.difference(now).union(now.difference(was)))
+    true
+  })
+
+  dates
+}
+
+fn changes_every_day(before: State, after: State, reader: Reader) -> Bool {
   same_settings = after.settings.all_changes(before.settings, (_, _, _) => false)
-  same_crews = after.crews.all_changes(before.crews, (_, _, _) => false)
+  same_crews = after.crews.all_changes(before.crews, (_, old_row, new_row) => {
+    was = old_row?.read(reader) else return false
+    now = new_row?.read(reader) else return false
+    Crew { ..was, days_off: now.days_off } == now
+  })
 
   // A building that's new or deleted has no jobs.
   same_buildings = after.buildings.all_changes(before.buildings, (_, old_row, new_row) => {

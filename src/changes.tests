@@ -1,7 +1,7 @@
 import server/private_rows { Private }
 import ./clock { ClockTime, Shift, Window }
 import ./place { Location }
-import ./state { Booking, Building, Crew, Settings }
+import ./state { Booking, Building, Settings }
 
 const here = Location { latitude: 0.0, longitude: 0.0 }
 const noon = ClockTime { minute: 720 }
@@ -26,12 +26,19 @@ fn put_building(edit state: State, id: Str, name: Str) {
   state.buildings.put(("ann", id), Private("ann", Building { name, location: here }))
 }
 
+fn put_crew(edit state: State, id: Str, days_off: [time.Day] = [], name: Str = "Day") {
+  shift = Shift { from: ClockTime { minute: 0 }, to: noon }
+  crew = Crew { name, depot: here, shift, days_off: days_off.map(day => march(day)) }
+  state.crews.put(("ann", id), Private("ann", crew))
+}
+
 // Ann has plans for the 8th to the 11th, and makes an edit on the 10th. Returns the days of the
 // month that are then out of date.
 fn stale_after(make_edit: fn(edit State)) -> List<Int> {
   var before = State {}
   put_building(edit before, "a", "Mill")
   put_job(edit before, "second", 10)
+  put_crew(edit before, "away", [8, 11])
   before.revisions.put("ann", 1)
   for day in 8..=11 {
     put_job(edit before, "{day}", day)
@@ -58,10 +65,18 @@ test "a job that leaves a day puts it out of date" {
 }
 
 test "a crew, a building or the settings put every day from yesterday out of date" {
-  crew = Crew { name: "Day", depot: here, shift: Shift { from: ClockTime { minute: 0 }, to: noon } }
-  expect stale_after(state => state.crews.put(("ann", "a"), Private("ann", crew))) == [9, 10, 11]
+  expect stale_after(state => put_crew(edit state, "a")) == [9, 10, 11]
+  expect stale_after(state => put_crew(edit state, "away", [8, 11], "Night")) == [9, 10, 11]
+  expect stale_after(state => state.crews.remove(("ann", "away"))) == [9, 10, 11]
   expect stale_after(state => put_building(edit state, "a", "Old Mill")) == [9, 10, 11]
   expect stale_after(state => state.settings.put("ann", Private("ann", Settings {}))) == [9, 10, 11]
+}
+
+test "a day off puts only its own date out of date, if that has jobs and isn't over" {
+  expect stale_after(state => put_crew(edit state, "away", [8, 9, 11])) == [9]
+  expect stale_after(state => put_crew(edit state, "away", [8])) == [11]
+  expect stale_after(state => put_crew(edit state, "away", [8, 11, 20])) == []
+  expect stale_after(state => put_crew(edit state, "away", [11])) == []
 }
 
 test "a new building, or a job that's saved as it was, changes no plan" {
@@ -69,15 +84,20 @@ test "a new building, or a job that's saved as it was, changes no plan" {
   expect stale_after(state => put_job(edit state, "10", 10)) == []
 }
 
-test "an older day that's being rebuilt is rebuilt again if the settings change meanwhile" {
+test "an older day that's being rebuilt is rebuilt again if its settings or days off change" {
   var before = State {}
+  put_crew(edit before, "away", [1])
   put_building(edit before, "a", "Mill")
   put_job(edit before, "old", 1)
   before.revisions.put("ann", 2)
   before.days.put(("ann", march(1)), Day { revision: 2, planned: 1 })
 
   var after = copy before, tx = saved_state.fake_tx("ann", march(10).start_of_day())
-  after.settings.put("ann", Private("ann", Settings {}))
+  match each("settings", "day off") {
+    "settings" => after.settings.put("ann", Private("ann", Settings {}))
+    else => put_crew(edit after, "away", [])
+  }
+
   mark_days(before, edit after, private_rows.read_as("ann"), edit tx)
   expect after.days.get(("ann", march(1))) == Day { revision: 3, planned: 1 }
 }

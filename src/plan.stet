@@ -37,6 +37,7 @@ pub data CrewDay {
   shift: Shift,
   stops: List<PlanStop>,
   travel_home_minutes: Int,
+  off: Bool = false,
 }
 
 pub data UnplacedJob { job: PlanJob, reason: Reason }
@@ -68,6 +69,7 @@ spec fn is_same_crew(given: route.Crew, crew: BookedCrew, booked: BookedDay) -> 
     and given.shift.to == crew.shift.to.minute
     and given.speed == booked.settings.speed_kmh
     and given.drying == booked.settings.drying_minutes
+    and given.is_off == crew.is_off
 }
 
 spec fn is_as_booked(given: route.Job, job: PlanJob, booked: BookedDay) -> Bool {
@@ -114,6 +116,7 @@ pub fn prepare(take booked: BookedDay) -> Prepared {
     shift: Span { from: crew.shift.from.minute, to: crew.shift.to.minute },
     speed: booked.settings.speed_kmh,
     drying: booked.settings.drying_minutes,
+    is_off: crew.is_off,
   })
 
   var jobs = List<route.Job>(), building_numbers = Map<Text, Size>()
@@ -204,6 +207,8 @@ pub spec fn accounts_for_travel(day: CrewDay, depot: Point, booked: BookedDay) -
 
 pub spec fn keeps_rules(day: CrewDay, crew: BookedCrew, booked: BookedDay) -> Bool {
   (day.id == crew.id and day.name == crew.name and day.shift == crew.shift)
+    and day.off == crew.is_off
+    and (not crew.is_off or day.stops.is_empty())
     and is_on_time(day)
     and lets_floors_dry(day, booked.settings.drying_minutes)
     and accounts_for_travel(day, crew.depot, booked)
@@ -288,5 +293,12 @@ fn crew_day(booked: BookedDay, crew: BookedCrew, day: Route) -> CrewDay {
   }
 
   travel_home_minutes = day.crew.travel(day.crew.after(day.stops).0, day.crew.depot)
-  CrewDay { id: crew.id, name: crew.name, shift: crew.shift, stops, travel_home_minutes }
+  CrewDay {
+    id: crew.id,
+    name: crew.name,
+    shift: crew.shift,
+    stops,
+    travel_home_minutes,
+    off: crew.is_off,
+  }
 }

@@ -14,6 +14,7 @@ pub fn is_right(plan: Plan, booked: BookedDay) -> Bool {
   for i, crew in booked.crews {
     day = plan.crews[i]
     if day.id != crew.id or day.name != crew.name or day.shift != crew.shift { return false }
+    if day.off != crew.is_off or (crew.is_off and not day.stops.is_empty()) { return false }
     if not has_right_times(day, crew, booked) { return false }
     if not has_dry_floors(day, booked.settings.drying_minutes) { return false }
   }

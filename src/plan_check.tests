@@ -96,6 +96,18 @@ test "a plan has its crews and jobs once each, as they were booked" {
   expect not survives(plan => plan.crews[0].name = "Night")
 }
 
+test "a plan says who is off, and gives them no job" {
+  var booked = booked_day(sample_jobs)
+  var working = plan_for(booked)
+  booked.crews[0].is_off = true
+  var resting = plan_for(booked)
+  expect is_right(resting, booked) and not is_right(resting, booked_day(sample_jobs))
+
+  working.crews[0].off = true
+  resting.crews[0].off = false
+  expect not is_right(working, booked) and not is_right(resting, booked)
+}
+
 // A check that refused a good plan would leave its day out of date for ever.
 test "every plan that the planner makes is accepted" (seed: u64) {
   var rng = random.new(seed)

@@ -17,7 +17,8 @@ pub type Name = Text where not it.is_blank() and it.size <= 200, "must have 1 to
 
 pub data Settings { drying_minutes: DryingMinutes = 30, speed_kmh: Speed = 30 }
 
-pub data Crew { name: Name, depot: Location, shift: Shift }
+// `days_off` has each date once, from the earliest.
+pub data Crew { name: Name, depot: Location, shift: Shift, days_off: List<Date> = [] }
 
 pub data Building { name: Name, location: Location }
 

@@ -123,6 +123,15 @@ fn set_drying(edit state: State, drying_minutes: DryingMinutes) {
   state.settings.put("ann", Private("ann", Settings { drying_minutes }))
 }
 
+fn set_days_off(edit state: State, days_off: [Date]) {
+  state.crews.put(("ann", "0"), Private("ann", Crew { name: "Day", depot: here, shift, days_off }))
+}
+
+test "a plan that's ready gives no job to a crew on its day off" {
+  expect plan_survives(state => set_days_off(edit state, [march(1), march(3)]))
+  expect not plan_survives(state => set_days_off(edit state, [march(1), march(2)]))
+}
+
 test "a plan that's ready is right for the rows as they are" {
   expect plan_survives(state => set_drying(edit state, 60))
   expect not plan_survives(state => set_drying(edit state, 61))

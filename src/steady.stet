@@ -54,7 +54,8 @@ pub spec fn record_fits(booked: BookedDay) -> Bool {
 
 // Whether the crew could do the job at `start`, if it had no other.
 pub spec fn is_in_reach(crew: BookedCrew, job: PlanJob, start: Int, booked: BookedDay) -> Bool {
-  booked.buildings.get(job.building) is some(there)
+  not crew.is_off
+    and booked.buildings.get(job.building) is some(there)
     and crew.shift.from.minute + travel_minutes(crew.depot, there, booked.settings.speed_kmh)
       <= start
     and job.window.from.minute <= start <= job.window.to.minute
