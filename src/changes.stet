@@ -1,5 +1,6 @@
 // Works out which days' plans a change has put out of date, and requests their rebuilds. This runs
 // at the end of every change, so no route has to remember it.
+import error
 import time { Date }
 import server/private_rows { Reader }
 import server/saved_state { Tx }
@@ -13,7 +14,11 @@ pub data Day { revision: Int, planned: Int }
 pub fn Day.is_ready(self) -> Bool { @planned == @revision }
 
 // Yesterday in UTC is still being worked in some places.
-pub fn is_over(date: Date, now: Moment) -> Bool { date < time.date(now - 24h) }
+fn is_over(date: Date, now: Moment) -> Bool { date < time.date(now - 24h) }
+
+pub fn refuse_if_over(date: Date, now: Moment) {
+  if is_over(date, now) { fail error.conflict("The day is over.", code: "day_over") }
+}
 
 pub fn mark_days(before: State, edit after: State, reader: Reader, edit tx: Tx) {
   company = reader.owner

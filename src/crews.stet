@@ -1,8 +1,10 @@
-// The routes for a company's crews.
+// The routes for a company's crews, and their days off.
 import json { Json }
+import time { Date }
 import server/http { Created, Reply, Request, Response, SignedIn }
 import server/verbs { Verbs }
 import ./access
+import ./changes
 import ./clock { Shift }
 import ./place { Location }
 import ./state { Crew, Name, database }
@@ -12,15 +14,19 @@ pub fn add_routes(edit router: http.Router<Text>) {
   router.write("POST /crews", create)
   router.write("PUT /crews/:id", change)
   router.write("DELETE /crews/:id", delete)
+  router.write("PUT /crews/:id/days-off/:date", give_day_off)
+  router.write("DELETE /crews/:id/days-off/:date", take_back_day_off)
 }
 
 data CrewInput is Json { name: Name, depot: Location, shift: Shift }
-data CrewView is Json { id: Text, name: Text, depot: Location, shift: Shift }
+data CrewView is Json { id: Text, name: Text, depot: Location, shift: Shift, days_off: List<Date> }
 
-fn CrewInput.row(self) -> Crew { Crew { name: @name, depot: @depot, shift: @shift } }
+fn CrewInput.row(self, days_off: [Date]) -> Crew {
+  Crew { name: @name, depot: @depot, shift: @shift, days_off }
+}
 
 fn view(id: Str, crew: Crew) -> CrewView {
-  CrewView { id, name: crew.name, depot: crew.depot, shift: crew.shift }
+  CrewView { id, name: crew.name, depot: crew.depot, shift: crew.shift, days_off: crew.days_off }
 }
 
 data CrewList is Json { crews: List<CrewView> }
@@ -36,17 +42,18 @@ fn create(caller: SignedIn<Text>, request: Request, input: CrewInput) -> Respons
   database.write(request, caller, (state, tx) => {
     viewer = access.writer_for(tx)
     id = tx.new_id()
-    state.crews.insert(viewer.key(id), viewer.own(input.row()))
-    Created(view(id, input.row())).respond()
+    crew = input.row(days_off: [])
+    state.crews.insert(viewer.key(id), viewer.own(crew))
+    Created(view(id, crew)).respond()
   })
 }
 
 fn change(caller: SignedIn<Text>, request: Request, id: Str, input: CrewInput) -> Response {
   database.write(request, caller, (state, tx) => {
     viewer = access.writer_for(tx)
-    _ = viewer.find(state.crews, id)
-    state.crews.put(viewer.key(id), viewer.own(input.row()))
-    http.json_of(200, view(id, input.row()))
+    crew = input.row(viewer.find(state.crews, id).days_off)
+    state.crews.put(viewer.key(id), viewer.own(crew))
+    http.json_of(200, view(id, crew))
   })
 }
 
@@ -55,6 +62,29 @@ fn delete(caller: SignedIn<Text>, request: Request, id: Str) -> Response {
     viewer = access.writer_for(tx)
     _ = viewer.find(state.crews, id)
     state.crews.remove(viewer.key(id))
+    http.empty(204)
+  })
+}
+
+// `State.rules` refuses this with 409 if the crew already has the most days off.
+fn give_day_off(caller: SignedIn<Text>, request: Request, id: Str, date: Date) -> Response {
+  database.write(request, caller, (state, tx) => {
+    viewer = access.writer_for(tx)
+    var crew = viewer.find(state.crews, id)
+    changes.refuse_if_over(date, tx.now)
+    crew.days_off.push_unique(date)
+    crew.days_off.sort()
+    state.crews.put(viewer.key(id), viewer.own(crew))
+    http.empty(204)
+  })
+}
+
+fn take_back_day_off(caller: SignedIn<Text>, request: Request, id: Str, date: Date) -> Response {
+  database.write(request, caller, (state, tx) => {
+    viewer = access.writer_for(tx)
+    var crew = viewer.find(state.crews, id)
+    crew.days_off.retain(it => it != date)
+    state.crews.put(viewer.key(id), viewer.own(crew))
     http.empty(204)
   })
 }

@@ -12,7 +12,9 @@ fn set_up_company(name: Str) -> Customer {
   owner = founder.with_login(founder.put("/me/password", renewal, :form))
   spare = log_in(name, "{name}+new+password")
   _ = owner.put("/settings", `{"drying_minutes":20,"speed_kmh":25}`)
-  _ = add(owner, "/crews", crew("{name} crew"))
+  team = add(owner, "/crews", crew("{name} crew"))
+  _ = owner.delete("/crews/{team}/days-off/2027-03-09")
+  _ = owner.put("/crews/{team}/days-off/2027-03-09", "")
   tower = add(owner, "/buildings", building("{name} tower"))
   _ = add(owner, "/buildings", building("{name} annex", 0.1))
   _ = add(owner, "/jobs", job(tower, "{name} lobby"))
@@ -50,14 +52,16 @@ test "nobody else can tell that Ann has a new building" with scenarios {
 test "nobody else can tell that Ann has booked a job, withdrawn a day, or changed her crews or settings"
     with scenarios {
   set_time_limit(5m)
-  secret = each("job", "withdrawal", "crew", "settings")
+  secret = each("job", "withdrawal", "crew", "day off", "settings")
   two_worlds.run(with_server, worlds => {
     (ann, bo) = (set_up_company("ann").people[0], set_up_company("bo").people[0])
     embassy = add(ann, "/buildings", building("Embassy"))
+    team = ann.get("/crews").text_at("crews.0.id")
     _ = worlds.secretly(owner: ann, outsiders: [bo, anonymous()], () => match secret {
       "job" => ann.post("/jobs", job(embassy, "Vault"))
       "withdrawal" => ann.delete("/days/{tomorrow}/send")
       "crew" => ann.post("/crews", crew("Night watch"))
+      "day off" => ann.put("/crews/{team}/days-off/{tomorrow}", "")
       else => ann.put("/settings", `{"drying_minutes":77,"speed_kmh":25}`)
     })
   })

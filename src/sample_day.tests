@@ -1,5 +1,5 @@
-// A small day for the tests of sending. Crews A and B work 08:00 to 11:00 at the only building.
-// Each job takes an hour, and may start from 08:00 to 10:00.
+// A small day for the tests of sending and of days off. Its crews work 08:00 to 11:00 at the only
+// building. Each job takes an hour, and may start from 08:00 to 10:00.
 import json { Json }
 import server/scenarios { Reply, TestClient }
 import ./differences { Change, Place }
@@ -12,15 +12,15 @@ pub const first_plan = "A: P 08:00, Q 09:00, R 10:00 | B: S 08:00"
 // `ids` has the crews, the building and the jobs, by their names.
 pub data SampleDay { client: TestClient, ids: Map<Text, Text> }
 
-pub fn SampleDay.new(company: Str = "ann") -> SampleDay {
+pub fn SampleDay.new(company: Str = "ann", idle_crews: [Str] = []) -> SampleDay {
   var day = SampleDay { client: sign_up(company), ids: Map() }
-  for name in ["A", "B"] {
+  for name in ["A", "B"] + idle_crews {
     day.ids[name] = add(day.client, "/crews", crew(name, to: "11:00"))
   }
 
   day.ids["Mill"] = add(day.client, "/buildings", building("Mill"))
   for name in ["P", "Q", "R", "S"] { day.book(name) }
-  expect day.outline() == first_plan
+  expect day.outline() == first_plan + idle_crews.map(name => " | {name}: ").join("")
   day
 }
 
@@ -63,15 +63,30 @@ pub fn SampleDay.set_drying(self, minutes: Int) {
   expect @client.put("/settings", body).status() == 200
 }
 
-pub fn SampleDay.plan(self) -> Reply { ready_plan(@client, date) }
+pub fn SampleDay.day_off_path(self, name: Str, on: Str = date) -> Text {
+  "/crews/{@id(name)}/days-off/{on}"
+}
+
+pub fn SampleDay.give_off(self, name: Str, on: Str = date) {
+  expect @client.put(@day_off_path(name, on), "").status() == 204
+}
+
+pub fn SampleDay.take_back(self, name: Str, on: Str = date) {
+  expect @client.delete(@day_off_path(name, on)).status() == 204
+}
+
+pub fn SampleDay.plan(self, on: Str = date) -> Reply { ready_plan(@client, on) }
 
 pub fn SampleDay.is_sent(self) -> Bool { @plan().json_at("sent") == "true" }
 
 // Lists each crew's stops, and then the unplaced jobs.
-pub fn SampleDay.outline(self) -> Text {
-  Plan { crews, unplaced } = json.decode<Plan>(@plan().body)
-  days =
-    crews.map(day => "{day.name}: {day.stops.map(it => "{it.job.label} {it.start}").join(", ")}")
+pub fn SampleDay.outline(self, on: Str = date) -> Text {
+  Plan { crews, unplaced } = json.decode<Plan>(@plan(on).body)
+  days = crews.map(day => {
+    stops = day.stops.map(it => "{it.job.label} {it.start}").join(", ")
+    "{day.name}{if day.off { " (off)" } else { "" }}: {stops}"
+  })
+
   (days + unplaced.map(it => "{it.job.label} {it.reason.name}")).join(" | ")
 }
 
@@ -85,7 +100,8 @@ pub fn SampleDay.changes(self) -> List<Text> {
 
 fn SampleDay.describe(self, place: Place?) -> Text {
   it = place else return "none"
-  "{if it.crew == @id("A") { "A" } else { "B" }} {it.start}-{it.end}"
+  name = @ids.keys().first_where(name => @id(name) == it.crew) else panic("that's a crew's id")
+  "{name} {it.start}-{it.end}"
 }
 
 pub fn send_version(client: TestClient, version: Str, on: Str = date) -> Reply {

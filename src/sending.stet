@@ -5,7 +5,7 @@ import time { Date }
 import server/http { Request, Response, SignedIn }
 import server/verbs { Verbs }
 import ./access
-import ./changes
+import ./changes { refuse_if_over }
 import ./days
 import ./record { Record }
 import ./state { database }
@@ -49,8 +49,4 @@ fn withdraw(caller: SignedIn<Text>, request: Request, date: Date) -> Response {
     state.records.remove((access.writer_for(tx).company(), date))
     http.empty(204)
   })
-}
-
-fn refuse_if_over(date: Date, now: Moment) {
-  if changes.is_over(date, now) { fail error.conflict("The day is over.", code: "day_over") }
 }

@@ -2,7 +2,7 @@
 import tasks
 import test_server { RequestEnd }
 import server/scenarios { Call, fill_in_path, served_routes, wait }
-import ./scenes { add, building, job, log_in, sign_up, tomorrow, with_server }
+import ./scenes { add, building, crew, job, log_in, sign_up, tomorrow, with_server }
 
 const renewal = "old_password=ann+password&new_password=another+long+password"
 
@@ -45,6 +45,7 @@ test "however a session ends, every request that it had begun gets 401" with sce
     (ann, leaver) = (sign_up("ann"), log_in("ann"))
     _ = add(ann, "/jobs", job(add(ann, "/buildings", building("Mill"))))
     _ = add(leaver.with_header("idempotency-key", "k"), "/buildings", building("Shed"))
+    day_off = "/crews/{add(ann, "/crews", crew("Day"))}/days-off/{tomorrow}"
 
     // The library itself gives up on an ended session's request, with 503, after a few seconds.
     slow = leaver.with_slow_body(800ms)
@@ -55,6 +56,8 @@ test "however a session ends, every request that it had begun gets 401" with sce
       slow.new_request("DELETE", "/days/{tomorrow}", `{"slow":true}`),
       slow.new_request("POST", "/days/{tomorrow}/send", `{"version":"1"}`),
       slow.new_request("DELETE", "/days/{tomorrow}/send", `{"slow":true}`),
+      slow.new_request("PUT", day_off, `{"slow":true}`),
+      slow.new_request("DELETE", day_off, `{"slow":true}`),
       slow.new_request("DELETE", "/me", `{"slow":true}`),
     ]
     for (method, pattern) in served_routes() {

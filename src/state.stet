@@ -213,6 +213,17 @@ fn guard_quotas(before: State, after: State, reader: Reader, edit tx: Tx) {
     after.crews.count_under(tx.user_id) <= 1_000,
     message: "A company can have at most 1,000 crews.",
   )
+
+  few_days_off = after.crews.all_changes(before.crews, (_, _, row) => {
+    crew = row?.read(reader) else return true
+    crew.days_off.size <= 400
+  })
+
+  tx.guard_rule(
+    "a crew has at most 400 days off",
+    few_days_off,
+    message: "A crew can have at most 400 days off. Take back some that are past.",
+  )
   tx.guard_rule(
     "a company has at most 10,000 buildings",
     after.buildings.count_under(tx.user_id) <= 10_000,
