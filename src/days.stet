@@ -59,17 +59,22 @@ pub data PlanView {
   unplaced: List<UnplacedJob>,
   changes: List<Change> = [],
   names: Map<Text, Text> = Map(),  // for the ids in `changes`
+  is_anyone_off: Bool = false,
 }
 
-PlanView is Json { skip names }
+PlanView is Json { skip names, is_anyone_off }
 
-// On a sent day, a job that was booked later may have been placed first.
+// On a sent day, a job that was booked later may have been placed first. And a crew that's off
+// might have had the shift or the depot for it.
 pub fn PlanView.explain(self, reason: Reason) -> Text {
-  if @sent and reason is :crews_busy {
-    return "The crews that could do it are busy with earlier bookings or sent jobs."
+  match reason {
+    :crews_busy if @sent =>
+      "The crews that could do it are busy with earlier bookings or sent jobs."
+    :no_crews if @is_anyone_off => "Every crew has the day off."
+    :outside_shifts if @is_anyone_off => "No working crew's shift can hold it inside its window."
+    :too_far if @is_anyone_off => "No working crew can get there in time from its depot."
+    else => reason.words
   }
-
-  reason.words
 }
 
 // While a day is being rebuilt, this is its last plan. A day with no jobs has an empty one.
@@ -83,7 +88,8 @@ pub fn plan_view(state: State, viewer: Viewer, date: Date) -> PlanView {
     state.records.read(key, stored => differences.names_in(viewer.open(stored), plan)) else Map()
   Plan { crews, unplaced } = take plan
   version = version_of(state, viewer, date)
-  PlanView { date, status, version, sent: state.records.has(key), crews, unplaced, changes, names }
+  (sent, is_anyone_off) = (state.records.has(key), crews.any(crew => crew.off))
+  PlanView { date, status, version, sent, crews, unplaced, changes, names, is_anyone_off }
 }
 
 fn show_plan(caller: SignedIn<Text>, request: Request, date: Date) -> Response {

@@ -175,6 +175,7 @@ fn unplaced_table(view: PlanView) -> Html {
 
 fn crew_table(crew: CrewDay) -> Html {
   heading: Html = "<h2>{crew.name} <small>{crew.shift.from}–{crew.shift.to}</small></h2>"
+  if crew.off { return "{heading}<p>Day off</p>" }
   if crew.stops.is_empty() { return "{heading}<p>No jobs.</p>" }
 
   var rows = List<Html>()

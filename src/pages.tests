@@ -99,3 +99,48 @@ test "the changes still name a crew and a building that were deleted" with scena
     ]
   })
 }
+
+// Returns what the page says under a crew that has no stops.
+fn words_under(page: Str, name: Str) -> Text {
+  section = page.cut_text("<h2>{name} <small>08:00–11:00</small></h2><p>").1
+  (section else panic("the page has no such crew")).cut_text("</p>").0
+}
+
+test "the page tells a day off from a day with no jobs" with scenarios {
+  with_server(() => {
+    day = SampleDay(idle_crews: ["C", "D"])
+    day.give_off("A")
+    shown = page_of(day)
+    expect words_under(shown, "A") == "Day off" and words_under(shown, "D") == "No jobs."
+    expect shown.count("Day off") == 1 and shown.count("No jobs.") == 1
+
+    day.take_back("A")
+    expect not page_of(day).contains("Day off")
+  })
+}
+
+test "a reason stays true on the page and the sheet when crews are off" with scenarios {
+  with_server(() => {
+    day = SampleDay()
+    (ann, mill) = (day.client, day.id("Mill"))
+    _ = ann.put("/crews/{day.id("A")}", crew("A"))
+    _ = ann.put("/crews/{day.id("B")}", crew("B", 0.1, to: "11:00"))
+    _ = add(ann, "/jobs", job(mill, "Early", from: "08:00", to: "08:00"))
+    _ = add(ann, "/jobs", job(mill, "Late", from: "14:00"))
+    expect ready_plan(ann).int_at("unplaced.size") == 0
+
+    for (name, sentences) in [
+      ("A", ["No working crew can get there", "No working crew's shift can hold it"]),
+      ("B", ["Every crew has the day off."]),
+    ] {
+      day.give_off(name, tomorrow)
+      _ = ready_plan(ann)
+      for path in ["/days/{tomorrow}", "/days/{tomorrow}/plan.csv"] {
+        shown = ann.get(path).body.replace("&#39;", "'")
+        expect sentences.all(it => shown.contains(it)) and not shown.contains("No crew")
+      }
+    }
+
+    expect ready_plan(ann).text_at("unplaced.0.reason") == "no_crews"
+  })
+}
