@@ -1,6 +1,7 @@
 // Giving a crew a day off, and taking it back, through the server.
 import csv
 import json { Json }
+import tasks
 import time { Date }
 import server/scenarios { anonymous, kill, start, wait }
 import ./sample_day { SampleDay, date }
@@ -173,5 +174,40 @@ test "on a sent day, only the absent crew's jobs move, and they come back" with 
 
     day.take_back("A")
     expect day.outline() == all_working and day.changes() == []
+  })
+}
+
+test "days off that race with each other, an edit and a rebuild are all kept" with scenarios {
+  with_three_crews(day => {
+    _ = simulate(
+      only: [],
+      () => tasks.all(
+        () => day.end_shift("A", "12:00"),
+        () => day.give_off("A"),
+        () => day.give_off("A", "2030-03-03"),
+      ),
+    )
+
+    expect day.outline() == a_is_off and days_off(day) == [["2030-03-03", date], [], []]
+  })
+}
+
+// Each run has a different fault: a crash, a power loss, a full disk or a failed sync.
+test "whatever fails, a confirmed day off or its return holds, and reaches the plan"
+    with scenarios {
+  set_time_limit(120s)
+  method = each("PUT", "DELETE")
+  with_three_crews(day => {
+    if method == "DELETE" { day.give_off("A") }
+    _ = day.plan()
+    reply = simulate(() => {
+      sent = day.client.call(method, day.day_off_path("A"), "")
+      wait(1s)  // so that faults strike the rebuild too
+      sent
+    })
+
+    is_off = days_off(day)[0] == [date]
+    expect is_off == (method == "PUT") or reply.end is not :status(204)
+    expect day.outline() == if is_off { a_is_off } else { all_working }
   })
 }

@@ -21,6 +21,7 @@ type Edit =
   | cancel(Few)
   | set_shift(Which, Few)
   | dismiss(Which)
+  | set_day_off(crew: Which, date: Which, is_off: Bool)
   | set_drying(Few)
   | send(Which)
   | withdraw(Which)
@@ -35,15 +36,16 @@ fn Booked.minutes(self) -> Int { 20 + 25 * @length }
 fn time_at(minute: Int) -> Text { "{(minute / 60).zero_pad(2)}:{(minute % 60).zero_pad(2)}" }
 
 // What a day's crews were told. `jobs` loses each one that leaves the day, and `is_upset` is set by
-// any change to the crews or the settings.
+// any change to the crews, their days off on that date, or the settings.
 data Told { plan: Plan, jobs: Map<Text, Booked>, is_upset: Bool = false }
 
-// Every shift begins at 08:00, and `shift_ends` is by crew id.
+// Every shift begins at 08:00, and `shift_ends` is by crew id. `days_off` has crews' ids and dates.
 type Firm {
   client: TestClient,
   sites: List<Text>,
   jobs: Map<Text, Booked> = Map(),
   shift_ends: Map<Text, Int> = Map(),
+  days_off: Set<(Text, Int)> = Set(),
   drying: Int = 30,
   told: Map<Which, Told> = Map(),
 }
@@ -52,6 +54,19 @@ fn Firm.job_body(self, it: Booked) -> Text {
   (from, to) = it.window()
   label = "Room {@jobs.size}"
   job(@sites[it.site], label, dates[it.date], it.floor, time_at(from), time_at(to), it.minutes())
+}
+
+fn Firm.set_day_off(edit self, id: Str, date: Which, is_off: Bool) {
+  is_change = @days_off.has((id, date)) != is_off
+  before = dates.map(it => ready_plan(@client, it).body)
+  method = if is_off { "PUT" } else { "DELETE" }
+  expect @client.call(method, "/crews/{id}/days-off/{dates[date]}", "").status() == 204
+  for which, it in dates {
+    expect (is_change and which == date) or ready_plan(@client, it).body == before[which]
+  }
+
+  if is_off { @days_off.add((id, date)) } else { _ = @days_off.swap_remove((id, date)) }
+  if is_change and edit @told.get(date) is some(told) { told.is_upset = true }
 }
 
 fn Firm.apply(edit self, change: Edit) {
@@ -75,6 +90,9 @@ fn Firm.apply(edit self, change: Edit) {
     :dismiss(at) => if @shift_ends.keys().get(at) is some(id) {
       expect @client.delete("/crews/{id}").status() == 204
       _ = @shift_ends.swap_remove(id)
+    }
+    :set_day_off(at, date, is_off) => if @shift_ends.keys().get(at) is some(id) {
+      @set_day_off(id, date, is_off)
     }
     :set_drying(steps) => {
       @drying = 40 * steps
@@ -137,6 +155,7 @@ fn Firm.expect_steady(self, date: Which) {
 fn Firm.expect_rules(self, plan: Plan, date: Which) {
   var listed = plan.unplaced.map(it => it.job.id)
   for day in plan.crews {
+    expect day.off == @days_off.has((day.id, date)) and (not day.off or day.stops.is_empty())
     var dry_at = Map<(Int, Int), Int>()
     for stop in day.stops {
       it = @jobs.get(stop.job.id) else panic("the job isn't booked")
@@ -157,12 +176,12 @@ fn cells(it: PlanJob, between_times: Str) -> Text {
   "{it.building_name}|{it.floor}|{it.label}|{it.window.from}{between_times}{it.window.to}"
 }
 
-fn reason_in_words(it: UnplacedJob, is_sent: Bool) -> Text {
-  if is_sent {
-    it.reason.words.replace("bookings", "bookings or sent jobs")
-  } else {
-    it.reason.words
-  }
+fn reason_in_words(it: UnplacedJob, plan: Plan, is_sent: Bool) -> Text {
+  var words = Text(it.reason.words)
+  if is_sent { words = words.replace("bookings", "bookings or sent jobs") }
+  if plan.crews.all(day => not day.off) { return words }
+  if plan.crews.all(day => day.off) { return "Every crew has the day off." }
+  words.replace("No crew", "No working crew")
 }
 
 fn expect_sheet_shows(sheet: Str, plan: Plan, date: Str, is_sent: Bool) {
@@ -177,7 +196,7 @@ fn expect_sheet_shows(sheet: Str, plan: Plan, date: Str, is_sent: Bool) {
   }
 
   for it in plan.unplaced {
-    reason = reason_in_words(it, is_sent)
+    reason = reason_in_words(it, plan, is_sent)
     rows.push("{date}|||||{cells(it.job, "|")}|{it.job.duration_minutes}|||{reason}|{it.job.id}")
   }
 
@@ -197,11 +216,12 @@ fn texts_on(page: Str) -> Text {
 
 fn expect_page_shows(page: Str, plan: Plan, is_sent: Bool, change_count: Int) {
   expect page.contains("This day is sent.") == is_sent and page.count("<li>") == change_count
+  expect page.count("Day off") == plan.crews.count(day => day.off)
   var texts = List<Text>()
   if change_count > 0 { texts.push("Changes to tell the crews") }
   if not plan.unplaced.is_empty() { texts.push("Unplaced") }
   for it in plan.unplaced {
-    texts.push("{cells(it.job, "–")}|{reason_in_words(it, is_sent)}")
+    texts.push("{cells(it.job, "–")}|{reason_in_words(it, plan, is_sent)}")
   }
 
   for day in plan.crews {
@@ -314,6 +334,24 @@ test "a busy day that's sent stays steady, and lists exactly what has changed" (
         2..=4 => :cancel(rng.below(3))
         5..=8 => :rebook(rng.below(3), random_booking(edit rng))
         else => :book(random_booking(edit rng))
+      })
+
+      firm.expect_all_is_right()
+    }
+  })
+}
+
+test "days off come and go among bookings, sendings and crashes" (seed: u64) with scenarios {
+  set_time_limit(120s)
+  with_server(() => {
+    var rng = random.new(seed), firm = new_firm()
+    for _ in 0..12 {
+      firm.apply(match rng.below(10) {
+        0 => :send(rng.below(2))
+        1 => :crash
+        2 => :set_shift(rng.below(2), rng.below(3))
+        3..=4 => :book(random_booking(edit rng))
+        else => :set_day_off(rng.below(2), rng.below(2), is_off: rng.below(3) > 0)
       })
 
       firm.expect_all_is_right()
