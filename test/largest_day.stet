@@ -1,5 +1,6 @@
 // Runs the largest day through the built server, kills it during a rebuild, and checks the plan
-// that it then serves against the spec's rules. Then it sends the day, and changes it.
+// that it then serves against the spec's rules. Then it sends the day, changes it, and gives
+// crews the day off.
 import csv
 import exec
 import json { Json }
@@ -16,7 +17,7 @@ const drying_minutes = 45
 const date = "2999-01-04"
 
 data Stop is Json { job: Row, start: Text }
-data CrewDay is Json { shift: Span, stops: List<Stop> }
+data CrewDay is Json { id: Text, off: Bool, shift: Span, stops: List<Stop> }
 data Unplaced is Json { job: Row, reason: Text }
 data Change is Json { job_id: Text }
 
@@ -121,6 +122,25 @@ fn check_sending(company: Company, sent: Plan, jobs: Map<Text, Job>) {
   _ = company.call("POST", "/days/{date}/send", again)
 }
 
+fn check_days_off(company: Company, jobs: Map<Text, Job>) {
+  before = ready_plan(company)
+  absent = before.crews[..crew_count / 2].map(crew => crew.id)
+  _ = tasks.map(absent, max_tasks: 64, id => company.call("PUT", "/crews/{id}/days-off/{date}"))
+  short = ready_plan(company)
+  for crew in short.crews {
+    check(crew.off == absent.has(crew.id), "the plan says who is off")
+    check(not crew.off or crew.stops.is_empty(), "a crew that's off has no jobs")
+    check_crew_day(crew, jobs)
+  }
+
+  check(short.placed().size + short.unplaced.size == job_count - 1, "no job is lost")
+  page = company.call("GET", "/days/{date}")
+  check(page.count("Day off") == absent.size, "the page has each day off")
+
+  _ = tasks.map(absent, max_tasks: 64, id => company.call("DELETE", "/crews/{id}/days-off/{date}"))
+  check(ready_plan(company).crews == before.crews, "the sent plan comes back")
+}
+
 fn main() {
   var server = start()
   company = sign_up("ann")
@@ -147,6 +167,7 @@ fn main() {
   )
 
   check_sending(company, plan, jobs)
+  check_days_off(company, jobs)
   _ = company.call("DELETE", "/days/{date}")
   check(ready_plan(company).crews.is_empty(), "the day can be cleared")
   check(exec.stop(server, :term, 10s) is :exited(0), "the server stops cleanly")
