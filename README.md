@@ -55,6 +55,22 @@ A sent job keeps its crew and its order, and never starts earlier than was sent,
 
 **A plan doesn't know which jobs are already done.** A change during the day may put a job at a time that has passed, or move one that's finished.
 
+## Giving a crew a day off
+
+When a crew is sick or on leave, give it that date off. To go on with the example:
+
+```sh
+early=$(api /crews | cut -d'"' -f6)
+api /crews/$early/days-off/2030-03-04 -X PUT
+sleep 1
+api /days/2030-03-04/plan
+api /crews/$early/days-off/2030-03-04 -X DELETE
+```
+
+Only that date's plan is rebuilt. The crew stays in it, with `"off": true` and no stops, and the page says "Day off" under its name. Its jobs go to the other crews. Here there are none, so the boardroom is unplaced until the last line takes the day off back. On a sent day it counts as a change to crews, and `changes` says whom to tell.
+
+The date needn't have any jobs yet. It's the date of the plan, so a night shift is off whole. A crew may have 400 days off, including those that are past.
+
 ## Routes
 
 | Route | What it does |
@@ -62,11 +78,13 @@ A sent job keeps its crew and its order, and never starts earlier than was sent,
 | `POST /join`, `/login`, `/logout`, `DELETE /me` | A company's account, by `name` and `password`. Joining also takes the `code`, if one is set |
 | `PUT /me/password` | Changes the password, by `old_password` and `new_password`. Every session ends, and the reply's cookie begins a new one for the caller |
 | `GET`, `PUT /settings` | `drying_minutes` and `speed_kmh`, both 30 at first |
-| `GET`, `POST /crews`, and `PUT`, `DELETE /crews/:id` | Crews, with the fields above |
+| `GET`, `POST /crews`, and `PUT`, `DELETE /crews/:id` | Crews, with the fields above. A reply also has each one's `days_off`, from the earliest |
+| `PUT /crews/:id/days-off/:date` | Gives the crew that date off. It gets 409 for a 401st date, or with `day_over` for one before yesterday in UTC |
+| `DELETE /crews/:id/days-off/:date` | Takes it back, if the crew had it. The plan of a day that's over stays as it was |
 | `GET`, `POST /buildings`, and `PUT`, `DELETE /buildings/:id` | Buildings |
 | `GET /jobs?date=`, `POST /jobs`, and `PUT`, `DELETE /jobs/:id` | Bookings. `window` is when the job may start, and `label` is optional |
 | `GET /days`, `DELETE /days/:date` | Lists the days that have jobs, and whether each is `sent`, or cancels all of one's |
-| `GET /days/:date/plan` | The plan: its `status` (`ready` or `rebuilding`), its `version`, whether it's `sent`, its `crews` with their `stops`, the `unplaced` jobs, and the `changes` since it was sent |
+| `GET /days/:date/plan` | The plan: its `status` (`ready` or `rebuilding`), its `version`, whether it's `sent`, its `crews` with their `stops` and whether each is `off`, the `unplaced` jobs, and the `changes` since it was sent |
 | `GET /days/:date/plan.csv` | The stops and the unplaced jobs as a sheet, or 409 while the plan is being rebuilt |
 | `POST /days/:date/send` | Sends the plan with that `version`. A 409 says why not: `day_over` (before yesterday in UTC), `no_jobs`, `rebuilding` or `old_version` |
 | `DELETE /days/:date/send` | Withdraws the day, if it was sent, or gets 409 with `day_over` |
@@ -75,7 +93,7 @@ A sent job keeps its crew and its order, and never starts earlier than was sent,
 
 Times are by the company's own clocks, and run on past midnight, so a night shift is `22:00` to `30:00`. A write may carry an `idempotency-key` header, which makes it safe to retry. If a password change was made but its reply was lost, a retry gets 401, so sign in with the new password.
 
-An unplaced job has the first of these reasons that applies: `no_crews`, `outside_shifts`, `too_far` (from every depot), `floor_wet` (it would fit but for its floor's drying time) or `crews_busy`.
+An unplaced job has the first of these reasons that applies: `no_crews`, `outside_shifts`, `too_far` (from every depot), `floor_wet` (it would fit but for its floor's drying time) or `crews_busy`. Crews that are off don't count, so `no_crews` may mean that all of them are.
 
 ## Limits
 
@@ -91,12 +109,12 @@ An unplaced job has the first of these reasons that applies: `no_crews`, `outsid
 ## What's proved, and what isn't
 
 **Proved,** of every plan that a rebuild makes, against the company's stored rows as the rebuild read them:
-- The plan has each of the company's crews. Each of the day's bookings is in exactly one crew's day, or in the unplaced list, with the details that were booked.
+- The plan has each of the company's crews, says exactly which have that date off, and gives those no jobs. Each of the day's bookings is in exactly one crew's day, or in the unplaced list, with the details that were booked.
 - Each placed job starts inside its window, lasts as long as was booked, and is over by the end of its crew's shift. The crew has the time to get there in a straight line.
 - Any two jobs on one floor of one building in a crew's day are at least the drying time apart.
 - Within a rebuild, placing more jobs never moves a placed job to another crew, or changes the order of those already placed.
-- A job is unplaced only if no crew had room for it at any position and any times, given the jobs placed before it in their order, with no kept job before its recorded start. Its reason is the first that applies. A different sharing out of those jobs might still have left room.
-- On a sent day, each unedited sent job is with its recorded crew, in its recorded order, and no earlier than was sent, so long as the crews, buildings and settings still allow those jobs' recorded times. A second proof shows that they do, whatever is booked, edited or cancelled, if the plan that was sent kept the first three rules, and the crews, settings and buildings' places haven't changed since.
+- A job is unplaced only if no working crew had room for it at any position and any times, given the jobs placed before it in their order, with no kept job before its recorded start. Its reason is the first that applies. A different sharing out of those jobs might still have left room.
+- On a sent day, each unedited sent job is with its recorded crew, in its recorded order, and no earlier than was sent, so long as the crews (with their days off), buildings and settings still allow those jobs' recorded times. A second proof shows that they do, whatever is booked, edited or cancelled, if the plan that was sent kept the first three rules, and the crews, who is off that date, the settings and the buildings' places haven't changed since.
 
 Those proofs run from the rows (src/booked_day.stet), through the planner, to the `Plan` (src/plan.stet). They trust the store's tables and indexes. They don't say that a rebuild starts or finishes, and they stop before the plan is saved or shown. Saving the record, and noting that a job has left its date, are only tested. The lines in src/rebuild.stet that join the parts are covered by the first two checks below.
 
@@ -113,6 +131,7 @@ And it's proved that no sign-up begins until it has passed the check of the join
 **Only tested:**
 - That the position is the cheapest, that an edited or displaced job tries its recorded crew first, and which jobs are kept once the record no longer fits. They're compared with a slow, plain model.
 - That only the plan that was seen is sent, and that a confirmed sending or withdrawal holds, through races, crashes and disk faults.
+- That a day off is saved, outlasts an edit to its crew, and has its date's plan rebuilt, through races, crashes and disk faults. Also that it changes no other date's plan or version.
 - That `changes` lists exactly the jobs whose places differ from the record, after generated edits.
 - That a job that's new or moved from another date comes last in its day's order, so that the jobs in the day's previous plan keep their crews and their order.
 - Turning a latitude and a longitude into a point, and the drive home that a plan shows.
@@ -124,4 +143,4 @@ And it's proved that no sign-up begins until it has passed the check of the join
 - That the join code reaches no reply, log or file.
 - The page's script: signing in and out, changing the password, sending and withdrawing, refreshing, and recovering from slow replies, outages and dead connections, in up to eight tabs. It runs against the real server in Node.js, with a stand-in for the browser, and hasn't been run in a real one. The test is skipped on a machine with no `nodejs` command.
 
-On four cores, the largest day (10,000 jobs and 1,000 crews) is rebuilt in about 2 s. While eight of those were under way, a small firm's took about 50 ms. Checking and saving such a plan holds up other writes for about 0.1 s. Sending it takes about 50 ms, and its rebuild after a cancellation then takes about 0.5 s.
+On four cores, the largest day (10,000 jobs and 1,000 crews) is rebuilt in about 2 s. While eight of those were under way, a small firm's took about 50 ms. Checking and saving such a plan holds up other writes for about 0.1 s. Sending it takes about 50 ms, and its rebuild after a cancellation then takes about 0.5 s. With 400 days off for each of 1,000 crews, listing the crews takes about 30 ms, and each rebuild about 6 ms longer. slow/most_days_off.stet runs that size, and says how to start it.
