@@ -24,8 +24,12 @@ spec fn is_latest(
 ) -> Bool {
   if slacks.size != route.stops.size or position < 0 { return false }
 
-  own_limit =
-    if route.crew.is_off { -1 } else { min(job.window.to, route.crew.shift.to - job.minutes) }
+  own_limit = if route.crew.is_off {
+    -1
+  } else {
+    min(job.window.to, route.crew.shift.to - job.minutes)
+  }
+
   limit = if position < slacks.size {
     travel = route.crew.travel(job.point, route.stops[position].job.point)
     min(own_limit, slacks[position].latest_start - travel - job.minutes)
