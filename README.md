@@ -108,28 +108,28 @@ An unplaced job has the first of these reasons that applies: `no_crews`, `outsid
 
 ## What's proved, and what isn't
 
-**Proved,** of every plan that a rebuild makes, against the company's stored rows as the rebuild read them:
-- The plan has each of the company's crews, says exactly which have that date off, and gives those no jobs. Each of the day's bookings is in exactly one crew's day, or in the unplaced list, with the details that were booked.
-- Each placed job starts inside its window, lasts as long as was booked, and is over by the end of its crew's shift. The crew has the time to get there in a straight line.
-- Any two jobs on one floor of one building in a crew's day are at least the drying time apart.
-- Within a rebuild, placing more jobs never moves a placed job to another crew, or changes the order of those already placed.
-- A job is unplaced only if no working crew had room for it at any position and any times, given the jobs placed before it in their order, with no kept job before its recorded start. Its reason is the first that applies. A different sharing out of those jobs might still have left room.
-- On a sent day, each unedited sent job is with its recorded crew, in its recorded order, and no earlier than was sent, so long as the crews (with their days off), buildings and settings still allow those jobs' recorded times. A second proof shows that they do, whatever is booked, edited or cancelled, if the plan that was sent kept the first three rules, and the crews, who is off that date, the settings and the buildings' places haven't changed since.
+**Proved,** of every plan that a rebuild makes, for the bookings, crews and settings that it read:
+1. The plan has each of the company's crews, says exactly which have that date off, and gives those no jobs. Each of the day's bookings is in exactly one crew's day, or in the unplaced list, with the details that were booked.
+2. Each placed job starts inside its window, lasts as long as was booked, and is over by the end of its crew's shift. The crew has the time to get there in a straight line.
+3. Any two jobs on one floor of one building in a crew's day are at least the drying time apart.
+4. Within a rebuild, placing more jobs never moves a placed job to another crew, or changes the order of those already placed.
+5. A job is unplaced only if no working crew had room for it when its turn came, and its reason is the first that applies. Making room may delay earlier jobs, but not reorder them, give them to other crews, or start an unedited sent job early. So a different sharing out might still have fitted it in.
+6. On a sent day, the unedited sent jobs keep their crews and their order, and start no earlier than was sent, whatever is booked, edited or cancelled. After a change to the crews, buildings or settings, that holds so long as **all** of those jobs can still be done as they were sent. Once one can't, as when its crew gets the day off, it's only tested that the rest stay steady.
 
-Those proofs run from the rows (src/booked_day.stet), through the planner, to the `Plan` (src/plan.stet). They trust the store's tables and indexes. They don't say that a rebuild starts or finishes, and they stop before the plan is saved or shown. Saving the record, and noting that a job has left its date, are only tested. The lines in src/rebuild.stet that join the parts are covered by the first two checks below.
+The proofs cover reading the stored data (src/booked_day.stet) and making a plan from it (src/plan.stet), and they trust the store. Passing the data from the one to the other, and saving the plan, aren't proved: rules 1 to 3 are checked again as it's saved, but 4 to 6 aren't. It's only tested that a change leads to a rebuild, and that the saved plan is the one that's shown. Rule 6 also relies on tested code to record what was sent, and to note that a job has left its date.
 
-It's also proved that a request opens only its own company's crews, buildings, jobs, settings, plans and records. That trusts sign-in, and doesn't cover which rows exist or how many.
+It's also proved that a route can read only the signed-in company's crews, buildings, jobs, settings, plans and records. That trusts sign-in, and doesn't cover which of them exist or how many. Nor does it cover rebuilds, or the checks and bookkeeping after each write, which are only tested to pick the right company.
 
-And it's proved that no sign-up begins until it has passed the check of the join code, that the check passes only the exact code if there is one, and that a `JOIN_CODE` that's set is never taken for none. Reading the code from the setting and from the request, and refusing a short one, are only tested.
+And it's proved that every sign-up has to pass the check of the join code, and that if the server has read a code, only that exact code passes. Reading it from `JOIN_CODE` and from the request, and refusing a short one, are only tested.
 
 **Checked at run time:**
 - A read is given a company's data only if its session is still live after that data was taken. The store checks a write's session as it saves.
 - The planner that comes back from the companies' shared queue has the crews, jobs and record that it went in with.
-- A plan is only saved as ready if it keeps the first three rules above for the rows as they are at that moment. It's proved that this check passes no plan that breaks them. That it passes every good one is only tested.
+- A plan is only saved as ready if it keeps rules 1 to 3 for the company's data at that moment. It's proved that this check passes no plan that breaks them. That it's run on each such plan, and passes every good one, is only tested.
 - A change is only saved if it touches one company's rows, leaves each job with its building, and keeps within the limits in NOTES.md.
 
 **Only tested:**
-- That the position is the cheapest, that an edited or displaced job tries its recorded crew first, and which jobs are kept once the record no longer fits. They're compared with a slow, plain model.
+- That the position is the cheapest, that an edited or displaced job tries its recorded crew first, and which sent jobs stay steady once some can't be done as they were sent. They're compared with a slow, plain model.
 - That only the plan that was seen is sent, and that a confirmed sending or withdrawal holds, through races, crashes and disk faults.
 - That a day off is saved, outlasts an edit to its crew, and has its date's plan rebuilt, through races, crashes and disk faults. Also that it changes no other date's plan or version.
 - That `changes` lists exactly the jobs whose places differ from the record, after generated edits.
