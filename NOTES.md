@@ -1,8 +1,7 @@
 # Notes
 
 ## Open questions about the spec
-- **Should a day off have its own reason for an unplaced job?** The ticket gives no new one, so the reasons count only the crews that are working. A day on which every crew is off gets `no_crews`, and a job that only an absent crew's shift could hold gets `outside_shifts`.
-- **Should days off that are past count toward a crew's 400?** They do, since the ticket removes none. So a crew that reaches 400 needs its old ones taken back.
+None.
 
 ## Rules that must always hold
 1. No booking is lost or done twice. In a plan that's ready, whether or not its day is sent, every booked job is in exactly one crew's day, or in the unplaced list with a reason.
@@ -39,6 +38,8 @@
 - A day off is for the date of the plan, so a night shift is off whole, and the night before is still worked to its end. The date needn't have jobs.
 - Giving a day off or taking it back rebuilds only that date's plan, and nothing if there's nothing to change. On a sent day the record stays, so the crew's sent jobs go to others, and come back if the day off is taken back.
 - Giving a day off gets 409 once that day is over, even if the crew already has it. Taking it back still removes the date, and the plan stays as it was, unless it's still being rebuilt.
+- A day off has no reason of its own for an unplaced job, so the reasons count only the crews that are working. A job that only an absent crew's shift could hold gets `outside_shifts`.
+- Days off that are past count toward a crew's 400, so a crew that reaches 400 needs its old ones taken back.
 - A crew's days off are kept when it's edited, and go when it's deleted.
 - A crew that's off keeps its place in the plan. On such a day, the page and the sheet word `no_crews` as "Every crew has the day off.", and speak of "working" crews in the other reasons that would otherwise be false.
 - A change has its job's present label, or the recorded one if the job has left the day. The page names a crew or a building as the plan does, or as the record does if the plan no longer has it.
