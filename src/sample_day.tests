@@ -24,6 +24,15 @@ pub fn SampleDay.new(company: Str = "ann", idle_crews: [Str] = []) -> SampleDay 
   day
 }
 
+// Another day, in London, that has only these jobs, and only crew A, which works until 17:00.
+pub fn SampleDay.of_one_crew(jobs: [Str]) -> SampleDay {
+  var day = SampleDay { client: sign_up("ann"), ids: Map() }
+  day.ids["A"] = add(day.client, "/crews", crew("A", 51.5, "08:00", "17:00", -0.12))
+  day.ids["Mill"] = add(day.client, "/buildings", building("Mill", 51.5, -0.12))
+  for name in jobs { day.book(name) }
+  day
+}
+
 pub fn SampleDay.id(self, name: Str) -> Text { @ids.get(name) else panic("nothing has that name") }
 
 table floor_of(name: Str) -> Int {
@@ -78,6 +87,15 @@ pub fn SampleDay.take_back(self, name: Str, on: Str = date) {
 pub fn SampleDay.plan(self, on: Str = date) -> Reply { ready_plan(@client, on) }
 
 pub fn SampleDay.is_sent(self) -> Bool { @plan().json_at("sent") == "true" }
+
+pub fn SampleDay.is_listed(self, on: Str = date) -> Bool { @client.get("/days").contains(on) }
+
+// The items in the page's list of changes.
+pub fn SampleDay.changes_on_page(self) -> List<Text> {
+  _ = @plan()
+  page = @client.get("/days/{date}").body
+  page.split_text("<li>").list()[1..].map(item => Text(item.cut_text("</li>").0))
+}
 
 // Lists each crew's stops, and then the unplaced jobs.
 pub fn SampleDay.outline(self, on: Str = date) -> Text {

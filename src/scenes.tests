@@ -14,19 +14,19 @@ pub fn log_in(name: Str, password: Str? = none) -> TestClient {
   as_user(name).with_login(anonymous().post("/login", form, :form))
 }
 
-// A place on the prime meridian. A tenth of a degree is 11.1 km.
-fn location(latitude: F64) -> json.Writer {
-  json.object().put("latitude", latitude).put("longitude", 0)
+// A tenth of a degree of latitude is 11.1 km.
+fn location(latitude: F64, longitude: F64) -> json.Writer {
+  json.object().put("latitude", latitude).put("longitude", longitude)
 }
 
-pub fn building(name: Str, latitude: F64 = 0.0) -> Text {
-  json.object().put("name", name).object("location", location(latitude)).finish()
+pub fn building(name: Str, latitude: F64 = 0.0, longitude: F64 = 0.0) -> Text {
+  json.object().put("name", name).object("location", location(latitude, longitude)).finish()
 }
 
-pub fn crew(name: Str, latitude: F64 = 0.0, from: Str = "08:00", to: Str = "16:00") -> Text {
+pub fn crew(name: Str, latitude: F64 = 0.0, from: Str = "08:00", to: Str = "16:00", longitude: F64 = 0.0) -> Text {
   json.object()
     .put("name", name)
-    .object("depot", location(latitude))
+    .object("depot", location(latitude, longitude))
     .object("shift", json.object().put("from", from).put("to", to))
     .finish()
 }
