@@ -19,6 +19,7 @@ type Edit =
   | book(Booked)
   | rebook(Few, Booked)
   | cancel(Few)
+  | clear(Which)
   | set_shift(Which, Few)
   | dismiss(Which)
   | set_day_off(crew: Which, date: Which, is_off: Bool)
@@ -56,6 +57,8 @@ fn Firm.job_body(self, it: Booked) -> Text {
   job(@sites[it.site], label, dates[it.date], it.floor, time_at(from), time_at(to), it.minutes())
 }
 
+fn Firm.has_jobs(self, date: Which) -> Bool { @jobs.any((_, it) => it.date == date) }
+
 fn Firm.set_day_off(edit self, id: Str, date: Which, is_off: Bool) {
   is_change = @days_off.has((id, date)) != is_off
   before = dates.map(it => ready_plan(@client, it).body)
@@ -80,6 +83,10 @@ fn Firm.apply(edit self, change: Edit) {
       expect @client.delete("/jobs/{id}").status() == 204
       _ = @jobs.swap_remove(id)
     }
+    :clear(date) => {
+      expect @client.delete("/days/{dates[date]}").status() == 204
+      @jobs.retain((_, it) => it.date != date)
+    }
     :set_shift(at, length) => {
       ends = 570 + 120 * length
       body = crew("Crew {at}", 0.05 * F64(at), to: time_at(ends))
@@ -102,8 +109,9 @@ fn Firm.apply(edit self, change: Edit) {
     :send(date) => {
       reply = ready_plan(@client, dates[date])
       status = send_version(@client, reply.text_at("version"), dates[date]).status()
-      expect status == if @jobs.any((_, it) => it.date == date) { 204 } else { 409 }
+      expect status == if @has_jobs(date) or @told.has(date) { 204 } else { 409 }
       @told[date] = Told { plan: json.decode<Plan>(reply.body), jobs: @jobs }
+      if not @has_jobs(date) { _ = @told.swap_remove(date) }
     }
     :withdraw(date) => {
       expect @client.delete("/days/{dates[date]}/send").status() == 204
@@ -116,7 +124,6 @@ fn Firm.apply(edit self, change: Edit) {
   }
 
   jobs = copy @jobs
-  @told.retain((date, _) => jobs.any((_, it) => it.date == date))
   for date, edit told in @told {
     told.jobs.retain((id, _) => jobs.get(id)?.date == date)
     if change is :set_shift(_, _) | :dismiss(_) | :set_drying(_) { told.is_upset = true }
@@ -256,6 +263,7 @@ fn Firm.expect_all_is_right(self) {
     (plan, is_sent) = (@plan(date), @told.has(which))
     @expect_rules(plan, which)
     @expect_steady(which)
+    expect @client.get("/days").contains(date) == (is_sent or @has_jobs(which))
     expect_sheet_shows(@client.get("/days/{date}/plan.csv").body, plan, date, is_sent)
     change_count = ready_plan(@client, date).int_at("changes.size")
     expect_page_shows(@client.get("/days/{date}").body, plan, is_sent, change_count)
@@ -352,6 +360,30 @@ test "days off come and go among bookings, sendings and crashes" (seed: u64) wit
         2 => :set_shift(rng.below(2), rng.below(3))
         3..=4 => :book(random_booking(edit rng))
         else => :set_day_off(rng.below(2), rng.below(2), is_off: rng.below(3) > 0)
+      })
+
+      firm.expect_all_is_right()
+    }
+  })
+}
+
+test "however a sent day loses its jobs, what the crews were told is kept" (seed: u64)
+    with scenarios {
+  set_time_limit(120s)
+  with_server(() => {
+    var rng = random.new(seed), firm = new_firm()
+    for _ in 0..rng.below(3) { firm.apply(:cancel(0)) }
+    firm.apply(:send(0))
+    for _ in 0..10 {
+      firm.apply(match rng.below(12) {
+        0 => :send(rng.below(2))
+        1 => :withdraw(rng.below(2))
+        2 => :crash
+        3 => :set_shift(rng.below(2), rng.below(3))
+        4 => :clear(rng.below(2))
+        5..=6 => :book(random_booking(edit rng))
+        7..=9 => :rebook(0, random_booking(edit rng))
+        else => :cancel(0)
       })
 
       firm.expect_all_is_right()
