@@ -16,7 +16,7 @@ None.
 10. While a join code is set, no company is created without it. The code appears in no reply and no log.
 11. On a sent day, no booking, edit or cancellation changes the crew or order of the unedited sent jobs, or starts one earlier than was sent, even after a crash. Only a change to crews (a day off is one), buildings or settings since the sending can.
 12. A dispatcher sends only the plan that they saw, and sending moves nothing.
-13. A sent day's `changes` lists a job exactly when its place differs from the record.
+13. Until a sent day is sent again, withdrawn or over, its ready plan lists exactly the jobs whose `was` and `now` differ, even with no jobs left, and after a crash.
 14. A ready plan gives no job to a crew on its day off, even after a crash.
 15. A day off changes no other date's plan or version.
 16. Saved data still opens. In data from before there were days off, nobody is off.
@@ -27,11 +27,12 @@ None.
 - A change to a job rebuilds its date's plan, whether that's tomorrow's or not. So a change to today's bookings rebuilds today's plan from the start of the shifts.
 - A travel time is that of the straight line between two places, at the company's average speed.
 - On a day that isn't sent, jobs are placed in the order that they were booked for their date, so one that's new or moved from another date never takes an earlier one's place.
-- Sending records each crew's jobs, order and times, in place of any earlier record. It gets 409 if the version isn't current, the plan is rebuilding or the day has no jobs. Sending and withdrawing both get 409 once the day is over.
+- Sending records each crew's jobs, order and times, in place of any earlier record. It gets 409 if the version isn't current, the plan is rebuilding or the day has no jobs and isn't sent. Sending and withdrawing both get 409 once the day is over.
 - A job is *sent* if it's in the record, and hasn't since been cancelled or left that date, even to come back. It's *edited* while its building, floor, window or duration differs from the record.
 - A sent day is always rebuilt from its record, in three steps. First each crew keeps its unedited sent jobs, in their recorded order, each if it fits after those kept before it, and none before its recorded start. Then each other sent job, in booking order, takes the cheapest position in its recorded crew, or failing that in any. Then the rest are placed in booking order. The later steps may delay a kept job within its window.
 - Only the record is kept steady. A later booking, or a sent job that was displaced, can move again at the next edit. If it goes back to where the record has it, or was never in the record and is cancelled, it just leaves the list of changes.
-- Withdrawing a day plans it as if it had never been sent. The record also goes with the day's last job.
+- Withdrawing a day plans it as if it had never been sent.
+- A sent day that loses its last job stays sent, and its empty plan is ready at once, with a new version. If it's still empty when it's over, it stays listed until `DELETE /days/:date`.
 - Sending rebuilds nothing, so the version and the unplaced jobs' reasons stay as they were until the next change.
 - A plan's version changes with every rebuild, even one that moves nothing, and is good only for its own company and date.
 - Unplaced jobs are listed in the order that they were tried, so on a sent day the sent ones come first. There the page and the sheet say that busy crews have "earlier bookings or sent jobs".
@@ -58,7 +59,7 @@ None.
 - Travel is rounded up to a whole minute, and moving inside a building takes no time.
 - A building can't be deleted while it has jobs.
 - A day with no jobs has an empty plan, which lists no crews.
-- A company may have 1,000 crews, 10,000 buildings, 10,000 jobs on a day, 200,000 jobs in all, and jobs on 2,000 days, and a crew may have 400 days off. Past those, a write gets 409. Records don't count toward the 200,000.
+- A company may have 1,000 crews, 10,000 buildings, 10,000 jobs on a day, 200,000 jobs in all, and 2,000 days that have jobs or are sent, and a crew may have 400 days off. Past those, a write gets 409. Records don't count toward the 200,000.
 - A name or a label has at most 200 bytes. A floor is -1,000 to 1,000, a job takes 1 to 1,440 minutes, drying takes 0 to 1,440, and the speed is 1 to 200 km/h.
 - A company has one account, which its dispatchers share.
 - A wrong old password gets 403, and a new one that isn't allowed gets 400. After five wrong ones, guesses are slowed.

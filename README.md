@@ -53,6 +53,8 @@ A sent job keeps its crew and its order, and never starts earlier than was sent,
 
 `changes` always compares with the record, so **send again once you've told the crews.** That empties the list, and holds the new jobs steady too. Withdrawing plans the day as if it had never been sent.
 
+A day stays sent when its last job is cancelled or moved away, so that its changes are still listed. Sending it again, or withdrawing it, then removes it from the list of days. A day that's over goes with its last job.
+
 **A plan doesn't know which jobs are already done.** A change during the day may put a job at a time that has passed, or move one that's finished.
 
 ## Giving a crew a day off
@@ -83,10 +85,10 @@ The date needn't have any jobs yet. It's the date of the plan, so a night shift 
 | `DELETE /crews/:id/days-off/:date` | Takes it back, if the crew had it. The plan of a day that's over stays as it was |
 | `GET`, `POST /buildings`, and `PUT`, `DELETE /buildings/:id` | Buildings |
 | `GET /jobs?date=`, `POST /jobs`, and `PUT`, `DELETE /jobs/:id` | Bookings. `window` is when the job may start, and `label` is optional |
-| `GET /days`, `DELETE /days/:date` | Lists the days that have jobs, and whether each is `sent`, or cancels all of one's |
+| `GET /days`, `DELETE /days/:date` | Lists the days that have jobs or are `sent`, or cancels all of one's jobs. That also removes a day that's over, even if it has none |
 | `GET /days/:date/plan` | The plan: its `status` (`ready` or `rebuilding`), its `version`, whether it's `sent`, its `crews` with their `stops` and whether each is `off`, the `unplaced` jobs, and the `changes` since it was sent |
 | `GET /days/:date/plan.csv` | The stops and the unplaced jobs as a sheet, or 409 while the plan is being rebuilt |
-| `POST /days/:date/send` | Sends the plan with that `version`. A 409 says why not: `day_over` (before yesterday in UTC), `no_jobs`, `rebuilding` or `old_version` |
+| `POST /days/:date/send` | Sends the plan with that `version`. A 409 says why not: `day_over` (before yesterday in UTC), `no_jobs` (unless the day is sent), `rebuilding` or `old_version` |
 | `DELETE /days/:date/send` | Withdraws the day, if it was sent, or gets 409 with `day_over` |
 | `GET /days/:date/events` | A server-sent `changed` event at the start, and when the plan goes out of date, is rebuilt, is sent or is withdrawn |
 | `GET /`, `GET /days/:date`, `GET /me/password` | The dispatcher's pages: the days, a day's plan, and the form for a new password |
@@ -102,7 +104,7 @@ An unplaced job has the first of these reasons that applies: `no_crews`, `outsid
 - Drying is kept within one crew's day, not between crews.
 - Each date is planned alone, with every crew starting from its depot.
 - A cancellation or an edit may reshuffle later bookings that aren't sent.
-- A sent day's record takes about as much memory as its plan did, and keeps its cancelled jobs, which don't count toward the company's limit. It goes with the day's last job.
+- A sent day's record takes about as much memory as its plan did, and keeps its cancelled jobs, which don't count toward the company's limit. A sent day with no jobs left still counts toward the company's 2,000 days.
 - An earlier build can't open this one's data.
 - A plan from before yesterday (UTC) is a record, which ignores later changes to crews, buildings and settings. If one of its own jobs changes, it's rebuilt with those as they are then.
 

@@ -7,14 +7,14 @@ import server/saved_state { Tx }
 import ./rebuild
 import ./state { Crew, State }
 
-// A day that has jobs. `revision` is the company's when the day last changed, and `planned` is the
-// one that its plan was built from.
+// A day that has jobs or is sent. `revision` is the company's when the day last changed, and
+// `planned` is the one that its plan was built from.
 pub data Day { revision: Int, planned: Int }
 
 pub fn Day.is_ready(self) -> Bool { @planned == @revision }
 
 // Yesterday in UTC is still being worked in some places.
-fn is_over(date: Date, now: Moment) -> Bool { date < time.date(now - 24h) }
+pub fn is_over(date: Date, now: Moment) -> Bool { date < time.date(now - 24h) }
 
 pub fn refuse_if_over(date: Date, now: Moment) {
   if is_over(date, now) { fail error.conflict("The day is over.", code: "day_over") }
@@ -51,9 +51,15 @@ pub fn mark_days(before: State, edit after: State, reader: Reader, edit tx: Tx) 
 fn mark_day(edit state: State, edit tx: Tx, company: Str, date: Date, revision: Int) {
   key = (Text(company), date)
   if state.jobs.count_by(it => it.day, key) == 0 {
-    state.days.remove(key)
     state.plans.remove(key)
-    state.records.remove(key)
+    if state.records.has(key) and not is_over(date, tx.now) {
+      // Its crews still have to be told. An empty plan needs no rebuild.
+      state.days.put(key, Day { revision, planned: revision })
+    } else {
+      state.days.remove(key)
+      state.records.remove(key)
+    }
+
     return
   }
 

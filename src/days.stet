@@ -29,7 +29,7 @@ fn status_of(day: Day) -> Status {
 pub data DaySummary { date: Date, jobs: Int, status: Status, sent: Bool }
 data DayList is Json { days: List<DaySummary> }
 
-// Lists the days that have jobs, from the earliest.
+// Lists the days that have jobs or are sent, from the earliest.
 pub fn summaries(state: State, viewer: Viewer) -> List<DaySummary> {
   state.days.all().under(viewer.company()).map(row => DaySummary {
     date: row.key().1,
@@ -107,16 +107,18 @@ fn watch(caller: SignedIn<Text>, edit out: http.Stream, date: Date, request: Req
 }
 
 // This never goes back to an earlier value, so a change that's soon undone still sends an event.
-// That's why a day with no jobs goes by its company's revision.
+// That's why a day that isn't listed goes by its company's revision.
 fn progress(state: State, viewer: Viewer, date: Date) -> (Int, Status) {
   if state.days.get((viewer.company(), date)) is some(day) { return (day.planned, status_of(day)) }
   (state.revisions.get(viewer.company()) else 0, :ready)
 }
 
-// Cancels all of a day's jobs.
+// Cancels all of a day's jobs. One that's over can't be withdrawn, so its record goes too.
 fn clear(caller: SignedIn<Text>, request: Request, date: Date) -> Response {
   database.write(request, caller, (state, tx) => {
-    state.remove_jobs_on(access.writer_for(tx).company(), date)
+    company = Text(access.writer_for(tx).company())
+    state.remove_jobs_on(company, date)
+    if changes.is_over(date, tx.now) { state.records.remove((company, date)) }
     http.empty(204)
   })
 }

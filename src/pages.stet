@@ -113,7 +113,9 @@ fn plan_of(view: PlanView) -> Html {
   if not view.changes.is_empty() { sections.push(change_list(view)) }
   if not view.unplaced.is_empty() { sections.push(unplaced_table(view)) }
   for crew in view.crews { sections.push(crew_table(crew)) }
-  if sections.is_empty() and view.status is :ready { sections.push("<p>No jobs are booked.</p>") }
+  if view.crews.is_empty() and view.unplaced.is_empty() and view.status is :ready {
+    sections.push("<p>No jobs are booked.</p>")
+  }
 
   // A refusal is outside the part that's refreshed, since a new plan is often the reason for it.
   refusal: Html = `<p id="refusal" role="alert"></p>`

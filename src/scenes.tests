@@ -23,7 +23,13 @@ pub fn building(name: Str, latitude: F64 = 0.0, longitude: F64 = 0.0) -> Text {
   json.object().put("name", name).object("location", location(latitude, longitude)).finish()
 }
 
-pub fn crew(name: Str, latitude: F64 = 0.0, from: Str = "08:00", to: Str = "16:00", longitude: F64 = 0.0) -> Text {
+pub fn crew(
+  name: Str,
+  latitude: F64 = 0.0,
+  from: Str = "08:00",
+  to: Str = "16:00",
+  longitude: F64 = 0.0,
+) -> Text {
   json.object()
     .put("name", name)
     .object("depot", location(latitude, longitude))

@@ -35,8 +35,14 @@ fn send(caller: SignedIn<Text>, request: Request, date: Date, seen: Seen) -> Res
       fail error.conflict("The plan has changed. Look at the new one first.", code: "old_version")
     }
 
+    // The crews have been told that every job is gone, so there's nothing left to keep.
+    if state.jobs.count_by(it => it.day, key) == 0 {
+      state.records.remove(key)
+      return http.empty(204)
+    }
+
     var stops = state.plans.read(key, stored => record.stops_of(viewer.open(stored)))
-      else panic("a day that's ready has a plan")
+      else panic("a day that's ready and has jobs has a plan")
     for edit stop in stops { stop.move_id = viewer.find(state.jobs, stop.job.id).move_id }
     state.records.put(key, viewer.own(Record { id: tx.new_id(), stops }))
     http.empty(204)

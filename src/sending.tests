@@ -92,17 +92,6 @@ test "withdrawing a day that isn't sent changes nothing" with scenarios {
   })
 }
 
-test "the record goes with the day's last job" with scenarios {
-  with_server(() => {
-    var day = SampleDay()
-    day.send()
-    expect day.client.delete("/days/{date}").status() == 204
-    expect not day.is_sent()
-    day.book("P")
-    expect not day.is_sent()
-  })
-}
-
 test "a watcher is told when the day is sent, sent again and withdrawn" with scenarios {
   with_server(() => {
     day = SampleDay()

@@ -117,17 +117,6 @@ test "a job that's moved away and back is a new booking, until it's sent again" 
   })
 }
 
-test "a day whose jobs were all cancelled is no longer sent" with scenarios {
-  with_sent_day(day => {
-    day.book("T")
-    for name in ["P", "Q", "R", "S"] { day.cancel(name) }
-    expect day.is_sent()
-    day.cancel("T")
-    day.book("P")
-    expect not day.is_sent()
-  })
-}
-
 test "a job that's back in its recorded place isn't listed, though it was away" with scenarios {
   with_sent_day(day => {
     day.change("P", day.booking("P", "2030-03-05"))

@@ -88,9 +88,10 @@ pub fn State.remove_company(edit self, edit tx: Tx, _company: Str) -> Bool {
 
   company = tx.user_id
 
-  // A day, its plan and its record go with the last of its jobs.
+  // A day and its plan go once it has no jobs and no record.
   if @days.all().under(company).limit(1).keys() is [(_, date)] {
     @remove_jobs_on(company, date)
+    @records.remove((company, date))
     return true
   }
 
