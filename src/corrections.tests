@@ -1,0 +1,29 @@
+// Correcting a label or a building on a sent day, through the server.
+import server/scenarios
+import ./sample_day { SampleDay }
+import ./scenes { add, crew, with_server }
+
+fn labelled(day: SampleDay, label: Str) -> Text { day.booking("P").replace(`"P"`, "\"{label}\"") }
+
+test "a corrected label is listed, and moves nothing" with scenarios {
+  with_server(() => {
+    var day = SampleDay.of_one_crew([])
+    day.ids["P"] = add(day.client, "/jobs", labelled(day, "Flat 12"))
+    day.book("Q")
+    day.send()
+
+    day.change("P", labelled(day, "Flat 14"))
+    expect day.outline() == "A: Flat 14 08:00, Q 09:00"
+    expect day.changes() == ["Flat 14: A 08:00-09:00 to A 08:00-09:00"]
+    expect ["was", "now"].map(it => day.plan().text_at("changes.0.{it}.label"))
+      == ["Flat 12", "Flat 14"]
+    expect day.changes_on_page()
+      == ["Flat 14: still with A at 08:00–09:00 (Mill, floor 1). Its label was “Flat 12”."]
+
+    day.change("P", labelled(day, "Flat 12"))
+    expect day.changes() == []
+    renamed = crew("Early", 51.5, "08:00", "17:00", -0.12)
+    expect day.client.put("/crews/{day.id("A")}", renamed).status() == 200
+    expect day.outline() == "Early: Flat 12 08:00, Q 09:00" and day.changes() == []
+  })
+}
