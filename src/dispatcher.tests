@@ -1,12 +1,12 @@
 // Makes generated edits through the server, and after each compares all that a dispatcher can read
 // with a plain record of what was booked.
 import csv
-import json
+import json { Json }
 import random
 import server/scenarios { TestClient, kill, start }
-import ./differences { Place }
+import ./clock { ClockTime }
 import ./plan { Plan, PlanJob, UnplacedJob }
-import ./sample_day { changes_in, send_version }
+import ./sample_day { send_version }
 import ./scenes { add, building, crew, job, ready_plan, sign_up, with_server }
 
 // There are few of each thing, so that jobs often share a floor and compete for a crew.
@@ -18,6 +18,7 @@ data Booked { date: Which, site: Which, floor: Which, opens: Few, slack: Few, le
 type Edit =
   | book(Booked)
   | rebook(Few, Booked)
+  | relabel(Few, Few)
   | cancel(Few)
   | clear(Which)
   | set_shift(Which, Few)
@@ -51,9 +52,9 @@ type Firm {
   told: Map<Which, Told> = Map(),
 }
 
-fn Firm.job_body(self, it: Booked) -> Text {
+fn Firm.job_body(self, it: Booked, room: Int? = none) -> Text {
   (from, to) = it.window()
-  label = "Room {@jobs.size}"
+  label = "Room {room else @jobs.size}"
   job(@sites[it.site], label, dates[it.date], it.floor, time_at(from), time_at(to), it.minutes())
 }
 
@@ -78,6 +79,9 @@ fn Firm.apply(edit self, change: Edit) {
     :rebook(at, it) => if @jobs.keys().get(at) is some(id) {
       expect @client.put("/jobs/{id}", @job_body(it)).status() == 200
       @jobs[id] = it
+    }
+    :relabel(at, room) => if @jobs.keys().get(at) is some(id) {
+      expect @client.put("/jobs/{id}", @job_body(@jobs[id], room)).status() == 200
     }
     :cancel(at) => if @jobs.keys().get(at) is some(id) {
       expect @client.delete("/jobs/{id}").status() == 204
@@ -130,26 +134,54 @@ fn Firm.apply(edit self, change: Edit) {
   }
 }
 
+// All that says who goes to which door, and when. This isn't the program's own `Place`, so that it
+// can notice what that leaves out.
+data Errand {
+  crew: Text,
+  building: Text,
+  floor: Int,
+  label: Text?,
+  start: ClockTime,
+  end: ClockTime,
+}
+
+data Listed { job_id: Text, was: Errand?, now: Errand? }
+data Changes is Json { changes: List<Listed> }
+
 // These are in the order that the crews do them.
-fn places(plan: Plan) -> Map<Text, Place> {
+fn errands(plan: Plan) -> Map<Text, Errand> {
   Map.of_pairs(plan.crews.flat_map(day => day.stops.map(it => {
-    (building, floor) = (it.job.building, it.job.floor)
-    (it.job.id, Place { crew: day.id, building, floor, start: it.start, end: it.end })
+    PlanJob { id, building, floor, label, .. } = it.job
+    (id, Errand { crew: day.id, building, floor, label, start: it.start, end: it.end })
   })))
+}
+
+// Where a job had a place and still has one, the page has what the crew was told, and what's right.
+fn expect_changes_on_page(page: Str, changes: [Listed]) {
+  for i, item in page.split_text("<li>").list()[1..] {
+    (some(was), some(now)) = (changes[i].was, changes[i].now) else continue
+    words = item.cut_text("</li>").0
+    for it in [was, now] { expect it.label is some(label) and words.contains(label) }
+  }
 }
 
 fn Firm.expect_steady(self, date: Which) {
   reply = ready_plan(@client, dates[date])
   expect reply.json_at("sent") == "{@told.has(date)}"
+  Changes { changes } = json.decode<Changes>(reply.body)
   told = @told.get(date) else {
-    expect changes_in(reply).is_empty()
+    expect changes.is_empty()
     return
   }
 
-  (was, now) = (places(told.plan), places(json.decode<Plan>(reply.body)))
+  (was, now) = (errands(told.plan), errands(json.decode<Plan>(reply.body)))
   ids = Set.of(was.keys() + now.keys()).keys().sorted()
-  expect changes_in(reply).map(it => (it.job_id, it.was, it.now))
-    == ids.filter(id => was.get(id) != now.get(id)).map(id => (id, was.get(id), now.get(id)))
+  expect changes.map(it => it.job_id) == ids.filter(id => was.get(id) != now.get(id))
+  expect_changes_on_page(@client.get("/days/{dates[date]}").body, changes)
+  for it in changes {
+    expect it.was == was.get(it.job_id) and it.now == now.get(it.job_id)
+  }
+
   if told.is_upset { return }
 
   unedited = was.keys().filter(id => told.jobs.has(id) and told.jobs.get(id) == @jobs.get(id))
@@ -384,6 +416,26 @@ test "however a sent day loses its jobs, what the crews were told is kept" (seed
         5..=6 => :book(random_booking(edit rng))
         7..=9 => :rebook(0, random_booking(edit rng))
         else => :cancel(0)
+      })
+
+      firm.expect_all_is_right()
+    }
+  })
+}
+
+test "whatever is corrected on a sent day, the crews that it misleads are told" (seed: u64)
+    with scenarios {
+  set_time_limit(120s)
+  with_server(() => {
+    var rng = random.new(seed), firm = new_firm()
+    firm.apply(:book(Booked { ..random_booking(edit rng), date: 0, site: 1 }))
+    firm.apply(:send(0))
+    for _ in 0..10 {
+      firm.apply(match rng.below(8) {
+        0 => :send(0)
+        1 => :crash
+        2 => :rebook(rng.below(3), random_booking(edit rng))
+        else => :relabel(rng.below(3), rng.below(3))
       })
 
       firm.expect_all_is_right()
