@@ -46,10 +46,13 @@ The boardroom stays at 08:15, and the plan says whom to tell:
 
 ```json
 "changes": [{"job_id": "…", "label": "Kitchen", "now": null,
-  "was": {"crew": "…", "building": "…", "floor": 2, "start": "07:00", "end": "07:45"}}]
+  "was": {"crew": "…", "building": "…", "floor": 2, "start": "07:00", "end": "07:45",
+    "label": "Kitchen"}}]
 ```
 
 A sent job keeps its crew and its order, and never starts earlier than was sent, unless you edit its building, floor, window or duration, or change the crews, buildings or settings. Another job may still delay it within its window. An edited job stays with its crew if there's room, and new bookings are fitted in last. A job that's moved to another date and back is a new booking.
+
+Correcting a sent job's label moves nothing, but the job is listed, and the page gives both labels.
 
 `changes` always compares with the record, so **send again once you've told the crews.** That empties the list, and holds the new jobs steady too. Withdrawing plans the day as if it had never been sent.
 

@@ -27,3 +27,14 @@ test "a corrected label is listed, and moves nothing" with scenarios {
     expect day.outline() == "Early: Flat 12 08:00, Q 09:00" and day.changes() == []
   })
 }
+
+test "the page escapes the label that was sent, and says if there was none" with scenarios {
+  (label, words) = each(("<b>", "Its label was “&lt;b&gt;”."), ("", "It had no label."))
+  with_server(() => {
+    day = SampleDay.of_one_crew(["P"])
+    day.change("P", labelled(day, label))
+    day.send()
+    day.change("P", labelled(day, "Hall"))
+    expect day.changes_on_page() == ["Hall: still with A at 08:00–09:00 (Mill, floor 1). {words}"]
+  })
+}

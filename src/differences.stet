@@ -5,14 +5,21 @@ import ./plan { Plan }
 import ./record { Record, SentStop }
 
 // `crew` and `building` are ids.
-pub data Place { crew: Text, building: Text, floor: Int, start: ClockTime, end: ClockTime }
+pub data Place {
+  crew: Text,
+  building: Text,
+  floor: Int,
+  start: ClockTime,
+  end: ClockTime,
+  label: Text,
+}
 
 pub data Change { job_id: Text, label: Text, was: Place? = none, now: Place? = none }
 pub Change is Json { writes_null = true }
 
 fn place_of(stop: SentStop) -> Place {
   SentStop { crew, job, start, end, crew_name: _, move_id: _ } = stop
-  Place { crew, building: job.building, floor: job.floor, start, end }
+  Place { crew, building: job.building, floor: job.floor, start, end, label: job.label }
 }
 
 // Lists them by job id. One that has left the day has the label that it was sent with.

@@ -134,7 +134,7 @@ fn change_list(view: PlanView) -> Html {
   var items = List<Html>()
   for change in view.changes {
     label = if change.label.is_blank() { "A job with no label" } else { change.label[..] }
-    items.push("<li>{label}: {change_in_words(change, view.names)}.</li>")
+    items.push("<li>{label}: {change_in_words(change, view.names)}.{corrections(change)}</li>")
   }
 
   "<h2>Changes to tell the crews</h2><ul>{items}</ul>"
@@ -144,11 +144,34 @@ fn change_in_words(change: Change, names: Map<Text, Text>) -> Text {
   was = change.was.map(place => place_in_words(place, names))
   now = change.now.map(place => place_in_words(place, names))
   match (was, now) {
+    (_, some(to)) if is_only_corrected(change) => "still with {to}"
     (some(from), some(to)) => "was with {from}, and is now with {to}"
     (some(from), none) => "taken from {from}"
     (none, some(to)) => "given to {to}"
     (none, none) => panic("a change's two places differ")
   }
+}
+
+fn is_only_corrected(change: Change) -> Bool {
+  (some(was), some(now)) = (change.was, change.now) else return false
+  was.crew == now.crew
+    and was.building == now.building
+    and was.floor == now.floor
+    and was.start == now.start
+    and was.end == now.end
+}
+
+// The rest of a change has the present label, so this adds the one that the crew was sent.
+fn corrections(change: Change) -> Text {
+  (some(was), some(now)) = (change.was, change.now) else return ""
+  var words = ""
+  if was.label != now.label {
+    words.add(
+      if was.label.is_blank() { " It had no label." } else { " Its label was “{was.label}”." }
+    )
+  }
+
+  words
 }
 
 fn place_in_words(place: Place, names: Map<Text, Text>) -> Text {

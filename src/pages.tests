@@ -74,7 +74,7 @@ test "the page says whether the day is sent, and lists the changes above the cre
     expect listed_changes(page_of(day).cut_text("<h2>Early").0) == [
       "P: taken from Early at 08:00–09:00 (Mill, floor 1).",
       "&lt;b&gt;: was with B at 08:00–09:00 (Mill, floor 3), "
-        + "and is now with B at 08:00–08:30 (Mill, floor 3).",
+        + "and is now with B at 08:00–08:30 (Mill, floor 3). Its label was “S”.",
       "A job with no label: given to Early at 08:00–09:00 (Mill, floor 4).",
     ]
   })

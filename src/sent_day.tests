@@ -25,6 +25,7 @@ test "a cancellation moves no other job, even after a crash" with scenarios {
       .put("floor", 1)
       .put("start", "08:00")
       .put("end", "09:00")
+      .put("label", "P")
       .finish()
     expect day.plan().json_at("changes")
       == `[{"job_id":"` + day.id("P") + `","label":"P","was":` + was + `,"now":null}]`
@@ -51,18 +52,19 @@ test "a new booking fills a gap, and a withdrawn day is planned as if never sent
 test "an edited job stays with its crew if it can, and goes back when the edit is undone"
     with scenarios {
   with_sent_day(day => {
+    relabelled = "Quay: A 09:00-10:00 to A 09:00-10:00"
     day.change("Q", day.booking("Q").replace(`"Q"`, `"Quay"`))
-    expect day.outline() == first_plan.replace("Q", "Quay") and day.changes() == []
+    expect day.outline() == first_plan.replace("Q", "Quay") and day.changes() == [relabelled]
 
     day.change("S", day.booking("S", minutes: 30))
     expect day.outline() == first_plan.replace("Q", "Quay")
-    expect day.changes() == ["S: B 08:00-09:00 to B 08:00-08:30"]
+    expect day.changes() == [relabelled, "S: B 08:00-09:00 to B 08:00-08:30"]
 
     day.change("P", day.booking("P", from: "10:00"))
     expect day.outline() == "A: Quay 09:00, R 10:00 | B: S 08:00, P 10:00"
 
     for name in ["P", "S"] { day.change(name, day.booking(name)) }
-    expect day.outline() == first_plan.replace("Q", "Quay") and day.changes() == []
+    expect day.outline() == first_plan.replace("Q", "Quay") and day.changes() == [relabelled]
   })
 }
 
