@@ -1,7 +1,7 @@
 // Correcting a label or a building on a sent day, through the server.
 import server/scenarios
-import ./sample_day { SampleDay }
-import ./scenes { add, crew, with_server }
+import ./sample_day { SampleDay, date }
+import ./scenes { add, building, crew, job, with_server }
 
 fn labelled(day: SampleDay, label: Str) -> Text { day.booking("P").replace(`"P"`, "\"{label}\"") }
 
@@ -36,5 +36,41 @@ test "the page escapes the label that was sent, and says if there was none" with
     day.send()
     day.change("P", labelled(day, "Hall"))
     expect day.changes_on_page() == ["Hall: still with A at 08:00–09:00 (Mill, floor 1). {words}"]
+  })
+}
+
+fn correct_mill(day: SampleDay, name: Str, latitude: F64) {
+  body = building(name, latitude, -0.12)
+  expect day.client.put("/buildings/{day.id("Mill")}", body).status() == 200
+}
+
+fn was_and_now(day: SampleDay, field: Str) -> List<Text> {
+  ["was", "now"].map(it => day.plan().json_at("changes.0.{it}.{field}"))
+}
+
+test "a building that's moved or renamed has its sent jobs listed" with scenarios {
+  with_server(() => {
+    day = SampleDay.of_one_crew([])
+    _ = add(day.client, "/jobs", job(day.id("Mill"), "P", date, from: "09:00", to: "09:00"))
+    day.send()
+
+    correct_mill(day, "Mill", 51.6)
+    expect day.outline() == "A: P 09:00"
+      and day.plan().int_at("crews.0.stops.0.travel_minutes") == 23
+    expect day.changes() == ["P: A 09:00-10:00 to A 09:00-10:00"]
+    expect was_and_now(day, "location")
+      == [`{"latitude":51.5,"longitude":-0.12}`, `{"latitude":51.6,"longitude":-0.12}`]
+    expect day.changes_on_page() == [
+      "P: still with A at 09:00–10:00 (Mill, floor 1). "
+        + "The building was at 51.5, -0.12, and is now at 51.6, -0.12.",
+    ]
+
+    day.send()
+    expect day.changes() == []
+
+    correct_mill(day, "Wharf", 51.6)
+    expect was_and_now(day, "building_name") == [`"Mill"`, `"Wharf"`]
+    expect day.changes_on_page()
+      == ["P: still with A at 09:00–10:00 (Wharf, floor 1). The building was called “Mill”."]
   })
 }
