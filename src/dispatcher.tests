@@ -5,6 +5,7 @@ import json { Json }
 import random
 import server/scenarios { TestClient, kill, start }
 import ./clock { ClockTime }
+import ./place { Location }
 import ./plan { Plan, PlanJob, UnplacedJob }
 import ./sample_day { send_version }
 import ./scenes { add, building, crew, job, ready_plan, sign_up, with_server }
@@ -24,6 +25,7 @@ type Edit =
   | set_shift(Which, Few)
   | dismiss(Which)
   | set_day_off(crew: Which, date: Which, is_off: Bool)
+  | correct_site(site: Which, name: Which, distance: Few)
   | set_drying(Few)
   | send(Which)
   | withdraw(Which)
@@ -38,13 +40,15 @@ fn Booked.minutes(self) -> Int { 20 + 25 * @length }
 fn time_at(minute: Int) -> Text { "{(minute / 60).zero_pad(2)}:{(minute % 60).zero_pad(2)}" }
 
 // What a day's crews were told. `jobs` loses each one that leaves the day, and `is_upset` is set by
-// any change to the crews, their days off on that date, or the settings.
-data Told { plan: Plan, jobs: Map<Text, Booked>, is_upset: Bool = false }
+// any change to the crews, their days off on that date, a building's location or the settings.
+data Told { errands: Map<Text, Errand>, jobs: Map<Text, Booked>, is_upset: Bool = false }
 
-// Every shift begins at 08:00, and `shift_ends` is by crew id. `days_off` has crews' ids and dates.
+// Every shift begins at 08:00, and `shift_ends` is by crew id. `days_off` has crews' ids and dates,
+// and `locations` is by building id.
 type Firm {
   client: TestClient,
   sites: List<Text>,
+  locations: Map<Text, Location> = Map(),
   jobs: Map<Text, Booked> = Map(),
   shift_ends: Map<Text, Int> = Map(),
   days_off: Set<(Text, Int)> = Set(),
@@ -71,6 +75,18 @@ fn Firm.set_day_off(edit self, id: Str, date: Which, is_off: Bool) {
 
   if is_off { @days_off.add((id, date)) } else { _ = @days_off.swap_remove((id, date)) }
   if is_change and edit @told.get(date) is some(told) { told.is_upset = true }
+}
+
+fn Firm.correct_site(edit self, site: Which, name: Which, distance: Few) {
+  (id, latitude) = (@sites[site], [0.02, 0.021, 0.04][distance])
+  location = Location { latitude, longitude: -0.001 }
+  body = building(["Mill", "Barn"][name], location.latitude, location.longitude)
+  expect @client.put("/buildings/{id}", body).status() == 200
+  if @locations.get(id) != location {
+    for _, edit told in @told { told.is_upset = true }
+  }
+
+  @locations[id] = location
 }
 
 fn Firm.apply(edit self, change: Edit) {
@@ -105,6 +121,7 @@ fn Firm.apply(edit self, change: Edit) {
     :set_day_off(at, date, is_off) => if @shift_ends.keys().get(at) is some(id) {
       @set_day_off(id, date, is_off)
     }
+    :correct_site(site, name, distance) => @correct_site(site, name, distance)
     :set_drying(steps) => {
       @drying = 40 * steps
       body = json.object().put("drying_minutes", @drying).put("speed_kmh", 30).finish()
@@ -114,7 +131,7 @@ fn Firm.apply(edit self, change: Edit) {
       reply = ready_plan(@client, dates[date])
       status = send_version(@client, reply.text_at("version"), dates[date]).status()
       expect status == if @has_jobs(date) or @told.has(date) { 204 } else { 409 }
-      @told[date] = Told { plan: json.decode<Plan>(reply.body), jobs: @jobs }
+      @told[date] = Told { errands: @errands(json.decode<Plan>(reply.body)), jobs: @jobs }
       if not @has_jobs(date) { _ = @told.swap_remove(date) }
     }
     :withdraw(date) => {
@@ -139,6 +156,8 @@ fn Firm.apply(edit self, change: Edit) {
 data Errand {
   crew: Text,
   building: Text,
+  building_name: Text?,
+  location: Location?,
   floor: Int,
   label: Text?,
   start: ClockTime,
@@ -149,10 +168,11 @@ data Listed { job_id: Text, was: Errand?, now: Errand? }
 data Changes is Json { changes: List<Listed> }
 
 // These are in the order that the crews do them.
-fn errands(plan: Plan) -> Map<Text, Errand> {
+fn Firm.errands(self, plan: Plan) -> Map<Text, Errand> {
   Map.of_pairs(plan.crews.flat_map(day => day.stops.map(it => {
-    PlanJob { id, building, floor, label, .. } = it.job
-    (id, Errand { crew: day.id, building, floor, label, start: it.start, end: it.end })
+    PlanJob { id, building, building_name, floor, label, .. } = it.job
+    (crew, location, start, end) = (day.id, @locations[building], it.start, it.end)
+    (id, Errand { crew, building, building_name, location, floor, label, start, end })
   })))
 }
 
@@ -161,7 +181,13 @@ fn expect_changes_on_page(page: Str, changes: [Listed]) {
   for i, item in page.split_text("<li>").list()[1..] {
     (some(was), some(now)) = (changes[i].was, changes[i].now) else continue
     words = item.cut_text("</li>").0
-    for it in [was, now] { expect it.label is some(label) and words.contains(label) }
+    for it in [was, now] {
+      expect it.label is some(label) and words.contains(label)
+      if was.building != now.building { continue }
+      expect it.building_name is some(name) and words.contains(name)
+      expect it.location is some(at)
+        and words.contains("{at.latitude}, {at.longitude}") == (was.location != now.location)
+    }
   }
 }
 
@@ -174,7 +200,7 @@ fn Firm.expect_steady(self, date: Which) {
     return
   }
 
-  (was, now) = (errands(told.plan), errands(json.decode<Plan>(reply.body)))
+  (was, now) = (told.errands, @errands(json.decode<Plan>(reply.body)))
   ids = Set.of(was.keys() + now.keys()).keys().sorted()
   expect changes.map(it => it.job_id) == ids.filter(id => was.get(id) != now.get(id))
   expect_changes_on_page(@client.get("/days/{dates[date]}").body, changes)
@@ -278,9 +304,16 @@ fn expect_page_shows(page: Str, plan: Plan, is_sent: Bool, change_count: Int) {
 // Has two crews, and three jobs on the first day.
 fn new_firm() -> Firm {
   client = sign_up("ann")
-  sites = [building("Mill", 0.02), building("Barn", 0.04)].map(it => add(client, "/buildings", it))
-  var firm = Firm { client, sites }
-  for at in 0..2 { firm.apply(:set_shift(at, 1)) }
+  var firm = Firm {
+    client,
+    sites: List.filled_by(2, _ => add(client, "/buildings", building("New"))),
+  }
+
+  for at in 0..2 {
+    firm.apply(:correct_site(at, name: at, distance: 2 * at))
+    firm.apply(:set_shift(at, 1))
+  }
+
   for opens in 0..3 {
     firm.apply(:book(Booked { date: 0, site: 0, floor: 0, opens, slack: 1, length: 0 }))
   }
@@ -435,6 +468,7 @@ test "whatever is corrected on a sent day, the crews that it misleads are told" 
         0 => :send(0)
         1 => :crash
         2 => :rebook(rng.below(3), random_booking(edit rng))
+        3..=5 => :correct_site(rng.below(2), rng.below(2), rng.below(3))
         else => :relabel(rng.below(3), rng.below(3))
       })
 
