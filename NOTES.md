@@ -19,7 +19,7 @@ None.
 13. Until a sent day is sent again, withdrawn or over, its ready plan lists exactly the jobs whose `was` and `now` differ, even with no jobs left, and after a crash.
 14. A ready plan gives no job to a crew on its day off, even after a crash.
 15. A day off changes no other date's plan or version.
-16. Saved data still opens. In data from before there were days off, nobody is off.
+16. Saved data still opens, with the same stops. In data from before there were days off, nobody is off.
 
 ## Other rules
 - A job may end on the very minute that its crew's shift ends: 16:00 to 17:00 fits a shift that ends at 17:00.
@@ -43,7 +43,8 @@ None.
 - Days off that are past count toward a crew's 400, so a crew that reaches 400 needs its old ones taken back.
 - A crew's days off are kept when it's edited, and go when it's deleted.
 - A crew that's off keeps its place in the plan. On such a day, the page and the sheet word `no_crews` as "Every crew has the day off.", and speak of "working" crews in the other reasons that would otherwise be false.
-- A change has its job's present label, or the recorded one if the job has left the day. The page names a crew or a building as the plan does, or as the record does if the plan no longer has it.
+- A change has its job's present label, or the recorded one if the job has left the day. The page names a crew or a building as the plan does, or as the record does if the plan no longer has it. It adds a building's recorded name, or both locations, only for a job that's in the same building in `was` and `now`.
+- Sending records each building's location, even if the plan is an earlier build's and has none.
 - Drying is kept within one crew's day, so a second crew may be sent to a floor that's still wet.
 - Each date is planned alone. So a crew with a 24-hour shift may end one day far from its depot, and start the next there a minute later.
 - After a cancellation or an edit, any later booking, other than a kept sent job, may change its crew or its turn, or even become unplaced.

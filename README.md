@@ -47,12 +47,13 @@ The boardroom stays at 08:15, and the plan says whom to tell:
 ```json
 "changes": [{"job_id": "…", "label": "Kitchen", "now": null,
   "was": {"crew": "…", "building": "…", "floor": 2, "start": "07:00", "end": "07:45",
-    "label": "Kitchen"}}]
+    "label": "Kitchen", "building_name": "The Mill",
+    "location": {"latitude": 51.52, "longitude": -0.08}}}]
 ```
 
 A sent job keeps its crew and its order, and never starts earlier than was sent, unless you edit its building, floor, window or duration, or change the crews, buildings or settings. Another job may still delay it within its window. An edited job stays with its crew if there's room, and new bookings are fitted in last. A job that's moved to another date and back is a new booking.
 
-Correcting a sent job's label moves nothing, but the job is listed, and the page gives both labels.
+A sent job is also listed if you correct its label, or its building's name or location, and the page gives both the old and the new. A new label or name moves nothing, and renaming a crew lists nothing.
 
 `changes` always compares with the record, so **send again once you've told the crews.** That empties the list, and holds the new jobs steady too. Withdrawing plans the day as if it had never been sent.
 
@@ -109,6 +110,7 @@ An unplaced job has the first of these reasons that applies: `no_crews`, `outsid
 - A cancellation or an edit may reshuffle later bookings that aren't sent.
 - A sent day's record takes about as much memory as its plan did, and keeps its cancelled jobs, which don't count toward the company's limit. A sent day with no jobs left still counts toward the company's 2,000 days.
 - An earlier build can't open this one's data.
+- A plan or a record that an earlier build saved may have no locations. They're then null in `changes`, and never count as a difference. So send such a day again, or moving one of its buildings may tell nobody.
 - A plan from before yesterday (UTC) is a record, which ignores later changes to crews, buildings and settings. If one of its own jobs changes, it's rebuilt with those as they are then.
 
 ## What's proved, and what isn't

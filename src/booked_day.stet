@@ -2,7 +2,7 @@
 import time { Date }
 import ./access { Viewer }
 import ./clock { Shift }
-import ./place { Point }
+import ./place { Location, Point }
 import ./plan { PlanJob }
 import ./record { SentStop }
 import ./state { Crew, Settings, State }
@@ -10,12 +10,14 @@ import ./state { Crew, Settings, State }
 pub data BookedCrew { id: Text, name: Text, depot: Point, shift: Shift, is_off: Bool = false }
 
 // `jobs` are in the order of booking, and `buildings` says where each of theirs is, by its id.
-// `sent` has what the record says of each sent job, by the job's id.
+// `locations` has the same places as they were entered, and `sent` has what the record says of each
+// sent job, by the job's id.
 pub data BookedDay {
   settings: Settings,
   crews: List<BookedCrew>,
   jobs: List<PlanJob>,
   buildings: Map<Text, Point>,
+  locations: Map<Text, Location> = Map(),
   sent: Map<Text, SentStop> = Map(),
 }
 
@@ -77,6 +79,16 @@ spec fn are_stored_places(points: Map<Text, Point>, state: State, viewer: Viewer
   }
 }
 
+spec fn has_stored_location(
+  locations: Map<Text, Location>,
+  job: PlanJob,
+  state: State,
+  viewer: Viewer,
+) -> Bool {
+  viewer.row(state.buildings, job.building) is some(building)
+    and identical(locations.get(job.building), some(building.location))
+}
+
 // Whether `sent` has just the recorded jobs that have stayed on the day, as they were recorded.
 spec fn are_sent_jobs(sent: Map<Text, SentStop>, state: State, viewer: Viewer, date: Date) -> Bool {
   stored = state.records.row((viewer.company(), date)) else return sent.is_empty()
@@ -96,18 +108,21 @@ pub fn read_rows(state: State, viewer: Viewer, date: Date) -> BookedDay {
       and are_stored_crews(result.crews, state, viewer, date)
       and are_stored_jobs(result.jobs, state, viewer, date)
       and are_stored_places(result.buildings, state, viewer)
+      and (every job in result.jobs { has_stored_location(result.locations, job, state, viewer) })
       and are_sent_jobs(result.sent, state, viewer, date)
   }
 
   jobs = read_jobs(state, viewer, date)
-  var buildings = Map<Text, Point>()
+  var buildings = Map<Text, Point>(), locations = Map<Text, Location>()
   for job in jobs {
-    if buildings.has(job.building) { continue }
-    buildings[job.building] = viewer.find(state.buildings, job.building).location.point()
+    if locations.has(job.building) { continue }
+    location = viewer.find(state.buildings, job.building).location
+    buildings[job.building] = location.point()
+    locations[job.building] = location
   }
 
   (crews, sent) = (read_crews(state, viewer, date), read_sent(state, viewer, date))
-  BookedDay { settings: viewer.settings(state), crews, jobs, buildings, sent }
+  BookedDay { settings: viewer.settings(state), crews, jobs, buildings, locations, sent }
 }
 
 // Leaves out the recorded jobs that have been cancelled or moved, even if they were moved back.

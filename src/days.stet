@@ -86,7 +86,7 @@ pub fn plan_view(state: State, viewer: Viewer, date: Date) -> PlanView {
     state.records.read(key, stored => differences.between(viewer.open(stored), plan)) else []
   names =
     state.records.read(key, stored => differences.names_in(viewer.open(stored), plan)) else Map()
-  Plan { crews, unplaced } = take plan
+  Plan { crews, unplaced, locations: _ } = take plan
   version = version_of(state, viewer, date)
   (sent, is_anyone_off) = (state.records.has(key), crews.any(crew => crew.off))
   PlanView { date, status, version, sent, crews, unplaced, changes, names, is_anyone_off }

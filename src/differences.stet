@@ -1,10 +1,11 @@
 // Whom to tell: the jobs that aren't where the crews were told.
 import json { Json }
 import ./clock { ClockTime }
-import ./plan { Plan }
+import ./place { Location }
+import ./plan { Plan, PlanJob }
 import ./record { Record, SentStop }
 
-// `crew` and `building` are ids.
+// `crew` and `building` are ids. What an earlier build saved has no location.
 pub data Place {
   crew: Text,
   building: Text,
@@ -12,21 +13,46 @@ pub data Place {
   start: ClockTime,
   end: ClockTime,
   label: Text,
+  building_name: Text,
+  location: Location?,
 }
+
+pub Place is Json { writes_null = true }
 
 pub data Change { job_id: Text, label: Text, was: Place? = none, now: Place? = none }
 pub Change is Json { writes_null = true }
 
-fn place_of(stop: SentStop) -> Place {
+fn place_of(stop: SentStop, locations: Map<Text, Location>) -> Place {
   SentStop { crew, job, start, end, crew_name: _, move_id: _ } = stop
-  Place { crew, building: job.building, floor: job.floor, start, end, label: job.label }
+  PlanJob { label, building, building_name, floor, id: _, window: _, duration_minutes: _ } = job
+  Place {
+    crew,
+    building,
+    floor,
+    start,
+    end,
+    label,
+    building_name,
+    location: locations.get(building),
+  }
+}
+
+// A location that's missing is no difference.
+fn differ(was: Place?, now: Place?) -> Bool {
+  (some(a), some(b)) = (was, now) else return was != now
+  Place { ..a, location: a.location else b.location }
+    != Place { ..b, location: b.location else a.location }
 }
 
 // Lists them by job id. One that has left the day has the label that it was sent with.
 pub fn between(sent: Record, plan: Plan) -> List<Change> {
   var jobs = Map<Text, Change>()
   for stop in sent.stops {
-    jobs[stop.job.id] = Change { job_id: stop.job.id, label: stop.job.label, was: place_of(stop) }
+    jobs[stop.job.id] = Change {
+      job_id: stop.job.id,
+      label: stop.job.label,
+      was: place_of(stop, sent.locations),
+    }
   }
 
   for stop in record.stops_of(plan) {
@@ -35,7 +61,7 @@ pub fn between(sent: Record, plan: Plan) -> List<Change> {
       job_id: stop.job.id,
       label: stop.job.label,
       was,
-      now: place_of(stop),
+      now: place_of(stop, plan.locations),
     }
   }
 
@@ -44,7 +70,7 @@ pub fn between(sent: Record, plan: Plan) -> List<Change> {
   }
 
   var changes = jobs.values()
-  changes.retain(change => change.was != change.now)
+  changes.retain(change => differ(change.was, change.now))
   changes.sort_by(change => change.job_id[..])
   changes
 }

@@ -8,6 +8,7 @@ import server/verbs { Verbs }
 import ./access
 import ./days { DaySummary, PlanView }
 import ./differences { Change, Place }
+import ./place { Location }
 import ./plan { CrewDay, PlanJob }
 
 const style: Html = embed "style.html"
@@ -161,7 +162,7 @@ fn is_only_corrected(change: Change) -> Bool {
     and was.end == now.end
 }
 
-// The rest of a change has the present label, so this adds the one that the crew was sent.
+// The rest of a change has the present label and names, so this adds what the crew was sent.
 fn corrections(change: Change) -> Text {
   (some(was), some(now)) = (change.was, change.now) else return ""
   var words = ""
@@ -171,7 +172,20 @@ fn corrections(change: Change) -> Text {
     )
   }
 
+  if was.building != now.building { return words }
+  if was.building_name != now.building_name {
+    words.add(" The building was called “{was.building_name}”.")
+  }
+
+  if (was.location, now.location) is (some(from), some(to)) and from != to {
+    words.add(" The building was at {degrees(from)}, and is now at {degrees(to)}.")
+  }
+
   words
+}
+
+fn degrees(location: Location) -> Text {
+  "{location.latitude.without_exponent()}, {location.longitude.without_exponent()}"
 }
 
 fn place_in_words(place: Place, names: Map<Text, Text>) -> Text {

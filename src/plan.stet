@@ -7,7 +7,7 @@ import json { Json }
 import ./booked_day { BookedCrew, BookedDay }
 import ./clock { ClockTime, Shift, Window }
 import ./keeping { Sent, still_fits }
-import ./place { Point, travel_minutes }
+import ./place { Location, Point, travel_minutes }
 import ./planner { Planner, Reason }
 import ./route { Floor, Route, Span, Step }
 import ./steady { is_steady, is_steady_day, record_fits, unedited }
@@ -42,7 +42,13 @@ pub data CrewDay {
 
 pub data UnplacedJob { job: PlanJob, reason: Reason }
 
-pub data Plan { crews: List<CrewDay> = [], unplaced: List<UnplacedJob> = [] }
+// `locations` says where each job's building was, by its id. An earlier build's plan has none.
+pub data Plan {
+  crews: List<CrewDay> = [],
+  unplaced: List<UnplacedJob> = [],
+  locations: Map<Text, Location> = Map(),
+}
+
 pub Plan is Json
 
 spec fn is_same_floor(a: PlanJob, b: PlanJob) -> Bool {
@@ -237,7 +243,7 @@ pub fn Prepared.describe(self, finished: Planner) -> Plan {
   require finished.is_finished()
   require finished.jobs == @planner.jobs and finished.crews() == @planner.crews()
   require finished.sent == @planner.sent
-  claim is_plan_for(result, @booked)
+  claim is_plan_for(result, @booked) and identical(result.locations, @booked.locations)
   claim if record_fits(@booked) { is_steady(result, @booked) }
 
   // So the planner's claims about order and unplaced jobs hold of the plan too.
@@ -251,16 +257,17 @@ pub fn Prepared.describe(self, finished: Planner) -> Plan {
   for i, crew in @booked.crews { crews.push(crew_day(@booked, crew, finished.routes[i])) }
   unplaced =
     finished.unplaced.map(it => UnplacedJob { job: @booked.jobs[it.job.number], reason: it.reason })
-  proof lists_each_job(Plan { crews, unplaced }, finished, @booked)
+  plan = Plan { crews, unplaced, locations: @booked.locations }
+  proof lists_each_job(plan, finished, @booked)
   prove if record_fits(@booked) {
-    every day in crews { is_steady_day(day, @booked) }
+    every day in plan.crews { is_steady_day(day, @booked) }
   } by {
-    prove every i, day in crews { is_steady_day(day, @booked) } by {
+    prove every i, day in plan.crews { is_steady_day(day, @booked) } by {
       shows_steady_day(day, i, finished, @booked)
     }
   }
 
-  Plan { crews, unplaced }
+  plan
 }
 
 fn crew_day(booked: BookedDay, crew: BookedCrew, day: Route) -> CrewDay {

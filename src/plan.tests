@@ -38,7 +38,7 @@ test "a plan shows the company's jobs for the day, by its own settings" {
   prepared = prepare(booked_day.read_rows(state, viewer, Date { year: 2027, month: 3, day: 2 }))
   var planner = copy prepared.planner
   planner.advance(10)
-  Plan { crews, unplaced } = prepared.describe(planner)
+  Plan { crews, unplaced, locations: _ } = prepared.describe(planner)
   expect crews[0].stops.map(stop => {
     "{stop.job.id} {stop.start}-{stop.end}, travel {stop.travel_minutes}, wait {stop.wait_minutes}"
   })

@@ -4,7 +4,7 @@ import ./scenes { add, building, crew, job, ready_plan, sign_up, tomorrow, with_
 
 // Lists the first crew's stops, and then the unplaced jobs.
 fn outline(reply: Reply) -> List<Text> {
-  Plan { crews, unplaced } = json.decode<Plan>(reply.body)
+  Plan { crews, unplaced, locations: _ } = json.decode<Plan>(reply.body)
   stops = crews.first_items(1).flat_map(day => day.stops.map(it => "{it.job.label} {it.start}"))
   stops + unplaced.map(it => "{it.job.label} {it.reason.name}")
 }

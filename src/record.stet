@@ -1,6 +1,7 @@
 // What a day's crews were sent. It has its own copy of each name, so it outlasts a deleted job,
 // crew or building.
 import ./clock { ClockTime }
+import ./place { Location }
 import ./plan { Plan, PlanJob }
 
 // `move_id` is the booking's. If that has changed, the job has left the day since.
@@ -21,8 +22,9 @@ pub fn SentStop.is_edited(self, job: PlanJob) -> Bool {
     or job.duration_minutes != @job.duration_minutes
 }
 
-// Each sending has a new `id`.
-pub data Record { id: Text, stops: List<SentStop> }
+// Each sending has a new `id`. `locations` is by building id, and an earlier build's record has
+// none.
+pub data Record { id: Text, stops: List<SentStop>, locations: Map<Text, Location> = Map() }
 
 pub spec fn is_in_plan(sent: SentStop, plan: Plan) -> Bool {
   any day in plan.crews {

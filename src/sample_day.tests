@@ -99,7 +99,7 @@ pub fn SampleDay.changes_on_page(self) -> List<Text> {
 
 // Lists each crew's stops, and then the unplaced jobs.
 pub fn SampleDay.outline(self, on: Str = date) -> Text {
-  Plan { crews, unplaced } = json.decode<Plan>(@plan(on).body)
+  Plan { crews, unplaced, locations: _ } = json.decode<Plan>(@plan(on).body)
   days = crews.map(day => {
     stops = day.stops.map(it => "{it.job.label} {it.start}").join(", ")
     "{day.name}{if day.off { " (off)" } else { "" }}: {stops}"

@@ -7,6 +7,7 @@ import server/verbs { Verbs }
 import ./access
 import ./changes { refuse_if_over }
 import ./days
+import ./place { Location }
 import ./record { Record }
 import ./state { database }
 
@@ -43,8 +44,15 @@ fn send(caller: SignedIn<Text>, request: Request, date: Date, seen: Seen) -> Res
 
     var stops = state.plans.read(key, stored => record.stops_of(viewer.open(stored)))
       else panic("a day that's ready and has jobs has a plan")
-    for edit stop in stops { stop.move_id = viewer.find(state.jobs, stop.job.id).move_id }
-    state.records.put(key, viewer.own(Record { id: tx.new_id(), stops }))
+
+    // An earlier build's plan has no locations. But it's ready, so no building has moved since.
+    var locations = Map<Text, Location>()
+    for edit stop in stops {
+      stop.move_id = viewer.find(state.jobs, stop.job.id).move_id
+      locations[stop.job.building] = viewer.find(state.buildings, stop.job.building).location
+    }
+
+    state.records.put(key, viewer.own(Record { id: tx.new_id(), stops, locations }))
     http.empty(204)
   })
 }

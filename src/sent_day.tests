@@ -26,6 +26,8 @@ test "a cancellation moves no other job, even after a crash" with scenarios {
       .put("start", "08:00")
       .put("end", "09:00")
       .put("label", "P")
+      .put("building_name", "Mill")
+      .object("location", json.object().put("latitude", 0).put("longitude", 0))
       .finish()
     expect day.plan().json_at("changes")
       == `[{"job_id":"` + day.id("P") + `","label":"P","was":` + was + `,"now":null}]`
