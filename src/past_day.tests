@@ -1,7 +1,11 @@
 // Tidying up a day that's over, through the server.
-import server/scenarios { kill, start }
-import ./sample_day { SampleDay }
-import ./scenes { add, job, with_server }
+import csv
+import json
+import random
+import server/scenarios { kill, move_clock, start }
+import ./plan { Plan, PlanJob }
+import ./sample_day { SampleDay, send_version }
+import ./scenes { add, building, crew, job, with_server }
 
 const past = "2020-03-04"
 
@@ -41,5 +45,98 @@ test "relabelling, moving and cancelling leave who did the work as it was" with 
     expect day.outline(past) == "A: R 10:00"
     day.cancel("R")
     expect not day.is_listed(past)
+  })
+}
+
+// Scenes begin on 2027-03-01, so this day can still be sent, and is over 24 hours later.
+const yesterday = "2027-02-28"
+
+// Has travel, waiting, unplaced jobs and perhaps a day off and a record.
+fn random_day_that_is_over(edit rng: random.Rng) -> SampleDay {
+  var day = SampleDay.of_one_crew([])
+  day.ids["B"] = add(day.client, "/crews", crew("B", 51.55, to: "11:00"))
+  sites = [day.id("Mill"), add(day.client, "/buildings", building("Barn", 51.53))]
+  for number in 0..7 {
+    (site, floor, from) = (sites[rng.below(2)], rng.below(2), ["08:00", "09:30"][rng.below(2)])
+    _ = add(day.client, "/jobs", job(site, "Room {number}", yesterday, floor, from, "10:00"))
+  }
+
+  if rng.below(3) == 0 { day.give_off("B", yesterday) }
+  version = day.plan(yesterday).text_at("version")
+  if rng.below(2) == 0 {
+    expect send_version(day.client, version, yesterday).status() == 204
+  }
+
+  move_clock(24h)
+  day
+}
+
+// Changes something that a new plan would depend on.
+fn move_on(day: SampleDay, edit rng: random.Rng) {
+  match rng.below(5) {
+    0 => _ = day.client.delete("/crews/{day.id(["A", "B"][rng.below(2)])}")
+    1 => _ = add(day.client, "/crews", crew("C", 51.5))
+    2 => day.set_drying(rng.below(90))
+    3 => _ = day.client.put("/buildings/{day.id("Mill")}", building("Wharf", 51.6))
+    else => _ = day.client.delete(day.day_off_path("B", yesterday))
+  }
+}
+
+fn rebooked(it: PlanJob, label: Str, on: Str) -> Text {
+  job(it.building, label, on, it.floor, "{it.window.from}", "{it.window.to}", it.duration_minutes)
+}
+
+// The sheet's rows without their stop numbers, which count the jobs that are left.
+fn sheet_rows(day: SampleDay) -> List<Text> {
+  rows = csv.rows(day.client.get("/days/{yesterday}/plan.csv").body, ',')
+  rows.map(row => (row[..2] + row[3..]).join("|"))
+}
+
+test "whatever has changed since, tidying a job changes nothing else in a past day" (seed: u64)
+    with scenarios {
+  set_time_limit(120s)
+  with_server(() => {
+    var rng = random.new(seed)
+    day = random_day_that_is_over(edit rng)
+    for step in 0..6 {
+      (before, rows) = (day.plan(yesterday), sheet_rows(day))
+      var expected = json.decode<Plan>(before.body)
+      jobs = expected.crews.flat_map(it => it.stops.map(stop => stop.job))
+        + expected.unplaced.map(it => it.job)
+      chosen = jobs[rng.below(jobs.size)]
+      path = "/jobs/{chosen.id}"
+      move_on(day, edit rng)
+
+      if rng.below(2) == 0 {
+        label = if rng.below(3) == 0 { chosen.label } else { "Flat {step}" }
+        expect day.client.put(path, rebooked(chosen, label, yesterday)).status() == 200
+        expected = json.decode<Plan>(before.body.replace(chosen.label, label))
+        _ = day.plan(yesterday)
+        expect sheet_rows(day) == rows.map(row => row.replace(chosen.label, label))
+      } else {
+        reply = match rng.below(3) {
+          0 => day.client.delete(path)
+          1 => day.client.put(path, rebooked(chosen, "Moved", past))
+          else => day.client.put(path, rebooked(chosen, chosen.label, sample_day.date))
+        }
+
+        expect reply.status() < 300
+        for edit it in expected.crews { it.stops.retain(stop => stop.job != chosen) }
+        expected.unplaced.retain(it => it.job != chosen)
+        _ = day.plan(yesterday)
+        expect sheet_rows(day) == rows.filter(row => not row.contains(chosen.id))
+      }
+
+      if rng.below(4) == 0 {
+        kill()
+        start([])
+      }
+
+      after = day.plan(yesterday)
+      expect json.decode<Plan>(after.body) == expected
+        and after.json_at("sent") == before.json_at("sent")
+      expect (after.text_at("version") == before.text_at("version"))
+        == (expected == json.decode<Plan>(before.body))
+    }
   })
 }
