@@ -20,11 +20,12 @@ None.
 14. A ready plan gives no job to a crew on its day off, even after a crash.
 15. A day off changes no other date's plan or version.
 16. Saved data still opens, with the same stops. In data from before there were days off, nobody is off.
+17. On a day that's over and ready, relabelling, cancelling or moving away a job changes no other job's crew, times or reason.
 
 ## Other rules
 - A job may end on the very minute that its crew's shift ends: 16:00 to 17:00 fits a shift that ends at 17:00.
 - A crew needn't be back at its depot by the end of its shift. The drive home does count toward a position's cost.
-- A change to a job rebuilds its date's plan, whether that's tomorrow's or not. So a change to today's bookings rebuilds today's plan from the start of the shifts.
+- A change to a job rebuilds its date's plan, whether that's tomorrow's or not, unless it only tidies a day that's over. So a change to today's bookings rebuilds today's plan from the start of the shifts.
 - A travel time is that of the straight line between two places, at the company's average speed.
 - On a day that isn't sent, jobs are placed in the order that they were booked for their date, so one that's new or moved from another date never takes an earlier one's place.
 - Sending records each crew's jobs, order and times, in place of any earlier record. It gets 409 if the version isn't current, the plan is rebuilding or the day has no jobs and isn't sent. Sending and withdrawing both get 409 once the day is over.
@@ -34,7 +35,7 @@ None.
 - Withdrawing a day plans it as if it had never been sent.
 - A sent day that loses its last job stays sent, and its empty plan is ready at once, with a new version. If it's still empty when it's over, it stays listed until `DELETE /days/:date`.
 - Sending rebuilds nothing, so the version and the unplaced jobs' reasons stay as they were until the next change.
-- A plan's version changes with every rebuild, even one that moves nothing, and is good only for its own company and date.
+- A plan's version changes with every rebuild, even one that moves nothing, and whenever a past plan is tidied. It's good only for its own company and date.
 - Unplaced jobs are listed in the order that they were tried, so on a sent day the sent ones come first. There the page and the sheet say that busy crews have "earlier bookings or sent jobs".
 - A day off is for the date of the plan, so a night shift is off whole, and the night before is still worked to its end. The date needn't have jobs.
 - Giving a day off or taking it back rebuilds only that date's plan, and nothing if there's nothing to change. On a sent day the record stays, so the crew's sent jobs go to others, and come back if the day off is taken back.
@@ -47,11 +48,12 @@ None.
 - Sending records each building's location, even if the plan is an earlier build's and has none.
 - Drying is kept within one crew's day, so a second crew may be sent to a floor that's still wet.
 - Each date is planned alone. So a crew with a 24-hour shift may end one day far from its depot, and start the next there a minute later.
-- After a cancellation or an edit, any later booking, other than a kept sent job, may change its crew or its turn, or even become unplaced.
+- After a cancellation or an edit that rebuilds a day, any later booking, other than a kept sent job, may change its crew or its turn, or even become unplaced.
 - A day is over once it's before yesterday in UTC, whatever the company's time zone. Its plan is then a record, which still says "Up to date" after a crew is deleted.
 - While a day is being rebuilt, its last plan is still shown, marked as out of date. A new booking isn't in that plan yet, or in its changes.
 - A plan's page that's in view shows a new plan within two minutes at worst, or says that it has lost touch. A hidden tab catches up when it's shown. Over plain HTTP, more than five in view at once in one browser hold each other up.
-- A change to the crews (other than a day off), a building or the settings rebuilds every day from yesterday (in UTC) on. Older plans stay as they were, unless their own jobs change or they're still being rebuilt.
+- A change to the crews (other than a day off), a building or the settings rebuilds every day from yesterday (in UTC) on. Older plans stay as they were, unless they're still being rebuilt.
+- A day that's over is tidied at once, and is never out of date for it. Travel, waiting, the drive home and reasons stay as they were, so they may no longer add up. But if that day is still being rebuilt, any change to its jobs plans it afresh.
 - A company's days are rebuilt one at a time, in the order that they went out of date.
 - A crew works the same shift every day that it isn't off, of at most 24 hours. It leaves its depot as the shift begins, and each job starts as early as it can, or as its record lets it, so a wait before the first job counts as waiting.
 - Of positions that add the same travel and waiting, the one with the least travel wins, then the crew that was added first, and then the latest position in its day.

@@ -77,6 +77,12 @@ Only that date's plan is rebuilt. The crew stays in it, with `"off": true` and n
 
 The date needn't have any jobs yet. It's the date of the plan, so a night shift is off whole. A crew may have 400 days off, including those that are past.
 
+## Tidying up a past day
+
+A day is over once it's before yesterday in UTC. Its plan then says who did the work, and ignores later changes to crews, buildings and settings. If that plan is ready, correcting a job's label changes only the label, and cancelling a job or moving it to another date only takes it out. Everything else stays as it was, including travel, waiting and reasons.
+
+**Booking a job on such a day, moving one onto it, or changing one's building, floor, window or duration there plans the day afresh,** with the crews, buildings and settings as they are now.
+
 ## Routes
 
 | Route | What it does |
@@ -94,7 +100,7 @@ The date needn't have any jobs yet. It's the date of the plan, so a night shift 
 | `GET /days/:date/plan.csv` | The stops and the unplaced jobs as a sheet, or 409 while the plan is being rebuilt |
 | `POST /days/:date/send` | Sends the plan with that `version`. A 409 says why not: `day_over` (before yesterday in UTC), `no_jobs` (unless the day is sent), `rebuilding` or `old_version` |
 | `DELETE /days/:date/send` | Withdraws the day, if it was sent, or gets 409 with `day_over` |
-| `GET /days/:date/events` | A server-sent `changed` event at the start, and when the plan goes out of date, is rebuilt, is sent or is withdrawn |
+| `GET /days/:date/events` | A server-sent `changed` event at the start, and when the plan goes out of date, is rebuilt or tidied, is sent or is withdrawn |
 | `GET /`, `GET /days/:date`, `GET /me/password` | The dispatcher's pages: the days, a day's plan, and the form for a new password |
 
 Times are by the company's own clocks, and run on past midnight, so a night shift is `22:00` to `30:00`. A write may carry an `idempotency-key` header, which makes it safe to retry. If a password change was made but its reply was lost, a retry gets 401, so sign in with the new password.
@@ -111,7 +117,6 @@ An unplaced job has the first of these reasons that applies: `no_crews`, `outsid
 - A sent day's record takes about as much memory as its plan did, and keeps its cancelled jobs, which don't count toward the company's limit. A sent day with no jobs left still counts toward the company's 2,000 days.
 - An earlier build can't open this one's data.
 - A plan or a record that an earlier build saved may have no locations. They're then null in `changes`, and never count as a difference. So send such a day again, or moving one of its buildings may tell nobody.
-- A plan from before yesterday (UTC) is a record, which ignores later changes to crews, buildings and settings. If one of its own jobs changes, it's rebuilt with those as they are then.
 
 ## What's proved, and what isn't
 
@@ -132,7 +137,8 @@ And it's proved that every sign-up has to pass the check of the join code, and t
 **Checked at run time:**
 - A read is given a company's data only if its session is still live after that data was taken. The store checks a write's session as it saves.
 - The planner that comes back from the companies' shared queue has the crews, jobs and record that it went in with.
-- A plan is only saved as ready if it keeps rules 1 to 3 for the company's data at that moment. It's proved that this check passes no plan that breaks them. That it's run on each such plan, and passes every good one, is only tested.
+- A past day's tidied plan is only saved if it has each of the day's bookings once, with the crew and times, or the reason, that it had.
+- Any other plan is only saved as ready if it keeps rules 1 to 3 for the company's data at that moment. It's proved that this check passes no plan that breaks them. That it's run on each such plan, and passes every good one, is only tested.
 - A change is only saved if it touches one company's rows, leaves each job with its building, and keeps within the limits in NOTES.md.
 
 **Only tested:**

@@ -12,8 +12,12 @@ import ./state { Booking, Label, Level, State, database }
 pub fn add_routes(edit router: http.Router<Text>) {
   router.read("GET /jobs", list)
   router.write("POST /jobs", book)
-  router.write("PUT /jobs/:id", change)
-  router.write("DELETE /jobs/:id", cancel)
+
+  // On a day that's over, these save its whole plan, and the largest has some megabytes.
+  router.with(http.Options { cpu: 1s }, group => {
+    group.write("PUT /jobs/:id", change)
+    group.write("DELETE /jobs/:id", cancel)
+  })
 }
 
 data JobInput is Json {

@@ -1,11 +1,13 @@
-// Works out which days' plans a change has put out of date, and requests their rebuilds. This runs
-// at the end of every change, so no route has to remember it.
+// Works out which days' plans a change has put out of date, and requests their rebuilds, or tidies
+// those of days that are over. This runs at the end of every change, so no route has to remember
+// it.
 import error
 import time { Date }
-import server/private_rows { Reader }
+import server/private_rows { Private, Reader }
 import server/saved_state { Tx }
 import ./rebuild
-import ./state { Crew, State }
+import ./state { Booking, Crew, State }
+import ./tidying { Tidying }
 
 // A day that has jobs or is sent. `revision` is the company's when the day last changed, and
 // `planned` is the one that its plan was built from.
@@ -20,9 +22,14 @@ pub fn refuse_if_over(date: Date, now: Moment) {
   if is_over(date, now) { fail error.conflict("The day is over.", code: "day_over") }
 }
 
+// Whether the day is over and its plan is ready. That plan then says who did the work.
+pub fn is_history(state: State, key: (Text, Date), now: Moment) -> Bool {
+  is_over(key.1, now) and state.days.get(key) is some(day) and day.is_ready()
+}
+
 pub fn mark_days(before: State, edit after: State, reader: Reader, edit tx: Tx) {
   company = reader.owner
-  var dates = dates_of_changed_jobs(before, after, reader)
+  var (dates, tidyings) = changed_jobs(before, after, reader)
   _ = after.records.all_changes(before.records, (key, _, row) => {
     if row is none { dates.add(key.1) }  // It was withdrawn.
     true
@@ -37,15 +44,38 @@ pub fn mark_days(before: State, edit after: State, reader: Reader, edit tx: Tx) 
   // The plan of a day that's over stays as it was. But one that's being rebuilt may have read the
   // rows before this change.
   for date in affected {
-    day = after.days.get((company, date)) else continue
-    if not is_over(date, tx.now) or not day.is_ready() { dates.add(date) }
+    key = (Text(company), date)
+    if after.days.has(key) and not is_history(after, key, tx.now) { dates.add(date) }
   }
 
-  if dates.is_empty() { return }
+  // Only such a plan is tidied, and it goes with its day's last job.
+  for date, _ in tidyings {
+    key = (Text(company), date)
+    if not is_history(after, key, tx.now) or after.jobs.count_by(it => it.day, key) == 0 {
+      dates.add(date)
+    }
+  }
+
+  if dates.is_empty() and tidyings.is_empty() { return }
 
   revision = (after.revisions.get(company) else 0) + 1
   after.revisions.put(company, revision)
   for date in dates.keys().sorted() { mark_day(edit after, edit tx, company, date, revision) }
+  for date, it in tidyings {
+    if not dates.has(date) { tidy_day(edit after, reader, date, it, revision) }
+  }
+}
+
+fn tidy_day(edit state: State, reader: Reader, date: Date, how: Tidying, revision: Int) {
+  key = (Text(reader.owner), date)
+  plan = state.plans.read(key, stored => {
+    how.applied_to(
+      stored.read(reader) else panic("a row belongs to the company that it's filed under")
+    )
+  }) else panic("a day that's ready and has jobs has a plan")
+
+  state.plans.put(key, Private(reader.owner, plan))
+  state.days.put(key, Day { revision, planned: revision })
 }
 
 fn mark_day(edit state: State, edit tx: Tx, company: Str, date: Date, revision: Int) {
@@ -71,16 +101,27 @@ fn mark_day(edit state: State, edit tx: Tx, company: Str, date: Date, revision: 
   if day.is_ready() { rebuild.request(edit tx, company, date) }
 }
 
-// A job that was moved has changed two days.
-fn dates_of_changed_jobs(before: State, after: State, reader: Reader) -> Set<Date> {
-  var dates = Set<Date>()
-  _ = after.jobs.all_changes(before.jobs, (_, old_row, new_row) => {
-    if old_row?.read(reader) is some(job) { dates.add(job.date) }
-    if new_row?.read(reader) is some(job) { dates.add(job.date) }
+// Returns the dates that have gained a job or had one edited, and what else has happened to each
+// date's jobs. A job that was moved has changed two days.
+fn changed_jobs(before: State, after: State, reader: Reader) -> (Set<Date>, Map<Date, Tidying>) {
+  var dates = Set<Date>(), tidyings = Map<Date, Tidying>()
+  _ = after.jobs.all_changes(before.jobs, (key, old_row, new_row) => {
+    (was, now) = (old_row?.read(reader), new_row?.read(reader))
+    if was is some(job) and now?.date != job.date {
+      tidyings.get_or_insert(job.date, Tidying {}).gone.add(key.1)
+    }
+
+    job = now else return true
+    if was is some(earlier) and Booking { ..earlier, label: job.label } == job {
+      tidyings.get_or_insert(job.date, Tidying {}).labels[key.1] = job.label
+    } else {
+      dates.add(job.date)
+    }
+
     true
   })
 
-  dates
+  (dates, tidyings)
 }
 
 // The dates that a crew was given off, or that were taken back.

@@ -43,8 +43,8 @@ fn list(caller: SignedIn<Text>, request: Request) -> DayList {
   access.read(request, caller, (state, viewer) => DayList { days: summaries(state, viewer) })
 }
 
-// A plan only changes in a rebuild, which raises `planned`. Other days and companies have the same
-// numbers, so those are named too.
+// Whatever changes a plan also raises `planned`. Other days and companies have the same numbers, so
+// those are named too.
 pub fn version_of(state: State, viewer: Viewer, date: Date) -> Text {
   planned = state.days.get((viewer.company(), date))?.planned else 0
   "{viewer.company()}.{date}.{planned}"
@@ -96,7 +96,7 @@ fn show_plan(caller: SignedIn<Text>, request: Request, date: Date) -> Response {
   access.read(request, caller, (state, viewer) => http.json_of(200, plan_view(state, viewer, date)))
 }
 
-// Sends `changed` at once, when the plan goes out of date, when a rebuild finishes, and when the
+// Sends `changed` at once, when the plan goes out of date, when there's a new one, and when the
 // day is sent or withdrawn.
 fn watch(caller: SignedIn<Text>, edit out: http.Stream, date: Date, request: Request) {
   updates.notify_on_change(request, caller.id, edit out, () => {

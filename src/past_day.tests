@@ -2,6 +2,7 @@
 import csv
 import json
 import random
+import tasks
 import server/scenarios { kill, move_clock, start }
 import ./plan { Plan, PlanJob }
 import ./sample_day { SampleDay, send_version }
@@ -45,6 +46,75 @@ test "relabelling, moving and cancelling leave who did the work as it was" with 
     expect day.outline(past) == "A: R 10:00"
     day.cancel("R")
     expect not day.is_listed(past)
+  })
+}
+
+test "booking, moving onto it or any other edit plans a past day afresh" with scenarios {
+  with_past_day(day => {
+    mill = day.id("Mill")
+    match each("book", "move", "building", "floor", "window", "duration") {
+      "book" => _ = add(day.client, "/jobs", booking(day, "T", 4))
+      "move" => {
+        day.ids["T"] = add(day.client, "/jobs", booking(day, "T", 4, "2020-03-05"))
+        day.change("T", booking(day, "T", 4))
+      }
+      "building" => {
+        barn = add(day.client, "/buildings", building("Barn"))
+        day.change("P", booking(day, "P", 1).replace(mill, barn))
+      }
+      "floor" => day.change("P", booking(day, "P", 9))
+      "window" => day.change("P", job(mill, "P", past, to: "11:00"))
+      else => day.change("P", job(mill, "P", past, to: "10:00", minutes: 5))
+    }
+
+    expect day.outline(past).starts_with("P no_crews | Q no_crews | R no_crews")
+  })
+}
+
+test "a watcher is told when a past day is tidied, and not if nothing changes" with scenarios {
+  with_past_day(day => {
+    events = day.client.stream("/days/{past}/events")
+    expect events.read_for(5s).size == 1
+    for count in [1, 0] {
+      day.change("P", booking(day, "Hall", 1))
+      expect events.read_for(5s).size == count
+    }
+
+    day.cancel("Q")
+    expect events.read_for(5s).size == 1
+  })
+}
+
+test "dispatchers who tidy at once, with or without a new booking, lose nothing" with scenarios {
+  has_booking = each(false, true)
+  with_past_day(day => {
+    _ = simulate(
+      only: [],
+      () => tasks.all(
+        () => day.change("P", booking(day, "Hall", 1)),
+        () => day.cancel("Q"),
+        () => if has_booking { _ = add(day.client, "/jobs", booking(day, "T", 4)) },
+      ),
+    )
+
+    expect day.outline(past)
+      == if has_booking {
+        "Hall no_crews | R no_crews | T no_crews"
+      } else {
+        "A: Hall 08:00, R 10:00"
+      }
+  })
+}
+
+// Each run has a different fault: a crash, a power loss, a full disk or a failed sync.
+test "whatever fails, a past day loses just the job that was cancelled" with scenarios {
+  set_time_limit(120s)
+  with_past_day(day => {
+    reply = simulate(() => day.client.delete("/jobs/{day.id("Q")}"))
+    is_booked = day.client.get("/jobs?date={past}").contains(day.id("Q"))
+    expect not is_booked or reply.end is not :status(204)
+    expect day.outline(past)
+      == if is_booked { "A: P 08:00, Q 09:00, R 10:00" } else { "A: P 08:00, R 10:00" }
   })
 }
 

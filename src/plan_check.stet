@@ -1,10 +1,12 @@
 // Tests a plan against a day's bookings, without the planner. The rule on saved plans uses this, so
 // it also stops a plan that was right for some other day, or for this one before it changed.
 import ./booked_day { BookedCrew, BookedDay }
+import ./clock { ClockTime }
+import ./planner { Reason }
 import ./place { travel_minutes }
 import ./plan {
-  CrewDay, Plan, accounts_for_travel, is_on_time, is_plan_for, keeps_rules, lets_floors_dry,
-  listed_jobs,
+  CrewDay, Plan, PlanJob, accounts_for_travel, is_on_time, is_plan_for, keeps_rules,
+  lets_floors_dry, listed_jobs,
 }
 
 pub fn is_right(plan: Plan, booked: BookedDay) -> Bool {
@@ -73,4 +75,29 @@ fn has_dry_floors(day: CrewDay, drying_minutes: Int) -> Bool {
   }
 
   true
+}
+
+// Whether the plan has each of `jobs` once, with the crew and times, or the reason, that `was` gave
+// it. A building may have been renamed since.
+pub fn is_tidied(plan: Plan, was: Plan, jobs: [PlanJob]) -> Bool {
+  var unlisted = Map.of(jobs, job => (job.id, job))
+  earlier = Map.of(outcomes(was), it => (it.job.id, it))
+  for it in outcomes(plan) {
+    booked = unlisted.swap_remove(it.job.id) else return false
+    then = earlier.get(it.job.id) else return false
+    if it.job != PlanJob { ..booked, building_name: then.job.building_name } { return false }
+    if it != Outcome { ..then, job: PlanJob { ..then.job, label: booked.label } } { return false }
+  }
+
+  unlisted.is_empty()
+}
+
+type Fate = placed(crew: Text, start: ClockTime, end: ClockTime) | unplaced(Reason)
+data Outcome { job: PlanJob, fate: Fate }
+
+fn outcomes(plan: Plan) -> List<Outcome> {
+  plan.crews.flat_map(day => day.stops.map(it => Outcome {
+    job: it.job,
+    fate: :placed(day.id, it.start, it.end),
+  })) + plan.unplaced.map(it => Outcome { job: it.job, fate: :unplaced(it.reason) })
 }

@@ -168,16 +168,24 @@ fn guard_plans(before: State, after: State, reader: Reader, edit tx: Tx) {
   })
 
   viewer = access.writer_for(tx)
-  are_honest = keys.all(key => is_honest(after, reader, viewer, key))
+  are_honest = keys.all(key => is_honest(before, after, reader, viewer, key, tx.now))
     and after.plans.all_changes(
       before.plans,
-      (key, _, _) => keys.has(key) or is_honest(after, reader, viewer, key),
+      (key, _, _) => keys.has(key) or is_honest(before, after, reader, viewer, key, tx.now),
     )
   tx.guard_rule("a plan that's ready is right for its day's bookings", are_honest)
 }
 
 // Whether the day is out of date, or else its plan keeps the spec's rules for the rows as they are.
-fn is_honest(state: State, reader: Reader, viewer: Viewer, key: (Text, Date)) -> Bool {
+// One that was history keeps the crews and times that it had.
+fn is_honest(
+  before: State,
+  state: State,
+  reader: Reader,
+  viewer: Viewer,
+  key: (Text, Date),
+  now: Moment,
+) -> Bool {
   if state.days.get(key) is some(day) and not day.is_ready() { return true }
 
   stored = state.plans.get(key) else return state.jobs.count_by(it => it.day, key) == 0
@@ -185,7 +193,10 @@ fn is_honest(state: State, reader: Reader, viewer: Viewer, key: (Text, Date)) ->
 
   // This fails if a job's building is gone, and then no plan is right.
   booked = booked_day.read_rows(state, viewer, key.1) catch _ { return false }
-  plan_check.is_right(plan, booked)
+  if not changes.is_history(before, key, now) { return plan_check.is_right(plan, booked) }
+
+  earlier = before.plans.get(key) else return false
+  plan_check.is_tidied(plan, earlier.read(reader) else return false, booked.jobs)
 }
 
 fn guard_quotas(before: State, after: State, reader: Reader, edit tx: Tx) {

@@ -162,6 +162,40 @@ test "a ready day's plan can't be replaced by a wrong one" {
   expect tx.broken_rule is not none
 }
 
+// Ann's crew did two jobs on a day that's over, and has been deleted. Returns whether she may
+// cancel the first, and save the plan without it along with this edit.
+fn past_plan_survives(make_edit: fn(edit State, edit Plan)) -> Bool {
+  var before = State {}, tx = saved_state.fake_tx("ann", march(10).start_of_day())
+  set_up(edit before, "ann")
+  add_job(edit before, "ann", 1)
+  add_plan(edit before, [], placed: ["0", "1"])
+  before.crews.remove(("ann", "0"))
+
+  var after = copy before
+  var plan =
+    copy access.writer_for(tx).open(before.plans.get(("ann", march(2))) else panic("it's saved"))
+  after.jobs.remove(("ann", "0"))
+  _ = plan.crews[0].stops.remove(0)
+  make_edit(edit after, edit plan)
+  after.plans.put(("ann", march(2)), Private("ann", plan))
+  saved_state.run_rules(before, after, edit tx)
+  tx.broken_rule is none
+}
+
+test "a past day's plan has each of its jobs once, with the crew and times that it had" {
+  expect past_plan_survives((_, _) => {})
+  expect not past_plan_survives((state, _) => add_job(edit state, "ann", 0))
+  expect not past_plan_survives((_, plan) => plan.crews[0].stops[0].job.id = "2")
+  expect not past_plan_survives((_, plan) => plan.crews.push(copy plan.crews[0]))
+  expect not past_plan_survives((_, plan) => plan.crews[0].id = "1")
+  expect not past_plan_survives((_, plan) => plan.crews[0].stops[0].start = shift.from)
+  expect not past_plan_survives((_, plan) => plan.crews[0].stops[0].job.label = "Hall")
+  expect not past_plan_survives((_, plan) => plan.crews[0].stops[0].job.floor = 2)
+  expect not past_plan_survives((_, plan) => {
+    plan = Plan { unplaced: [UnplacedJob { job: plan_job("1"), reason: :no_crews }] }
+  })
+}
+
 test "a day has at most 10,000 jobs" {
   expect is_allowed("ann", state => for i in 1..10_000 { add_job(edit state, "ann", i) })
   expect not is_allowed("ann", state => for i in 1..10_001 { add_job(edit state, "ann", i) })
