@@ -22,6 +22,26 @@ test "the sheet has a row for each placed job, and then each unplaced one" with 
   })
 }
 
+test "the sheet tells crews and buildings of the same name apart" with scenarios {
+  with_server(() => {
+    (ann, on) = (sign_up("ann"), "2030-03-04")
+    crews = List.filled_by(2, _ => add(ann, "/crews", crew("A", 51.5, "08:00", "17:00", -0.12)))
+    mills = [51.5, 51.6].map(it => add(ann, "/buildings", building("Mill", it, -0.12)))
+    p = add(ann, "/jobs", job(mills[0], "P", on, 1, "09:00", "09:00"))
+    q = add(ann, "/jobs", job(mills[1], "Q", on, 2, "09:00", "09:00"))
+    r = add(ann, "/jobs", job(mills[0], "R", on, 3, "20:00", "20:00"))
+    _ = ready_plan(ann, on)
+
+    rows = csv.rows(ann.get("/days/{on}/plan.csv").body, ',')
+    expect rows.map(row => row.last_items(5).join(",")) == [
+      "job_id,crew_id,building_id,latitude,longitude",
+      "{p},{crews[0]},{mills[0]},51.5,-0.12",
+      "{q},{crews[1]},{mills[1]},51.6,-0.12",
+      "{r},,{mills[0]},51.5,-0.12",
+    ]
+  })
+}
+
 test "a plan that's out of date isn't exported" {
   date = Date { year: 2027, month: 3, day: 2 }
   expect sheet_of(PlanView {
