@@ -1,4 +1,7 @@
+import json
 import server/scenarios
+import ./place { Location }
+import ./plan { Plan }
 import ./planner { Reason }
 import ./scenes { add, building, crew, job, ready_plan, sign_up, tomorrow, with_server }
 
@@ -51,4 +54,45 @@ test "a plan that's out of date isn't exported" {
     crews: [],
     unplaced: [],
   }) fails error.Error { status: 409, .. }
+}
+
+// Each has a crew's depot, and a building with a job that's placed and one that isn't.
+type Sites = List<Location> where it.size <= 4
+
+fn cell(rows: [List<Text>], row: Size, heading: Str) -> Text {
+  rows[row][rows[0].find(heading) else panic("the sheet has no {heading}")]
+}
+
+// Returns none unless it has only digits, a point and a minus sign.
+fn plain_number(text: Str) -> F64? {
+  if not text.bytes.all(it => it is '0'..='9' | '.' | '-') { return none }
+  text.to_float()
+}
+
+test "whatever they're called, each row says which crew goes to which place" (sites: Sites)
+    with scenarios {
+  with_server(() => {
+    ann = sign_up("ann")
+    var booked = Map<Text, (Text, Location)>()
+    for it in sites + [Location { latitude: 0.0000001, longitude: -0.0000001 }] {
+      _ = add(ann, "/crews", crew("Early", it.latitude, longitude: it.longitude))
+      mill = add(ann, "/buildings", building("Mill", it.latitude, it.longitude))
+      for at in ["09:00", "20:00"] {
+        booked[add(ann, "/jobs", job(mill, from: at, to: at))] = (mill, it)
+      }
+    }
+
+    crews = json.decode<Plan>(ready_plan(ann).body).crews
+    rows = csv.rows(ann.get("/days/{tomorrow}/plan.csv").body, ',')
+    expect rows.size == booked.size + 1
+    for row in 1..rows.size {
+      id = cell(rows, row, "job_id")
+      (mill, location) = booked[id]
+      doer = crews.first_where(day => day.stops.any(stop => stop.job.id == id))
+      expect cell(rows, row, "crew_id") == (doer?.id else "")
+      expect cell(rows, row, "building_id") == mill
+      expect plain_number(cell(rows, row, "latitude")) == location.latitude
+      expect plain_number(cell(rows, row, "longitude")) == location.longitude
+    }
+  })
 }
