@@ -46,6 +46,7 @@ None.
 - A crew that's off keeps its place in the plan. On such a day, the page and the sheet word `no_crews` as "Every crew has the day off.", and speak of "working" crews in the other reasons that would otherwise be false.
 - A change has its job's present label, or the recorded one if the job has left the day. The page names a crew or a building as the plan does, or as the record does if the plan no longer has it. It adds a building's recorded name, or both locations, only for a job that's in the same building in `was` and `now`.
 - Sending records each building's location, even if the plan is an earlier build's and has none.
+- The sheet and the page write a latitude or a longitude in full, with no exponent.
 - Drying is kept within one crew's day, so a second crew may be sent to a floor that's still wet.
 - Each date is planned alone. So a crew with a 24-hour shift may end one day far from its depot, and start the next there a minute later.
 - After a cancellation or an edit that rebuilds a day, any later booking, other than a kept sent job, may change its crew or its turn, or even become unplaced.

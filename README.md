@@ -97,7 +97,7 @@ A day is over once it's before yesterday in UTC. Its plan then says who did the 
 | `GET /jobs?date=`, `POST /jobs`, and `PUT`, `DELETE /jobs/:id` | Bookings. `window` is when the job may start, and `label` is optional |
 | `GET /days`, `DELETE /days/:date` | Lists the days that have jobs or are `sent`, or cancels all of one's jobs. That also removes a day that's over, even if it has none |
 | `GET /days/:date/plan` | The plan: its `status` (`ready` or `rebuilding`), its `version`, whether it's `sent`, its `crews` with their `stops` and whether each is `off`, the `unplaced` jobs, and the `changes` since it was sent |
-| `GET /days/:date/plan.csv` | The stops and the unplaced jobs as a sheet, or 409 while the plan is being rebuilt |
+| `GET /days/:date/plan.csv` | The stops and the unplaced jobs as a sheet, or 409 while the plan is being rebuilt. Each row ends with `job_id`, `crew_id` (empty if it's unplaced), `building_id`, and the `latitude` and `longitude` that the plan was made with |
 | `POST /days/:date/send` | Sends the plan with that `version`. A 409 says why not: `day_over` (before yesterday in UTC), `no_jobs` (unless the day is sent), `rebuilding` or `old_version` |
 | `DELETE /days/:date/send` | Withdraws the day, if it was sent, or gets 409 with `day_over` |
 | `GET /days/:date/events` | A server-sent `changed` event at the start, and when the plan goes out of date, is rebuilt or tidied, is sent or is withdrawn |
@@ -116,7 +116,7 @@ An unplaced job has the first of these reasons that applies: `no_crews`, `outsid
 - A cancellation or an edit may reshuffle later bookings that aren't sent.
 - A sent day's record takes about as much memory as its plan did, and keeps its cancelled jobs, which don't count toward the company's limit. A sent day with no jobs left still counts toward the company's 2,000 days.
 - An earlier build can't open this one's data.
-- A plan or a record that an earlier build saved may have no locations. They're then null in `changes`, and never count as a difference. So send such a day again, or moving one of its buildings may tell nobody.
+- A plan or a record that an earlier build saved may have no locations. They're then null in `changes`, empty in the sheet, and never count as a difference. So send such a day again, or moving one of its buildings may tell nobody.
 
 ## What's proved, and what isn't
 

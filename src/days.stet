@@ -7,6 +7,7 @@ import server/verbs { Verbs }
 import ./access { Viewer }
 import ./changes { Day }
 import ./differences { Change }
+import ./place { Location }
 import ./plan { CrewDay, Plan, UnplacedJob }
 import ./planner { Reason }
 import ./state { State, database }
@@ -58,11 +59,12 @@ pub data PlanView {
   crews: List<CrewDay>,
   unplaced: List<UnplacedJob>,
   changes: List<Change> = [],
-  names: Map<Text, Text> = Map(),  // for the ids in `changes`
+  names: Map<Text, Text> = Map(),          // for the ids in `changes`
+  locations: Map<Text, Location> = Map(),  // by building id
   is_anyone_off: Bool = false,
 }
 
-PlanView is Json { skip names, is_anyone_off }
+PlanView is Json { skip names, locations, is_anyone_off }
 
 // On a sent day, a job that was booked later may have been placed first. And a crew that's off
 // might have had the shift or the depot for it.
@@ -86,10 +88,21 @@ pub fn plan_view(state: State, viewer: Viewer, date: Date) -> PlanView {
     state.records.read(key, stored => differences.between(viewer.open(stored), plan)) else []
   names =
     state.records.read(key, stored => differences.names_in(viewer.open(stored), plan)) else Map()
-  Plan { crews, unplaced, locations: _ } = take plan
+  Plan { crews, unplaced, locations } = take plan
   version = version_of(state, viewer, date)
   (sent, is_anyone_off) = (state.records.has(key), crews.any(crew => crew.off))
-  PlanView { date, status, version, sent, crews, unplaced, changes, names, is_anyone_off }
+  PlanView {
+    date,
+    status,
+    version,
+    sent,
+    crews,
+    unplaced,
+    changes,
+    names,
+    locations,
+    is_anyone_off,
+  }
 }
 
 fn show_plan(caller: SignedIn<Text>, request: Request, date: Date) -> Response {

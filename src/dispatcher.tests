@@ -249,20 +249,28 @@ fn reason_in_words(it: UnplacedJob, plan: Plan, is_sent: Bool) -> Text {
   words.replace("No crew", "No working crew")
 }
 
-fn expect_sheet_shows(sheet: Str, plan: Plan, date: Str, is_sent: Bool) {
+fn Firm.site_cells(self, it: PlanJob) -> Text {
+  "{it.building}|{@locations[it.building].latitude}|{@locations[it.building].longitude}"
+}
+
+fn Firm.expect_sheet_shows(self, sheet: Str, plan: Plan, date: Str, is_sent: Bool) {
   var rows = List<Text>()
   for day in plan.crews {
     for i, it in day.stops {
       rows.push(
         "{date}|{day.name}|{i + 1}|{it.start}|{it.end}|{cells(it.job, "|")}"
           + "|{it.job.duration_minutes}|{it.travel_minutes}|{it.wait_minutes}||{it.job.id}"
+          + "|{day.id}|{@site_cells(it.job)}"
       )
     }
   }
 
   for it in plan.unplaced {
     reason = reason_in_words(it, plan, is_sent)
-    rows.push("{date}|||||{cells(it.job, "|")}|{it.job.duration_minutes}|||{reason}|{it.job.id}")
+    rows.push(
+      "{date}|||||{cells(it.job, "|")}|{it.job.duration_minutes}|||{reason}|{it.job.id}"
+        + "||{@site_cells(it.job)}"
+    )
   }
 
   expect csv.rows(sheet, ',')[1..].map(row => row.join("|")) == rows
@@ -329,7 +337,7 @@ fn Firm.expect_all_is_right(self) {
     @expect_rules(plan, which)
     @expect_steady(which)
     expect @client.get("/days").contains(date) == (is_sent or @has_jobs(which))
-    expect_sheet_shows(@client.get("/days/{date}/plan.csv").body, plan, date, is_sent)
+    @expect_sheet_shows(@client.get("/days/{date}/plan.csv").body, plan, date, is_sent)
     change_count = ready_plan(@client, date).int_at("changes.size")
     expect_page_shows(@client.get("/days/{date}").body, plan, is_sent, change_count)
   }

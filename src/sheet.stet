@@ -13,38 +13,31 @@ pub fn add_routes(edit router: http.Router<Text>) {
   router.read("GET /days/:date/plan.csv", download)
 }
 
-// A job that's unplaced has a reason, and no crew or times.
-data Line is csv.Csv {
-  date: Date,
-  crew: Text = "",
-  stop: Int? = none,
-  start: Text = "",
-  end: Text = "",
-  building: Text,
-  floor: Int,
-  label: Text,
-  window_from: Text,
-  window_to: Text,
-  duration_minutes: Int,
-  travel_minutes: Int? = none,
-  wait_minutes: Int? = none,
-  unplaced_reason: Text = "",
-  job_id: Text,
+// Times and degrees are :general, or they'd get a ' in front.
+table Column       | format: csv.ColumnFormat {
+  date             | :general
+  crew             | :words
+  stop             | :general
+  start            | :general
+  end              | :general
+  building         | :words
+  floor            | :general
+  label            | :words
+  window_from      | :general
+  window_to        | :general
+  duration_minutes | :general
+  travel_minutes   | :general
+  wait_minutes     | :general
+  unplaced_reason  | :words
+  job_id           | :words
+  crew_id          | :words
+  building_id      | :words
+  latitude         | :general
+  longitude        | :general
 }
 
-// These are for a Line's columns up to `window_to`. Times are :general, or they'd get a ' in front.
-const column_formats: List<csv.ColumnFormat> = [
-  :general,
-  :words,
-  :general,
-  :general,
-  :general,
-  :words,
-  :general,
-  :words,
-  :general,
-  :general,
-]
+// A column that's left out is empty.
+type Line = Map<Column, Text>
 
 fn download(caller: SignedIn<Text>, request: Request, date: Date) -> Response {
   access.read(request, caller, (state, viewer) => {
@@ -58,47 +51,55 @@ fn sheet_of(view: PlanView) -> csv.Writer {
     fail error.conflict("The plan is being rebuilt. Try again shortly.", code: "rebuilding")
   }
 
-  var sheet = csv.Writer.for_people(',', column_formats)
-  sheet.write_header<Line>()
-  for line in lines(view) {
-    sheet.write_record(line) catch _ { panic("a Line has the header's columns") }
+  var sheet = csv.Writer.for_people(',', Column.all.map(column => column.format))
+  sheet.write_row(Column.all.map(column => Text(column.name)))
+  for crew in view.crews {
+    for i, stop in crew.stops {
+      var line = line_for(view, stop.job)
+      line[:crew] = crew.name
+      line[:crew_id] = crew.id
+      line[:stop] = "{i + 1}"
+      line[:start] = "{stop.start}"
+      line[:end] = "{stop.end}"
+      line[:travel_minutes] = "{stop.travel_minutes}"
+      line[:wait_minutes] = "{stop.wait_minutes}"
+      write_line(edit sheet, line)
+    }
+  }
+
+  for it in view.unplaced {
+    var line = line_for(view, it.job)
+    line[:unplaced_reason] = view.explain(it.reason)
+    write_line(edit sheet, line)
   }
 
   sheet
 }
 
-fn lines(view: PlanView) -> List<Line> {
-  var all = List<Line>()
-  for crew in view.crews {
-    for i, stop in crew.stops {
-      all.push(Line {
-        ..line_for(view.date, stop.job),
-        crew: crew.name,
-        stop: i + 1,
-        start: "{stop.start}",
-        end: "{stop.end}",
-        travel_minutes: stop.travel_minutes,
-        wait_minutes: stop.wait_minutes,
-      })
-    }
-  }
-
-  for it in view.unplaced {
-    all.push(Line { ..line_for(view.date, it.job), unplaced_reason: view.explain(it.reason) })
-  }
-
-  all
+// This goes cell by cell, since a row that's written whole has all of its cells quoted if one is
+// negative, as a longitude often is.
+fn write_line(edit sheet: csv.Writer, line: Line) {
+  for column in Column.all { sheet.write_cell(line.get(column) else "") }
+  sheet.end_row()
 }
 
-fn line_for(date: Date, job: PlanJob) -> Line {
-  Line {
-    date,
-    building: job.building_name,
-    floor: job.floor,
-    label: job.label,
-    window_from: "{job.window.from}",
-    window_to: "{job.window.to}",
-    duration_minutes: job.duration_minutes,
-    job_id: job.id,
+fn line_for(view: PlanView, job: PlanJob) -> Line {
+  var line = Map<Column, Text>()
+  line[:date] = "{view.date}"
+  line[:building] = job.building_name
+  line[:floor] = "{job.floor}"
+  line[:label] = job.label
+  line[:window_from] = "{job.window.from}"
+  line[:window_to] = "{job.window.to}"
+  line[:duration_minutes] = "{job.duration_minutes}"
+  line[:job_id] = job.id
+  line[:building_id] = job.building
+
+  // An earlier build's plan has no locations.
+  if view.locations.get(job.building) is some(location) {
+    line[:latitude] = location.latitude.without_exponent()
+    line[:longitude] = location.longitude.without_exponent()
   }
+
+  line
 }

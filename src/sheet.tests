@@ -8,7 +8,7 @@ import ./scenes { add, building, crew, job, ready_plan, sign_up, tomorrow, with_
 test "the sheet has a row for each placed job, and then each unplaced one" with scenarios {
   with_server(() => {
     ann = sign_up("ann")
-    _ = add(ann, "/crews", crew("Day"))
+    team = add(ann, "/crews", crew("Day"))
     mill = add(ann, "/buildings", building("Mill, \"old\"", 0.1))
     late = add(ann, "/jobs", job(mill, "=1+1", from: "18:00", to: "19:00"))
     hall = add(ann, "/jobs", job(mill, "Hall", floor: -1, from: "09:00"))
@@ -18,9 +18,11 @@ test "the sheet has a row for each placed job, and then each unplaced one" with 
     expect reply.header("content-disposition").contains("plan-2027-03-02.csv")
     expect csv.rows(reply.body, ',').map(row => row.join("|")) == [
       "date|crew|stop|start|end|building|floor|label|window_from|window_to|duration_minutes"
-        + "|travel_minutes|wait_minutes|unplaced_reason|job_id",
-      "2027-03-02|Day|1|09:00|10:00|Mill, \"old\"|-1|Hall|09:00|16:00|60|23|37||{hall}",
-      "2027-03-02|||||Mill, \"old\"|1|'=1+1|18:00|19:00|60|||{Reason.outside_shifts.words}|{late}",
+        + "|travel_minutes|wait_minutes|unplaced_reason|job_id|crew_id|building_id|latitude|longitude",
+      "2027-03-02|Day|1|09:00|10:00|Mill, \"old\"|-1|Hall|09:00|16:00|60|23|37||{hall}"
+        + "|{team}|{mill}|0.1|0",
+      "2027-03-02|||||Mill, \"old\"|1|'=1+1|18:00|19:00|60|||{Reason.outside_shifts.words}|{late}"
+        + "||{mill}|0.1|0",
     ]
   })
 }
@@ -35,7 +37,9 @@ test "the sheet tells crews and buildings of the same name apart" with scenarios
     r = add(ann, "/jobs", job(mills[0], "R", on, 3, "20:00", "20:00"))
     _ = ready_plan(ann, on)
 
-    rows = csv.rows(ann.get("/days/{on}/plan.csv").body, ',')
+    sheet = ann.get("/days/{on}/plan.csv").body
+    expect sheet.count("\n2030-03-04,A,1,09:00,10:00,Mill,") == 2
+    rows = csv.rows(sheet, ',')
     expect rows.map(row => row.last_items(5).join(",")) == [
       "job_id,crew_id,building_id,latitude,longitude",
       "{p},{crews[0]},{mills[0]},51.5,-0.12",
