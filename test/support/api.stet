@@ -36,10 +36,13 @@ pub fn start() -> exec.Child {
 
 pub data Company { api: web.Client, cookie: Text }
 
-pub fn sign_up(name: Str) -> Company {
+pub fn sign_up(name: Str) -> Company { begin_session("/join", name) }
+pub fn log_in(name: Str) -> Company { begin_session("/login", name) }
+
+fn begin_session(path: Url, name: Str) -> Company {
   api = web.Client { site: web.site(settings.url("URL") else panic("URL isn't set")) }
   account = json.object().put("name", name).put("password", "a long password").finish()
-  reply = api.post("/join", :json(account))
+  reply = api.post(path, :json(account))
   cookie = reply.headers.get("set-cookie") else panic("there's no session")
   Company { api, cookie: cookie.cut(';').0 }
 }

@@ -1,0 +1,1 @@
+«&êq8ú¶§lÊRÞýë)mÜjÌç‰5¾§œ·ÍŸ|
