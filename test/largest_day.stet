@@ -1,6 +1,6 @@
 // Runs the largest day through the built server, kills it during a rebuild, and checks the plan
-// that it then serves against the spec's rules. Then it sends the day, changes it, and gives
-// crews the day off.
+// that it then serves against the spec's rules. Then it sends the day, changes it, gives
+// crews the day off and clears it. Last, it tidies up a past day of the same size.
 import csv
 import exec
 import json { Json }
@@ -15,6 +15,7 @@ const building_count = 10_000
 const job_count = 10_000
 const drying_minutes = 45
 const date = "2999-01-04"
+const past_date = "2020-01-04"
 
 data Stop is Json { job: Row, start: Text }
 data CrewDay is Json { id: Text, off: Bool, shift: Span, stops: List<Stop> }
@@ -31,9 +32,9 @@ data Plan is Json {
 
 fn Plan.placed(self) -> List<Text> { @crews.flat_map(crew => crew.stops.map(stop => stop.job.id)) }
 
-fn ready_plan(company: Company) -> Plan {
+fn ready_plan(company: Company, on: Str = date) -> Plan {
   for _ in 0..600 {
-    plan = json.decode<Plan>(company.call("GET", "/days/{date}/plan"))
+    plan = json.decode<Plan>(company.call("GET", "/days/{on}/plan"))
     if plan.status == "ready" { return plan }
     _ = tasks.sleep(200ms)
   }
@@ -117,7 +118,7 @@ fn check_sending(company: Company, sent: Plan, jobs: Map<Text, Job>) {
   withdrawn = ready_plan(company)
   check(withdrawn.changes.is_empty(), "the day can be withdrawn")
 
-  // So the day that's cleared next has a record too.
+  // So the steps that follow have a record too.
   again = json.object().put("version", withdrawn.version).finish()
   _ = company.call("POST", "/days/{date}/send", again)
 }
@@ -139,6 +140,56 @@ fn check_days_off(company: Company, jobs: Map<Text, Job>) {
 
   _ = tasks.map(absent, max_tasks: 64, id => company.call("DELETE", "/crews/{id}/days-off/{date}"))
   check(ready_plan(company).crews == before.crews, "the sent plan comes back")
+}
+
+fn check_corrections(company: Company, jobs: Map<Text, Job>) {
+  sent = ready_plan(company)
+  var rng = random.new(2)
+  name = "m".repeat(200)
+  _ = tasks.map(sent.placed(), max_tasks: 64, id => {
+    company.call("PUT", "/jobs/{id}", json.encode(Job { ..jobs[id], label: name }))
+  })
+
+  relabelled = ready_plan(company)
+  check(relabelled.crews == sent.crews, "new labels move nothing")
+  check(relabelled.changes.size == sent.placed().size, "each new label is listed")
+
+  for id in Set.of(jobs.values().map(job => job.building)) {
+    _ = company.call("PUT", "/buildings/{id}", json.encode(NewBuilding {
+      name,
+      location: somewhere(edit rng),
+    }))
+  }
+
+  still_placed = Set.of(ready_plan(company).placed()).intersection(Set.of(sent.placed()))
+  page = company.call("GET", "/days/{date}")
+  for words in ["Its label was", "was called", "is now at"] {
+    check(page.count(words) == still_placed.size, "the page has each correction")
+  }
+
+  _ = company.call("DELETE", "/days/{date}")
+  cleared = ready_plan(company)
+  check(cleared.crews.is_empty(), "the day can be cleared")
+  check(cleared.changes.map(it => it.job_id) == sent.placed().sorted(), "each sent job is listed")
+}
+
+fn check_tidying(company: Company, jobs: [Job]) {
+  ids = company.add_all("/jobs", jobs.map(job => Job { ..job, date: past_date }))
+  var expected = ready_plan(company, past_date)
+  set_speed(company, 200)
+  _ = company.call("PUT", "/jobs/{ids[0]}", json.encode(Job {
+    ..jobs[0],
+    date: past_date,
+    label: "Hall",
+  }))
+
+  _ = company.call("PUT", "/jobs/{ids[1]}", json.encode(jobs[1]))
+  _ = company.call("DELETE", "/jobs/{ids[2]}")
+
+  for edit crew in expected.crews { crew.stops.retain(it => not ids[1..3].has(it.job.id)) }
+  expected.unplaced.retain(it => not ids[1..3].has(it.job.id))
+  tidied = ready_plan(company, past_date)
+  check(tidied == Plan { ..expected, version: tidied.version }, "tidying moves no other job")
 }
 
 fn main() {
@@ -168,7 +219,7 @@ fn main() {
 
   check_sending(company, plan, jobs)
   check_days_off(company, jobs)
-  _ = company.call("DELETE", "/days/{date}")
-  check(ready_plan(company).crews.is_empty(), "the day can be cleared")
+  check_corrections(company, jobs)
+  check_tidying(company, jobs.values())
   check(exec.stop(server, :term, 10s) is :exited(0), "the server stops cleanly")
 }
