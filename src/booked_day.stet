@@ -114,7 +114,12 @@ pub fn read_rows(state: State, viewer: Viewer, date: Date) -> BookedDay {
 
   jobs = read_jobs(state, viewer, date)
   var buildings = Map<Text, Point>(), locations = Map<Text, Location>()
-  for job in jobs {
+  for at, job in jobs {
+    invariant every i in 0..at { locations.has(jobs[i].building) }
+    invariant every id, it in locations {
+      viewer.row(state.buildings, id) is some(stored) and identical(it, stored.location)
+    }
+
     if locations.has(job.building) { continue }
     location = viewer.find(state.buildings, job.building).location
     buildings[job.building] = location.point()

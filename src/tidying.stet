@@ -8,7 +8,20 @@ fn Tidying.relabel(self, job: PlanJob) -> PlanJob {
   PlanJob { ..job, label: @labels.get(job.id) else job.label }
 }
 
+spec fn Tidying.spares(self, job: PlanJob) -> Bool {
+  not @gone.has(job.id) and not @labels.has(job.id)
+}
+
 pub fn Tidying.applied_to(self, was: Plan) -> Plan {
+  // Every other job keeps its crew and its whole stop, or its reason.
+  claim result.crews.size == was.crews.size
+  claim every i, day in was.crews {
+    result.crews[i].id == day.id
+      and every stop in day.stops { not @spares(stop.job) or result.crews[i].stops.has(stop) }
+  }
+
+  claim every it in was.unplaced { not @spares(it.job) or result.unplaced.has(it) }
+
   crews = was.crews.map(day => CrewDay {
     ..day,
     stops: day.stops
