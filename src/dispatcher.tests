@@ -7,7 +7,7 @@ import server/scenarios { TestClient, kill, start }
 import ./clock { ClockTime }
 import ./place { Location }
 import ./plan { Plan, PlanJob, UnplacedJob }
-import ./sample_day { send_version }
+import ./sample_day { listed_changes, send_version }
 import ./scenes { add, building, crew, job, ready_plan, sign_up, with_server }
 
 // There are few of each thing, so that jobs often share a floor and compete for a crew.
@@ -178,9 +178,8 @@ fn Firm.errands(self, plan: Plan) -> Map<Text, Errand> {
 
 // Where a job had a place and still has one, the page has what the crew was told, and what's right.
 fn expect_changes_on_page(page: Str, changes: [Listed]) {
-  for i, item in page.split_text("<li>").list()[1..] {
+  for i, words in listed_changes(page) {
     (some(was), some(now)) = (changes[i].was, changes[i].now) else continue
-    words = item.cut_text("</li>").0
     for it in [was, now] {
       expect it.label is some(label) and words.contains(label)
       if was.building != now.building { continue }

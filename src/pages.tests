@@ -1,5 +1,5 @@
 import server/scenarios { anonymous }
-import ./sample_day { SampleDay }
+import ./sample_day { SampleDay, listed_changes }
 import ./scenes { add, building, crew, job, ready_plan, sign_up, tomorrow, with_server }
 
 test "a dispatcher signs in, and finds the day's plan" with scenarios {
@@ -54,10 +54,6 @@ test "a plan that's out of date says so, and offers no sheet" {
 fn page_of(day: SampleDay) -> Text {
   _ = day.plan()
   day.client.get("/days/{sample_day.date}").body
-}
-
-fn listed_changes(page: Str) -> List<Text> {
-  page.split_text("<li>").list()[1..].map(item => Text(item.cut_text("</li>").0))
 }
 
 test "the page says whether the day is sent, and lists the changes above the crews" with scenarios {

@@ -2,12 +2,12 @@
 // it also stops a plan that was right for some other day, or for this one before it changed.
 import ./booked_day { BookedCrew, BookedDay }
 import ./clock { ClockTime }
-import ./planner { Reason }
 import ./place { travel_minutes }
 import ./plan {
   CrewDay, Plan, PlanJob, accounts_for_travel, is_on_time, is_plan_for, keeps_rules,
   lets_floors_dry, listed_jobs,
 }
+import ./planner { Reason }
 
 pub fn is_right(plan: Plan, booked: BookedDay) -> Bool {
   claim if result { is_plan_for(plan, booked) }

@@ -90,11 +90,13 @@ pub fn SampleDay.is_sent(self) -> Bool { @plan().json_at("sent") == "true" }
 
 pub fn SampleDay.is_listed(self, on: Str = date) -> Bool { @client.get("/days").contains(on) }
 
-// The items in the page's list of changes.
+pub fn listed_changes(page: Str) -> List<Text> {
+  page.split_text("<li>").list()[1..].map(item => Text(item.cut_text("</li>").0))
+}
+
 pub fn SampleDay.changes_on_page(self) -> List<Text> {
   _ = @plan()
-  page = @client.get("/days/{date}").body
-  page.split_text("<li>").list()[1..].map(item => Text(item.cut_text("</li>").0))
+  listed_changes(@client.get("/days/{date}").body)
 }
 
 // Lists each crew's stops, and then the unplaced jobs.
