@@ -121,14 +121,16 @@ An unplaced job has the first of these reasons that applies: `no_crews`, `outsid
 ## What's proved, and what isn't
 
 **Proved,** of every plan that a rebuild makes, for the bookings, crews and settings that it read:
-1. The plan has each of the company's crews, says exactly which have that date off, and gives those no jobs. Each of the day's bookings is in exactly one crew's day, or in the unplaced list, with the details that were booked.
+1. The plan has each of the company's crews, says exactly which have that date off, and gives those no jobs. Each of the day's bookings is in exactly one crew's day, or in the unplaced list, with the details that were booked, and the plan has its building's location.
 2. Each placed job starts inside its window, lasts as long as was booked, and is over by the end of its crew's shift. The crew has the time to get there in a straight line.
 3. Any two jobs on one floor of one building in a crew's day are at least the drying time apart.
 4. Within a rebuild, placing more jobs never moves a placed job to another crew, or changes the order of those already placed.
 5. A job is unplaced only if no working crew had room for it when its turn came, and its reason is the first that applies. Making room may delay earlier jobs, but not reorder them, give them to other crews, or start an unedited sent job early. So a different sharing out might still have fitted it in.
 6. On a sent day, the unedited sent jobs keep their crews and their order, and start no earlier than was sent, whatever is booked, edited or cancelled. After a change to the crews, buildings or settings, that holds so long as **all** of those jobs can still be done as they were sent. Once one can't, as when its crew gets the day off, it's only tested that the rest stay steady.
 
-The proofs cover reading the stored data (src/booked_day.stet) and making a plan from it (src/plan.stet), and they trust the store. Passing the data from the one to the other, and saving the plan, aren't proved: rules 1 to 3 are checked again as it's saved, but 4 to 6 aren't. It's only tested that a change leads to a rebuild, and that the saved plan is the one that's shown. Rule 6 also relies on tested code to record what was sent, and to note that a job has left its date.
+The proofs cover reading the stored data (src/booked_day.stet) and making a plan from it (src/plan.stet), and they trust the store. Passing the data from the one to the other, and saving the plan, aren't proved: rules 1 to 3 are checked again as it's saved, apart from the locations, but 4 to 6 aren't. It's only tested that a change leads to a rebuild, and that the saved plan is the one that's shown. Rule 6 also relies on tested code to record what was sent, and to note that a job has left its date.
+
+It's proved that when jobs are relabelled or taken out of a past day's plan, every other job keeps its crew, times, travel and waiting, or its reason. Choosing those jobs, and tidying the plan in place of rebuilding it, are only tested.
 
 It's also proved that a route can read only the signed-in company's crews, buildings, jobs, settings, plans and records. That trusts sign-in, and doesn't cover which of them exist or how many. Nor does it cover rebuilds, or the checks and bookkeeping after each write, which are only tested to pick the right company.
 
@@ -145,7 +147,9 @@ And it's proved that every sign-up has to pass the check of the join code, and t
 - That the position is the cheapest, that an edited or displaced job tries its recorded crew first, and which sent jobs stay steady once some can't be done as they were sent. They're compared with a slow, plain model.
 - That only the plan that was seen is sent, and that a confirmed sending or withdrawal holds, through races, crashes and disk faults.
 - That a day off is saved, outlasts an edit to its crew, and has its date's plan rebuilt, through races, crashes and disk faults. Also that it changes no other date's plan or version.
-- That `changes` lists exactly the jobs whose places differ from the record, after generated edits.
+- That `changes` lists exactly the jobs whose `was` and `now` differ, after generated edits, corrections and crashes, even with no jobs left.
+- That a past day is tidied for just the edits named above, and that the rest of its plan and its sheet stay as they were, after generated edits, and through races, crashes and disk faults.
+- That an earlier build's data opens with the same stops, and can be corrected, sent and tidied. test/earlier_data.stet has one small company's.
 - That a job that's new or moved from another date comes last in its day's order, so that the jobs in the day's previous plan keep their crews and their order.
 - Turning a latitude and a longitude into a point, and the drive home that a plan shows.
 - That the JSON, the sheet and the page show the saved plan. They're compared with each other and with the bookings, after generated edits.
@@ -156,4 +160,4 @@ And it's proved that every sign-up has to pass the check of the join code, and t
 - That the join code reaches no reply, log or file.
 - The page's script: signing in and out, changing the password, sending and withdrawing, refreshing, and recovering from slow replies, outages and dead connections, in up to eight tabs. It runs against the real server in Node.js, with a stand-in for the browser, and hasn't been run in a real one. The test is skipped on a machine with no `nodejs` command.
 
-On four cores, the largest day (10,000 jobs and 1,000 crews) is rebuilt in about 2 s. While eight of those were under way, a small firm's took about 50 ms. Checking and saving such a plan holds up other writes for about 0.1 s. Sending it takes about 50 ms, and its rebuild after a cancellation then takes about 0.5 s. With 400 days off for each of 1,000 crews, listing the crews takes about 30 ms, and each rebuild about 6 ms longer. slow/most_days_off.stet runs that size, and says how to start it.
+On four cores, the largest day (10,000 jobs and 1,000 crews) is rebuilt in about 2 s. While eight of those were under way, a small firm's took about 50 ms. Checking and saving such a plan holds up other writes for about 0.1 s. Sending it takes about 50 ms, and its rebuild after a cancellation then takes about 0.5 s. Once it's over, each new label or cancellation saves its whole plan, which takes about 0.1 s. While 64 callers did that, a small firm's edit took about 0.3 s at worst. With 400 days off for each of 1,000 crews, listing the crews takes about 30 ms, and each rebuild about 6 ms longer. slow/most_days_off.stet runs that size, and says how to start it.
