@@ -1,13 +1,14 @@
 // Correcting a label or a building on a sent day, through the server.
 import server/scenarios
-import ./sample_day { SampleDay, date }
+import ./sample_days { one_crew_day }
 import ./scenes { add, building, crew, job, with_server }
+import ./test_day { TestDay, date }
 
-fn labelled(day: SampleDay, label: Str) -> Text { day.booking("P").replace(`"P"`, "\"{label}\"") }
+fn labelled(day: TestDay, label: Str) -> Text { day.booking("P").replace(`"P"`, "\"{label}\"") }
 
 test "a corrected label is listed, and moves nothing" with scenarios {
   with_server(() => {
-    var day = SampleDay.of_one_crew([])
+    var day = one_crew_day([])
     day.ids["P"] = add(day.client, "/jobs", labelled(day, "Flat 12"))
     day.book("Q")
     day.send()
@@ -31,7 +32,7 @@ test "a corrected label is listed, and moves nothing" with scenarios {
 test "the page escapes the label that was sent, and says if there was none" with scenarios {
   (label, words) = each(("<b>", "Its label was “&lt;b&gt;”."), ("", "It had no label."))
   with_server(() => {
-    day = SampleDay.of_one_crew(["P"])
+    day = one_crew_day(["P"])
     day.change("P", labelled(day, label))
     day.send()
     day.change("P", labelled(day, "Hall"))
@@ -39,18 +40,18 @@ test "the page escapes the label that was sent, and says if there was none" with
   })
 }
 
-fn correct_mill(day: SampleDay, name: Str, latitude: F64) {
+fn correct_mill(day: TestDay, name: Str, latitude: F64) {
   body = building(name, latitude, -0.12)
   expect day.client.put("/buildings/{day.id("Mill")}", body).status() == 200
 }
 
-fn was_and_now(day: SampleDay, field: Str) -> List<Text> {
+fn was_and_now(day: TestDay, field: Str) -> List<Text> {
   ["was", "now"].map(it => day.plan().json_at("changes.0.{it}.{field}"))
 }
 
 test "a building that's moved or renamed has its sent jobs listed" with scenarios {
   with_server(() => {
-    day = SampleDay.of_one_crew([])
+    day = one_crew_day([])
     _ = add(day.client, "/jobs", job(day.id("Mill"), "P", date, from: "09:00", to: "09:00"))
     day.send()
 

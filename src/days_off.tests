@@ -4,15 +4,16 @@ import json { Json }
 import tasks
 import time { Date }
 import server/scenarios { anonymous, kill, start, wait }
-import ./sample_day { SampleDay, date }
+import ./sample_days { busy_day }
 import ./scenes { add, crew, job, with_server }
+import ./test_day { TestDay, date }
 
 const all_working = "A: P 08:00, Q 09:00, R 10:00 | B: S 08:00 | C: "
 const a_is_off = "A (off):  | B: P 08:00, Q 09:00, R 10:00 | C: S 08:00"
 
-fn with_three_crews(scene: fn(edit SampleDay)) {
+fn with_three_crews(scene: fn(edit TestDay)) {
   with_server(() => {
-    var day = SampleDay(idle_crews: ["C"])
+    var day = busy_day(idle_crews: ["C"])
     scene(edit day)
   })
 }
@@ -20,7 +21,7 @@ fn with_three_crews(scene: fn(edit SampleDay)) {
 data Listed is Json { days_off: List<Text> }
 data CrewList is Json { crews: List<Listed> }
 
-fn days_off(day: SampleDay) -> List<List<Text>> {
+fn days_off(day: TestDay) -> List<List<Text>> {
   json.decode<CrewList>(day.client.get("/crews").body).crews.map(it => it.days_off)
 }
 
@@ -89,7 +90,7 @@ test "no plan is rebuilt when there's nothing to change" with scenarios {
 
 test "a day off needs a session, one of the company's crews and a real date" with scenarios {
   with_three_crews(day => {
-    others = SampleDay("bo")
+    others = busy_day("bo")
     for method in ["PUT", "DELETE"] {
       for path in [
         "/crews/nobody/days-off/{date}",

@@ -7,8 +7,8 @@ import server/scenarios { TestClient, kill, start }
 import ./clock { ClockTime }
 import ./place { Location }
 import ./plan { Plan, PlanJob, UnplacedJob }
-import ./sample_day { listed_changes, send_version }
 import ./scenes { add, building, crew, job, ready_plan, sign_up, with_server }
+import ./test_day { listed_changes, send_version }
 
 // There are few of each thing, so that jobs often share a floor and compete for a crew.
 type Few = Int where 0 <= it <= 2

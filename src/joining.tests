@@ -4,8 +4,8 @@ import server/scenarios {
   start_command, stored_rows, wait,
 }
 import ./main
-import ./sample_day { send_version }
 import ./scenes { add, job, log_in, ready_plan, sign_up, with_server }
+import ./test_day { send_version }
 
 const join_code = "mops-and-buckets-2030"
 

@@ -2,18 +2,19 @@
 import csv
 import tasks
 import server/scenarios { becomes_true, kill, move_clock, start, stored_rows, wait }
-import ./sample_day { SampleDay, date, send_version }
+import ./sample_days { one_crew_day }
 import ./scenes { add, with_server }
+import ./test_day { TestDay, date, send_version }
 
-fn with_sent_jobs(jobs: [Str], scene: fn(edit SampleDay)) {
+fn with_sent_jobs(jobs: [Str], scene: fn(edit TestDay)) {
   with_server(() => {
-    var day = SampleDay.of_one_crew(jobs)
+    var day = one_crew_day(jobs)
     day.send()
     scene(edit day)
   })
 }
 
-fn expect_day_is_gone(day: SampleDay) {
+fn expect_day_is_gone(day: TestDay) {
   expect not day.is_sent() and day.changes() == [] and not day.is_listed()
 }
 
@@ -79,7 +80,7 @@ test "a watcher is told when the last job goes, and when the day is then sent ag
 test "a sent day that's over goes with its last job, or when it's cleared" with scenarios {
   loses_job_in_time = each(false, true)
   with_server(() => {
-    (day, on) = (SampleDay.of_one_crew([]), "2027-02-28")
+    (day, on) = (one_crew_day([]), "2027-02-28")
     path = "/jobs/{add(day.client, "/jobs", day.booking("P", on))}"
     expect send_version(day.client, day.plan(on).text_at("version"), on).status() == 204
     if loses_job_in_time { expect day.client.delete(path).status() == 204 }

@@ -3,8 +3,8 @@ import server/access_test { Customer }
 import server/request_search
 import server/scenarios { anonymous, becomes_true, day, stored_rows, wait }
 import server/two_worlds
-import ./sample_day { send_version }
 import ./scenes { add, building, crew, job, log_in, ready_plan, sign_up, tomorrow, with_server }
+import ./test_day { send_version }
 
 fn set_up_company(name: Str) -> Customer {
   founder = sign_up(name)

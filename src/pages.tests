@@ -1,6 +1,7 @@
 import server/scenarios { anonymous }
-import ./sample_day { SampleDay, listed_changes }
+import ./sample_days { busy_day }
 import ./scenes { add, building, crew, job, ready_plan, sign_up, tomorrow, with_server }
+import ./test_day { TestDay, listed_changes }
 
 test "a dispatcher signs in, and finds the day's plan" with scenarios {
   with_server(() => {
@@ -51,14 +52,14 @@ test "a plan that's out of date says so, and offers no sheet" {
   expect shown.text().contains("Out of date") and not shown.text().contains("plan.csv")
 }
 
-fn page_of(day: SampleDay) -> Text {
+fn page_of(day: TestDay) -> Text {
   _ = day.plan()
-  day.client.get("/days/{sample_day.date}").body
+  day.client.get("/days/{test_day.date}").body
 }
 
 test "the page says whether the day is sent, and lists the changes above the crews" with scenarios {
   with_server(() => {
-    var day = SampleDay()
+    var day = busy_day()
     expect page_of(day).contains("This day is not sent.")
     day.send()
     expect page_of(day).contains("This day is sent.") and listed_changes(page_of(day)) == []
@@ -78,7 +79,7 @@ test "the page says whether the day is sent, and lists the changes above the cre
 
 test "the changes still name a crew and a building that were deleted" with scenarios {
   with_server(() => {
-    day = SampleDay()
+    day = busy_day()
     day.send()
     barn = add(day.client, "/buildings", building("Barn"))
     for name in ["P", "Q", "R", "S"] {
@@ -104,7 +105,7 @@ fn words_under(page: Str, name: Str) -> Text {
 
 test "the page tells a day off from a day with no jobs" with scenarios {
   with_server(() => {
-    day = SampleDay(idle_crews: ["C", "D"])
+    day = busy_day(idle_crews: ["C", "D"])
     day.give_off("A")
     shown = page_of(day)
     expect words_under(shown, "A") == "Day off" and words_under(shown, "D") == "No jobs."
@@ -117,7 +118,7 @@ test "the page tells a day off from a day with no jobs" with scenarios {
 
 test "a reason stays true on the page and the sheet when crews are off" with scenarios {
   with_server(() => {
-    day = SampleDay()
+    day = busy_day()
     (ann, mill) = (day.client, day.id("Mill"))
     _ = ann.put("/crews/{day.id("A")}", crew("A"))
     _ = ann.put("/crews/{day.id("B")}", crew("B", 0.1, to: "11:00"))

@@ -5,19 +5,20 @@ import random
 import tasks
 import server/scenarios { kill, move_clock, start }
 import ./plan { Plan, PlanJob }
-import ./sample_day { SampleDay, send_version }
+import ./sample_days { one_crew_day }
 import ./scenes { add, building, crew, job, with_server }
+import ./test_day { TestDay, send_version }
 
 const past = "2020-03-04"
 
-fn booking(day: SampleDay, label: Str, floor: Int, on: Str = past) -> Text {
+fn booking(day: TestDay, label: Str, floor: Int, on: Str = past) -> Text {
   job(day.id("Mill"), label, on, floor, to: "10:00")
 }
 
 // Crew A did P, Q and R, and has since been deleted.
-fn with_past_day(scene: fn(edit SampleDay)) {
+fn with_past_day(scene: fn(edit TestDay)) {
   with_server(() => {
-    var day = SampleDay.of_one_crew([])
+    var day = one_crew_day([])
     for i, name in ["P", "Q", "R"] {
       day.ids[name] = add(day.client, "/jobs", booking(day, name, i + 1))
     }
@@ -35,7 +36,7 @@ test "relabelling, moving and cancelling leave who did the work as it was" with 
     expect day.outline(past) == "A: Hall 08:00, Q 09:00, R 10:00"
     expect day.plan(past).text_at("version") != earlier
 
-    day.change("Q", booking(day, "Q", 2, sample_day.date))
+    day.change("Q", booking(day, "Q", 2, test_day.date))
     expect day.outline() == "Q no_crews"
     kill()
     start([])
@@ -122,8 +123,8 @@ test "whatever fails, a past day loses just the job that was cancelled" with sce
 const yesterday = "2027-02-28"
 
 // Has travel, waiting, unplaced jobs and perhaps a day off and a record.
-fn random_day_that_is_over(edit rng: random.Rng) -> SampleDay {
-  var day = SampleDay.of_one_crew([])
+fn random_day_that_is_over(edit rng: random.Rng) -> TestDay {
+  var day = one_crew_day([])
   day.ids["B"] = add(day.client, "/crews", crew("B", 51.55, to: "11:00"))
   sites = [day.id("Mill"), add(day.client, "/buildings", building("Barn", 51.53))]
   for number in 0..7 {
@@ -142,7 +143,7 @@ fn random_day_that_is_over(edit rng: random.Rng) -> SampleDay {
 }
 
 // Changes something that a new plan would depend on.
-fn move_on(day: SampleDay, edit rng: random.Rng) {
+fn move_on(day: TestDay, edit rng: random.Rng) {
   match rng.below(5) {
     0 => _ = day.client.delete("/crews/{day.id(["A", "B"][rng.below(2)])}")
     1 => _ = add(day.client, "/crews", crew("C", 51.5))
@@ -157,7 +158,7 @@ fn rebooked(it: PlanJob, label: Str, on: Str) -> Text {
 }
 
 // The sheet's rows without their stop numbers, which count the jobs that are left.
-fn sheet_rows(day: SampleDay) -> List<Text> {
+fn sheet_rows(day: TestDay) -> List<Text> {
   rows = csv.rows(day.client.get("/days/{yesterday}/plan.csv").body, ',')
   rows.map(row => (row[..2] + row[3..]).join("|"))
 }
@@ -187,7 +188,7 @@ test "whatever has changed since, tidying a job changes nothing else in a past d
         reply = match rng.below(3) {
           0 => day.client.delete(path)
           1 => day.client.put(path, rebooked(chosen, "Moved", past))
-          else => day.client.put(path, rebooked(chosen, chosen.label, sample_day.date))
+          else => day.client.put(path, rebooked(chosen, chosen.label, test_day.date))
         }
 
         expect reply.status() < 300

@@ -1,12 +1,13 @@
 import tasks
 import server/scenarios { anonymous, set_disk_fault, wait }
-import ./sample_day { SampleDay, date, first_plan, send_version }
+import ./sample_days { busy_day, first_plan }
 import ./scenes { add, ready_plan, with_server }
+import ./test_day { TestDay, date, send_version }
 
 test "sending changes nothing in the plan but `sent`, and withdrawing takes that back"
     with scenarios {
   with_server(() => {
-    (day, others) = (SampleDay(), SampleDay("bo"))
+    (day, others) = (busy_day(), busy_day("bo"))
     before = day.plan().body
     day.send()
     expect day.client.get("/days/{date}/plan").body == before.replace(`"sent":false`, `"sent":true`)
@@ -20,7 +21,7 @@ test "sending changes nothing in the plan but `sent`, and withdrawing takes that
 
 test "a dispatcher sends only the plan that they saw" with scenarios {
   with_server(() => {
-    var day = SampleDay()
+    var day = busy_day()
     seen = day.plan().text_at("version")
     day.book("T")
     latest = day.plan().text_at("version")
@@ -35,7 +36,7 @@ test "a dispatcher sends only the plan that they saw" with scenarios {
 
 test "a plan that's being rebuilt can't be sent" with scenarios {
   with_server(() => {
-    day = SampleDay()
+    day = busy_day()
     for earlier in 10..15 {
       _ = add(day.client, "/jobs", day.booking("T", "2030-02-{earlier}"))
     }
@@ -53,7 +54,7 @@ test "a plan that's being rebuilt can't be sent" with scenarios {
 
 test "a day with no jobs can't be sent" with scenarios {
   with_server(() => {
-    ann = SampleDay().client
+    ann = busy_day().client
     version = ready_plan(ann, "2030-03-05").text_at("version")
     expect send_version(ann, version, "2030-03-05").status() == 409
     expect ann.delete("/days/2030-03-05/send").status() == 204
@@ -64,7 +65,7 @@ test "a day with no jobs can't be sent" with scenarios {
 test "a day before yesterday can't be sent or withdrawn" with scenarios {
   (on, status) = each(("2020-03-04", 409), ("2027-02-27", 409), ("2027-02-28", 204))
   with_server(() => {
-    day = SampleDay()
+    day = busy_day()
     _ = add(day.client, "/jobs", day.booking("T", on))
     expect send_version(day.client, ready_plan(day.client, on).text_at("version"), on).status()
       == status
@@ -74,7 +75,7 @@ test "a day before yesterday can't be sent or withdrawn" with scenarios {
 
 test "a sent day stays sent once it's over" with scenarios {
   with_server(() => {
-    (day, on) = (SampleDay(), "2027-02-28")
+    (day, on) = (busy_day(), "2027-02-28")
     _ = add(day.client, "/jobs", day.booking("T", on))
     _ = send_version(day.client, ready_plan(day.client, on).text_at("version"), on)
     wait(24h)
@@ -85,7 +86,7 @@ test "a sent day stays sent once it's over" with scenarios {
 
 test "withdrawing a day that isn't sent changes nothing" with scenarios {
   with_server(() => {
-    day = SampleDay()
+    day = busy_day()
     before = day.plan().body
     day.withdraw()
     expect day.plan().body == before and day.outline() == first_plan
@@ -94,7 +95,7 @@ test "withdrawing a day that isn't sent changes nothing" with scenarios {
 
 test "a watcher is told when the day is sent, sent again and withdrawn" with scenarios {
   with_server(() => {
-    day = SampleDay()
+    day = busy_day()
     events = day.client.stream("/days/{date}/events")
     expect events.read_for(5s).size == 1
     for _ in 0..2 {
@@ -109,7 +110,7 @@ test "a watcher is told when the day is sent, sent again and withdrawn" with sce
 
 test "a sending that races with edits records the plan that was seen, or nothing" with scenarios {
   with_server(() => {
-    day = SampleDay()
+    day = busy_day()
     seen = day.plan().text_at("version")
     (first, second, _) = simulate(
       only: [],
@@ -125,7 +126,7 @@ test "a sending that races with edits records the plan that was seen, or nothing
   })
 }
 
-fn expect_only_p_is_gone(day: SampleDay, is_sent: Bool) {
+fn expect_only_p_is_gone(day: TestDay, is_sent: Bool) {
   expect day.is_sent() == is_sent
   if is_sent {
     expect day.outline() == "A: Q 09:00, R 10:00 | B: S 08:00"
@@ -137,7 +138,7 @@ fn expect_only_p_is_gone(day: SampleDay, is_sent: Bool) {
 
 test "a withdrawal that races with a rebuild leaves no trace of the record" with scenarios {
   with_server(() => {
-    day = SampleDay()
+    day = busy_day()
     day.send()
     _ = simulate(only: [], () => tasks.all(() => day.cancel("P"), () => day.withdraw()))
     expect_only_p_is_gone(day, is_sent: false)
@@ -148,7 +149,7 @@ test "a withdrawal that races with a rebuild leaves no trace of the record" with
 test "whatever fails, a confirmed sending holds" with scenarios {
   set_time_limit(120s)
   with_server(() => {
-    day = SampleDay()
+    day = busy_day()
     seen = day.plan().text_at("version")
     reply = simulate(() => send_version(day.client, seen))
     is_sent = day.is_sent()
@@ -161,7 +162,7 @@ test "whatever fails, a confirmed sending holds" with scenarios {
 test "whatever fails, a confirmed withdrawal holds, and reaches the plan" with scenarios {
   set_time_limit(120s)
   with_server(() => {
-    day = SampleDay()
+    day = busy_day()
     day.send()
     day.cancel("P")
     reply = simulate(() => {

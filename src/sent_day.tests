@@ -1,12 +1,13 @@
 // How a sent day is rebuilt, and what it lists as changed, through the server.
 import json
 import server/scenarios { kill, start }
-import ./sample_day { SampleDay, date, first_plan }
+import ./sample_days { busy_day, first_plan }
 import ./scenes { with_server }
+import ./test_day { TestDay, date }
 
-fn with_sent_day(scene: fn(edit SampleDay)) {
+fn with_sent_day(scene: fn(edit TestDay)) {
   with_server(() => {
-    var day = SampleDay()
+    var day = busy_day()
     day.send()
     scene(edit day)
   })
