@@ -4,16 +4,14 @@ import ./sample_days { one_crew_day }
 import ./scenes { add, building, crew, job, with_server }
 import ./test_day { TestDay, date }
 
-fn labelled(day: TestDay, label: Str) -> Text { day.booking("P").replace(`"P"`, "\"{label}\"") }
-
 test "a corrected label is listed, and moves nothing" with scenarios {
   with_server(() => {
     var day = one_crew_day([])
-    day.ids["P"] = add(day.client, "/jobs", labelled(day, "Flat 12"))
+    day.ids["P"] = add(day.client, "/jobs", day.booking("P", label: "Flat 12"))
     day.book("Q")
     day.send()
 
-    day.change("P", labelled(day, "Flat 14"))
+    day.change("P", day.booking("P", label: "Flat 14"))
     expect day.outline() == "A: Flat 14 08:00, Q 09:00"
     expect day.changes() == ["Flat 14: A 08:00-09:00 to A 08:00-09:00"]
     expect ["was", "now"].map(it => day.plan().text_at("changes.0.{it}.label"))
@@ -21,7 +19,7 @@ test "a corrected label is listed, and moves nothing" with scenarios {
     expect day.changes_on_page()
       == ["Flat 14: still with A at 08:00–09:00 (Mill, floor 1). Its label was “Flat 12”."]
 
-    day.change("P", labelled(day, "Flat 12"))
+    day.change("P", day.booking("P", label: "Flat 12"))
     expect day.changes() == []
     renamed = crew("Early", 51.5, "08:00", "17:00", -0.12)
     expect day.client.put("/crews/{day.id("A")}", renamed).status() == 200
@@ -33,9 +31,9 @@ test "the page escapes the label that was sent, and says if there was none" with
   (label, words) = each(("<b>", "Its label was “&lt;b&gt;”."), ("", "It had no label."))
   with_server(() => {
     day = one_crew_day(["P"])
-    day.change("P", labelled(day, label))
+    day.change("P", day.booking("P", label: label))
     day.send()
-    day.change("P", labelled(day, "Hall"))
+    day.change("P", day.booking("P", label: "Hall"))
     expect day.changes_on_page() == ["Hall: still with A at 08:00–09:00 (Mill, floor 1). {words}"]
   })
 }

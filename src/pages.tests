@@ -65,8 +65,8 @@ test "the page says whether the day is sent, and lists the changes above the cre
     expect page_of(day).contains("This day is sent.") and listed_changes(page_of(day)) == []
 
     day.cancel("P")
-    day.change("S", day.booking("S", minutes: 30).replace(`"S"`, `"<b>"`))
-    _ = add(day.client, "/jobs", day.booking("T").replace(`"T"`, `""`))
+    day.change("S", day.booking("S", label: "<b>", minutes: 30))
+    _ = add(day.client, "/jobs", day.booking("T", label: ""))
     _ = day.client.put("/crews/{day.id("A")}", crew("Early", to: "11:00"))
     expect listed_changes(page_of(day).cut_text("<h2>Early").0) == [
       "P: taken from Early at 08:00–09:00 (Mill, floor 1).",
@@ -79,12 +79,10 @@ test "the page says whether the day is sent, and lists the changes above the cre
 
 test "the changes still name a crew and a building that were deleted" with scenarios {
   with_server(() => {
-    day = busy_day()
+    var day = busy_day()
     day.send()
-    barn = add(day.client, "/buildings", building("Barn"))
-    for name in ["P", "Q", "R", "S"] {
-      day.change(name, day.booking(name).replace(day.id("Mill"), barn))
-    }
+    day.ids["Barn"] = add(day.client, "/buildings", building("Barn"))
+    for name in ["P", "Q", "R", "S"] { day.change(name, day.booking(name, building: "Barn")) }
 
     expect day.client.delete("/buildings/{day.id("Mill")}").status() == 204
     expect day.client.delete("/crews/{day.id("A")}").status() == 204

@@ -11,18 +11,11 @@ import ./test_day { TestDay, send_version }
 
 const past = "2020-03-04"
 
-fn booking(day: TestDay, label: Str, floor: Int, on: Str = past) -> Text {
-  job(day.id("Mill"), label, on, floor, to: "10:00")
-}
-
 // Crew A did P, Q and R, and has since been deleted.
 fn with_past_day(scene: fn(edit TestDay)) {
   with_server(() => {
     var day = one_crew_day([])
-    for i, name in ["P", "Q", "R"] {
-      day.ids[name] = add(day.client, "/jobs", booking(day, name, i + 1))
-    }
-
+    for name in ["P", "Q", "R"] { day.book(name, past) }
     expect day.outline(past) == "A: P 08:00, Q 09:00, R 10:00"
     expect day.client.delete("/crews/{day.id("A")}").status() == 204
     scene(edit day)
@@ -32,11 +25,11 @@ fn with_past_day(scene: fn(edit TestDay)) {
 test "relabelling, moving and cancelling leave who did the work as it was" with scenarios {
   with_past_day(day => {
     earlier = day.plan(past).text_at("version")
-    day.change("P", booking(day, "Hall", 1))
+    day.change("P", day.booking("P", past, label: "Hall"))
     expect day.outline(past) == "A: Hall 08:00, Q 09:00, R 10:00"
     expect day.plan(past).text_at("version") != earlier
 
-    day.change("Q", booking(day, "Q", 2, test_day.date))
+    day.change("Q", day.booking("Q"))
     expect day.outline() == "Q no_crews"
     kill()
     start([])
@@ -52,20 +45,19 @@ test "relabelling, moving and cancelling leave who did the work as it was" with 
 
 test "booking, moving onto it or any other edit plans a past day afresh" with scenarios {
   with_past_day(day => {
-    mill = day.id("Mill")
     match each("book", "move", "building", "floor", "window", "duration") {
-      "book" => _ = add(day.client, "/jobs", booking(day, "T", 4))
+      "book" => day.book("T", past)
       "move" => {
-        day.ids["T"] = add(day.client, "/jobs", booking(day, "T", 4, "2020-03-05"))
-        day.change("T", booking(day, "T", 4))
+        day.book("T", "2020-03-05")
+        day.change("T", day.booking("T", past))
       }
       "building" => {
-        barn = add(day.client, "/buildings", building("Barn"))
-        day.change("P", booking(day, "P", 1).replace(mill, barn))
+        day.ids["Barn"] = add(day.client, "/buildings", building("Barn"))
+        day.change("P", day.booking("P", past, building: "Barn"))
       }
-      "floor" => day.change("P", booking(day, "P", 9))
-      "window" => day.change("P", job(mill, "P", past, to: "11:00"))
-      else => day.change("P", job(mill, "P", past, to: "10:00", minutes: 5))
+      "floor" => day.change("P", job(day.id("Mill"), "P", past, floor: 9, to: "10:00"))
+      "window" => day.change("P", day.booking("P", past, to: "11:00"))
+      else => day.change("P", day.booking("P", past, minutes: 5))
     }
 
     expect day.outline(past).starts_with("P no_crews | Q no_crews | R no_crews")
@@ -77,7 +69,7 @@ test "a watcher is told when a past day is tidied, and not if nothing changes" w
     events = day.client.stream("/days/{past}/events")
     expect events.read_for(5s).size == 1
     for count in [1, 0] {
-      day.change("P", booking(day, "Hall", 1))
+      day.change("P", day.booking("P", past, label: "Hall"))
       expect events.read_for(5s).size == count
     }
 
@@ -92,9 +84,9 @@ test "dispatchers who tidy at once, with or without a new booking, lose nothing"
     _ = simulate(
       only: [],
       () => tasks.all(
-        () => day.change("P", booking(day, "Hall", 1)),
+        () => day.change("P", day.booking("P", past, label: "Hall")),
         () => day.cancel("Q"),
-        () => if has_booking { _ = add(day.client, "/jobs", booking(day, "T", 4)) },
+        () => if has_booking { _ = add(day.client, "/jobs", day.booking("T", past)) },
       ),
     )
 

@@ -56,7 +56,7 @@ test "an edited job stays with its crew if it can, and goes back when the edit i
     with scenarios {
   with_sent_day(day => {
     relabelled = "Quay: A 09:00-10:00 to A 09:00-10:00"
-    day.change("Q", day.booking("Q").replace(`"Q"`, `"Quay"`))
+    day.change("Q", day.booking("Q", label: "Quay"))
     expect day.outline() == first_plan.replace("Q", "Quay") and day.changes() == [relabelled]
 
     day.change("S", day.booking("S", minutes: 30))
@@ -133,7 +133,7 @@ test "a job that's back in its recorded place isn't listed, though it was away" 
 
 test "a change has its job's present label, even if that's unplaced" with scenarios {
   with_sent_day(day => {
-    day.change("P", day.booking("P", minutes: 600).replace(`"P"`, `"Porch"`))
+    day.change("P", day.booking("P", label: "Porch", minutes: 600))
     expect day.changes() == ["Porch: A 08:00-09:00 to none"]
   })
 }

@@ -14,17 +14,23 @@ pub data TestDay { client: TestClient, ids: Map<Text, Text> = Map(), floors: Map
 
 pub fn TestDay.id(self, name: Str) -> Text { @ids.get(name) else panic("nothing has that name") }
 
+// The body of a request to book or edit a job. Its label is its name, unless it's given another.
 pub fn TestDay.booking(
   self,
   name: Str,
   on: Str = date,
+  label: Str? = none,
+  building: Str = "Mill",
   from: Str = "08:00",
+  to: Str = "10:00",
   minutes: Int = 60,
 ) -> Text {
-  job(@id("Mill"), name, on, @floors[name], from, "10:00", minutes)
+  job(@id(building), label else name, on, @floors[name], from, to, minutes)
 }
 
-pub fn TestDay.book(edit self, name: Str) { @ids[name] = add(@client, "/jobs", @booking(name)) }
+pub fn TestDay.book(edit self, name: Str, on: Str = date) {
+  @ids[name] = add(@client, "/jobs", @booking(name, on))
+}
 
 pub fn TestDay.change(self, name: Str, booking: Str) {
   expect @client.put("/jobs/{@id(name)}", booking).status() == 200
