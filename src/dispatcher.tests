@@ -7,7 +7,7 @@ import server/scenarios { TestClient, kill, start }
 import ./clock { ClockTime }
 import ./place { Location }
 import ./plan { Plan, PlanJob, UnplacedJob }
-import ./scenes { add, building, crew, job, ready_plan, sign_up, with_server }
+import ./scenes { add, building, crew, job, job_ids, ready_plan, sign_up, with_server }
 import ./test_day { listed_changes, send_version }
 
 // There are few of each thing, so that jobs often share a floor and compete for a crew.
@@ -359,10 +359,6 @@ fn placements(plan: Plan) -> List<(Text, Text)> {
   plan.crews.flat_map(day => day.stops.map(stop => (day.id, stop.job.id)))
 }
 
-fn job_ids(plan: Plan) -> List<Text> {
-  placements(plan).map(((_, id)) => id) + plan.unplaced.map(it => it.job.id)
-}
-
 fn random_booking(edit rng: random.Rng) -> Booked {
   Booked {
     date: rng.below(2),
@@ -397,6 +393,14 @@ test "however a day gains a job, those that were placed keep their crews and ord
   })
 }
 
+// Makes `count` edits, and checks everything after each.
+fn Firm.check_edits(edit self, count: Size, next_edit: fn() -> Edit) {
+  for _ in 0..count {
+    @apply(next_edit())
+    @expect_all_is_right()
+  }
+}
+
 test "a busy day that's sent stays steady, and lists exactly what has changed" (seed: u64)
     with scenarios {
   set_time_limit(120s)
@@ -407,17 +411,13 @@ test "a busy day that's sent stays steady, and lists exactly what has changed" (
     }
 
     firm.apply(:send(0))
-    for _ in 0..12 {
-      firm.apply(match rng.below(12) {
-        0 => :send(0)
-        1 => :set_drying(rng.below(3))
-        2..=4 => :cancel(rng.below(3))
-        5..=8 => :rebook(rng.below(3), random_booking(edit rng))
-        else => :book(random_booking(edit rng))
-      })
-
-      firm.expect_all_is_right()
-    }
+    firm.check_edits(12, () => match rng.below(12) {
+      0 => :send(0)
+      1 => :set_drying(rng.below(3))
+      2..=4 => :cancel(rng.below(3))
+      5..=8 => :rebook(rng.below(3), random_booking(edit rng))
+      else => :book(random_booking(edit rng))
+    })
   })
 }
 
@@ -425,17 +425,13 @@ test "days off come and go among bookings, sendings and crashes" (seed: u64) wit
   set_time_limit(120s)
   with_server(() => {
     var rng = random.new(seed), firm = new_firm()
-    for _ in 0..12 {
-      firm.apply(match rng.below(10) {
-        0 => :send(rng.below(2))
-        1 => :crash
-        2 => :set_shift(rng.below(2), rng.below(3))
-        3..=4 => :book(random_booking(edit rng))
-        else => :set_day_off(rng.below(2), rng.below(2), is_off: rng.below(3) > 0)
-      })
-
-      firm.expect_all_is_right()
-    }
+    firm.check_edits(12, () => match rng.below(10) {
+      0 => :send(rng.below(2))
+      1 => :crash
+      2 => :set_shift(rng.below(2), rng.below(3))
+      3..=4 => :book(random_booking(edit rng))
+      else => :set_day_off(rng.below(2), rng.below(2), is_off: rng.below(3) > 0)
+    })
   })
 }
 
@@ -446,20 +442,16 @@ test "however a sent day loses its jobs, what the crews were told is kept" (seed
     var rng = random.new(seed), firm = new_firm()
     for _ in 0..rng.below(3) { firm.apply(:cancel(0)) }
     firm.apply(:send(0))
-    for _ in 0..10 {
-      firm.apply(match rng.below(12) {
-        0 => :send(rng.below(2))
-        1 => :withdraw(rng.below(2))
-        2 => :crash
-        3 => :set_shift(rng.below(2), rng.below(3))
-        4 => :clear(rng.below(2))
-        5..=6 => :book(random_booking(edit rng))
-        7..=9 => :rebook(0, random_booking(edit rng))
-        else => :cancel(0)
-      })
-
-      firm.expect_all_is_right()
-    }
+    firm.check_edits(10, () => match rng.below(12) {
+      0 => :send(rng.below(2))
+      1 => :withdraw(rng.below(2))
+      2 => :crash
+      3 => :set_shift(rng.below(2), rng.below(3))
+      4 => :clear(rng.below(2))
+      5..=6 => :book(random_booking(edit rng))
+      7..=9 => :rebook(0, random_booking(edit rng))
+      else => :cancel(0)
+    })
   })
 }
 
@@ -470,16 +462,12 @@ test "whatever is corrected on a sent day, the crews that it misleads are told" 
     var rng = random.new(seed), firm = new_firm()
     firm.apply(:book(Booked { ..random_booking(edit rng), date: 0, site: 1 }))
     firm.apply(:send(0))
-    for _ in 0..10 {
-      firm.apply(match rng.below(8) {
-        0 => :send(0)
-        1 => :crash
-        2 => :rebook(rng.below(3), random_booking(edit rng))
-        3..=5 => :correct_site(rng.below(2), rng.below(2), rng.below(3))
-        else => :relabel(rng.below(3), rng.below(3))
-      })
-
-      firm.expect_all_is_right()
-    }
+    firm.check_edits(10, () => match rng.below(8) {
+      0 => :send(0)
+      1 => :crash
+      2 => :rebook(rng.below(3), random_booking(edit rng))
+      3..=5 => :correct_site(rng.below(2), rng.below(2), rng.below(3))
+      else => :relabel(rng.below(3), rng.below(3))
+    })
   })
 }

@@ -1,12 +1,7 @@
 import tasks
 import server/scenarios { Reply, TestClient }
-import ./scenes { add, building, crew, job, ready_plan, sign_up, tomorrow, with_server }
-
-// Lists the first crew's stops, and then the unplaced jobs.
-fn outline(reply: Reply) -> List<Text> {
-  Plan { crews, unplaced, locations: _ } = json.decode<Plan>(reply.body)
-  stops = crews.first_items(1).flat_map(day => day.stops.map(it => "{it.job.label} {it.start}"))
-  stops + unplaced.map(it => "{it.job.label} {it.reason.name}")
+import ./scenes {
+  add, building, crew, job, job_ids, outline, ready_plan, sign_up, tomorrow, with_server,
 }
 
 test "a plan follows each change to the bookings, crews, buildings and settings" with scenarios {
@@ -14,26 +9,26 @@ test "a plan follows each change to the bookings, crews, buildings and settings"
     ann = sign_up("ann")
     mill = add(ann, "/buildings", building("Mill", 0.1))
     hall = add(ann, "/jobs", job(mill, "Hall"))
-    expect outline(ready_plan(ann)) == ["Hall no_crews"]
+    expect outline(ready_plan(ann)) == "Hall no_crews"
 
     day_crew = add(ann, "/crews", crew("Day"))
-    expect outline(ready_plan(ann)) == ["Hall 08:23"]
+    expect outline(ready_plan(ann)) == "Day: Hall 08:23"
 
     office = add(ann, "/jobs", job(mill, "Office"))
-    expect outline(ready_plan(ann)) == ["Hall 08:23", "Office 09:53"]
+    expect outline(ready_plan(ann)) == "Day: Hall 08:23, Office 09:53"
 
     _ = ann.put("/settings", `{"drying_minutes":10,"speed_kmh":60}`)
-    expect outline(ready_plan(ann)) == ["Hall 08:12", "Office 09:22"]
+    expect outline(ready_plan(ann)) == "Day: Hall 08:12, Office 09:22"
 
     _ = ann.put("/buildings/{mill}", building("Mill"))
-    expect outline(ready_plan(ann)) == ["Hall 08:00", "Office 09:10"]
+    expect outline(ready_plan(ann)) == "Day: Hall 08:00, Office 09:10"
 
     _ = ann.put("/crews/{day_crew}", crew("Day", to: "10:00"))
-    expect outline(ready_plan(ann)) == ["Hall 08:00", "Office floor_wet"]
+    expect outline(ready_plan(ann)) == "Day: Hall 08:00 | Office floor_wet"
 
     _ = ann.put("/jobs/{hall}", job(mill, "Hall", date: "2027-03-03"))
-    expect outline(ready_plan(ann)) == ["Office 08:00"]
-    expect outline(ready_plan(ann, "2027-03-03")) == ["Hall 08:00"]
+    expect outline(ready_plan(ann)) == "Day: Office 08:00"
+    expect outline(ready_plan(ann, "2027-03-03")) == "Day: Hall 08:00"
 
     _ = ann.delete("/jobs/{office}")
     empty = ready_plan(ann)
@@ -50,15 +45,15 @@ test "a job that's moved from another day doesn't take a placed job's place" wit
     mill = add(ann, "/buildings", building("Mill"))
     attic = add(ann, "/jobs", job(mill, "Attic", date: "2027-03-09"))
     _ = add(ann, "/jobs", job(mill, "Hall", to: "08:00"))
-    expect outline(ready_plan(ann)) == ["Hall 08:00"]
+    expect outline(ready_plan(ann)) == "Day: Hall 08:00"
 
     _ = ann.put("/jobs/{attic}", job(mill, "Attic", to: "08:00"))
-    expect outline(ready_plan(ann)) == ["Hall 08:00", "Attic crews_busy"]
+    expect outline(ready_plan(ann)) == "Day: Hall 08:00 | Attic crews_busy"
 
     // It stays between the earlier and the later bookings when it's edited on that day.
     _ = add(ann, "/jobs", job(mill, "Porch", to: "08:00"))
     _ = ann.put("/jobs/{attic}", job(mill, "Loft", to: "08:00"))
-    expect outline(ready_plan(ann)) == ["Hall 08:00", "Loft crews_busy", "Porch crews_busy"]
+    expect outline(ready_plan(ann)) == "Day: Hall 08:00 | Loft crews_busy | Porch crews_busy"
   })
 }
 
@@ -71,10 +66,10 @@ test "a job that's moved from another day leaves the placed jobs in their order"
     attic = add(ann, "/jobs", job(far, "Attic", date: "2027-03-09"))
     _ = add(ann, "/jobs", job(near, "Hall"))
     _ = add(ann, "/jobs", job(middle, "Office"))
-    expect outline(ready_plan(ann)) == ["Hall 08:05", "Office 09:10"]
+    expect outline(ready_plan(ann)) == "Day: Hall 08:05, Office 09:10"
 
     _ = ann.put("/jobs/{attic}", job(far, "Attic", to: "08:30"))
-    expect outline(ready_plan(ann)) == ["Attic 08:23", "Hall 09:41", "Office 10:46"]
+    expect outline(ready_plan(ann)) == "Day: Attic 08:23, Hall 09:41, Office 10:46"
   })
 }
 
@@ -87,19 +82,15 @@ test "a night shift works on past midnight" with scenarios {
       "/jobs",
       job(add(ann, "/buildings", building("Mill")), "Hall", from: "25:30", to: "26:00"),
     )
-    expect outline(ready_plan(ann)) == ["Hall 25:30"]
+    expect outline(ready_plan(ann)) == "Night: Hall 25:30"
   })
-}
-
-fn Plan.job_ids(self) -> List<Text> {
-  @crews.flat_map(crew => crew.stops.map(stop => stop.job.id)) + @unplaced.map(it => it.job.id)
 }
 
 fn expect_every_booking_in_plan(client: TestClient) {
   booked = json.parse(client.get("/jobs?date={tomorrow}").body)
   var ids = List<Text>()
   for item in booked.at("jobs").items() { ids.push(item.at("id").text()) }
-  expect json.decode<Plan>(ready_plan(client).body).job_ids().sorted() == ids
+  expect job_ids(json.decode<Plan>(ready_plan(client).body)).sorted() == ids
 }
 
 test "edits that race with a rebuild all reach the plan" with scenarios {
@@ -157,7 +148,7 @@ test "a small firm's edit waits for only a few of a large company's many days" w
     scenarios.set_disk_fault(:slow(1s))
     _ = add(large, "/crews", crew("Day"))
     _ = add(small, "/jobs", job(mill, "Hall"))
-    expect outline(ready_plan(small)) == ["Hall no_crews"]
+    expect outline(ready_plan(small)) == "Hall no_crews"
     expect days_waiting(large) >= 15
 
     // The large company isn't starved either.

@@ -2,6 +2,7 @@
 import json
 import server/scenarios { Reply, TestClient, anonymous, as_user, becomes_true }
 import ./main
+import ./plan { Plan }
 
 pub fn with_server(scene: fn()) { scenarios.run(main.main, scene) }
 
@@ -71,4 +72,19 @@ pub fn ready_plan(client: TestClient, date: Str = tomorrow) -> Reply {
   path = "/days/{date}/plan"
   expect becomes_true(5m, () => client.get(path).text_at("status") == "ready")
   client.get(path)
+}
+
+// Lists each crew's stops, and then the unplaced jobs.
+pub fn outline(reply: Reply) -> Text {
+  Plan { crews, unplaced, locations: _ } = json.decode<Plan>(reply.body)
+  days = crews.map(day => {
+    stops = day.stops.map(it => "{it.job.label} {it.start}").join(", ")
+    "{day.name}{if day.off { " (off)" } else { "" }}: {stops}"
+  })
+
+  (days + unplaced.map(it => "{it.job.label} {it.reason.name}")).join(" | ")
+}
+
+pub fn job_ids(plan: Plan) -> List<Text> {
+  plan.crews.flat_map(day => day.stops.map(it => it.job.id)) + plan.unplaced.map(it => it.job.id)
 }

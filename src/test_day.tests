@@ -3,7 +3,6 @@
 import json { Json }
 import server/scenarios { Reply, TestClient }
 import ./differences { Change, Place }
-import ./plan { Plan }
 import ./scenes { add, crew, job, ready_plan }
 
 pub const date = "2030-03-04"
@@ -76,16 +75,7 @@ pub fn TestDay.changes_on_page(self) -> List<Text> {
   listed_changes(@client.get("/days/{date}").body)
 }
 
-// Lists each crew's stops, and then the unplaced jobs.
-pub fn TestDay.outline(self, on: Str = date) -> Text {
-  Plan { crews, unplaced, locations: _ } = json.decode<Plan>(@plan(on).body)
-  days = crews.map(day => {
-    stops = day.stops.map(it => "{it.job.label} {it.start}").join(", ")
-    "{day.name}{if day.off { " (off)" } else { "" }}: {stops}"
-  })
-
-  (days + unplaced.map(it => "{it.job.label} {it.reason.name}")).join(" | ")
-}
+pub fn TestDay.outline(self, on: Str = date) -> Text { scenes.outline(@plan(on)) }
 
 data Changes is Json { changes: List<Change> }
 
