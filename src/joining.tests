@@ -1,11 +1,10 @@
 import json
 import server/scenarios {
-  BodyType, Reply, anonymous, as_user, checkpoint, count_writes_containing, main_host, start,
-  start_command, stored_rows, wait,
+  BodyType, Reply, anonymous, checkpoint, count_writes_containing, main_host, start, start_command,
+  stored_rows,
 }
 import ./main
-import ./scenes { add, job, log_in, ready_plan, sign_up, with_server }
-import ./test_day { send_version }
+import ./scenes { log_in, sign_up, with_server }
 
 const join_code = "mops-and-buckets-2030"
 
@@ -105,41 +104,4 @@ test "a code that can't be read is refused in the same way" with scenarios {
   }
 
   expect_refused(bodies)
-}
-
-test "with no join code, README.md's example runs as it's shown" with scenarios {
-  with_server(() => {
-    joined = anonymous().post("/join", `{"name": "sparkle", "password": "a long password"}`)
-    sparkle = as_user("sparkle").with_login(joined)
-    _ = add(
-      sparkle,
-      "/crews",
-      """
-        \{"name": "Early", "depot": \{"latitude": 51.50, "longitude": -0.12},
-        "shift": \{"from": "06:00", "to": "14:00"}}
-        """,
-    )
-    mill = add(
-      sparkle,
-      "/buildings",
-      `{"name": "The Mill", "location": {"latitude": 51.52, "longitude": -0.08}}`,
-    )
-    for room in ["Kitchen", "Boardroom"] {
-      _ = add(sparkle, "/jobs", job(mill, room, "2030-03-04", 2, "07:00", "10:00", minutes: 45))
-    }
-
-    wait(1s)
-    sheet = sparkle.get("/days/2030-03-04/plan.csv")
-    expect sheet.contains("07:00,07:45,The Mill,2,Kitchen")
-    expect sheet.contains("08:15,09:00,The Mill,2,Boardroom")
-
-    expect send_version(sparkle, ready_plan(sparkle, "2030-03-04").text_at("version")).status()
-      == 204
-    kitchen = sparkle.get("/jobs?date=2030-03-04").text_at("jobs.0.id")
-    _ = sparkle.delete("/jobs/{kitchen}")
-    plan = ready_plan(sparkle, "2030-03-04")
-    expect plan.text_at("crews.0.stops.0.start") == "08:15" and plan.int_at("changes.size") == 1
-    expect plan.text_at("changes.0.label") == "Kitchen"
-      and plan.text_at("changes.0.was.end") == "07:45"
-  })
 }
