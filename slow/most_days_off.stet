@@ -20,16 +20,10 @@ const first_date = Date { year: 2999, month: 1, day: 4 }
 data Crew is Json { days_off: List<Date> }
 data CrewList is Json { crews: List<Crew> }
 data CrewDay is Json { off: Bool }
-data Plan is Json { status: Text, crews: List<CrewDay> }
+data Plan is Json { crews: List<CrewDay> }
 
 fn crews_off(company: Company, date: Date) -> Size {
-  for _ in 0..600 {
-    plan = json.decode<Plan>(company.call("GET", "/days/{date}/plan"))
-    if plan.status == "ready" { return plan.crews.count(crew => crew.off) }
-    _ = tasks.sleep(200ms)
-  }
-
-  panic("the plan was never rebuilt")
+  company.ready_plan<Plan>("{date}").crews.count(crew => crew.off)
 }
 
 fn main() {

@@ -4,7 +4,6 @@ import csv
 import exec
 import io
 import json { Json }
-import tasks
 import ./support/api { Company, Job, Location, NewBuilding, check, hours, log_in, start }
 
 const saved_files = embed "support/earlier_data/"
@@ -18,26 +17,10 @@ data CrewDay { id: Text, name: Text, stops: List<Stop> }
 data Place { location: Location? }
 data Change { label: Text, was: Place, now: Place }
 
-data Plan is Json {
-  status: Text,
-  version: Text,
-  sent: Bool,
-  crews: List<CrewDay>,
-  changes: List<Change>,
-}
+data Plan is Json { version: Text, sent: Bool, crews: List<CrewDay>, changes: List<Change> }
 
 fn Plan.outline(self) -> Text {
   @crews.flat_map(crew => crew.stops.map(it => "{crew.name} {it.job.label} {it.start}")).join(", ")
-}
-
-fn ready_plan(ann: Company, date: Str) -> Plan {
-  for _ in 0..600 {
-    plan = json.decode<Plan>(ann.call("GET", "/days/{date}/plan"))
-    if plan.status == "ready" { return plan }
-    _ = tasks.sleep(50ms)
-  }
-
-  panic("the plan was never rebuilt")
 }
 
 fn locations_in_sheet(ann: Company, date: Str) -> List<Text> {
@@ -46,7 +29,7 @@ fn locations_in_sheet(ann: Company, date: Str) -> List<Text> {
 }
 
 fn relabel_p(ann: Company, date: Str) {
-  PlanJob { id, building, label: _ } = ready_plan(ann, date).crews[0].stops[0].job
+  PlanJob { id, building, label: _ } = ann.ready_plan<Plan>(date).crews[0].stops[0].job
   job = Job { label: "Hall", date, building, floor: 1, window: hours(8, 10), duration_minutes: 60 }
   _ = ann.call("PUT", "/jobs/{id}", json.encode(job))
 }
@@ -57,7 +40,7 @@ fn main() {
   server = start()
   ann = log_in("ann")
   for date in [sent_day, unsent_day, past_day] {
-    plan = ready_plan(ann, date)
+    plan = ann.ready_plan<Plan>(date)
     check(plan.outline() == "A P 08:00, A Q 09:00", "the stops are the same")
     check(plan.sent == (date == sent_day) and plan.changes.is_empty(), "nothing has changed")
     check(locations_in_sheet(ann, date) == [",", ","], "the sheet has no locations")
@@ -66,15 +49,14 @@ fn main() {
   relabel_p(ann, sent_day)
   mill = Location { latitude: 51.5, longitude: -0.12 }
   hall = Change { label: "Hall", was: Place { location: none }, now: Place { location: mill } }
-  check(ready_plan(ann, sent_day).changes == [hall], "only the relabelled job is listed")
+  check(ann.ready_plan<Plan>(sent_day).changes == [hall], "only the relabelled job is listed")
 
-  earlier = ready_plan(ann, unsent_day)
-  _ = ann.call(
-    "POST",
-    "/days/{unsent_day}/send",
-    json.object().put("version", earlier.version).finish(),
+  earlier = ann.ready_plan<Plan>(unsent_day)
+  ann.send(unsent_day, earlier.version)
+  check(
+    ann.ready_plan<Plan>(unsent_day).changes.is_empty(),
+    "sending an earlier plan lists nothing",
   )
-  check(ready_plan(ann, unsent_day).changes.is_empty(), "sending an earlier plan lists nothing")
 
   // This is too small a move to change any times.
   moved = Location { ..mill, latitude: 51.500_001 }
@@ -84,9 +66,12 @@ fn main() {
     location: moved,
   }))
 
-  check(ready_plan(ann, sent_day).changes.size == 1, "an earlier record's location never differs")
   check(
-    ready_plan(ann, unsent_day).changes.map(it => (it.was.location, it.now.location))
+    ann.ready_plan<Plan>(sent_day).changes.size == 1,
+    "an earlier record's location never differs",
+  )
+  check(
+    ann.ready_plan<Plan>(unsent_day).changes.map(it => (it.was.location, it.now.location))
       == [(mill, moved), (mill, moved)],
     "a new record has its locations",
   )
@@ -94,7 +79,7 @@ fn main() {
   _ = ann.call("DELETE", "/crews/{earlier.crews[0].id}")
   relabel_p(ann, past_day)
   check(
-    ready_plan(ann, past_day).outline() == "A Hall 08:00, A Q 09:00",
+    ann.ready_plan<Plan>(past_day).outline() == "A Hall 08:00, A Q 09:00",
     "a past day can be tidied",
   )
   check(locations_in_sheet(ann, past_day) == [",", ","], "a past day gains no locations")

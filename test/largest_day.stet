@@ -23,7 +23,6 @@ data Unplaced is Json { job: Row, reason: Text }
 data Change is Json { job_id: Text }
 
 data Plan is Json {
-  status: Text,
   version: Text,
   crews: List<CrewDay>,
   unplaced: List<Unplaced>,
@@ -31,16 +30,6 @@ data Plan is Json {
 }
 
 fn Plan.placed(self) -> List<Text> { @crews.flat_map(crew => crew.stops.map(stop => stop.job.id)) }
-
-fn ready_plan(company: Company, on: Str = date) -> Plan {
-  for _ in 0..600 {
-    plan = json.decode<Plan>(company.call("GET", "/days/{on}/plan"))
-    if plan.status == "ready" { return plan }
-    _ = tasks.sleep(200ms)
-  }
-
-  panic("the plan was never rebuilt")
-}
 
 fn minute_of(time: Str) -> Int {
   (time[..2].to_int() else panic("bad hour")) * 60 + (time[3..].to_int() else panic("bad minute"))
@@ -93,10 +82,10 @@ fn set_speed(company: Company, speed_kmh: Int) {
 }
 
 fn check_sending(company: Company, sent: Plan, jobs: Map<Text, Job>) {
-  _ = company.call("POST", "/days/{date}/send", json.object().put("version", sent.version).finish())
+  company.send(date, sent.version)
   gone = sent.placed()[0]
   _ = company.call("DELETE", "/jobs/{gone}")
-  steady = ready_plan(company)
+  steady = company.ready_plan<Plan>(date)
   was_placed = Set.of(sent.placed())
   for i, crew in steady.crews {
     kept = crew.stops.map(stop => stop.job.id).filter(id => was_placed.has(id))
@@ -107,7 +96,7 @@ fn check_sending(company: Company, sent: Plan, jobs: Map<Text, Job>) {
   check(steady.changes.any(it => it.job_id == gone), "the cancellation is listed")
 
   set_speed(company, 5)
-  slowed = ready_plan(company)
+  slowed = company.ready_plan<Plan>(date)
   for crew in slowed.crews { check_crew_day(crew, jobs) }
   check(slowed.placed().size + slowed.unplaced.size == job_count - 1, "no job is lost")
   check(slowed.changes.size > job_count / 2, "slow travel changes most jobs")
@@ -115,19 +104,18 @@ fn check_sending(company: Company, sent: Plan, jobs: Map<Text, Job>) {
   check(page.count("<li>") == slowed.changes.size, "the page has each change")
 
   _ = company.call("DELETE", "/days/{date}/send")
-  withdrawn = ready_plan(company)
+  withdrawn = company.ready_plan<Plan>(date)
   check(withdrawn.changes.is_empty(), "the day can be withdrawn")
 
   // So the steps that follow have a record too.
-  again = json.object().put("version", withdrawn.version).finish()
-  _ = company.call("POST", "/days/{date}/send", again)
+  company.send(date, withdrawn.version)
 }
 
 fn check_days_off(company: Company, jobs: Map<Text, Job>) {
-  before = ready_plan(company)
+  before = company.ready_plan<Plan>(date)
   absent = before.crews[..crew_count / 2].map(crew => crew.id)
   _ = tasks.map(absent, max_tasks: 64, id => company.call("PUT", "/crews/{id}/days-off/{date}"))
-  short = ready_plan(company)
+  short = company.ready_plan<Plan>(date)
   for crew in short.crews {
     check(crew.off == absent.has(crew.id), "the plan says who is off")
     check(not crew.off or crew.stops.is_empty(), "a crew that's off has no jobs")
@@ -139,18 +127,18 @@ fn check_days_off(company: Company, jobs: Map<Text, Job>) {
   check(page.count("Day off") == absent.size, "the page has each day off")
 
   _ = tasks.map(absent, max_tasks: 64, id => company.call("DELETE", "/crews/{id}/days-off/{date}"))
-  check(ready_plan(company).crews == before.crews, "the sent plan comes back")
+  check(company.ready_plan<Plan>(date).crews == before.crews, "the sent plan comes back")
 }
 
 fn check_corrections(company: Company, jobs: Map<Text, Job>) {
-  sent = ready_plan(company)
+  sent = company.ready_plan<Plan>(date)
   var rng = random.new(2)
   name = "m".repeat(200)
   _ = tasks.map(sent.placed(), max_tasks: 64, id => {
     company.call("PUT", "/jobs/{id}", json.encode(Job { ..jobs[id], label: name }))
   })
 
-  relabelled = ready_plan(company)
+  relabelled = company.ready_plan<Plan>(date)
   check(relabelled.crews == sent.crews, "new labels move nothing")
   check(relabelled.changes.size == sent.placed().size, "each new label is listed")
 
@@ -161,21 +149,21 @@ fn check_corrections(company: Company, jobs: Map<Text, Job>) {
     }))
   }
 
-  still_placed = Set.of(ready_plan(company).placed()).intersection(Set.of(sent.placed()))
+  still_placed = Set.of(company.ready_plan<Plan>(date).placed()).intersection(Set.of(sent.placed()))
   page = company.call("GET", "/days/{date}")
   for words in ["Its label was", "was called", "is now at"] {
     check(page.count(words) == still_placed.size, "the page has each correction")
   }
 
   _ = company.call("DELETE", "/days/{date}")
-  cleared = ready_plan(company)
+  cleared = company.ready_plan<Plan>(date)
   check(cleared.crews.is_empty(), "the day can be cleared")
   check(cleared.changes.map(it => it.job_id) == sent.placed().sorted(), "each sent job is listed")
 }
 
 fn check_tidying(company: Company, jobs: [Job]) {
   ids = company.add_all("/jobs", jobs.map(job => Job { ..job, date: past_date }))
-  var expected = ready_plan(company, past_date)
+  var expected = company.ready_plan<Plan>(past_date)
   set_speed(company, 200)
   _ = company.call("PUT", "/jobs/{ids[0]}", json.encode(Job {
     ..jobs[0],
@@ -188,7 +176,7 @@ fn check_tidying(company: Company, jobs: [Job]) {
 
   for edit crew in expected.crews { crew.stops.retain(it => not ids[1..3].has(it.job.id)) }
   expected.unplaced.retain(it => not ids[1..3].has(it.job.id))
-  tidied = ready_plan(company, past_date)
+  tidied = company.ready_plan<Plan>(past_date)
   check(tidied == Plan { ..expected, version: tidied.version }, "tidying moves no other job")
 }
 
@@ -201,7 +189,7 @@ fn main() {
   _ = exec.stop(server, :kill, 0s)
   server = start()
 
-  plan = ready_plan(company)
+  plan = company.ready_plan<Plan>(date)
   for crew in plan.crews { check_crew_day(crew, jobs) }
   placed = plan.placed()
   listed = placed + plan.unplaced.map(it => it.job.id)

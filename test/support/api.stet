@@ -64,6 +64,21 @@ pub fn Company.add_all<T: Json>(self, path: Url, rows: [T]) -> List<Text> {
   tasks.map(rows, max_tasks: 64, row => json.decode<Row>(@call("POST", path, json.encode(row))).id)
 }
 
+// Waits until a day has been rebuilt, and returns the parts of its plan that `T` has.
+pub fn Company.ready_plan<T: Json + Owned>(self, date: Str) -> T {
+  for _ in 0..600 {
+    body = @call("GET", "/days/{date}/plan")
+    if json.parse(body).at("status").text() == "ready" { return json.decode<T>(body) }
+    _ = tasks.sleep(200ms)
+  }
+
+  panic("the plan was never rebuilt")
+}
+
+pub fn Company.send(self, date: Str, version: Str) {
+  _ = @call("POST", "/days/{date}/send", json.object().put("version", version).finish())
+}
+
 pub fn hours(from: Int, to: Int) -> Span {
   Span { from: "{from.zero_pad(2)}:00", to: "{to.zero_pad(2)}:00" }
 }
