@@ -37,6 +37,23 @@ test "a job that makes no sense is refused, with the field at fault" with scenar
   })
 }
 
+test "a label, a floor and a duration may reach their limits, but not pass them" with scenarios {
+  with_server(() => {
+    ann = sign_up("ann")
+    mill = add(ann, "/buildings", building("Mill"))
+    for (at_limit, past_limit, field) in [
+      (job(mill, "n".repeat(200)), job(mill, "n".repeat(201)), "label"),
+      (job(mill, floor: -1_000), job(mill, floor: -1_001), "floor"),
+      (job(mill, floor: 1_000), job(mill, floor: 1_001), "floor"),
+      (job(mill, minutes: 1_440), job(mill, minutes: 1_441), "duration_minutes"),
+    ] {
+      expect ann.post("/jobs", at_limit).status() == 201
+      refusal = ann.post("/jobs", past_limit)
+      expect refusal.status() == 400 and refusal.text_at("field") == field
+    }
+  })
+}
+
 test "jobs keep their order of booking, even if the clock is set back" with scenarios {
   with_server(() => {
     ann = sign_up("ann")

@@ -1,4 +1,5 @@
 // Correcting a label or a building on a sent day, through the server.
+import json
 import server/scenarios
 import ./sample_days { one_crew_day }
 import ./scenes { add, building, crew, job, with_server }
@@ -38,6 +39,23 @@ test "the page escapes the label that was sent, and says if there was none" with
   })
 }
 
+test "an edit that leaves out the label erases it" with scenarios {
+  with_server(() => {
+    day = one_crew_day(["P"])
+    day.send()
+    body = json.object()
+      .put("date", date)
+      .put("building", day.id("Mill"))
+      .put("floor", 1)
+      .object("window", json.object().put("from", "08:00").put("to", "10:00"))
+      .put("duration_minutes", 60)
+      .finish()
+    expect day.client.put("/jobs/{day.id("P")}", body).text_at("label") == ""
+    expect day.changes_on_page()
+      == ["A job with no label: still with A at 08:00–09:00 (Mill, floor 1). Its label was “P”."]
+  })
+}
+
 fn correct_mill(day: TestDay, name: Str, latitude: F64) {
   body = building(name, latitude, -0.12)
   expect day.client.put("/buildings/{day.id("Mill")}", body).status() == 200
@@ -71,5 +89,21 @@ test "a building that's moved or renamed has its sent jobs listed" with scenario
     expect was_and_now(day, "building_name") == [`"Mill"`, `"Wharf"`]
     expect day.changes_on_page()
       == ["P: still with A at 09:00–10:00 (Wharf, floor 1). The building was called “Mill”."]
+  })
+}
+
+test "a new label, name and location are one change" with scenarios {
+  with_server(() => {
+    var day = one_crew_day([])
+    day.ids["P"] = add(day.client, "/jobs", day.booking("P", from: "09:00", to: "09:00"))
+    day.send()
+    day.change("P", day.booking("P", label: "Hall", from: "09:00", to: "09:00"))
+    correct_mill(day, "Wharf", 51.6)
+    expect day.changes_on_page() == [
+      "Hall: still with A at 09:00–10:00 (Wharf, floor 1). Its label was “P”. "
+        + "The building was called “Mill”. "
+        + "The building was at 51.5, -0.12, and is now at 51.6, -0.12.",
+    ]
+    expect day.client.get("/days/{date}").contains("Then 23 min back to the depot.")
   })
 }

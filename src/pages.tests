@@ -1,5 +1,5 @@
 import server/scenarios { anonymous }
-import ./sample_days { busy_day }
+import ./sample_days { busy_day, one_crew_day }
 import ./scenes { add, building, crew, job, ready_plan, sign_up, tomorrow, with_server }
 import ./test_day { TestDay, listed_changes }
 
@@ -32,6 +32,26 @@ test "a dispatcher signs in, and finds the day's plan" with scenarios {
 
     expect shown.body.contains("&lt;b&gt;Hall")
     expect browser.get("/pages.js").contains("EventSource")
+  })
+}
+
+fn listed_days(day: TestDay) -> List<Text> {
+  day.client.get("/").body.split_text("<li>").list()[1..].map(item => {
+    (item.cut('>').1 else panic("each day is a link")).cut_text("</li>").0.replace("</a>", "")
+  })
+}
+
+test "the first page lists the days from the latest, with their numbers of jobs" with scenarios {
+  with_server(() => {
+    var day = one_crew_day([])
+    expect day.client.get("/").contains("No jobs are booked.")
+    day.book("P")
+    for name in ["Q", "R"] { day.book(name, "2030-03-05") }
+    expect listed_days(day) == ["2030-03-05: 2 jobs", "2030-03-04: 1 job"]
+
+    day.send()
+    day.cancel("P")
+    expect listed_days(day) == ["2030-03-05: 2 jobs", "2030-03-04: 0 jobs"]
   })
 }
 

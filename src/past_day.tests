@@ -64,6 +64,21 @@ test "booking, moving onto it or any other edit plans a past day afresh" with sc
   })
 }
 
+test "a move between two past days tidies the first, and plans the second afresh" with scenarios {
+  with_server(() => {
+    var day = one_crew_day([])
+    next = "2020-03-05"
+    for name in ["P", "Q"] { day.book(name, past) }
+    day.book("R", next)
+    expect day.outline(past) == "A: P 08:00, Q 09:00" and day.outline(next) == "A: R 08:00"
+
+    expect day.client.delete("/crews/{day.id("A")}").status() == 204
+    day.change("P", day.booking("P", next))
+    expect day.outline(past) == "A: Q 09:00"
+    expect day.outline(next) == "R no_crews | P no_crews"
+  })
+}
+
 test "a watcher is told when a past day is tidied, and not if nothing changes" with scenarios {
   with_past_day(day => {
     events = day.client.stream("/days/{past}/events")

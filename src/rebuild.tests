@@ -1,5 +1,6 @@
 import tasks
 import server/scenarios { Reply, TestClient }
+import ./sample_days { one_crew_day }
 import ./scenes {
   add, building, crew, job, job_ids, outline, ready_plan, sign_up, tomorrow, with_server,
 }
@@ -70,6 +71,21 @@ test "a job that's moved from another day leaves the placed jobs in their order"
 
     _ = ann.put("/jobs/{attic}", job(far, "Attic", to: "08:30"))
     expect outline(ready_plan(ann)) == "Day: Attic 08:23, Hall 09:41, Office 10:46"
+  })
+}
+
+test "on a day that isn't sent, a cancellation can leave a later booking unplaced" with scenarios {
+  with_server(() => {
+    var day = one_crew_day([])
+    _ = add(day.client, "/crews", crew("B", 51.5, "08:00", "09:00", -0.12))
+    for (name, at, minutes) in [("P", "08:00", 30), ("Q", "08:00", 60), ("R", "08:30", 120)] {
+      day.ids[name] =
+        add(day.client, "/jobs", day.booking(name, from: at, to: at, minutes: minutes))
+    }
+
+    expect day.outline() == "A: P 08:00, R 08:30 | B: Q 08:00"
+    day.cancel("P")
+    expect day.outline() == "A: Q 08:00 | B:  | R crews_busy"
   })
 }
 

@@ -1,7 +1,7 @@
 // How a sent day is rebuilt, and what it lists as changed, through the server.
 import json
 import server/scenarios { kill, start }
-import ./sample_days { busy_day, first_plan }
+import ./sample_days { busy_day, first_plan, one_crew_day }
 import ./scenes { with_server }
 import ./test_day { TestDay, date }
 
@@ -135,5 +135,16 @@ test "a change has its job's present label, even if that's unplaced" with scenar
   with_sent_day(day => {
     day.change("P", day.booking("P", label: "Porch", minutes: 600))
     expect day.changes() == ["Porch: A 08:00-09:00 to none"]
+  })
+}
+
+test "a later booking that's cancelled just leaves the changes" with scenarios {
+  with_server(() => {
+    var day = one_crew_day(["P"])
+    day.send()
+    day.book("Q")
+    expect day.changes() == ["Q: none to A 09:00-10:00"]
+    day.cancel("Q")
+    expect day.is_sent() and day.outline() == "A: P 08:00" and day.changes() == []
   })
 }

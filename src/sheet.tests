@@ -3,7 +3,9 @@ import server/scenarios
 import ./place { Location }
 import ./plan { Plan }
 import ./planner { Reason }
+import ./sample_days { one_crew_day }
 import ./scenes { add, building, crew, job, ready_plan, sign_up, tomorrow, with_server }
+import ./test_day
 
 test "the sheet has a row for each placed job, and then each unplaced one" with scenarios {
   with_server(() => {
@@ -71,6 +73,17 @@ fn cell(rows: [List<Text>], row: Size, heading: Str) -> Text {
 fn plain_number(text: Str) -> F64? {
   if not text.bytes.all(it => it is '0'..='9' | '.' | '-') { return none }
   text.to_float()
+}
+
+test "a label that a spreadsheet would change is marked, but only in the sheet" with scenarios {
+  with_server(() => {
+    day = one_crew_day([])
+    _ = add(day.client, "/jobs", day.booking("P", label: "007"))
+    _ = add(day.client, "/jobs", day.booking("Q", label: "12"))
+    expect day.outline() == "A: 007 08:00, 12 09:00"
+    rows = csv.rows(day.client.get("/days/{test_day.date}/plan.csv").body, ',')
+    expect [1, 2].map(row => cell(rows, row, "label")) == ["'007", "12"]
+  })
 }
 
 test "whatever they're called, each row says which crew goes to which place" (sites: Sites)
