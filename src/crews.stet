@@ -4,8 +4,8 @@ import time { Date }
 import server/http { Created, Reply, Request, Response, SignedIn }
 import server/verbs { Verbs }
 import ./access
-import ./changes
 import ./clock { Shift }
+import ./day_status
 import ./place { Location }
 import ./state { Crew, Name, database }
 
@@ -71,7 +71,7 @@ fn give_day_off(caller: SignedIn<Text>, request: Request, id: Str, date: Date) -
   database.write(request, caller, (state, tx) => {
     viewer = access.writer_for(tx)
     var crew = viewer.find(state.crews, id)
-    changes.refuse_if_over(date, tx.now)
+    day_status.refuse_if_over(date, tx.now)
     crew.days_off.push_unique(date)
     crew.days_off.sort()
     state.crews.put(viewer.key(id), viewer.own(crew))

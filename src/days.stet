@@ -5,10 +5,10 @@ import server/http { Request, Response, SignedIn }
 import server/updates
 import server/verbs { Verbs }
 import ./access { Viewer }
-import ./changes { Day }
-import ./differences { Change }
+import ./day_status { Status }
 import ./place { Location }
 import ./plan { CrewDay, Plan, UnplacedJob }
+import ./plan_changes { Change }
 import ./planner { Reason }
 import ./state { State, database }
 
@@ -21,12 +21,6 @@ pub fn add_routes(edit router: http.Router<Text>) {
   router.with(http.Options { cpu: 1s }, group => group.write("DELETE /days/:date", clear))
 }
 
-pub type Status = ready | rebuilding
-
-fn status_of(day: Day) -> Status {
-  if day.is_ready() { :ready } else { :rebuilding }
-}
-
 pub data DaySummary { date: Date, jobs: Int, status: Status, sent: Bool }
 data DayList is Json { days: List<DaySummary> }
 
@@ -35,7 +29,7 @@ pub fn summaries(state: State, viewer: Viewer) -> List<DaySummary> {
   state.days.all().under(viewer.company()).map(row => DaySummary {
     date: row.key().1,
     jobs: state.jobs.count_by(it => it.day, row.key()),
-    status: status_of(row.value()),
+    status: row.value().status(),
     sent: state.records.has(row.key()),
   })
 }
@@ -82,12 +76,12 @@ pub fn PlanView.explain(self, reason: Reason) -> Text {
 // While a day is being rebuilt, this is its last plan. A day with no jobs has an empty one.
 pub fn plan_view(state: State, viewer: Viewer, date: Date) -> PlanView {
   key = (Text(viewer.company()), date)
-  status: Status = if state.days.get(key) is some(day) { status_of(day) } else { :ready }
+  status: Status = if state.days.get(key) is some(day) { day.status() } else { :ready }
   plan = state.plans.read(key, stored => copy viewer.open(stored)) else Plan {}
   changes =
-    state.records.read(key, stored => differences.between(viewer.open(stored), plan)) else []
+    state.records.read(key, stored => plan_changes.between(viewer.open(stored), plan)) else []
   names =
-    state.records.read(key, stored => differences.names_in(viewer.open(stored), plan)) else Map()
+    state.records.read(key, stored => plan_changes.names_in(viewer.open(stored), plan)) else Map()
   Plan { crews, unplaced, locations } = take plan
   version = version_of(state, viewer, date)
   (sent, is_anyone_off) = (state.records.has(key), crews.any(crew => crew.off))
@@ -122,7 +116,7 @@ fn watch(caller: SignedIn<Text>, edit out: http.Stream, date: Date, request: Req
 // This never goes back to an earlier value, so a change that's soon undone still sends an event.
 // That's why a day that isn't listed goes by its company's revision.
 fn progress(state: State, viewer: Viewer, date: Date) -> (Int, Status) {
-  if state.days.get((viewer.company(), date)) is some(day) { return (day.planned, status_of(day)) }
+  if state.days.get((viewer.company(), date)) is some(day) { return (day.planned, day.status()) }
   (state.revisions.get(viewer.company()) else 0, :ready)
 }
 
@@ -131,7 +125,7 @@ fn clear(caller: SignedIn<Text>, request: Request, date: Date) -> Response {
   database.write(request, caller, (state, tx) => {
     company = Text(access.writer_for(tx).company())
     state.remove_jobs_on(company, date)
-    if changes.is_over(date, tx.now) { state.records.remove((company, date)) }
+    if day_status.is_over(date, tx.now) { state.records.remove((company, date)) }
     http.empty(204)
   })
 }

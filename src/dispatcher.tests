@@ -151,8 +151,8 @@ fn Firm.apply(edit self, change: Edit) {
   }
 }
 
-// All that says who goes to which door, and when. This isn't the program's own `Place`, so that it
-// can notice what that leaves out.
+// All that says who goes to which door, and when. This isn't the program's own `Assignment`, so
+// that it can notice what that leaves out.
 data Errand {
   crew: Text,
   building: Text,

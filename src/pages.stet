@@ -7,9 +7,9 @@ import server/page
 import server/verbs { Verbs }
 import ./access
 import ./days { DaySummary, PlanView }
-import ./differences { Change, Place }
 import ./place { Location }
 import ./plan { CrewDay, PlanJob }
+import ./plan_changes { Change, Assignment }
 
 const style: Html = embed "style.html"
 const script: Literal = embed "pages.js"
@@ -142,14 +142,14 @@ fn change_list(view: PlanView) -> Html {
 }
 
 fn change_in_words(change: Change, names: Map<Text, Text>) -> Text {
-  was = change.was.map(place => place_in_words(place, names))
-  now = change.now.map(place => place_in_words(place, names))
+  was = change.was.map(it => assignment_in_words(it, names))
+  now = change.now.map(it => assignment_in_words(it, names))
   match (was, now) {
     (_, some(to)) if is_only_corrected(change) => "still with {to}"
     (some(from), some(to)) => "was with {from}, and is now with {to}"
     (some(from), none) => "taken from {from}"
     (none, some(to)) => "given to {to}"
-    (none, none) => panic("a change's two places differ")
+    (none, none) => panic("a change's `was` and `now` differ")
   }
 }
 
@@ -188,10 +188,11 @@ fn degrees(location: Location) -> Text {
   "{location.latitude.without_exponent()}, {location.longitude.without_exponent()}"
 }
 
-fn place_in_words(place: Place, names: Map<Text, Text>) -> Text {
-  crew = names.get(place.crew) else panic("the plan or the record names each crew")
-  building = names.get(place.building) else panic("the plan or the record names each building")
-  "{crew} at {place.start}–{place.end} ({building}, floor {place.floor})"
+fn assignment_in_words(assignment: Assignment, names: Map<Text, Text>) -> Text {
+  Assignment { crew, building, floor, start, end, .. } = assignment
+  crew_name = names.get(crew) else panic("the plan or the record names each crew")
+  building_name = names.get(building) else panic("the plan or the record names each building")
+  "{crew_name} at {start}–{end} ({building_name}, floor {floor})"
 }
 
 const job_headings: Html = "<th>Building</th><th>Floor</th><th>Job</th><th>Window</th>"

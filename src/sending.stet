@@ -5,7 +5,7 @@ import time { Date }
 import server/http { Request, Response, SignedIn }
 import server/verbs { Verbs }
 import ./access
-import ./changes { refuse_if_over }
+import ./day_status { refuse_if_over }
 import ./days
 import ./place { Location }
 import ./record { Record }

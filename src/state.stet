@@ -5,8 +5,9 @@ import server/saved_state { Tx }
 import server/store
 import ./access { Viewer }
 import ./booked_day
-import ./changes { Day }
 import ./clock { Shift, Window }
+import ./day_status { Day }
+import ./day_upkeep
 import ./place { Location, Speed }
 import ./plan { Plan }
 import ./plan_check
@@ -107,7 +108,7 @@ pub State is saved_state.Stored {
   keeps_jobs = true
 
   fn add_to_change(before: State, edit after: State, edit tx: Tx) {
-    changes.mark_days(before, edit after, private_rows.read_as(tx.user_id), edit tx)
+    day_upkeep.mark_days(before, edit after, private_rows.read_as(tx.user_id), edit tx)
   }
 
   // This runs after every change. If a rule is broken, nothing is saved.
@@ -193,7 +194,7 @@ fn is_honest(
 
   // This fails if a job's building is gone, and then no plan is right.
   booked = booked_day.read_rows(state, viewer, key.1) catch _ { return false }
-  if not changes.is_history(before, key, now) { return plan_check.is_right(plan, booked) }
+  if not day_status.is_history(before, key, now) { return plan_check.is_right(plan, booked) }
 
   earlier = before.plans.get(key) else return false
   plan_check.is_tidied(plan, earlier.read(reader) else return false, booked.jobs)

@@ -1,6 +1,7 @@
 // These tests break each rule in `State.rules` on purpose. The routes never do, so nothing else
 // would notice if a rule were weakened or removed.
 import ./clock { ClockTime }
+import ./day_status
 import ./plan { CrewDay, PlanJob, PlanStop, UnplacedJob }
 
 const here = Location { latitude: 0.0, longitude: 0.0 }
@@ -27,7 +28,7 @@ fn add_job(edit state: State, company: Str, number: Int, day: time.Day = 2, buil
 // Gives Ann a day that's waiting for its first plan.
 fn add_day(edit state: State, number: Int) {
   date = march(2).plus_days(number) else panic("that's a date")
-  state.days.put(("ann", date), Day { revision: 1, planned: 0 })
+  state.days.put(("ann", date), day_status.Day { revision: 1, planned: 0 })
 }
 
 fn add_record(edit state: State, owner: Str) {
@@ -96,7 +97,7 @@ fn add_plan(edit state: State, ids: [Str], owner: Str = "ann", placed: [Str] = [
   crew = CrewDay { id: "0", name: "Day", shift, stops, travel_home_minutes: 0 }
   unplaced = ids.map(id => UnplacedJob { job: plan_job(id), reason: :crews_busy })
   state.plans.put(("ann", march(2)), Private(owner, Plan { crews: [crew], unplaced }))
-  state.days.put(("ann", march(2)), Day { revision: 1, planned: 1 })
+  state.days.put(("ann", march(2)), day_status.Day { revision: 1, planned: 1 })
 }
 
 test "a plan that's ready has each of its day's jobs once" {
@@ -106,7 +107,7 @@ test "a plan that's ready has each of its day's jobs once" {
   expect not is_allowed("ann", state => add_plan(edit state, ["1"]))
   expect not is_allowed("ann", state => add_plan(edit state, ["0"], owner: "bo"))
   expect not is_allowed("ann", state => {
-    state.days.put(("ann", march(2)), Day { revision: 1, planned: 1 })
+    state.days.put(("ann", march(2)), day_status.Day { revision: 1, planned: 1 })
   })
 }
 

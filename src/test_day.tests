@@ -2,7 +2,7 @@
 // sample_days.tests has the days that tests start from.
 import json { Json }
 import server/scenarios { Reply, TestClient }
-import ./differences { Change, Place }
+import ./plan_changes { Change, Assignment }
 import ./scenes { add, crew, job, ready_plan }
 
 pub const date = "2030-03-04"
@@ -85,8 +85,8 @@ pub fn TestDay.changes(self) -> List<Text> {
   changes_in(@plan()).map(it => "{it.label}: {@describe(it.was)} to {@describe(it.now)}")
 }
 
-fn TestDay.describe(self, place: Place?) -> Text {
-  it = place else return "none"
+fn TestDay.describe(self, assignment: Assignment?) -> Text {
+  it = assignment else return "none"
   name = @ids.keys().first_where(name => @id(name) == it.crew) else panic("that's a crew's id")
   "{name} {it.start}-{it.end}"
 }

@@ -1,5 +1,6 @@
 import server/private_rows { Private }
 import ./clock { ClockTime, Shift, Window }
+import ./day_status
 import ./place { Location }
 import ./state { Booking, Building, Settings }
 
@@ -42,7 +43,7 @@ fn stale_after(make_edit: fn(edit State)) -> List<Int> {
   before.revisions.put("ann", 1)
   for day in 8..=11 {
     put_job(edit before, "{day}", day)
-    before.days.put(("ann", march(day)), Day { revision: 1, planned: 1 })
+    before.days.put(("ann", march(day)), day_status.Day { revision: 1, planned: 1 })
   }
 
   var after = copy before, tx = saved_state.fake_tx("ann", march(10).start_of_day())
@@ -90,7 +91,7 @@ test "an older day that's being rebuilt is rebuilt again if its settings or days
   put_building(edit before, "a", "Mill")
   put_job(edit before, "old", 1)
   before.revisions.put("ann", 2)
-  before.days.put(("ann", march(1)), Day { revision: 2, planned: 1 })
+  before.days.put(("ann", march(1)), day_status.Day { revision: 2, planned: 1 })
 
   var after = copy before, tx = saved_state.fake_tx("ann", march(10).start_of_day())
   match each("settings", "day off") {
@@ -99,5 +100,5 @@ test "an older day that's being rebuilt is rebuilt again if its settings or days
   }
 
   mark_days(before, edit after, private_rows.read_as("ann"), edit tx)
-  expect after.days.get(("ann", march(1))) == Day { revision: 3, planned: 1 }
+  expect after.days.get(("ann", march(1))) == day_status.Day { revision: 3, planned: 1 }
 }

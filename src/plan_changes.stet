@@ -1,12 +1,13 @@
-// Whom to tell: the jobs that aren't where the crews were told.
+// A sent day's `changes`, which say whom to tell: the jobs that aren't as the crews were told.
 import json { Json }
 import ./clock { ClockTime }
 import ./place { Location }
 import ./plan { Plan, PlanJob }
 import ./record { Record, SentStop }
 
-// `crew` and `building` are ids. What an earlier build saved has no location.
-pub data Place {
+// Who does a job, where and when. `crew` and `building` are ids. What an earlier build saved has no
+// location.
+pub data Assignment {
   crew: Text,
   building: Text,
   floor: Int,
@@ -17,15 +18,15 @@ pub data Place {
   location: Location?,
 }
 
-pub Place is Json { writes_null = true }
+pub Assignment is Json { writes_null = true }
 
-pub data Change { job_id: Text, label: Text, was: Place? = none, now: Place? = none }
+pub data Change { job_id: Text, label: Text, was: Assignment? = none, now: Assignment? = none }
 pub Change is Json { writes_null = true }
 
-fn place_of(stop: SentStop, locations: Map<Text, Location>) -> Place {
+fn assignment_of(stop: SentStop, locations: Map<Text, Location>) -> Assignment {
   SentStop { crew, job, start, end, crew_name: _, move_id: _ } = stop
   PlanJob { label, building, building_name, floor, id: _, window: _, duration_minutes: _ } = job
-  Place {
+  Assignment {
     crew,
     building,
     floor,
@@ -38,10 +39,10 @@ fn place_of(stop: SentStop, locations: Map<Text, Location>) -> Place {
 }
 
 // A location that's missing is no difference.
-fn differ(was: Place?, now: Place?) -> Bool {
+fn differ(was: Assignment?, now: Assignment?) -> Bool {
   (some(a), some(b)) = (was, now) else return was != now
-  Place { ..a, location: a.location else b.location }
-    != Place { ..b, location: b.location else a.location }
+  Assignment { ..a, location: a.location else b.location }
+    != Assignment { ..b, location: b.location else a.location }
 }
 
 // Lists them by job id. One that has left the day has the label that it was sent with.
@@ -51,7 +52,7 @@ pub fn between(sent: Record, plan: Plan) -> List<Change> {
     jobs[stop.job.id] = Change {
       job_id: stop.job.id,
       label: stop.job.label,
-      was: place_of(stop, sent.locations),
+      was: assignment_of(stop, sent.locations),
     }
   }
 
@@ -61,7 +62,7 @@ pub fn between(sent: Record, plan: Plan) -> List<Change> {
       job_id: stop.job.id,
       label: stop.job.label,
       was,
-      now: place_of(stop, plan.locations),
+      now: assignment_of(stop, plan.locations),
     }
   }
 

@@ -1,31 +1,13 @@
 // Works out which days' plans a change has put out of date, and requests their rebuilds, or tidies
 // those of days that are over. This runs at the end of every change, so no route has to remember
 // it.
-import error
 import time { Date }
 import server/private_rows { Private, Reader }
 import server/saved_state { Tx }
+import ./day_status { Day, is_history, is_over }
 import ./rebuild
 import ./state { Booking, Crew, State }
 import ./tidying { Tidying }
-
-// A day that has jobs or is sent. `revision` is the company's when the day last changed, and
-// `planned` is the one that its plan was built from.
-pub data Day { revision: Int, planned: Int }
-
-pub fn Day.is_ready(self) -> Bool { @planned == @revision }
-
-// Yesterday in UTC is still being worked in some places.
-pub fn is_over(date: Date, now: Moment) -> Bool { date < time.date(now - 24h) }
-
-pub fn refuse_if_over(date: Date, now: Moment) {
-  if is_over(date, now) { fail error.conflict("The day is over.", code: "day_over") }
-}
-
-// Whether the day is over and its plan is ready. That plan then says who did the work.
-pub fn is_history(state: State, key: (Text, Date), now: Moment) -> Bool {
-  is_over(key.1, now) and state.days.get(key) is some(day) and day.is_ready()
-}
 
 pub fn mark_days(before: State, edit after: State, reader: Reader, edit tx: Tx) {
   company = reader.owner
