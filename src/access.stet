@@ -1,5 +1,6 @@
 // Who may do what. A company may do anything with its own rows, and nothing with another's.
 import error
+import time { Date }
 import server/http
 import server/private_rows { Private, Reader }
 import server/rules
@@ -83,6 +84,21 @@ pub fn Viewer.open<T>(self, stored: Private<T>) -> read T {
   claim stored.owner == @reader.owner
 
   stored.read(@reader) else panic("a row belongs to the company that it's filed under")
+}
+
+// The same for a row that may be missing, or another company's, as in a change that the guards
+// haven't passed yet.
+pub fn Viewer.open_if_own<T>(self, stored: read Private<T>?) -> read T? { stored?.read(@reader) }
+
+// Calls `f` on the company's plan or record for a date, if it has one. These are large, so it isn't
+// copied.
+pub fn Viewer.read_day<T: store.Row + Copy + Owned, R: Owned, E>(
+  self,
+  rows: store.Table<(Text, Date), Private<T>>,
+  date: Date,
+  f: fn(T) -> R fails E,
+) -> R? fails E {
+  rows.read((@company(), date), stored => f(@open(stored)))
 }
 
 // What a claim calls one of the company's rows.

@@ -2,25 +2,26 @@
 // those of days that are over. This runs at the end of every change, so no route has to remember
 // it.
 import time { Date }
-import server/private_rows { Private, Reader }
 import server/saved_state { Tx }
+import ./access { Viewer }
+import ./changed_rows
 import ./day_status { Day, is_history, is_over }
 import ./rebuild
 import ./state { Booking, Crew, State }
 import ./tidying { Tidying }
 
-pub fn mark_days(before: State, edit after: State, reader: Reader, edit tx: Tx) {
-  company = reader.owner
-  var (dates, tidyings) = changed_jobs(before, after, reader)
-  _ = after.records.all_changes(before.records, (key, _, row) => {
+pub fn mark_days(before: State, edit after: State, edit tx: Tx) {
+  viewer = access.writer_for(tx)
+  company = viewer.company()
+  var (dates, tidyings) = changed_jobs(before, after, viewer)
+  changed_rows.for_each(before.records, after.records, (key, _, row) => {
     if row is none { dates.add(key.1) }  // It was withdrawn.
-    true
   })
 
-  affected = if changes_every_day(before, after, reader) {
+  affected = if changes_every_day(before, after, viewer) {
     after.days.all().under(company).map(row => row.key().1)
   } else {
-    changed_days_off(before, after, reader).keys()
+    changed_days_off(before, after, viewer).keys()
   }
 
   // The plan of a day that's over stays as it was. But one that's being rebuilt may have read the
@@ -44,19 +45,16 @@ pub fn mark_days(before: State, edit after: State, reader: Reader, edit tx: Tx) 
   after.revisions.put(company, revision)
   for date in dates.keys().sorted() { mark_day(edit after, edit tx, company, date, revision) }
   for date, it in tidyings {
-    if not dates.has(date) { tidy_day(edit after, reader, date, it, revision) }
+    if not dates.has(date) { tidy_day(edit after, viewer, date, it, revision) }
   }
 }
 
-fn tidy_day(edit state: State, reader: Reader, date: Date, how: Tidying, revision: Int) {
-  key = (Text(reader.owner), date)
-  plan = state.plans.read(key, stored => {
-    how.applied_to(
-      stored.read(reader) else panic("a row belongs to the company that it's filed under")
-    )
-  }) else panic("a day that's ready and has jobs has a plan")
+fn tidy_day(edit state: State, viewer: Viewer, date: Date, how: Tidying, revision: Int) {
+  key = (Text(viewer.company()), date)
+  plan = viewer.read_day(state.plans, date, was => how.applied_to(was))
+    else panic("a day that's ready and has jobs has a plan")
 
-  state.plans.put(key, Private(reader.owner, plan))
+  state.plans.put(key, viewer.own(plan))
   state.days.put(key, Day { revision, planned: revision })
 }
 
@@ -85,45 +83,42 @@ fn mark_day(edit state: State, edit tx: Tx, company: Str, date: Date, revision: 
 
 // Returns the dates that have gained a job or had one edited, and what else has happened to each
 // date's jobs. A job that was moved has changed two days.
-fn changed_jobs(before: State, after: State, reader: Reader) -> (Set<Date>, Map<Date, Tidying>) {
+fn changed_jobs(before: State, after: State, viewer: Viewer) -> (Set<Date>, Map<Date, Tidying>) {
   var dates = Set<Date>(), tidyings = Map<Date, Tidying>()
-  _ = after.jobs.all_changes(before.jobs, (key, old_row, new_row) => {
-    (was, now) = (old_row?.read(reader), new_row?.read(reader))
+  changed_rows.for_each(before.jobs, after.jobs, (key, old_row, new_row) => {
+    (was, now) = (viewer.open_if_own(old_row), viewer.open_if_own(new_row))
     if was is some(job) and now?.date != job.date {
       tidyings.get_or_insert(job.date, Tidying {}).gone.add(key.1)
     }
 
-    job = now else return true
+    job = now else return
     if was is some(earlier) and Booking { ..earlier, label: job.label } == job {
       tidyings.get_or_insert(job.date, Tidying {}).labels[key.1] = job.label
     } else {
       dates.add(job.date)
     }
-
-    true
   })
 
   (dates, tidyings)
 }
 
 // The dates that a crew was given off, or that were taken back.
-fn changed_days_off(before: State, after: State, reader: Reader) -> Set<Date> {
+fn changed_days_off(before: State, after: State, viewer: Viewer) -> Set<Date> {
   var dates = Set<Date>()
-  _ = after.crews.all_changes(before.crews, (_, old_row, new_row) => {
-    was = Set.of(old_row?.read(reader)?.days_off else [])
-    now = Set.of(new_row?.read(reader)?.days_off else [])
+  changed_rows.for_each(before.crews, after.crews, (_, old_row, new_row) => {
+    was = Set.of(viewer.open_if_own(old_row)?.days_off else [])
+    now = Set.of(viewer.open_if_own(new_row)?.days_off else [])
     dates.add_all(was.difference(now).union(now.difference(was)))
-    true
   })
 
   dates
 }
 
-fn changes_every_day(before: State, after: State, reader: Reader) -> Bool {
+fn changes_every_day(before: State, after: State, viewer: Viewer) -> Bool {
   same_settings = after.settings.all_changes(before.settings, (_, _, _) => false)
   same_crews = after.crews.all_changes(before.crews, (_, old_row, new_row) => {
-    was = old_row?.read(reader) else return false
-    now = new_row?.read(reader) else return false
+    was = viewer.open_if_own(old_row) else return false
+    now = viewer.open_if_own(new_row) else return false
     Crew { ..was, days_off: now.days_off } == now
   })
 

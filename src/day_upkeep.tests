@@ -48,7 +48,7 @@ fn stale_after(make_edit: fn(edit State)) -> List<Int> {
 
   var after = copy before, tx = saved_state.fake_tx("ann", march(10).start_of_day())
   make_edit(edit after)
-  mark_days(before, edit after, private_rows.read_as("ann"), edit tx)
+  mark_days(before, edit after, edit tx)
   after.days.all()
     .to_list()
     .filter(((_, day)) => not day.is_ready())
@@ -99,6 +99,6 @@ test "an older day that's being rebuilt is rebuilt again if its settings or days
     else => put_crew(edit after, "away", [])
   }
 
-  mark_days(before, edit after, private_rows.read_as("ann"), edit tx)
+  mark_days(before, edit after, edit tx)
   expect after.days.get(("ann", march(1))) == day_status.Day { revision: 3, planned: 1 }
 }

@@ -108,7 +108,7 @@ fn show_plan(caller: SignedIn<Text>, request: Request, date: Date) -> Response {
 fn watch(caller: SignedIn<Text>, edit out: http.Stream, date: Date, request: Request) {
   updates.notify_on_change(request, caller.id, edit out, () => {
     (state, viewer) = access.state_for(caller)
-    sending = state.records.read((viewer.company(), date), stored => copy viewer.open(stored).id)
+    sending = viewer.read_day(state.records, date, sent => copy sent.id)
     some((progress(state, viewer, date), sending))
   })
 }

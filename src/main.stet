@@ -33,7 +33,6 @@ claim never uses private_rows.read_as except [
   access.page_viewer_for,
   access.writer_for,
   access.rebuilder_for,
-  state.State.add_to_change,
   state.State.rules,
 ]
 

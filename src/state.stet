@@ -5,6 +5,7 @@ import server/saved_state { Tx }
 import server/store
 import ./access { Viewer }
 import ./booked_day
+import ./changed_rows
 import ./clock { Shift, Window }
 import ./day_status { Day }
 import ./day_upkeep
@@ -108,7 +109,7 @@ pub State is saved_state.Stored {
   keeps_jobs = true
 
   fn add_to_change(before: State, edit after: State, edit tx: Tx) {
-    day_upkeep.mark_days(before, edit after, private_rows.read_as(tx.user_id), edit tx)
+    day_upkeep.mark_days(before, edit after, edit tx)
   }
 
   // This runs after every change. If a rule is broken, nothing is saved.
@@ -163,10 +164,7 @@ fn guard_references(before: State, after: State, reader: Reader, edit tx: Tx) {
 fn guard_plans(before: State, after: State, reader: Reader, edit tx: Tx) {
   // A rebuild changes both rows of a day, and the largest takes a while to test.
   var keys = Set<(Text, Date)>()
-  _ = after.days.all_changes(before.days, (key, _, _) => {
-    keys.add(key)
-    true
-  })
+  changed_rows.for_each(before.days, after.days, (key, _, _) => keys.add(key))
 
   viewer = access.writer_for(tx)
   are_honest = keys.all(key => is_honest(before, after, reader, viewer, key, tx.now))
