@@ -1,109 +1,149 @@
-// Works out which days' plans a change has put out of date, and requests their rebuilds, or tidies
-// those of days that are over. This runs at the end of every change, so no route has to remember
-// it.
+// Decides what becomes of each day that a change bears on, and does it. This runs at the end of
+// every change, so no route has to remember it.
 import time { Date }
 import server/saved_state { Tx }
 import ./access { Viewer }
 import ./changed_rows
-import ./day_status { Day, is_history, is_over }
+import ./day_status { Day, is_over }
 import ./rebuild
 import ./state { Booking, Crew, State }
 import ./tidying { Tidying }
 
-pub fn mark_days(before: State, edit after: State, edit tx: Tx) {
+// Something that a change did to one day.
+type Event =
+  | job_booked  // or moved onto it
+  | job_edited  // in more than its label
+  | job_relabelled(id: Text, label: Text)
+  | job_gone(id: Text)
+  | setup_changed  // a crew, a day off, a building or the settings
+  | sent
+  | withdrawn
+
+// An `emptied` day stays listed with an empty plan, and a `removed` one goes with its record.
+type Fate = left_alone | rebuilt | tidied | emptied | removed
+
+pub fn update_days(before: State, edit after: State, edit tx: Tx) {
   viewer = access.writer_for(tx)
-  company = viewer.company()
-  var (dates, tidyings) = changed_jobs(before, after, viewer)
-  changed_rows.for_each(before.records, after.records, (key, _, row) => {
-    if row is none { dates.add(key.1) }  // It was withdrawn.
-  })
-
-  affected = if changes_every_day(before, after, viewer) {
-    after.days.all().under(company).map(row => row.key().1)
-  } else {
-    changed_days_off(before, after, viewer).keys()
-  }
-
-  // The plan of a day that's over stays as it was. But one that's being rebuilt may have read the
-  // rows before this change.
-  for date in affected {
-    key = (Text(company), date)
-    if after.days.has(key) and not is_history(after, key, tx.now) { dates.add(date) }
-  }
-
-  // Only such a plan is tidied, and it goes with its day's last job.
-  for date, _ in tidyings {
-    key = (Text(company), date)
-    if not is_history(after, key, tx.now) or after.jobs.count_by(it => it.day, key) == 0 {
-      dates.add(date)
-    }
-  }
-
-  if dates.is_empty() and tidyings.is_empty() { return }
-
-  revision = (after.revisions.get(company) else 0) + 1
-  after.revisions.put(company, revision)
-  for date in dates.keys().sorted() { mark_day(edit after, edit tx, company, date, revision) }
-  for date, it in tidyings {
-    if not dates.has(date) { tidy_day(edit after, viewer, date, it, revision) }
-  }
-}
-
-fn tidy_day(edit state: State, viewer: Viewer, date: Date, how: Tidying, revision: Int) {
-  key = (Text(viewer.company()), date)
-  plan = viewer.read_day(state.plans, date, was => how.applied_to(was))
-    else panic("a day that's ready and has jobs has a plan")
-
-  state.plans.put(key, viewer.own(plan))
-  state.days.put(key, Day { revision, planned: revision })
-}
-
-fn mark_day(edit state: State, edit tx: Tx, company: Str, date: Date, revision: Int) {
-  key = (Text(company), date)
-  if state.jobs.count_by(it => it.day, key) == 0 {
-    state.plans.remove(key)
-    if state.records.has(key) and not is_over(date, tx.now) {
-      // Its crews still have to be told. An empty plan needs no rebuild.
-      state.days.put(key, Day { revision, planned: revision })
-    } else {
-      state.days.remove(key)
-      state.records.remove(key)
+  revision = (after.revisions.get(viewer.company()) else 0) + 1
+  events = events_by_date(before, after, viewer)
+  var has_changed_a_day = false
+  for date in events.keys().sorted() {
+    key = (Text(viewer.company()), date)
+    match fate_of(after, key, events[date], tx.now) {
+      :left_alone => continue
+      :rebuilt => put_out_of_date(edit after, edit tx, key, revision)
+      :tidied => {
+        tidy_plan(edit after, viewer, date, events[date])
+        after.days.put(key, Day { revision, planned: revision })
+      }
+      :emptied => {
+        after.plans.remove(key)
+        after.days.put(key, Day { revision, planned: revision })
+      }
+      :removed => {
+        after.plans.remove(key)
+        after.days.remove(key)
+        after.records.remove(key)
+      }
     }
 
-    return
+    has_changed_a_day = true
   }
 
+  if has_changed_a_day { after.revisions.put(viewer.company(), revision) }
+}
+
+fn fate_of(state: State, key: (Text, Date), events: [Event], now: Moment) -> Fate {
+  // History ignores the setup. But a day that's over and still being rebuilt doesn't, since that
+  // rebuild may have read the rows before this change.
+  is_history = day_status.is_history(state, key, now)
+  if events.all(it => it is :setup_changed) and (is_history or not state.days.has(key)) {
+    return :left_alone
+  }
+
+  if not state.has_jobs_on(key) {
+    return if stays_when_empty(state, key, events, now) { :emptied } else { :removed }
+  }
+
+  // A rebuild from the new record would put every job where it is.
+  if events is [:sent] { return :left_alone }
+
+  needs_new_plan = events.any(it => it is :job_booked | :job_edited | :withdrawn)
+  if is_history and not needs_new_plan { :tidied } else { :rebuilt }
+}
+
+// A day with no jobs stays only while there are crews to tell. That's if it has been sent, but not
+// since it lost its jobs, and it isn't over.
+fn stays_when_empty(state: State, key: (Text, Date), events: [Event], now: Moment) -> Bool {
+  state.records.has(key) and not events.has(:sent) and not is_over(key.1, now)
+}
+
+// Cancels all of a day's jobs. If it has none, that changes no row, and `update_days` would never
+// look at it. So a day that isn't to stay is withdrawn too.
+pub fn clear(edit state: State, key: (Text, Date), now: Moment) {
+  state.remove_jobs_on(key.0, key.1)
+  if not stays_when_empty(state, key, events: [], now) { state.records.remove(key) }
+}
+
+fn put_out_of_date(edit state: State, edit tx: Tx, key: (Text, Date), revision: Int) {
   // A new day counts as planned up to now, while it was empty.
   day = state.days.get(key) else Day { revision: revision - 1, planned: revision - 1 }
   state.days.put(key, Day { ..day, revision })
 
   // If it was already out of date, a rebuild is on its way, and will see that another is needed.
-  if day.is_ready() { rebuild.request(edit tx, company, date) }
+  if day.is_ready() { rebuild.request(edit tx, key.0, key.1) }
 }
 
-// Returns the dates that have gained a job or had one edited, and what else has happened to each
-// date's jobs. A job that was moved has changed two days.
-fn changed_jobs(before: State, after: State, viewer: Viewer) -> (Set<Date>, Map<Date, Tidying>) {
-  var dates = Set<Date>(), tidyings = Map<Date, Tidying>()
+fn tidy_plan(edit state: State, viewer: Viewer, date: Date, events: [Event]) {
+  var how = Tidying {}
+  for event in events {
+    if event is :job_gone(id) { how.gone.add(id) }
+    if event is :job_relabelled(id, label) { how.labels[id] = label }
+  }
+
+  plan = viewer.read_day(state.plans, date, was => how.applied_to(was))
+    else panic("a day that's ready and has jobs has a plan")
+  state.plans.put((viewer.company(), date), viewer.own(plan))
+}
+
+fn events_by_date(before: State, after: State, viewer: Viewer) -> Map<Date, List<Event>> {
+  var events = Map<Date, List<Event>>()
   changed_rows.for_each(before.jobs, after.jobs, (key, old_row, new_row) => {
     (was, now) = (viewer.open_if_own(old_row), viewer.open_if_own(new_row))
     if was is some(job) and now?.date != job.date {
-      tidyings.get_or_insert(job.date, Tidying {}).gone.add(key.1)
+      events.get_or_insert(job.date, []).push(:job_gone(key.1))
     }
 
-    job = now else return
-    if was is some(earlier) and Booking { ..earlier, label: job.label } == job {
-      tidyings.get_or_insert(job.date, Tidying {}).labels[key.1] = job.label
-    } else {
-      dates.add(job.date)
+    if now is some(job) {
+      events.get_or_insert(job.date, []).push(saving_of(key.1, was, job))
     }
   })
 
-  (dates, tidyings)
+  changed_rows.for_each(before.records, after.records, (key, _, row) => {
+    events.get_or_insert(key.1, []).push(if row is none { :withdrawn } else { :sent })
+  })
+
+  for date in dates_with_new_setup(before, after, viewer) {
+    events.get_or_insert(date, []).push(:setup_changed)
+  }
+
+  events
 }
 
-// The dates that a crew was given off, or that were taken back.
-fn changed_days_off(before: State, after: State, viewer: Viewer) -> Set<Date> {
+// What saving a job has done to the day that it's now on.
+fn saving_of(id: Str, was: read Booking?, job: Booking) -> Event {
+  earlier = was else return :job_booked
+  if earlier.date != job.date { return :job_booked }
+  if Booking { ..earlier, label: job.label } != job { return :job_edited }
+  :job_relabelled(id, job.label)
+}
+
+fn dates_with_new_setup(before: State, after: State, viewer: Viewer) -> List<Date> {
+  if changes_every_day(before, after, viewer) {
+    return after.days.all().under(viewer.company()).map(row => row.key().1)
+  }
+
+  // Otherwise it's just the dates that a crew was given off, or that were taken back.
   var dates = Set<Date>()
   changed_rows.for_each(before.crews, after.crews, (_, old_row, new_row) => {
     was = Set.of(viewer.open_if_own(old_row)?.days_off else [])
@@ -111,7 +151,7 @@ fn changed_days_off(before: State, after: State, viewer: Viewer) -> Set<Date> {
     dates.add_all(was.difference(now).union(now.difference(was)))
   })
 
-  dates
+  dates.keys()
 }
 
 fn changes_every_day(before: State, after: State, viewer: Viewer) -> Bool {

@@ -2,6 +2,7 @@ import server/private_rows { Private }
 import ./clock { ClockTime, Shift, Window }
 import ./day_status
 import ./place { Location }
+import ./record { Record }
 import ./state { Booking, Building, Settings }
 
 const here = Location { latitude: 0.0, longitude: 0.0 }
@@ -48,7 +49,7 @@ fn stale_after(make_edit: fn(edit State)) -> List<Int> {
 
   var after = copy before, tx = saved_state.fake_tx("ann", march(10).start_of_day())
   make_edit(edit after)
-  mark_days(before, edit after, edit tx)
+  update_days(before, edit after, edit tx)
   after.days.all()
     .to_list()
     .filter(((_, day)) => not day.is_ready())
@@ -99,6 +100,37 @@ test "an older day that's being rebuilt is rebuilt again if its settings or days
     else => put_crew(edit after, "away", [])
   }
 
-  mark_days(before, edit after, edit tx)
+  update_days(before, edit after, edit tx)
   expect after.days.get(("ann", march(1))) == day_status.Day { revision: 3, planned: 1 }
+}
+
+// Returns what becomes of a ready day on the 10th, when the 8th is over and the 9th isn't.
+fn fate(day: time.Day, events: [Event], has_jobs: Bool = true, is_sent: Bool = false) -> Fate {
+  var state = State {}
+  key = (Text("ann"), march(day))
+  state.days.put(key, Day { revision: 1, planned: 1 })
+  if has_jobs { put_job(edit state, "a", day) }
+  if is_sent {
+    state.records.put(key, Private("ann", Record { id: "", stops: [] }))
+  }
+
+  fate_of(state, key, events, march(10).start_of_day())
+}
+
+test "only a day that's over is tidied, and only for a new label or a job that's gone" {
+  tidying = each(Event.job_gone("b"), Event.job_relabelled("a", "Hall"))
+  expect fate(8, [tidying]) == :tidied and fate(9, [tidying]) == :rebuilt
+  expect fate(8, [tidying, each(Event.job_booked, Event.job_edited)]) == :rebuilt
+}
+
+test "sending a day rebuilds nothing, but withdrawing it does" {
+  expect fate(9, [:sent], is_sent: true) == :left_alone and fate(9, [:withdrawn]) == :rebuilt
+}
+
+test "a day with no jobs stays only while there are crews to tell" {
+  expect fate(9, [:job_gone("a")], has_jobs: false, is_sent: true) == :emptied
+  expect fate(9, [:job_gone("a")], has_jobs: false) == :removed
+  expect fate(8, [:job_gone("a")], has_jobs: false, is_sent: true) == :removed
+  expect fate(9, [:sent], has_jobs: false, is_sent: true) == :removed
+  expect fate(8, [:setup_changed], has_jobs: false, is_sent: true) == :left_alone
 }

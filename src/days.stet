@@ -6,6 +6,7 @@ import server/updates
 import server/verbs { Verbs }
 import ./access { Viewer }
 import ./day_status { Status }
+import ./day_upkeep
 import ./place { Location }
 import ./plan { CrewDay, Plan, UnplacedJob }
 import ./plan_changes { Change }
@@ -120,12 +121,9 @@ fn progress(state: State, viewer: Viewer, date: Date) -> (Int, Status) {
   (state.revisions.get(viewer.company()) else 0, :ready)
 }
 
-// Cancels all of a day's jobs. One that's over can't be withdrawn, so its record goes too.
 fn clear(caller: SignedIn<Text>, request: Request, date: Date) -> Response {
   database.write(request, caller, (state, tx) => {
-    company = Text(access.writer_for(tx).company())
-    state.remove_jobs_on(company, date)
-    if day_status.is_over(date, tx.now) { state.records.remove((company, date)) }
+    day_upkeep.clear(edit state, (access.writer_for(tx).company(), date), tx.now)
     http.empty(204)
   })
 }

@@ -21,7 +21,6 @@ pub fn add_routes(edit router: http.Router<Text>) {
 
 data Seen is Json { version: Text }
 
-// This needs no rebuild, since one from the new record would put every job where it is.
 fn send(caller: SignedIn<Text>, request: Request, date: Date, seen: Seen) -> Response {
   database.write(request, caller, (state, tx) => {
     viewer = access.writer_for(tx)
@@ -36,14 +35,8 @@ fn send(caller: SignedIn<Text>, request: Request, date: Date, seen: Seen) -> Res
       fail error.conflict("The plan has changed. Look at the new one first.", code: "old_version")
     }
 
-    // The crews have been told that every job is gone, so there's nothing left to keep.
-    if state.jobs.count_by(it => it.day, key) == 0 {
-      state.records.remove(key)
-      return http.empty(204)
-    }
-
-    var stops = state.plans.read(key, stored => record.stops_of(viewer.open(stored)))
-      else panic("a day that's ready and has jobs has a plan")
+    // A day with no jobs has no saved plan. day_upkeep.stet decides what then becomes of it.
+    var stops = viewer.read_day(state.plans, date, plan => record.stops_of(plan)) else []
 
     // An earlier build's plan has no locations. But it's ready, so no building has moved since.
     var locations = Map<Text, Location>()

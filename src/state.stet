@@ -69,6 +69,8 @@ pub State is store.Tables
 
 pub const database = saved_state.Database<State>.new()
 
+pub fn State.has_jobs_on(self, day: (Text, Date)) -> Bool { @jobs.count_by(it => it.day, day) > 0 }
+
 pub fn State.remove_jobs_on(edit self, company: Str, date: Date) {
   for key in @jobs.all_with_key(it => it.day, (company, date)).keys() { @jobs.remove(key) }
 }
@@ -109,7 +111,7 @@ pub State is saved_state.Stored {
   keeps_jobs = true
 
   fn add_to_change(before: State, edit after: State, edit tx: Tx) {
-    day_upkeep.mark_days(before, edit after, edit tx)
+    day_upkeep.update_days(before, edit after, edit tx)
   }
 
   // This runs after every change. If a rule is broken, nothing is saved.
@@ -187,7 +189,7 @@ fn is_honest(
 ) -> Bool {
   if state.days.get(key) is some(day) and not day.is_ready() { return true }
 
-  stored = state.plans.get(key) else return state.jobs.count_by(it => it.day, key) == 0
+  stored = state.plans.get(key) else return not state.has_jobs_on(key)
   plan = stored.read(reader) else return false
 
   // This fails if a job's building is gone, and then no plan is right.
