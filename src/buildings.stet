@@ -49,7 +49,7 @@ fn change(caller: SignedIn<Text>, request: Request, id: Str, input: BuildingInpu
   })
 }
 
-// `State.rules` refuses this with 409 while the building has jobs.
+// A guard refuses this with 409 while the building has jobs.
 fn delete(caller: SignedIn<Text>, request: Request, id: Str) -> Response {
   database.write(request, caller, (state, tx) => {
     viewer = access.writer_for(tx)

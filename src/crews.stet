@@ -66,7 +66,7 @@ fn delete(caller: SignedIn<Text>, request: Request, id: Str) -> Response {
   })
 }
 
-// `State.rules` refuses this with 409 if the crew already has the most days off.
+// A guard refuses this with 409 if the crew already has the most days off.
 fn give_day_off(caller: SignedIn<Text>, request: Request, id: Str, date: Date) -> Response {
   database.write(request, caller, (state, tx) => {
     viewer = access.writer_for(tx)

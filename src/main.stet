@@ -26,14 +26,13 @@ import ./sheet
 import ./state { database }
 import ./turns { Turns }
 
-// A company's rows can only be read for that company. This claim lists the ways to get a Reader.
-// Those in access.stet have claims about whose rows they read, and State's show nothing to anyone.
+// A company's rows can only be read for that company. This claim lists the ways to get a Reader,
+// and each of them has a claim about whose rows it reads.
 claim never uses private_rows.read_as except [
   access.viewer_for,
   access.page_viewer_for,
   access.writer_for,
   access.rebuilder_for,
-  state.State.rules,
 ]
 
 // Only accounts.join signs a company up, and it has a claim about the join code.

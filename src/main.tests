@@ -30,7 +30,7 @@ test "each route keeps companies apart" with scenarios {
   access_test.run(with_server, set_up_company)
 }
 
-// This fails if a generated request breaks a rule in state.stet, causes a panic or gets a 500.
+// This fails if a generated request breaks a rule in guards.stet, causes a panic or gets a 500.
 test "no sequence of requests breaks a rule" (seed: request_search.Seed) with scenarios {
   request_search.run(with_server, seed, set_up_company)
 }

@@ -1,8 +1,12 @@
-// These tests break each rule in `State.rules` on purpose. The routes never do, so nothing else
-// would notice if a rule were weakened or removed.
-import ./clock { ClockTime }
-import ./day_status
-import ./plan { CrewDay, PlanJob, PlanStop, UnplacedJob }
+// These tests break each guard on purpose. The routes never do, so nothing else would
+// notice if one were weakened or removed. `run_rules` runs day_upkeep.stet first, as a change does.
+import ./clock { ClockTime, Shift, Window }
+import ./day_status { Day }
+import ./place { Location }
+import ./plan { CrewDay, Plan, PlanJob, PlanStop, UnplacedJob }
+import ./record { Record }
+import ./route { DryingMinutes }
+import ./state { Booking, Building, Crew, Settings }
 
 const here = Location { latitude: 0.0, longitude: 0.0 }
 const mill = Building { name: "Mill", location: here }
@@ -28,7 +32,7 @@ fn add_job(edit state: State, company: Str, number: Int, day: time.Day = 2, buil
 // Gives Ann a day that's waiting for its first plan.
 fn add_day(edit state: State, number: Int) {
   date = march(2).plus_days(number) else panic("that's a date")
-  state.days.put(("ann", date), day_status.Day { revision: 1, planned: 0 })
+  state.days.put(("ann", date), Day { revision: 1, planned: 0 })
 }
 
 fn add_record(edit state: State, owner: Str) {
@@ -97,7 +101,7 @@ fn add_plan(edit state: State, ids: [Str], owner: Str = "ann", placed: [Str] = [
   crew = CrewDay { id: "0", name: "Day", shift, stops, travel_home_minutes: 0 }
   unplaced = ids.map(id => UnplacedJob { job: plan_job(id), reason: :crews_busy })
   state.plans.put(("ann", march(2)), Private(owner, Plan { crews: [crew], unplaced }))
-  state.days.put(("ann", march(2)), day_status.Day { revision: 1, planned: 1 })
+  state.days.put(("ann", march(2)), Day { revision: 1, planned: 1 })
 }
 
 test "a plan that's ready has each of its day's jobs once" {
@@ -107,7 +111,7 @@ test "a plan that's ready has each of its day's jobs once" {
   expect not is_allowed("ann", state => add_plan(edit state, ["1"]))
   expect not is_allowed("ann", state => add_plan(edit state, ["0"], owner: "bo"))
   expect not is_allowed("ann", state => {
-    state.days.put(("ann", march(2)), day_status.Day { revision: 1, planned: 1 })
+    state.days.put(("ann", march(2)), Day { revision: 1, planned: 1 })
   })
 }
 
@@ -209,9 +213,20 @@ test "a company has at most 200,000 jobs" {
     == (count == 200_000)
 }
 
-test "a company has jobs on at most 2,000 days" {
+test "a company has at most 2,000 days that have jobs or are sent" {
   expect is_allowed("ann", state => for i in 0..2_000 { add_day(edit state, i) })
   expect not is_allowed("ann", state => for i in 0..2_001 { add_day(edit state, i) })
+}
+
+test "a sent day with no jobs is one of the 2,000" {
+  var before = State {}, tx = saved_state.fake_tx("ann", Moment.epoch())
+  before.days.put(("ann", march(1)), Day { revision: 1, planned: 1 })
+  before.records.put(("ann", march(1)), Private("ann", Record { id: "0", stops: [] }))
+  var after = copy before
+  others = each(1_999, 2_000)
+  for i in 0..others { add_day(edit after, i) }
+  saved_state.run_rules(before, after, edit tx)
+  expect (tx.broken_rule is none) == (others == 1_999)
 }
 
 test "a company has at most 1,000 crews" {
