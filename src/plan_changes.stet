@@ -3,7 +3,7 @@ import json { Json }
 import ./clock { ClockTime }
 import ./place { Location }
 import ./plan { Plan, PlanJob }
-import ./record { Record, SentStop }
+import ./record { Record }
 
 // Who does a job, where and when. `crew` and `building` are ids. What an earlier build saved has no
 // location.
@@ -23,8 +23,13 @@ pub Assignment is Json { writes_null = true }
 pub data Change { job_id: Text, label: Text, was: Assignment? = none, now: Assignment? = none }
 pub Change is Json { writes_null = true }
 
-fn assignment_of(stop: SentStop, locations: Map<Text, Location>) -> Assignment {
-  SentStop { crew, job, start, end, crew_name: _, move_id: _ } = stop
+fn assignment_of(
+  job: PlanJob,
+  crew: Str,
+  start: ClockTime,
+  end: ClockTime,
+  locations: Map<Text, Location>,
+) -> Assignment {
   PlanJob { label, building, building_name, floor, id: _, window: _, duration_minutes: _ } = job
   Assignment {
     crew,
@@ -49,20 +54,15 @@ fn differ(was: Assignment?, now: Assignment?) -> Bool {
 pub fn between(sent: Record, plan: Plan) -> List<Change> {
   var jobs = Map<Text, Change>()
   for stop in sent.stops {
-    jobs[stop.job.id] = Change {
-      job_id: stop.job.id,
-      label: stop.job.label,
-      was: assignment_of(stop, sent.locations),
-    }
+    was = assignment_of(stop.job, stop.crew, stop.start, stop.end, sent.locations)
+    jobs[stop.job.id] = Change { job_id: stop.job.id, label: stop.job.label, was }
   }
 
-  for stop in record.stops_of(plan) {
-    was = jobs.get(stop.job.id)?.was
-    jobs[stop.job.id] = Change {
-      job_id: stop.job.id,
-      label: stop.job.label,
-      was,
-      now: assignment_of(stop, plan.locations),
+  for crew in plan.crews {
+    for stop in crew.stops {
+      was = jobs.get(stop.job.id)?.was
+      now = assignment_of(stop.job, crew.id, stop.start, stop.end, plan.locations)
+      jobs[stop.job.id] = Change { job_id: stop.job.id, label: stop.job.label, was, now }
     }
   }
 

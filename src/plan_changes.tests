@@ -35,7 +35,7 @@ fn plan_at(latitude: place.Latitude?) -> Plan {
 }
 
 fn record_of(sent: Plan) -> Record {
-  Record { id: "", stops: record.stops_of(sent), locations: sent.locations }
+  Record { id: "", stops: record.stops_to_send(sent, move_ids: Map()), locations: sent.locations }
 }
 
 test "a location is a difference only if the record and the plan both have one" {

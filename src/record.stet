@@ -33,8 +33,9 @@ pub spec fn is_in_plan(sent: SentStop, plan: Plan) -> Bool {
   }
 }
 
-// Lists the placed jobs, crew by crew.
-pub fn stops_of(plan: Plan) -> List<SentStop> {
+// The stops to record when the plan is sent, crew by crew. `move_ids` is by job id, and has only
+// the jobs that were moved from another date.
+pub fn stops_to_send(plan: Plan, move_ids: Map<Text, Text>) -> List<SentStop> {
   claim every stop in result { is_in_plan(stop, plan) }
   claim result.map(stop => stop.job) == plan.crews.flat_map(day => day.stops.map(stop => stop.job))
 
@@ -45,6 +46,7 @@ pub fn stops_of(plan: Plan) -> List<SentStop> {
       job: stop.job,
       start: stop.start,
       end: stop.end,
+      move_id: move_ids.get(stop.job.id),
     }
   }))
 }

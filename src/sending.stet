@@ -4,12 +4,13 @@ import json { Json }
 import time { Date }
 import server/http { Request, Response, SignedIn }
 import server/verbs { Verbs }
-import ./access
+import ./access { Viewer }
 import ./day_status { refuse_if_over }
 import ./days
 import ./place { Location }
+import ./plan { Plan }
 import ./record { Record }
-import ./state { database }
+import ./state { State, database }
 
 pub fn add_routes(edit router: http.Router<Text>) {
   // The largest day's record has some megabytes.
@@ -36,18 +37,27 @@ fn send(caller: SignedIn<Text>, request: Request, date: Date, seen: Seen) -> Res
     }
 
     // A day with no jobs has no saved plan. day_upkeep.stet decides what then becomes of it.
-    var stops = viewer.read_day(state.plans, date, plan => record.stops_of(plan)) else []
-
-    // An earlier build's plan has no locations. But it's ready, so no building has moved since.
-    var locations = Map<Text, Location>()
-    for edit stop in stops {
-      stop.move_id = viewer.find(state.jobs, stop.job.id).move_id
-      locations[stop.job.building] = viewer.find(state.buildings, stop.job.building).location
-    }
-
-    state.records.put(key, viewer.own(Record { id: tx.new_id(), stops, locations }))
+    id = tx.new_id()
+    sent = viewer.read_day(state.plans, date, plan => record_of(plan, id, state, viewer))
+      else Record { id, stops: [] }
+    state.records.put(key, viewer.own(sent))
     http.empty(204)
   })
+}
+
+// The plan has to be ready, so that its jobs and buildings are still as they're stored.
+fn record_of(plan: Plan, id: Str, state: State, viewer: Viewer) -> Record {
+  // An earlier build's plan has no locations, so these come from the buildings.
+  var move_ids = Map<Text, Text>(), locations = Map<Text, Location>()
+  for crew in plan.crews {
+    for stop in crew.stops {
+      job = stop.job
+      if viewer.find(state.jobs, job.id).move_id is some(move_id) { move_ids[job.id] = move_id }
+      locations[job.building] = viewer.find(state.buildings, job.building).location
+    }
+  }
+
+  Record { id, stops: record.stops_to_send(plan, move_ids), locations }
 }
 
 fn withdraw(caller: SignedIn<Text>, request: Request, date: Date) -> Response {
