@@ -9,15 +9,18 @@ import ./state { Crew, Settings, State }
 
 pub data BookedCrew { id: Text, name: Text, depot: Point, shift: Shift, is_off: Bool = false }
 
-// `jobs` are in the order of booking, and `buildings` says where each of theirs is, by its id.
-// `locations` has the same places as they were entered, and `sent` has what the record says of each
-// sent job, by the job's id.
 pub data BookedDay {
   settings: Settings,
   crews: List<BookedCrew>,
-  jobs: List<PlanJob>,
-  buildings: Map<Text, Point>,
-  locations: Map<Text, Location> = Map(),
+  jobs: List<PlanJob>,  // in the order of booking
+
+  // Where each job's building is, by its id. Travel is measured between the points. A point can't
+  // be turned back into the exact degrees that were entered, so those are kept for the plan to
+  // show.
+  travel_points: Map<Text, Point>,
+  entered_locations: Map<Text, Location> = Map(),
+
+  // What the record says of each sent job, by the job's id.
   sent: Map<Text, SentStop> = Map(),
 }
 
@@ -73,7 +76,7 @@ spec fn is_stored_job(job: PlanJob, state: State, viewer: Viewer, date: Date) ->
     and job.duration_minutes == booking.duration_minutes
 }
 
-spec fn are_stored_places(points: Map<Text, Point>, state: State, viewer: Viewer) -> Bool {
+spec fn are_stored_points(points: Map<Text, Point>, state: State, viewer: Viewer) -> Bool {
   every id, point in points {
     viewer.row(state.buildings, id) is some(building) and point == building.location.point()
   }
@@ -107,27 +110,36 @@ pub fn read_rows(state: State, viewer: Viewer, date: Date) -> BookedDay {
     result.settings == viewer.settings(state)
       and are_stored_crews(result.crews, state, viewer, date)
       and are_stored_jobs(result.jobs, state, viewer, date)
-      and are_stored_places(result.buildings, state, viewer)
-      and (every job in result.jobs { has_stored_location(result.locations, job, state, viewer) })
+      and are_stored_points(result.travel_points, state, viewer)
+      and (every job in result.jobs {
+        has_stored_location(result.entered_locations, job, state, viewer)
+      })
       and are_sent_jobs(result.sent, state, viewer, date)
   }
 
   jobs = read_jobs(state, viewer, date)
-  var buildings = Map<Text, Point>(), locations = Map<Text, Location>()
+  var travel_points = Map<Text, Point>(), entered_locations = Map<Text, Location>()
   for at, job in jobs {
-    invariant every i in 0..at { locations.has(jobs[i].building) }
-    invariant every id, it in locations {
+    invariant every i in 0..at { entered_locations.has(jobs[i].building) }
+    invariant every id, it in entered_locations {
       viewer.row(state.buildings, id) is some(stored) and identical(it, stored.location)
     }
 
-    if locations.has(job.building) { continue }
+    if entered_locations.has(job.building) { continue }
     location = viewer.find(state.buildings, job.building).location
-    buildings[job.building] = location.point()
-    locations[job.building] = location
+    travel_points[job.building] = location.point()
+    entered_locations[job.building] = location
   }
 
   (crews, sent) = (read_crews(state, viewer, date), read_sent(state, viewer, date))
-  BookedDay { settings: viewer.settings(state), crews, jobs, buildings, locations, sent }
+  BookedDay {
+    settings: viewer.settings(state),
+    crews,
+    jobs,
+    travel_points,
+    entered_locations,
+    sent,
+  }
 }
 
 // Leaves out the recorded jobs that have been cancelled or moved, even if they were moved back.

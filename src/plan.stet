@@ -42,7 +42,8 @@ pub data CrewDay {
 
 pub data UnplacedJob { job: PlanJob, reason: Reason }
 
-// `locations` says where each job's building was, by its id. An earlier build's plan has none.
+// `locations` says where each job's building was, by its id. Plans and records gained it in layout
+// 5 of the stored data (saved/0005-*.saved), so it's empty in those that were saved before that.
 pub data Plan {
   crews: List<CrewDay> = [],
   unplaced: List<UnplacedJob> = [],
@@ -79,7 +80,7 @@ spec fn is_same_crew(given: route.Crew, crew: BookedCrew, booked: BookedDay) -> 
 }
 
 spec fn is_as_booked(given: route.Job, job: PlanJob, booked: BookedDay) -> Bool {
-  booked.buildings.get(job.building) == given.point
+  booked.travel_points.get(job.building) == given.point
     and given.window.from == job.window.from.minute
     and given.window.to == job.window.to.minute
     and given.minutes == job.duration_minutes
@@ -87,7 +88,7 @@ spec fn is_as_booked(given: route.Job, job: PlanJob, booked: BookedDay) -> Bool 
 
 // The same, once the job has its step.
 spec fn is_same_job(given: route.Job, job: PlanJob, booked: BookedDay) -> Bool {
-  booked.buildings.get(job.building) == given.point
+  booked.travel_points.get(job.building) == given.point
     and (given.step is :unsent) == not booked.sent.has(job.id)
     and given.window.from == earliest_start(job, given.step, booked)
     and given.window.to == job.window.to.minute
@@ -143,7 +144,7 @@ pub fn prepare(take booked: BookedDay) -> Prepared {
     building = building_numbers.get_or_insert(job.building, next_number)
     jobs.push(route.Job {
       number,
-      point: booked.buildings.get(job.building) else panic("a job's building was read with it"),
+      point: booked.travel_points.get(job.building) else panic("a job's building was read with it"),
       floor: Floor { building, level: job.floor },
       window: Span { from: job.window.from.minute, to: job.window.to.minute },
       minutes: job.duration_minutes,
@@ -201,9 +202,14 @@ pub spec fn lets_floors_dry(day: CrewDay, drying_minutes: Int) -> Bool {
 pub spec fn accounts_for_travel(day: CrewDay, depot: Point, booked: BookedDay) -> Bool {
   every i, stop in day.stops {
     last = day.stops.get(i - 1)
-    origin: Point? = if last is some(it) { booked.buildings.get(it.job.building) } else { depot }
+    origin: Point? = if last is some(it) {
+      booked.travel_points.get(it.job.building)
+    } else {
+      depot
+    }
+
     origin is some(from)
-      and booked.buildings.get(stop.job.building) is some(to)
+      and booked.travel_points.get(stop.job.building) is some(to)
       and stop.travel_minutes == travel_minutes(from, to, booked.settings.speed_kmh)
       and stop.wait_minutes >= 0
       and stop.start.minute
@@ -243,7 +249,7 @@ pub fn Prepared.describe(self, finished: Planner) -> Plan {
   require finished.is_finished()
   require finished.jobs == @planner.jobs and finished.crews() == @planner.crews()
   require finished.sent == @planner.sent
-  claim is_plan_for(result, @booked) and identical(result.locations, @booked.locations)
+  claim is_plan_for(result, @booked) and identical(result.locations, @booked.entered_locations)
   claim if record_fits(@booked) { is_steady(result, @booked) }
 
   // So the planner's claims about order and unplaced jobs hold of the plan too.
@@ -257,7 +263,7 @@ pub fn Prepared.describe(self, finished: Planner) -> Plan {
   for i, crew in @booked.crews { crews.push(crew_day(@booked, crew, finished.routes[i])) }
   unplaced =
     finished.unplaced.map(it => UnplacedJob { job: @booked.jobs[it.job.number], reason: it.reason })
-  plan = Plan { crews, unplaced, locations: @booked.locations }
+  plan = Plan { crews, unplaced, locations: @booked.entered_locations }
   proof lists_each_job(plan, finished, @booked)
   prove if record_fits(@booked) {
     every day in plan.crews { is_steady_day(day, @booked) }

@@ -5,8 +5,8 @@ import ./place { Location }
 import ./plan { Plan, PlanJob }
 import ./record { Record }
 
-// Who does a job, where and when. `crew` and `building` are ids. What an earlier build saved has no
-// location.
+// Who does a job, where and when. `crew` and `building` are ids. There's no location if the plan or
+// the record is from before layout 5 (see `Plan`).
 pub data Assignment {
   crew: Text,
   building: Text,
@@ -43,11 +43,11 @@ fn assignment_of(
   }
 }
 
-// A location that's missing is no difference.
+// Locations count only if both sides have one.
 fn differ(was: Assignment?, now: Assignment?) -> Bool {
   (some(a), some(b)) = (was, now) else return was != now
-  Assignment { ..a, location: a.location else b.location }
-    != Assignment { ..b, location: b.location else a.location }
+  if a.location is not none and b.location is not none { return a != b }
+  Assignment { ..a, location: none } != Assignment { ..b, location: none }
 }
 
 // Lists them by job id. One that has left the day has the label that it was sent with.

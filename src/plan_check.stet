@@ -37,12 +37,12 @@ fn has_right_times(day: CrewDay, crew: BookedCrew, booked: BookedDay) -> Bool {
     invariant if at == 0 {
       here == crew.depot and free_at == day.shift.from.minute
     } else {
-      booked.buildings.get(day.stops[at - 1].job.building) == here
+      booked.travel_points.get(day.stops[at - 1].job.building) == here
         and free_at == day.stops[at - 1].end.minute
     }
 
     (job, start, end) = (stop.job, stop.start.minute, stop.end.minute)
-    there = booked.buildings.get(job.building) else return false
+    there = booked.travel_points.get(job.building) else return false
     is_reached = stop.travel_minutes == travel_minutes(here, there, booked.settings.speed_kmh)
       and stop.wait_minutes >= 0
       and stop.wait_minutes == start - free_at - stop.travel_minutes

@@ -27,7 +27,7 @@ fn booked_day(jobs: [PlanJob], shift_ends: Minute = 200, drying_minutes: u8 = 30
       BookedCrew { id: "a", name: "Day", depot, shift: Shift { from: at(0), to: at(shift_ends) } },
     ],
     jobs,
-    buildings: Map.of_pairs([("mill", farm), ("barn", farm), ("shed", depot)]),
+    travel_points: Map.of_pairs([("mill", farm), ("barn", farm), ("shed", depot)]),
   }
 }
 

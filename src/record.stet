@@ -22,8 +22,8 @@ pub fn SentStop.is_edited(self, job: PlanJob) -> Bool {
     or job.duration_minutes != @job.duration_minutes
 }
 
-// Each sending has a new `id`. `locations` is by building id, and an earlier build's record has
-// none.
+// Each sending has a new `id`. `locations` is by building id, and is empty in a record from before
+// layout 5 (see `Plan`).
 pub data Record { id: Text, stops: List<SentStop>, locations: Map<Text, Location> = Map() }
 
 pub spec fn is_in_plan(sent: SentStop, plan: Plan) -> Bool {

@@ -47,7 +47,7 @@ fn send(caller: SignedIn<Text>, request: Request, date: Date, seen: Seen) -> Res
 
 // The plan has to be ready, so that its jobs and buildings are still as they're stored.
 fn record_of(plan: Plan, id: Str, state: State, viewer: Viewer) -> Record {
-  // An earlier build's plan has no locations, so these come from the buildings.
+  // A plan from before layout 5 has no locations (see `Plan`), so these come from the buildings.
   var move_ids = Map<Text, Text>(), locations = Map<Text, Location>()
   for crew in plan.crews {
     for stop in crew.stops {

@@ -95,7 +95,7 @@ fn line_for(view: PlanView, job: PlanJob) -> Line {
   line[:job_id] = job.id
   line[:building_id] = job.building
 
-  // An earlier build's plan has no locations.
+  // A plan from before layout 5 has no locations (see `Plan`).
   if view.locations.get(job.building) is some(location) {
     line[:latitude] = location.latitude.without_exponent()
     line[:longitude] = location.longitude.without_exponent()

@@ -55,7 +55,7 @@ pub spec fn record_fits(booked: BookedDay) -> Bool {
 // Whether the crew could do the job at `start`, if it had no other.
 pub spec fn is_in_reach(crew: BookedCrew, job: PlanJob, start: Int, booked: BookedDay) -> Bool {
   not crew.is_off
-    and booked.buildings.get(job.building) is some(there)
+    and booked.travel_points.get(job.building) is some(there)
     and crew.shift.from.minute + travel_minutes(crew.depot, there, booked.settings.speed_kmh)
       <= start
     and job.window.from.minute <= start <= job.window.to.minute
@@ -71,8 +71,8 @@ pub spec fn leaves_time(
   booked: BookedDay,
 ) -> Bool {
   gap = next_start - first_start - first.duration_minutes
-  booked.buildings.get(first.building) is some(from)
-    and booked.buildings.get(next.building) is some(to)
+  booked.travel_points.get(first.building) is some(from)
+    and booked.travel_points.get(next.building) is some(to)
     and gap >= travel_minutes(from, to, booked.settings.speed_kmh)
     and if first.building == next.building and first.floor == next.floor {
       gap >= booked.settings.drying_minutes

@@ -1,5 +1,6 @@
-// Opens data that was saved by the last build whose plans and records had no locations. In it,
-// Ann's crew A does P and then Q in Mill on each of three days. One is sent, and one is past.
+// Opens data in layout 4 (saved/0004-*.saved), the last whose plans and records had no locations.
+// In it, Ann's crew A does P and then Q in Mill on each of three days. One is sent, and one is
+// past.
 import csv
 import exec
 import io

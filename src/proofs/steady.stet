@@ -11,8 +11,8 @@ pub proof fn only_crews_buildings_or_settings_upset(sent: Plan, then: BookedDay,
   require every id, stop in now.sent { stop.job.id == id and is_in_plan(stop, sent) }
   require now.crews == then.crews and now.settings == then.settings
   require every job in now.jobs {
-    now.buildings.get(job.building) is some(point)
-      and (then.buildings.get(job.building) else point) == point
+    now.travel_points.get(job.building) is some(point)
+      and (then.travel_points.get(job.building) else point) == point
   }
 
   require every i, a in now.crews {
@@ -69,12 +69,12 @@ proof fn spaces_out(day: CrewDay, crew: BookedCrew, booked: BookedDay, count: In
     spaces_out(day, crew, booked, count - 1)
     (last, next) = (day.stops[count - 2], day.stops[count - 1])
     speed = booked.settings.speed_kmh
-    (via, to) = (booked.buildings[last.job.building], booked.buildings[next.job.building])
+    (via, to) = (booked.travel_points[last.job.building], booked.travel_points[next.job.building])
     straight_is_no_slower(crew.depot, via, to, speed)
     prove every i in 0..count - 1 {
       leaves_time(day.stops[i].job, day.stops[i].start.minute, next.job, next.start.minute, booked)
     } by {
-      if booked.buildings.get(day.stops[i].job.building) is some(from) {
+      if booked.travel_points.get(day.stops[i].job.building) is some(from) {
         straight_is_no_slower(from, via, to, speed)
       }
     }
