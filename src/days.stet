@@ -7,10 +7,9 @@ import server/verbs { Verbs }
 import ./access { Viewer }
 import ./day_status { Status }
 import ./day_upkeep
-import ./place { Location }
 import ./plan { CrewDay, Plan, UnplacedJob }
 import ./plan_changes { Change }
-import ./planner { Reason }
+import ./plan_view { PlanView }
 import ./state { State, database }
 
 pub fn add_routes(edit router: http.Router<Text>) {
@@ -39,69 +38,24 @@ fn list(caller: SignedIn<Text>, request: Request) -> DayList {
   access.read(request, caller, (state, viewer) => DayList { days: summaries(state, viewer) })
 }
 
-// Whatever changes a plan also raises `planned`. Other days and companies have the same numbers, so
-// those are named too.
-pub fn version_of(state: State, viewer: Viewer, date: Date) -> Text {
-  planned = state.days.get((viewer.company(), date))?.planned else 0
-  "{viewer.company()}.{date}.{planned}"
-}
-
-pub data PlanView {
+data PlanReply is Json {
   date: Date,
   status: Status,
   version: Text,
-  sent: Bool = false,
+  sent: Bool,
   crews: List<CrewDay>,
   unplaced: List<UnplacedJob>,
-  changes: List<Change> = [],
-  names: Map<Text, Text> = Map(),          // for the ids in `changes`
-  locations: Map<Text, Location> = Map(),  // by building id
-  is_anyone_off: Bool = false,
-}
-
-PlanView is Json { skip names, locations, is_anyone_off }
-
-// On a sent day, a job that was booked later may have been placed first. And a crew that's off
-// might have had the shift or the depot for it.
-pub fn PlanView.explain(self, reason: Reason) -> Text {
-  match reason {
-    :crews_busy if @sent =>
-      "The crews that could do it are busy with earlier bookings or sent jobs."
-    :no_crews if @is_anyone_off => "Every crew has the day off."
-    :outside_shifts if @is_anyone_off => "No working crew's shift can hold it inside its window."
-    :too_far if @is_anyone_off => "No working crew can get there in time from its depot."
-    else => reason.words
-  }
-}
-
-// While a day is being rebuilt, this is its last plan. A day with no jobs has an empty one.
-pub fn plan_view(state: State, viewer: Viewer, date: Date) -> PlanView {
-  key = (Text(viewer.company()), date)
-  status: Status = if state.days.get(key) is some(day) { day.status() } else { :ready }
-  plan = state.plans.read(key, stored => copy viewer.open(stored)) else Plan {}
-  changes =
-    state.records.read(key, stored => plan_changes.between(viewer.open(stored), plan)) else []
-  names =
-    state.records.read(key, stored => plan_changes.names_in(viewer.open(stored), plan)) else Map()
-  Plan { crews, unplaced, locations } = take plan
-  version = version_of(state, viewer, date)
-  (sent, is_anyone_off) = (state.records.has(key), crews.any(crew => crew.off))
-  PlanView {
-    date,
-    status,
-    version,
-    sent,
-    crews,
-    unplaced,
-    changes,
-    names,
-    locations,
-    is_anyone_off,
-  }
+  changes: List<Change>,
 }
 
 fn show_plan(caller: SignedIn<Text>, request: Request, date: Date) -> Response {
-  access.read(request, caller, (state, viewer) => http.json_of(200, plan_view(state, viewer, date)))
+  access.read(request, caller, (state, viewer) => {
+    view = plan_view.read_plan(state, viewer, date)
+    PlanView { status, version, is_sent, plan, date: _ } = take view
+    changes = viewer.read_day(state.records, date, sent => plan_changes.between(sent, plan)) else []
+    Plan { crews, unplaced, locations: _ } = take plan
+    http.json_of(200, PlanReply { date, status, version, sent: is_sent, crews, unplaced, changes })
+  })
 }
 
 // Sends `changed` at once, when the plan goes out of date, when there's a new one, and when the

@@ -7,6 +7,7 @@ import server/scenarios { TestClient, kill, start }
 import ./clock { ClockTime }
 import ./place { Location }
 import ./plan { Plan, PlanJob, UnplacedJob }
+import ./planner { Reason }
 import ./scenes { add, building, crew, job, job_ids, ready_plan, sign_up, with_server }
 import ./test_day { listed_changes, send_version }
 
@@ -240,8 +241,16 @@ fn cells(it: PlanJob, between_times: Str) -> Text {
   "{it.building_name}|{it.floor}|{it.label}|{it.window.from}{between_times}{it.window.to}"
 }
 
+table usual_words(reason: Reason) -> Str {
+  :no_crews       => "There are no crews."
+  :outside_shifts => "No crew's shift can hold it inside its window."
+  :too_far        => "No crew can get there in time from its depot."
+  :floor_wet      => "A crew has room for it, but not for the floor to dry."
+  :crews_busy     => "The crews that could do it are busy with earlier bookings."
+}
+
 fn reason_in_words(it: UnplacedJob, plan: Plan, is_sent: Bool) -> Text {
-  var words = Text(it.reason.words)
+  var words = Text(usual_words(it.reason))
   if is_sent { words = words.replace("bookings", "bookings or sent jobs") }
   if plan.crews.all(day => not day.off) { return words }
   if plan.crews.all(day => day.off) { return "Every crew has the day off." }

@@ -6,10 +6,13 @@ import server/http { Anyone, IfSignedIn, Request, Response }
 import server/page
 import server/verbs { Verbs }
 import ./access
-import ./days { DaySummary, PlanView }
+import ./days { DaySummary }
 import ./place { Location }
-import ./plan { CrewDay, PlanJob }
+import ./plan { CrewDay, Plan, PlanJob }
 import ./plan_changes { Change, Assignment }
+import ./plan_view { PlanView }
+import ./reasons
+import ./record { Record }
 
 const style: Html = embed "style.html"
 const script: Literal = embed "pages.js"
@@ -29,7 +32,9 @@ fn show_days(visitor: IfSignedIn<Text>, request: Request) -> Response {
 
 fn show_plan(visitor: IfSignedIn<Text>, request: Request, date: Date) -> Response {
   access.read_page(request, visitor, (state, viewer) => {
-    signed_in_page("Plan for {date}", plan_of(days.plan_view(state, viewer, date)))
+    view = plan_view.read_plan(state, viewer, date)
+    changes = viewer.read_day(state.records, date, sent => change_list(sent, view.plan)) else ""
+    signed_in_page("Plan for {date}", plan_of(view, changes))
   }) else sign_in_page()
 }
 
@@ -103,7 +108,7 @@ fn day_list(summaries: [DaySummary]) -> Html {
   "<ul>{items}</ul>"
 }
 
-fn plan_of(view: PlanView) -> Html {
+fn plan_of(view: PlanView, changes: Html) -> Html {
   status: Html = match view.status {
     :ready => "<p>Up to date. <a href='/days/{view.date}/plan.csv'>Export as a sheet</a></p>"
     :rebuilding =>
@@ -111,31 +116,34 @@ fn plan_of(view: PlanView) -> Html {
   }
 
   var sections = List<Html>()
-  if not view.changes.is_empty() { sections.push(change_list(view)) }
-  if not view.unplaced.is_empty() { sections.push(unplaced_table(view)) }
-  for crew in view.crews { sections.push(crew_table(crew)) }
-  if view.crews.is_empty() and view.unplaced.is_empty() and view.status is :ready {
+  if not view.plan.unplaced.is_empty() { sections.push(unplaced_table(view)) }
+  for crew in view.plan.crews { sections.push(crew_table(crew)) }
+  if view.plan.crews.is_empty() and view.plan.unplaced.is_empty() and view.status is :ready {
     sections.push("<p>No jobs are booked.</p>")
   }
 
   // A refusal is outside the part that's refreshed, since a new plan is often the reason for it.
   refusal: Html = `<p id="refusal" role="alert"></p>`
-  "{refusal}<main>{status}{sending_status(view)}{sections}</main>"
+  "{refusal}<main>{status}{sending_status(view)}{changes}{sections}</main>"
 }
 
 fn sending_status(view: PlanView) -> Html {
   version = markup.attribute_text(view.version)
   send: Html = "<button id='send' data-version='{version}'>Send this plan</button>"
-  if not view.sent { return "<p>This day is not sent. {send}</p>" }
+  if not view.is_sent { return "<p>This day is not sent. {send}</p>" }
 
   "<p>This day is sent. {send} <button id='withdraw'>Withdraw</button></p>"
 }
 
-fn change_list(view: PlanView) -> Html {
+fn change_list(sent: Record, plan: Plan) -> Html {
+  changes = plan_changes.between(sent, plan)
+  if changes.is_empty() { return "" }
+
+  names = plan_changes.names_in(sent, plan)
   var items = List<Html>()
-  for change in view.changes {
+  for change in changes {
     label = if change.label.is_blank() { "A job with no label" } else { change.label[..] }
-    items.push("<li>{label}: {change_in_words(change, view.names)}.{corrections(change)}</li>")
+    items.push("<li>{label}: {change_in_words(change, names)}.{corrections(change)}</li>")
   }
 
   "<h2>Changes to tell the crews</h2><ul>{items}</ul>"
@@ -205,9 +213,10 @@ fn job_cells(job: PlanJob) -> Html {
 }
 
 fn unplaced_table(view: PlanView) -> Html {
+  words = reasons.in_words(view)
   var rows = List<Html>()
-  for it in view.unplaced {
-    rows.push("<tr>{job_cells(it.job)}<td>{view.explain(it.reason)}</td></tr>")
+  for it in view.plan.unplaced {
+    rows.push("<tr>{job_cells(it.job)}<td>{words[it.reason]}</td></tr>")
   }
 
   "<h2>Unplaced</h2><table><tr>{job_headings}<th>Reason</th></tr>{rows}</table>"

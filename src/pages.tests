@@ -68,7 +68,8 @@ test "every signed-in page leads to the form for a new password" with scenarios 
 
 test "a plan that's out of date says so, and offers no sheet" {
   date = Date { year: 2027, month: 3, day: 2 }
-  shown = plan_of(PlanView { date, status: :rebuilding, version: "1", crews: [], unplaced: [] })
+  view = PlanView { date, status: :rebuilding, version: "1", is_sent: false, plan: Plan {} }
+  shown = plan_of(view, changes: "")
   expect shown.text().contains("Out of date") and not shown.text().contains("plan.csv")
 }
 

@@ -7,15 +7,9 @@ import ./insertion { Opening, Slack, are_slacks }
 import ./keeping { Sent, follows_record, is_marked, still_fits }
 import ./route { Crew, Job, Route, Step, Stop, has_room, has_room_at, is_on_time }
 
-// Why a job has no place. Each applies only if the ones above it don't. Crews that are off
-// don't count.
-pub table Reason | words: Str {
-  no_crews       | "There are no crews."
-  outside_shifts | "No crew's shift can hold it inside its window."
-  too_far        | "No crew can get there in time from its depot."
-  floor_wet      | "A crew has room for it, but not for the floor to dry."
-  crews_busy     | "The crews that could do it are busy with earlier bookings."
-}
+// Why a job has no place. Each applies only if the ones before it don't. Crews that are off don't
+// count. `true_reason` says what each one means, and reasons.stet has their words.
+pub type Reason = no_crews | outside_shifts | too_far | floor_wet | crews_busy
 
 pub data Unplaced { job: Job, reason: Reason }
 

@@ -6,9 +6,9 @@ import server/http { Request, Response, SignedIn }
 import server/verbs { Verbs }
 import ./access { Viewer }
 import ./day_status { refuse_if_over }
-import ./days
 import ./place { Location }
 import ./plan { Plan }
+import ./plan_view
 import ./record { Record }
 import ./state { State, database }
 
@@ -32,7 +32,7 @@ fn send(caller: SignedIn<Text>, request: Request, date: Date, seen: Seen) -> Res
       fail error.conflict("The plan is being rebuilt. Wait for the new one.", code: "rebuilding")
     }
 
-    if seen.version != days.version_of(state, viewer, date) {
+    if seen.version != plan_view.version_of(state, viewer, date) {
       fail error.conflict("The plan has changed. Look at the new one first.", code: "old_version")
     }
 

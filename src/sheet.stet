@@ -6,8 +6,9 @@ import server/http { Request, Response, SignedIn }
 import server/sheets
 import server/verbs { Verbs }
 import ./access
-import ./days { PlanView }
 import ./plan { PlanJob }
+import ./plan_view { PlanView }
+import ./reasons
 
 pub fn add_routes(edit router: http.Router<Text>) {
   router.read("GET /days/:date/plan.csv", download)
@@ -41,7 +42,7 @@ type Line = Map<Column, Text>
 
 fn download(caller: SignedIn<Text>, request: Request, date: Date) -> Response {
   access.read(request, caller, (state, viewer) => {
-    sheets.download("plan-{date}.csv", sheet_of(days.plan_view(state, viewer, date)))
+    sheets.download("plan-{date}.csv", sheet_of(plan_view.read_plan(state, viewer, date)))
   })
 }
 
@@ -53,7 +54,7 @@ fn sheet_of(view: PlanView) -> csv.Writer {
 
   var sheet = csv.Writer.for_people(',', Column.all.map(column => column.format))
   sheet.write_row(Column.all.map(column => Text(column.name)))
-  for crew in view.crews {
+  for crew in view.plan.crews {
     for i, stop in crew.stops {
       var line = line_for(view, stop.job)
       line[:crew] = crew.name
@@ -67,9 +68,10 @@ fn sheet_of(view: PlanView) -> csv.Writer {
     }
   }
 
-  for it in view.unplaced {
+  words = reasons.in_words(view)
+  for it in view.plan.unplaced {
     var line = line_for(view, it.job)
-    line[:unplaced_reason] = view.explain(it.reason)
+    line[:unplaced_reason] = words[it.reason]
     write_line(edit sheet, line)
   }
 
@@ -96,7 +98,7 @@ fn line_for(view: PlanView, job: PlanJob) -> Line {
   line[:building_id] = job.building
 
   // A plan from before layout 5 has no locations (see `Plan`).
-  if view.locations.get(job.building) is some(location) {
+  if view.plan.locations.get(job.building) is some(location) {
     line[:latitude] = location.latitude.without_exponent()
     line[:longitude] = location.longitude.without_exponent()
   }

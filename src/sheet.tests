@@ -2,7 +2,6 @@ import json
 import server/scenarios
 import ./place { Location }
 import ./plan { Plan }
-import ./planner { Reason }
 import ./sample_days { one_crew_day }
 import ./scenes { add, building, crew, job, ready_plan, sign_up, tomorrow, with_server }
 import ./test_day
@@ -23,8 +22,8 @@ test "the sheet has a row for each placed job, and then each unplaced one" with 
         + "|travel_minutes|wait_minutes|unplaced_reason|job_id|crew_id|building_id|latitude|longitude",
       "2027-03-02|Day|1|09:00|10:00|Mill, \"old\"|-1|Hall|09:00|16:00|60|23|37||{hall}"
         + "|{team}|{mill}|0.1|0",
-      "2027-03-02|||||Mill, \"old\"|1|'=1+1|18:00|19:00|60|||{Reason.outside_shifts.words}|{late}"
-        + "||{mill}|0.1|0",
+      "2027-03-02|||||Mill, \"old\"|1|'=1+1|18:00|19:00|60|||"
+        + "No crew's shift can hold it inside its window.|{late}||{mill}|0.1|0",
     ]
   })
 }
@@ -53,13 +52,8 @@ test "the sheet tells crews and buildings of the same name apart" with scenarios
 
 test "a plan that's out of date isn't exported" {
   date = Date { year: 2027, month: 3, day: 2 }
-  expect sheet_of(PlanView {
-    date,
-    status: :rebuilding,
-    version: "1",
-    crews: [],
-    unplaced: [],
-  }) fails error.Error { status: 409, .. }
+  view = PlanView { date, status: :rebuilding, version: "1", is_sent: false, plan: Plan {} }
+  expect sheet_of(view) fails error.Error { status: 409, .. }
 }
 
 // Each has a crew's depot, and a building with a job that's placed and one that isn't.
