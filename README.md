@@ -1,18 +1,24 @@
 # Cleaning Crew Day Builder
 
-An HTTP service that builds each cleaning crew's day from a company's bookings. It places jobs in the order that they were booked for that day, each where it adds the least travel and waiting, and leaves time for a floor to dry between two jobs on it. Plans are rebuilt in the background, with companies taking turns. Dispatchers watch a page that refreshes itself, export it as a CSV sheet, and send it out, after which it stays steady and lists whom to tell of each change.
+This is an HTTP service for cleaning companies. A company enters its crews and buildings, and books jobs that each have a time window. The service works out which crew does each job and when, leaving time to travel, and for a floor to dry between two jobs on it.
 
-## Running it
+It takes a day's jobs in the order that they were booked for that day, and puts each where it adds the least travel and waiting. A job that doesn't fit is listed with the reason. Plans are rebuilt in the background as bookings change, with companies taking turns. Dispatchers watch a plan on a page that refreshes itself, export it as a CSV sheet, and send it out to the crews.
+
+## Planning a first day
+
+Build the server and start it. It listens on 127.0.0.1:8080, and keeps its data in data/.
 
     stet build
     tmp/main
 
-It listens on 127.0.0.1:8080 and keeps its data in data/. Set `HOST`, `PORT` and `DATA` to change those. Sessions are cookies, so to serve other machines, put it behind an HTTPS proxy, and set `STET_BEHIND_PROXY=https` and `HOSTS` to its name.
-
-**If you serve other machines, set `JOIN_CODE`,** and give it only to your customers. `POST /join` then needs a field `code` that equals it exactly, and gets 403 otherwise. Companies that have joined sign in without it, so you can change it at any restart. If it has fewer than 16 bytes, or is empty, the server refuses to start. If it isn't set, anyone may join, as here:
+In another terminal, sign a company up, give it a crew and a building, and book two rooms on one floor. This needs curl 7.82 or later.
 
 ```sh
-api() { path=$1; shift; curl -s -b /tmp/cookies -c /tmp/cookies "127.0.0.1:8080$path" "$@"; }
+cookies=$(mktemp)
+api() {
+  route=$1; shift
+  curl -s -w '\n' -b "$cookies" -c "$cookies" "127.0.0.1:8080$route" "$@"
+}
 
 api /join --json '{"name": "sparkle", "password": "a long password"}'
 api /crews --json '{"name": "Early", "depot": {"latitude": 51.50, "longitude": -0.12},
@@ -23,11 +29,22 @@ for room in Kitchen Boardroom; do
   api /jobs --json '{"label": "'$room'", "date": "2030-03-04", "building": "'$mill'", "floor": 2,
     "window": {"from": "07:00", "to": "10:00"}, "duration_minutes": 45}'
 done
-sleep 1
-api /days/2030-03-04/plan.csv
 ```
 
-The kitchen is cleaned at 07:00, and the boardroom at 08:15, once the floor is dry. To watch the plan, open http://127.0.0.1:8080/ and sign in.
+Each reply is a line of JSON. Give the plan a moment to be built, and then read four columns of its sheet:
+
+```sh
+sleep 1
+api /days/2030-03-04/plan.csv | cut -d, -f2,4,5,8
+```
+
+```text
+crew,start,end,label
+Early,07:00,07:45,Kitchen
+Early,08:15,09:00,Boardroom
+```
+
+The boardroom waits half an hour for the floor to dry. To watch the plan, open http://127.0.0.1:8080/ and sign in as `sparkle`.
 
 ## Sending a day out
 
@@ -59,8 +76,6 @@ A sent job is also listed if you correct its label, or its building's name or lo
 
 A day stays sent when its last job is cancelled or moved away, so that its changes are still listed. Sending it again, or withdrawing it, then removes it from the list of days. A day that's over goes with its last job.
 
-**A plan doesn't know which jobs are already done.** A change during the day may put a job at a time that has passed, or move one that's finished.
-
 ## Giving a crew a day off
 
 When a crew is sick or on leave, give it that date off. To go on with the example:
@@ -75,13 +90,19 @@ api /crews/$early/days-off/2030-03-04 -X DELETE
 
 Only that date's plan is rebuilt. The crew stays in it, with `"off": true` and no stops, and the page says "Day off" under its name. Its jobs go to the other crews. Here there are none, so the boardroom is unplaced until the last line takes the day off back. On a sent day it counts as a change to crews, and `changes` says whom to tell.
 
-The date needn't have any jobs yet. It's the date of the plan, so a night shift is off whole. A crew may have 400 days off, including those that are past.
+The date needn't have any jobs yet. It's the date of the plan, so a night shift is off whole.
 
 ## Tidying up a past day
 
-A day is over once it's before yesterday in UTC. Its plan then says who did the work, and ignores later changes to crews, buildings and settings. If that plan is ready, correcting a job's label changes only the label, and cancelling a job or moving it to another date only takes it out. Everything else stays as it was, including travel, waiting and reasons.
+A day is over once it's before yesterday in UTC, whatever the company's time zone. Its plan then says who did the work, and ignores later changes to crews, buildings and settings. If that plan is ready, correcting a job's label changes only the label, and cancelling a job or moving it to another date only takes it out. Everything else stays as it was, including travel, waiting and reasons.
 
 **Booking a job on such a day, moving one onto it, or changing one's building, floor, window or duration there plans the day afresh,** with the crews, buildings and settings as they are now.
+
+## Serving other machines
+
+Set `HOST`, `PORT` and `DATA` to change where the server listens and keeps its data. Sessions are cookies, so put it behind an HTTPS proxy, and set `STET_BEHIND_PROXY=https` and `HOSTS` to the proxy's name.
+
+**Set `JOIN_CODE` too, or anyone may join.** Give it only to your customers. `POST /join` then needs a field `code` that equals it exactly, and gets 403 otherwise. Companies that have joined sign in without it, so you can change it at any restart. If it has fewer than 16 bytes, or is empty, the server refuses to start.
 
 ## Routes
 
@@ -109,55 +130,60 @@ An unplaced job has the first of these reasons that applies: `no_crews`, `outsid
 
 ## Limits
 
-- Each company has its own limits, in NOTES.md, but nothing limits the total of all companies. One with 1,000 crews and jobs on 2,000 days takes about 300 MB of memory, so choose who joins, with `JOIN_CODE`.
-- A company's dispatchers share one account, so change its password **before** one of them leaves. Nobody can reset it, so the account is lost if it's forgotten, or if whoever left changes it first.
-- Drying is kept within one crew's day, not between crews.
-- Each date is planned alone, with every crew starting from its depot.
-- A cancellation or an edit may reshuffle later bookings that aren't sent.
-- A sent day's record takes about as much memory as its plan did, and keeps its cancelled jobs, which don't count toward the company's limit. A sent day with no jobs left still counts toward the company's 2,000 days.
-- An earlier build can't open this one's data.
-- A plan or a record that an earlier build saved may have no locations. They're then null in `changes`, empty in the sheet, and never count as a difference. So send such a day again, or moving one of its buildings may tell nobody.
+**In a plan**
+- A plan doesn't know which jobs are already done. A change during the day may put a job at a time that has passed, or move one that's finished.
+- A change to the crews, a building or the settings rebuilds yesterday's plan too, and every later one.
+- Drying is kept within one crew's day, so a second crew may be sent to a floor that's still wet.
+- Each date is planned alone, with every crew starting from its depot, wherever it ended the day before.
+- A cancellation or an edit may reshuffle later bookings that aren't sent, or even leave one unplaced.
+- An urgent day waits behind the company's other days that are out of date.
+- A day that changes faster than it's rebuilt has no sheet, and can't be sent.
 
-## What's proved, and what isn't
+**For dispatchers**
+- The last edit to a job wins, and one that leaves out `label` erases it.
+- Withdrawing takes no version, so it may drop changes that the dispatcher hasn't seen.
+- In the sheet, text that a spreadsheet would run or turn into a number has a `'` in front. Now and then that's an id, as in `'06648098394ee0671715159880428852`.
+- A company's dispatchers share one account, so change its password **before** one of them leaves. Nobody can reset it, not even the host, so the account is lost if it's forgotten, or if whoever left changes it first.
+- Closing an account deletes all of its data, but that may stay in the files for up to 24 hours.
 
-**Proved,** of every plan that a rebuild makes, for the bookings, crews and settings that it read:
-1. The plan has each of the company's crews, says exactly which have that date off, and gives those no jobs. Each of the day's bookings is in exactly one crew's day, or in the unplaced list, with the details that were booked, and the plan has its building's location.
-2. Each placed job starts inside its window, lasts as long as was booked, and is over by the end of its crew's shift. The crew has the time to get there in a straight line.
+**Sizes**
+- A company may have 1,000 crews, 10,000 buildings, 10,000 jobs on a day, 200,000 jobs in all, and 2,000 days that have jobs or are sent. A crew may have 400 days off, including those that are past. Beyond those, a write gets 409.
+- A name or a label has at most 200 bytes. A floor is -1,000 to 1,000, a job takes 1 to 1,440 minutes, a shift is at most 24 hours, drying takes 0 to 1,440 minutes, and the speed is 1 to 200 km/h.
+- Nothing limits the total of all companies. One with 1,000 crews and jobs on 2,000 days takes about 300 MB of memory, so choose who joins. A sent day's record takes about as much as its plan did, and keeps its cancelled jobs, which don't count toward the 200,000.
+- On four cores, the largest day is rebuilt in about 2 s. Saving or tidying its plan holds up other writes for about 0.1 s.
+
+**Older data.** Plans and records have held their buildings' locations since layout 5 of the stored data (saved/0005-\*.saved), and a build from before then can't open today's data. In an older plan or record, locations are null in `changes` and empty in the sheet, and never count as a difference. Send such a day again to record them, or moving one of its buildings may tell nobody.
+
+## What's proved, and what's only tested
+
+**It's proved that a rebuild makes a plan that the crews can work, and that loses no booking.** The service around that, which decides when to rebuild, saves the plan and shows it, is tested. To check it all, run `stet prove --thorough` and `stet test --thorough --scripts`.
+
+### Proved
+
+These hold of every plan that a rebuild makes, for the data that it read:
+1. Each booking is in exactly one crew's day, or in the unplaced list, as it was booked and with its building's location. The plan has each crew, says which are off, and gives those no jobs.
+2. Each placed job starts inside its window, lasts as long as was booked, and is over by the end of its crew's shift. The crew has time to get there in a straight line.
 3. Any two jobs on one floor of one building in a crew's day are at least the drying time apart.
-4. Within a rebuild, placing more jobs never moves a placed job to another crew, or changes the order of those already placed.
+4. Within a rebuild, placing more jobs never changes the crew or the order of those already placed.
 5. A job is unplaced only if no working crew had room for it when its turn came, and its reason is the first that applies. Making room may delay earlier jobs, but not reorder them, give them to other crews, or start an unedited sent job early. So a different sharing out might still have fitted it in.
-6. On a sent day, the unedited sent jobs keep their crews and their order, and start no earlier than was sent, whatever is booked, edited or cancelled. After a change to the crews, buildings or settings, that holds so long as **all** of those jobs can still be done as they were sent. Once one can't, as when its crew gets the day off, it's only tested that the rest stay steady.
+6. On a sent day, the unedited sent jobs keep their crews and their order, and start no earlier than was sent. After a change to the crews, buildings or settings, that holds so long as **all** of them can still be done as they were sent.
 
-The proofs cover reading the stored data (src/booked_day.stet) and making a plan from it (src/plan.stet), and they trust the store. Passing the data from the one to the other, and saving the plan, aren't proved: rules 1 to 3 are checked again as it's saved, apart from the locations, but 4 to 6 aren't. It's only tested that a change leads to a rebuild, and that the saved plan is the one that's shown. Rule 6 also relies on tested code to record what was sent, and to note that a job has left its date.
+The proofs cover reading the stored data and making a plan from it, and they trust the store. They don't cover passing that data along or saving the plan. So the server also checks rules 1 to 3, apart from the locations, before it saves a rebuilt plan as ready. It's proved that this check passes no plan that breaks them. That it's always run, and passes every good plan, is only tested.
 
-It's proved that when jobs are relabelled or taken out of a past day's plan, every other job keeps its crew, times, travel and waiting, or its reason. Choosing those jobs, and tidying the plan in place of rebuilding it, are only tested.
+Three more things are proved:
+- Tidying a past day leaves every other job with its crew, times, travel and waiting, or its reason. Choosing when to tidy, and which jobs, is only tested.
+- A route can read only the signed-in company's crews, buildings, jobs, settings, plans and records. That trusts sign-in, and doesn't cover which of them exist or how many. Rebuilds, and the checks and bookkeeping after each write, are only tested to pick the right company.
+- Every sign-up has to pass the check of the join code, and if there's a code, only that exact one passes. Reading it from `JOIN_CODE` and from the request is only tested.
 
-It's also proved that a route can read only the signed-in company's crews, buildings, jobs, settings, plans and records. That trusts sign-in, and doesn't cover which of them exist or how many. Nor does it cover rebuilds, or the checks and bookkeeping after each write, which are only tested to pick the right company.
+### Checked as it runs
 
-And it's proved that every sign-up has to pass the check of the join code, and that if the server has read a code, only that exact code passes. Reading it from `JOIN_CODE` and from the request, and refusing a short one, are only tested.
+A change is saved only if it touches one company's rows, leaves each job with its building, and keeps within a company's limits. A tidied plan has to have each booking once, with the crew and times, or the reason, that it had. Each request's session is checked again once its data is read, or as its change is saved. And a rebuild checks that it gets its own crews and jobs back from the queue that companies share.
 
-**Checked at run time:**
-- A read is given a company's data only if its session is still live after that data was taken. The store checks a write's session as it saves.
-- The planner that comes back from the companies' shared queue has the crews, jobs and record that it went in with.
-- A past day's tidied plan is only saved if it has each of the day's bookings once, with the crew and times, or the reason, that it had.
-- Any other plan is only saved as ready if it keeps rules 1 to 3 for the company's data at that moment. It's proved that this check passes no plan that breaks them. That it's run on each such plan, and passes every good one, is only tested.
-- A change is only saved if it touches one company's rows, leaves each job with its building, and keeps within the limits in NOTES.md.
+### Only tested
 
-**Only tested:**
-- That the position is the cheapest, that an edited or displaced job tries its recorded crew first, and which sent jobs stay steady once some can't be done as they were sent. They're compared with a slow, plain model.
-- That only the plan that was seen is sent, and that a confirmed sending or withdrawal holds, through races, crashes and disk faults.
-- That a day off is saved, outlasts an edit to its crew, and has its date's plan rebuilt, through races, crashes and disk faults. Also that it changes no other date's plan or version.
-- That `changes` lists exactly the jobs whose `was` and `now` differ, after generated edits, corrections and crashes, even with no jobs left.
-- That a past day is tidied for just the edits named above, and that the rest of its plan and its sheet stay as they were, after generated edits, and through races, crashes and disk faults.
-- That an earlier build's data opens with the same stops, and can be corrected, sent and tidied. test/earlier_data.stet has one small company's.
-- That a job that's new or moved from another date comes last in its day's order, so that the jobs in the day's previous plan keep their crews and their order.
-- Turning a latitude and a longitude into a point, and the drive home that a plan shows.
-- That the JSON, the sheet and the page show the saved plan. They're compared with each other and with the bookings, after generated edits.
-- That each change leads to a rebuild and an event, through races, and to a rebuild through crashes and disk faults.
-- That a small firm's edit is rebuilt ahead of eight of the largest days, and of a company with 2,000 days.
-- That no reply tells others of a company's new building, job, crew or settings. How long a reply takes isn't compared.
-- That a password change ends every earlier session on every route, and the old password, through races, crashes and disk faults. That includes open streams and requests that are still being sent. The passwords and sessions themselves are kept by Stet's server library.
-- That the join code reaches no reply, log or file.
-- The page's script: signing in and out, changing the password, sending and withdrawing, refreshing, and recovering from slow replies, outages and dead connections, in up to eight tabs. It runs against the real server in Node.js, with a stand-in for the browser, and hasn't been run in a real one. The test is skipped on a machine with no `nodejs` command.
-
-On four cores, the largest day (10,000 jobs and 1,000 crews) is rebuilt in about 2 s. While eight of those were under way, a small firm's took about 50 ms. Checking and saving such a plan holds up other writes for about 0.1 s. Sending it takes about 50 ms, and its rebuild after a cancellation then takes about 0.5 s. Once it's over, each new label or cancellation saves its whole plan, which takes about 0.1 s. While 64 callers did that, a small firm's edit took about 0.3 s at worst. With 400 days off for each of 1,000 crews, listing the crews takes about 30 ms, and each rebuild about 6 ms longer. slow/most_days_off.stet runs that size, and says how to start it.
+- **The planner's choices** are compared with a slow, plain model. That covers the cheapest position, a sent job trying its own crew first, and which sent jobs stay steady once some can't. The order of booking from one plan to the next, turning degrees into distances, and the drive home are only tested too.
+- **What a dispatcher sees** is compared with the bookings after generated edits. That covers the JSON, the sheet, the page, that `changes` lists exactly the jobs that differ, and that a day off changes no other date. Rule 6 relies on tested code to record what was sent, and to note that a job has left its date.
+- **That a confirmed change holds, and reaches the plan,** is tested through races, crashes and disk faults. That covers bookings, sending, withdrawing, days off and tidying. It also covers sending only the plan that was seen, and a new password ending every earlier session.
+- **Privacy** is tested further by checking that no reply tells others of a company's new building, job, crew or settings, and that the join code reaches no reply, log or file. How long a reply takes isn't compared.
+- **The built server** is run on the largest day, on one small company's older data, and with a small firm getting ahead of large ones. slow/most_days_off.stet is run by hand, and says how.
+- **The page's script** runs against that server in Node.js, with a stand-in for the browser. It hasn't been run in a real one, and the test is skipped on a machine with no `nodejs` command.

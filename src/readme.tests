@@ -1,13 +1,14 @@
 // The example in README.md. Change the two together.
+import csv
 import server/scenarios { anonymous, as_user, wait }
-import ./scenes { add, job, ready_plan, with_server }
+import ./scenes { add, job, outline, ready_plan, with_server }
 import ./test_day { send_version }
 
 test "with no join code, README.md's example runs as it's shown" with scenarios {
   with_server(() => {
     joined = anonymous().post("/join", `{"name": "sparkle", "password": "a long password"}`)
     sparkle = as_user("sparkle").with_login(joined)
-    _ = add(
+    early = add(
       sparkle,
       "/crews",
       """
@@ -26,6 +27,8 @@ test "with no join code, README.md's example runs as it's shown" with scenarios 
 
     wait(1s)
     sheet = sparkle.get("/days/2030-03-04/plan.csv")
+    expect csv.rows(sheet.body, ',').map(row => [1, 3, 4, 7].map(at => row[at]).join(","))
+      == ["crew,start,end,label", "Early,07:00,07:45,Kitchen", "Early,08:15,09:00,Boardroom"]
     expect sheet.contains("07:00,07:45,The Mill,2,Kitchen")
     expect sheet.contains("08:15,09:00,The Mill,2,Boardroom")
 
@@ -37,5 +40,11 @@ test "with no join code, README.md's example runs as it's shown" with scenarios 
     expect plan.text_at("crews.0.stops.0.start") == "08:15" and plan.int_at("changes.size") == 1
     expect plan.text_at("changes.0.label") == "Kitchen"
       and plan.text_at("changes.0.was.end") == "07:45"
+
+    day_off = "/crews/{early}/days-off/2030-03-04"
+    _ = sparkle.put(day_off, "")
+    expect outline(ready_plan(sparkle, "2030-03-04")) == "Early (off):  | Boardroom no_crews"
+    _ = sparkle.delete(day_off)
+    expect outline(ready_plan(sparkle, "2030-03-04")) == "Early: Boardroom 08:15"
   })
 }
