@@ -9,7 +9,7 @@ import ./access
 import ./days { DaySummary }
 import ./place { Location }
 import ./plan { CrewDay, Plan, PlanJob }
-import ./plan_changes { Change, Assignment }
+import ./plan_changes { Assignment, Change }
 import ./plan_view { PlanView }
 import ./reasons
 import ./record { Record }

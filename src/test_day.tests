@@ -2,7 +2,7 @@
 // sample_days.tests has the days that tests start from.
 import json { Json }
 import server/scenarios { Reply, TestClient }
-import ./plan_changes { Change, Assignment }
+import ./plan_changes { Assignment, Change }
 import ./scenes { add, crew, job, ready_plan }
 
 pub const date = "2030-03-04"
